@@ -19,6 +19,10 @@ pub fn Mark.mirrored(self) -> Mark { Mark { left: @right, right: @left, abdomen:
 
 pub fn Mark.code(self, box: Paintbox) -> Text { @dots().map(id => box.all[id].letter).join("") }
 
+pub fn Mark.is_from(self, box: Paintbox) -> Bool {
+  @left < box.all.size and @right < box.all.size and @abdomen < box.all.size
+}
+
 pub fn Mark.is_in_stock(self, box: Paintbox) -> Bool {
   box.is_in_stock(@left) and box.is_in_stock(@right) and box.is_in_stock(@abdomen)
 }

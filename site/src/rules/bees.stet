@@ -1,0 +1,33 @@
+// One bee, and how long she has to be counted as alive.
+import json { Json }
+import ./marks { Mark }
+
+// A bee's place in the register. Bees are never removed, so it doesn't change.
+pub type BeeId = Size
+
+pub const max_waiting_days = 999
+
+pub type WaitingDays = Int where 1 <= it <= max_waiting_days, "must be from 1 to 999 days"
+
+pub data Bee {
+  mark: Mark,
+  marked_at: Moment,
+  // The last time that she may have been seen. An ambiguous sighting counts.
+  last_sign_at: Moment,
+  name: Text = "",
+  notes: Text = "",
+}
+
+pub Bee is Json
+
+// The last moment at which she's counted as alive, unless there's another sign of her.
+pub fn Bee.wait_ends_at(self, days: WaitingDays) -> Moment { @last_sign_at + 24h * days }
+
+pub fn Bee.may_be_alive(self, days: WaitingDays, now: Moment) -> Bool { now <= @wait_ends_at(days) }
+
+// People count bees from 1.
+pub fn number(id: BeeId) -> Int { id + 1 }
+
+pub fn Bee.title(self, id: BeeId) -> Text {
+  if @name.is_blank() { "Bee {number(id)}" } else { "Bee {number(id)} {@name}" }
+}
