@@ -25,6 +25,9 @@ pub fn Bee.wait_ends_at(self, days: WaitingDays) -> Moment { @last_sign_at + 24h
 
 pub fn Bee.may_be_alive(self, days: WaitingDays, now: Moment) -> Bool { now <= @wait_ends_at(days) }
 
+// A clock that's been set back doesn't shorten her wait.
+pub fn Bee.seen_at(self, at: Moment) -> Bee { Bee { ..self, last_sign_at: max(@last_sign_at, at) } }
+
 // People count bees from 1.
 pub fn number(id: BeeId) -> Int { id + 1 }
 

@@ -1,18 +1,36 @@
 // The lab's register. Other files can read it, but every change to it is made here.
 import json { Json }
 import ./bees { Bee, BeeId, WaitingDays }
+import ./catalog { Catalog }
+import ./experiments { Design, Experiment, ExperimentId }
+import ./identity
 import ./marks { Mark }
 import ./paints { Paint, PaintId, Paintbox }
+import ./patterns { Pattern, PatternId }
+import ./visits { Sighting, Visit }
 
-pub type Refusal = mark_taken(BeeId) | out_of_stock | already_reissued(BeeId)
+pub type Refusal =
+  | mark_taken(BeeId)
+  | out_of_stock
+  | already_reissued(BeeId)
+  | design_in_use
+  | not_the_last_visit
 
 pub type Register {
   pub readonly waiting_days: WaitingDays,
   pub readonly paints: Paintbox,
+  pub readonly catalog: Catalog = Catalog(),
   pub readonly bees: List<Bee> = [],
+  pub readonly visits: List<Visit> = [],
 }
   claim every bee in @bees {
     bee.mark.is_from(@paints) and bee.marked_at <= bee.last_sign_at
+  }
+  claim every visit in @visits { visit.is_from(@paints, @catalog) }
+  // A visit starts the wait again for every bee that it could have been.
+  // allow(slow-guard): the inner loop is over one visit's few candidates.
+  claim every visit in @visits {
+    every id in visit.candidates { id < @bees.size and visit.at <= @bees[id].last_sign_at }
   }
   // There's no sign of a bee once her mark has gone to another.
   // allow(slow-guard): each bee is painted by hand, so there are only hundreds.
@@ -28,6 +46,12 @@ pub Register is Json
 pub fn Register.new() -> Register { Register { waiting_days: 60, paints: paints.starter_box() } }
 
 pub fn Register.bee_ids(self) -> List<BeeId> { List.filled_by(@bees.size, id => id) }
+
+pub fn Register.design(self, id: ExperimentId) -> read Design { @catalog.experiments[id].design }
+
+pub fn Register.has_begun(self, id: ExperimentId) -> Bool {
+  @visits.any(visit => visit.sighting.experiment == id)
+}
 
 pub fn Register.may_be_alive(self, id: BeeId, now: Moment) -> Bool {
   @bees[id].may_be_alive(@waiting_days, now)
@@ -67,6 +91,13 @@ pub fn Register.mark_bee(edit self, mark: Mark, name: Str, now: Moment) -> BeeId
     result == old @bees.size and @bees[result].mark == mark
   }
 
+  // No bee who was even possibly seen within the waiting period has her mark given away.
+  claim every visit in old @visits {
+    every id in visit.candidates {
+      if @bees[id].mark == mark and now <= visit.at + 24h * @waiting_days { fails }
+    }
+  }
+
   if @wearer(mark, now) is some(wearer) { fail Refusal.mark_taken(wearer) }
   if not mark.is_in_stock(@paints) { fail Refusal.out_of_stock }
   @bees.push(Bee { mark, marked_at: now, last_sign_at: now, name })
@@ -75,6 +106,50 @@ pub fn Register.mark_bee(edit self, mark: Mark, name: Str, now: Moment) -> BeeId
 
 pub fn Register.describe_bee(edit self, id: BeeId, name: Str, notes: Str) {
   @bees[id] = Bee { ..@bees[id], name, notes }
+}
+
+pub fn Register.log_visit(edit self, sighting: Sighting, now: Moment) -> Visit {
+  require sighting.is_from(@paints, @catalog)
+  claim @visits == old @visits + [result] and result.at == now and result.sighting == sighting
+
+  // Every living bee whose mark fits may now have seen both patterns.
+  claim every id, bee in old @bees {
+    if sighting.glimpse.fits(@paints, bee.mark)
+        and (old self).may_be_alive(id, now)
+        and (old self).heir(id) is none {
+      result.candidates.has(id)
+    }
+  }
+
+  claim if sighting.experiment is some(id) {
+    result.shown == [@design(id).first, @design(id).second]
+  } else {
+    result.shown.is_empty()
+  }
+
+  candidates = identity.candidates(self, sighting.glimpse, now)
+  shown: List<PatternId> = if sighting.experiment is some(id) { @design(id).shown() } else { [] }
+  visit = Visit { at: now, sighting, candidates, shown }
+  @bees = List.filled_by(@bees.size, id => if candidates.has(id) {
+    @bees[id].seen_at(now)
+  } else {
+    @bees[id]
+  })
+
+  @visits.push(visit)
+  visit
+}
+
+// Undoes a slip of the hand, so long as nothing has been logged since.
+pub fn Register.take_back(edit self, visit: Visit) {
+  claim if fails { identical(self, old self) } else { @visits + [visit] == old @visits }
+
+  if @visits.last() != visit { fail Refusal.not_the_last_visit }
+  @visits.pop()
+  @bees = List.filled_by(@bees.size, id => Bee {
+    ..@bees[id],
+    last_sign_at: visits.last_sign(@visits, id, @bees[id].marked_at),
+  })
 }
 
 // A longer wait is refused while it would bring back a bee whose mark has gone to another.
@@ -95,4 +170,13 @@ pub fn Register.set_waiting_days(edit self, days: WaitingDays, now: Moment) {
 
 pub fn Register.save_paint(edit self, id: PaintId, paint: Paint, lookalikes: [PaintId]) {
   @paints.save(id, paint, lookalikes)
+}
+
+pub fn Register.save_pattern(edit self, id: PatternId, pattern: Pattern) {
+  @catalog.save_pattern(id, pattern)
+}
+
+pub fn Register.save_experiment(edit self, id: ExperimentId, experiment: Experiment) {
+  if @has_begun(id) and experiment.design != @design(id) { fail Refusal.design_in_use }
+  @catalog.save_experiment(id, experiment)
 }

@@ -1,8 +1,35 @@
+import ./catalog { pattern }
+import ./glimpses { glimpse }
 import ./marks { mark }
 
 // The moment at which this many days have passed since the tests' first morning.
 pub fn day(number: Int) -> Moment {
   (Moment.checked_from_ms(1_800_000_000_000) else panic("that's in 2027")) + 24h * number
+}
+
+// Experiment 0 shows patterns 0 and 1, and experiment 1 shows 2 and 3. Experiment 2 shows 3 and 4,
+// and also rules out 0. Each takes two trials.
+pub fn three_experiments() -> Register {
+  var lab = Register()
+  for id, shape in [patterns.Shape.rings, :spokes, :checks, :dots, :rising] {
+    lab.save_pattern(id, pattern(shape.label, shape))
+  }
+
+  designs = [
+    Design { first: 0, second: 1, trials: 2 },
+    Design { first: 2, second: 3, trials: 2, has_control: true },
+    Design { first: 3, second: 4, trials: 2, also_unseen: [0] },
+  ]
+
+  for id, design in designs {
+    lab.save_experiment(id, Experiment { name: "Study {id}", design })
+  }
+
+  lab
+}
+
+pub fn seen(code: Str, at: ExperimentId? = none, chose: PatternId? = none) -> Sighting {
+  Sighting { glimpse: glimpse(code), experiment: at, choice: chose }
 }
 
 test "a mark is held to the last moment of the waiting period" {
@@ -43,4 +70,39 @@ test "a saved register is read back, unless it breaks the rules" {
   expect json.try_decode<Register>(saved) == lab
   expect json.try_decode<Register>(saved.replace(`"abdomen":4`, `"abdomen":5`)) is none
   expect json.try_decode<Register>(saved.replace(`"abdomen":4`, `"abdomen":9`)) is none
+}
+
+test "an ambiguous sighting starts the wait again for every candidate, and for no other bee" {
+  var lab = Register()
+  for code in ["RWB", "RGG", "PPP"] { _ = lab.mark_bee(mark(code), "", day(0)) }
+  expect lab.log_visit(seen("R"), day(50)).candidates == [0, 1]
+  expect lab.mark_bee(mark("RWB"), "", day(110)) fails :mark_taken(0)
+  expect lab.mark_bee(mark("RGG"), "", day(110)) fails :mark_taken(1)
+  expect lab.mark_bee(mark("PPP"), "", day(61)) == 3
+}
+
+test "a bee who turns up after her wait has her mark held again" {
+  var lab = Register()
+  _ = lab.mark_bee(mark("RWB"), "", day(0))
+  _ = lab.log_visit(seen("RWB"), day(100))
+  expect lab.mark_bee(mark("RWB"), "", day(101)) fails :mark_taken(0)
+}
+
+test "only the last visit can be taken back, which leaves no trace of it" {
+  var lab = three_experiments()
+  _ = lab.mark_bee(mark("RWB"), "", day(0))
+  first = lab.log_visit(seen("RWB"), day(1))
+  before = copy lab
+  second = lab.log_visit(seen("RWB", at: 0), day(2))
+  expect lab.take_back(first) fails :not_the_last_visit
+  lab.take_back(second)
+  expect lab == before
+}
+
+test "an experiment's design is fixed once a bee has visited it" {
+  var lab = three_experiments()
+  longer = Experiment { name: "Longer", design: Design { first: 0, second: 1, trials: 9 } }
+  _ = lab.log_visit(seen("RWB", at: 0), day(0))
+  expect lab.save_experiment(0, longer) fails :design_in_use
+  lab.save_experiment(1, longer)
 }

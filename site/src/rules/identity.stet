@@ -1,0 +1,23 @@
+// Narrows a half-seen mark down to the bees that it could be.
+import ./bees { BeeId }
+import ./glimpses { Glimpse }
+import ./register { Register }
+
+// Every bee who may be alive and whose mark fits. If there's none, a bee has outlived the waiting
+// period, so it's those who were presumed gone. A bee whose mark was reissued is never a candidate.
+pub fn candidates(lab: Register, glimpse: Glimpse, now: Moment) -> List<BeeId> {
+  claim every id in result {
+    id < lab.bees.size and glimpse.fits(lab.paints, lab.bees[id].mark) and lab.heir(id) is none
+  }
+
+  claim every id, bee in lab.bees {
+    if glimpse.fits(lab.paints, bee.mark) and lab.may_be_alive(id, now) and lab.heir(id) is none {
+      result.has(id)
+    }
+  }
+
+  fitting =
+    lab.bee_ids().filter(id => glimpse.fits(lab.paints, lab.bees[id].mark) and lab.heir(id) is none)
+  living = fitting.filter(id => lab.may_be_alive(id, now))
+  if living.is_empty() { fitting } else { living }
+}

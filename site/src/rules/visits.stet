@@ -1,0 +1,65 @@
+// One sighting of a marked bee, at the feeder or at an experiment.
+import json { Json }
+import ./bees { BeeId }
+import ./catalog { Catalog }
+import ./experiments { ExperimentId }
+import ./glimpses { Glimpse }
+import ./paints { Paintbox }
+import ./patterns { PatternId }
+
+// A visit's place in the log.
+pub type VisitId = Size
+
+// What the observer reports. With no experiment, she was at the plain feeder, and with no choice,
+// she didn't land.
+pub data Sighting { glimpse: Glimpse, experiment: ExperimentId? = none, choice: PatternId? = none }
+
+pub data Visit {
+  at: Moment,
+  sighting: Sighting,
+  // The bees that it could have been, and the patterns that were on display.
+  candidates: List<BeeId>,
+  shown: List<PatternId> = [],
+}
+
+pub Visit is Json
+
+pub fn Visit.may_have_shown(self, bee: BeeId, pattern: PatternId) -> Bool {
+  @candidates.has(bee) and @shown.has(pattern)
+}
+
+pub fn Visit.is_certain(self) -> Bool { @candidates.size == 1 }
+
+// The latest time at which the log has any sign of a bee.
+pub fn last_sign(log: [Visit], bee: BeeId, marked_at: Moment) -> Moment {
+  claim result >= marked_at
+  claim every visit in log {
+    if visit.candidates.has(bee) { visit.at <= result }
+  }
+
+  claim result == marked_at or any visit in log { visit.candidates.has(bee) and visit.at == result }
+
+  var last = marked_at
+  for visit in log {
+    if visit.candidates.has(bee) { last = max(last, visit.at) }
+  }
+
+  last
+}
+
+// Whether all that this names is in the lab's lists.
+pub fn Sighting.is_from(self, box: Paintbox, catalog: Catalog) -> Bool {
+  is_below(@glimpse.left, box.all.size)
+    and is_below(@glimpse.right, box.all.size)
+    and is_below(@glimpse.abdomen, box.all.size)
+    and is_below(@experiment, catalog.experiments.size)
+    and is_below(@choice, catalog.patterns.size)
+}
+
+pub fn Visit.is_from(self, box: Paintbox, catalog: Catalog) -> Bool {
+  @sighting.is_from(box, catalog) and @shown.all(id => id < catalog.patterns.size)
+}
+
+fn is_below(id: Size?, count: Size) -> Bool {
+  if id is some(known) { known < count } else { true }
+}
