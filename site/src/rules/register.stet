@@ -1,18 +1,22 @@
 // The lab's register. Other files can read it, but every change to it is made here.
 import json { Json }
-import ./bees { Bee, BeeId, WaitingDays }
+import ./bees { Bee, BeeId, Exclusion, WaitingDays }
 import ./catalog { Catalog }
-import ./experiments { Design, Experiment, ExperimentId }
+import ./eligibility { Bar }
+import ./experiments { Design, Experiment, ExperimentId, Group }
 import ./identity
 import ./marks { Mark }
 import ./paints { Paint, PaintId, Paintbox }
 import ./patterns { Pattern, PatternId }
-import ./visits { Sighting, Visit }
+import ./records
+import ./training { Enrollment }
+import ./visits { Sighting, Visit, VisitId }
 
 pub type Refusal =
   | mark_taken(BeeId)
   | out_of_stock
   | already_reissued(BeeId)
+  | barred(Bar)
   | design_in_use
   | not_the_last_visit
 
@@ -21,10 +25,14 @@ pub type Register {
   pub readonly paints: Paintbox,
   pub readonly catalog: Catalog = Catalog(),
   pub readonly bees: List<Bee> = [],
+  pub readonly enrollments: List<Enrollment> = [],
   pub readonly visits: List<Visit> = [],
 }
   claim every bee in @bees {
     bee.mark.is_from(@paints) and bee.marked_at <= bee.last_sign_at
+  }
+  claim every it in @enrollments {
+    it.bee < @bees.size and it.experiment < @catalog.experiments.size
   }
   claim every visit in @visits { visit.is_from(@paints, @catalog) }
   // A visit starts the wait again for every bee that it could have been.
@@ -40,6 +48,12 @@ pub type Register {
         or @bees[earlier].last_sign_at < @bees[later].marked_at
     }
   }
+  // Nothing that's on record is lost or rewritten, whatever else changes.
+  claim every method except [take_back] { records.are_kept(old self, self) }
+  // These are the only ways in, so their claims cover every mark, enrollment and visit.
+  claim every method except [mark_bee] { @bees.size == old @bees.size }
+  claim every method except [enroll] { @enrollments == old @enrollments }
+  claim every method except [log_visit, take_back, strike] { @visits == old @visits }
 
 pub Register is Json
 
@@ -50,7 +64,7 @@ pub fn Register.bee_ids(self) -> List<BeeId> { List.filled_by(@bees.size, id => 
 pub fn Register.design(self, id: ExperimentId) -> read Design { @catalog.experiments[id].design }
 
 pub fn Register.has_begun(self, id: ExperimentId) -> Bool {
-  @visits.any(visit => visit.sighting.experiment == id)
+  @enrollments.any(it => it.experiment == id) or @visits.any(it => it.sighting.experiment == id)
 }
 
 pub fn Register.may_be_alive(self, id: BeeId, now: Moment) -> Bool {
@@ -105,7 +119,48 @@ pub fn Register.mark_bee(edit self, mark: Mark, name: Str, now: Moment) -> BeeId
 }
 
 pub fn Register.describe_bee(edit self, id: BeeId, name: Str, notes: Str) {
-  @bees[id] = Bee { ..@bees[id], name, notes }
+  @bees[id].name = name
+  @bees[id].notes = notes
+}
+
+pub fn Register.exclude(edit self, id: BeeId, exclusion: Exclusion) {
+  claim @bees[id] == Bee { ..(old @bees)[id], exclusion }
+
+  @bees[id].exclusion = exclusion
+}
+
+pub fn Register.reinstate(edit self, id: BeeId) { @bees[id].exclusion = none }
+
+// Puts her in one of the smallest groups. `roll` is a random number, which settles a tie.
+pub fn Register.enroll(
+  edit self,
+  bee: BeeId,
+  experiment: ExperimentId,
+  now: Moment,
+  roll: Size,
+) -> Group {
+  require bee < @bees.size and experiment < @catalog.experiments.size
+  claim succeeds
+    == (eligibility.is_naive(old self, bee, experiment)
+      and eligibility.is_free(old self, bee, experiment, now))
+  claim if fails {
+    identical(self, old self)
+  } else {
+    @enrollments == old @enrollments + [Enrollment { bee, experiment, group: result, at: now }]
+  }
+
+  claim if succeeds {
+    @design(experiment).groups().has(result) and every other in @design(experiment).groups() {
+      training.group_size(old self, experiment, result)
+        <= training.group_size(old self, experiment, other)
+    }
+  }
+
+  if eligibility.bar(self, bee, experiment, now) is some(bar) { fail Refusal.barred(bar) }
+  smallest = training.smallest_groups(self, experiment)
+  group = smallest[roll % smallest.size]
+  @enrollments.push(Enrollment { bee, experiment, group, at: now })
+  group
 }
 
 pub fn Register.log_visit(edit self, sighting: Sighting, now: Moment) -> Visit {
@@ -127,9 +182,19 @@ pub fn Register.log_visit(edit self, sighting: Sighting, now: Moment) -> Visit {
     result.shown.is_empty()
   }
 
+  // It's a trial just when it can only have been one bee, making a choice in her own experiment.
+  claim result.is_trial
+    == (result.candidates.size == 1
+      and sighting.choice is some(choice)
+      and result.shown.has(choice)
+      and training.current(old self, result.candidates[0]) is some(joined)
+      and sighting.experiment == joined.experiment)
+
   candidates = identity.candidates(self, sighting.glimpse, now)
   shown: List<PatternId> = if sighting.experiment is some(id) { @design(id).shown() } else { [] }
-  visit = Visit { at: now, sighting, candidates, shown }
+  has_chosen = sighting.choice is some(choice) and shown.has(choice)
+  is_trial = has_chosen and training.trainee(self, candidates, sighting.experiment) is not none
+  visit = Visit { at: now, sighting, candidates, shown, is_trial }
   @bees = List.filled_by(@bees.size, id => if candidates.has(id) {
     @bees[id].seen_at(now)
   } else {
@@ -151,6 +216,8 @@ pub fn Register.take_back(edit self, visit: Visit) {
     last_sign_at: visits.last_sign(@visits, id, @bees[id].marked_at),
   })
 }
+
+pub fn Register.strike(edit self, id: VisitId) { @visits[id].is_struck = true }
 
 // A longer wait is refused while it would bring back a bee whose mark has gone to another.
 pub fn Register.set_waiting_days(edit self, days: WaitingDays, now: Moment) {

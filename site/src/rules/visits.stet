@@ -20,12 +20,18 @@ pub data Visit {
   // The bees that it could have been, and the patterns that were on display.
   candidates: List<BeeId>,
   shown: List<PatternId> = [],
-}
+  is_trial: Bool = false,
+  // A trial that's struck out isn't counted, but the bee has still seen the patterns.
+  is_struck: Bool = false,
+} where not is_trial or candidates.size == 1
 
 pub Visit is Json
 
-pub fn Visit.may_have_shown(self, bee: BeeId, pattern: PatternId) -> Bool {
-  @candidates.has(bee) and @shown.has(pattern)
+pub fn Visit.credits(self, bee: BeeId) -> Bool {
+  // An ambiguous sighting credits no bee with a trial.
+  claim if result { @candidates == [bee] }
+
+  @is_trial and not @is_struck and @candidates.has(bee)
 }
 
 pub fn Visit.is_certain(self) -> Bool { @candidates.size == 1 }

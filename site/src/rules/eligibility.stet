@@ -1,0 +1,76 @@
+// What a bee may have seen, and so which experiments she can still join.
+import ./bees { BeeId }
+import ./experiments { ExperimentId }
+import ./patterns { PatternId }
+import ./register { Register }
+import ./training
+
+// Why a bee can't join an experiment.
+pub type Bar =
+  | already_joined
+  | excluded
+  | closed
+  | saw(PatternId)
+  | may_have_seen(PatternId)
+  | presumed_gone
+  | busy_in(ExperimentId)
+
+// The reasons that last come before those that may pass.
+pub fn bar(lab: Register, bee: BeeId, experiment: ExperimentId, now: Moment) -> Bar? {
+  require bee < lab.bees.size and experiment < lab.catalog.experiments.size
+  claim (result is none) == (is_naive(lab, bee, experiment) and is_free(lab, bee, experiment, now))
+
+  if lab.enrollments.any(it => it.bee == bee and it.experiment == experiment) {
+    return :already_joined
+  }
+
+  if lab.bees[bee].exclusion is not none { return :excluded }
+  if not lab.catalog.experiments[experiment].is_open { return :closed }
+  if spoiler(lab, bee, experiment) is some(reason) { return reason }
+  if not lab.may_be_alive(bee, now) { return :presumed_gone }
+  training.current(lab, bee).map(joined => Bar.busy_in(joined.experiment))
+}
+
+// No visit that could have been hers showed a pattern that the experiment uses or rules out.
+pub spec fn is_naive(lab: Register, bee: BeeId, experiment: ExperimentId) -> Bool {
+  design = lab.catalog.experiments[experiment].design
+  every visit in lab.visits {
+    if visit.candidates.has(bee) {
+      every pattern in visit.shown {
+        pattern != design.first and pattern != design.second and not design.also_unseen.has(pattern)
+      }
+    }
+  }
+}
+
+pub spec fn is_free(lab: Register, bee: BeeId, experiment: ExperimentId, now: Moment) -> Bool {
+  lab.catalog.experiments[experiment].is_open
+    and lab.bees[bee].exclusion is none
+    and lab.may_be_alive(bee, now)
+    and training.current(lab, bee) is none
+    and (every it in lab.enrollments { it.bee != bee or it.experiment != experiment })
+}
+
+// A pattern that rules her out. One that she's known to have seen comes before one that's in doubt.
+fn spoiler(lab: Register, bee: BeeId, experiment: ExperimentId) -> Bar? {
+  claim (result is none) == is_naive(lab, bee, experiment)
+
+  design = lab.design(experiment)
+  var doubt: Bar? = none
+  for visit in lab.visits {
+    if not visit.candidates.has(bee) { continue }
+    pattern = visit.shown.first_where(it => design.rules_out(it)) else continue
+    if visit.is_certain() { return :saw(pattern) }
+    doubt = :may_have_seen(pattern)
+  }
+
+  doubt
+}
+
+pub fn eligible_bees(lab: Register, experiment: ExperimentId, now: Moment) -> List<BeeId> {
+  lab.bee_ids().filter(bee => bar(lab, bee, experiment, now) is none)
+}
+
+pub fn open_to(lab: Register, bee: BeeId, now: Moment) -> List<ExperimentId> {
+  lab.catalog.experiment_ids().filter(experiment => bar(lab, bee, experiment, now) is none)
+}

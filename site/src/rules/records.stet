@@ -1,0 +1,28 @@
+// What it means for a change to keep the register's records. Only the proofs use this.
+import ./register { Register }
+import ./visits { Visit }
+
+// Every bee keeps her place, her mark and her wait, and every enrollment and visit stays as it was
+// written, though a visit may be struck out.
+pub spec fn are_kept(was: Register, now: Register) -> Bool {
+  keeps_bees(was, now) and keeps_enrollments(was, now) and keeps_visits(was, now)
+}
+
+spec fn keeps_bees(was: Register, now: Register) -> Bool {
+  every id, bee in was.bees {
+    id < now.bees.size
+      and now.bees[id].mark == bee.mark
+      and now.bees[id].marked_at == bee.marked_at
+      and now.bees[id].last_sign_at >= bee.last_sign_at
+  }
+}
+
+spec fn keeps_enrollments(was: Register, now: Register) -> Bool {
+  every at, enrollment in was.enrollments { now.enrollments.get(at) == enrollment }
+}
+
+spec fn keeps_visits(was: Register, now: Register) -> Bool {
+  every id, visit in was.visits {
+    now.visits.get(id) == visit or now.visits.get(id) == Visit { ..visit, is_struck: true }
+  }
+}

@@ -1,0 +1,58 @@
+import ./bees { Exclusion }
+import ./marks { mark }
+import ./register { day, seen, three_experiments }
+import ./eligibility
+
+fn one_trainee() -> Register {
+  var lab = three_experiments()
+  for code in ["RWB", "RGG"] { _ = lab.mark_bee(mark(code), "", day(0)) }
+  _ = lab.enroll(0, 0, day(0), 0)
+  lab
+}
+
+test "a trial is a choice by a bee who's known, at her own experiment, until she has finished" {
+  var lab = one_trainee()
+  expect not lab.log_visit(seen("R", at: 0, chose: 0), day(1)).is_trial
+  expect not lab.log_visit(seen("RWB", at: 0), day(1)).is_trial
+  expect not lab.log_visit(seen("RWB", at: 1, chose: 2), day(1)).is_trial
+  expect not lab.log_visit(seen("RGG", at: 0, chose: 0), day(1)).is_trial
+  expect lab.log_visit(seen("RW", at: 0, chose: 0), day(1)).is_trial
+  expect lab.log_visit(seen("RWB", at: 0, chose: 1), day(1)).is_trial
+  expect not lab.log_visit(seen("RWB", at: 0, chose: 1), day(1)).is_trial
+  expect trials_done(lab, 0, 0) == 2 and trials_done(lab, 1, 0) == 0
+}
+
+test "a trial that's struck out stops counting, but she has still seen the patterns" {
+  var lab = one_trainee()
+  _ = lab.log_visit(seen("RWB", at: 0, chose: 0), day(1))
+  lab.strike(0)
+  expect trials_done(lab, 0, 0) == 0
+  expect eligibility.bar(lab, 0, 2, day(1)) == :saw(0)
+}
+
+test "an excluded bee keeps her trials and her mark, earns no more, and is still a candidate" {
+  var lab = one_trainee()
+  _ = lab.log_visit(seen("RWB", at: 0, chose: 0), day(1))
+  lab.exclude(0, Exclusion { at: day(1), reason: "Side bias", dropped_from: [0] })
+  expect not lab.log_visit(seen("RWB", at: 0, chose: 0), day(2)).is_trial
+  expect lab.log_visit(seen("R"), day(2)).candidates == [0, 1]
+  expect trials_done(lab, 0, 0) == 1 and lab.wearer(mark("RWB"), day(62)) == 0
+}
+
+test "the next newcomer takes a dropped bee's place, whatever the die says" {
+  var lab = one_trainee()
+  lab.exclude(0, Exclusion { at: day(1), reason: "Side bias", dropped_from: [0] })
+  expect smallest_groups(lab, 0) == [:a, :b]
+  expect lab.enroll(1, 0, day(1), 1) == :b
+  expect lab.enroll(lab.mark_bee(mark("PPP"), "", day(1)), 0, day(1), each(0, 1, 5)) == :a
+}
+
+test "three groups fill evenly, however the die falls" (rolls: [u8; 9]) {
+  var lab = three_experiments()
+  for paint, roll in rolls {
+    bee = lab.mark_bee(marks.Mark { left: paint, right: 0, abdomen: 0 }, "", day(0))
+    _ = lab.enroll(bee, 1, day(0), roll)
+  }
+
+  expect Group.all.map(group => group_size(lab, 1, group)) == [3, 3, 3]
+}
