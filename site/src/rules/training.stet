@@ -7,10 +7,6 @@ import ./register { Register }
 pub data Enrollment { bee: BeeId, experiment: ExperimentId, group: Group, at: Moment }
 pub Enrollment is Json
 
-pub fn enrollments_of(lab: Register, bee: BeeId) -> List<Enrollment> {
-  lab.enrollments.filter(it => it.bee == bee)
-}
-
 pub fn trials_done(lab: Register, bee: BeeId, experiment: ExperimentId) -> Size {
   lab.visits.count(visit => visit.credits(bee) and visit.sighting.experiment == experiment)
 }
