@@ -5,7 +5,7 @@
 :root {
   --font-heading: "Iowan Old Style", Charter, Georgia, "Liberation Serif", serif;
   --radius: 10px;
-  --paper: light-dark(#fdfaf3, #1a1713);
+  --background: light-dark(#fdfaf3, #1a1713);
   --honey: light-dark(#fbefd0, #33280f);
   --honey-edge: light-dark(#e3b04b, #8a6516);
   --group-a: light-dark(#b56600, #f0a92e);
@@ -14,11 +14,17 @@
   --right: light-dark(#2c8a4b, #5cc47e);
 }
 
-body { background: var(--paper) }
 h1 { font-size: 2rem }
-h2 { font-size: 1.3rem }
+h2 { font-family: var(--font-heading); font-size: 1.35rem }
 main.flow { max-width: 80rem }
 
+/* The cards and dialogs space their own contents, and have no rules between sections. */
+main section { margin-block: 0; padding-top: 0; border-top: 0 }
+main section.card { padding-top: 1.25rem; border-top: 1px solid var(--border) }
+:is(.card, dialog) :is(h2, h3, p, header, dl, ul) { margin-block: 0 }
+
+.shell > header { background: #2b2016 }
+.shell > header nav { margin-block: 0 auto }
 .brand { font-family: var(--font-heading); font-size: 1.1rem; line-height: 1.15 }
 .brand img { width: 2rem; height: 2rem }
 

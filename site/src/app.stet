@@ -5,10 +5,11 @@ import router
 import widgets/dialog
 import widgets/toasts
 import ./screens/bee_list
+import ./screens/bee_pane
 
 pub view Layout(children: view()) {
   <div class="shell side">
-    <header>
+    <header class="dark">
       <a class="brand" href="/"><img src="/icon.svg" alt=""/>"Marked Bee Register"</a>
       <nav>
         <a href="/bees" aria-current={current("bees")}><Icon name={icons.bug}/>"Bees"</a>

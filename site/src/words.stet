@@ -1,9 +1,13 @@
-// How the page names things, and says when they happened.
+// How the page puts the register into words.
 import locale
 import ./notebook
 import ./rules/bees { BeeId }
-import ./rules/experiments { ExperimentId }
+import ./rules/eligibility { Bar, Exposure }
+import ./rules/experiments { ExperimentId, Group }
+import ./rules/marks { Mark }
 import ./rules/patterns { PatternId }
+import ./rules/register { Refusal }
+import ./rules/results { Score }
 
 pub fn bee(id: BeeId) -> Text { notebook.lab.bees[id].title(id) }
 
@@ -14,4 +18,54 @@ pub fn experiment(id: ExperimentId) -> Text { notebook.lab.catalog.experiments[i
 // The page's clock ticks once a minute, so another tab's visit can seem to lie just ahead.
 pub fn ago(at: Moment) -> Text {
   if notebook.now - at < 1m { "just now" } else { locale.relative_time(at, notebook.now) }
+}
+
+pub fn mark(dots: Mark) -> Text {
+  paints = notebook.lab.paints.all
+  "{paints[dots.left].name} left, {paints[dots.right].name} right, {paints[dots.abdomen].name} abdomen"
+}
+
+pub fn reward(id: ExperimentId, group: Group) -> Text {
+  if group == :control { return "rewarded at both patterns" }
+  "rewarded at {pattern(notebook.lab.design(id).target(group))}"
+}
+
+pub fn score(tally: Score) -> Text {
+  percent = tally.percent() else return "no trials yet"
+  "{tally.correct} of {tally.trials} ({percent}%)"
+}
+
+pub fn exposure(seen: Exposure) -> Text {
+  if seen.certain == 0 {
+    return "possibly, on {seen.possible.with_noun("visit", "visits")}"
+  }
+
+  visits = seen.certain.with_noun("visit", "visits")
+  if seen.possible == 0 { visits } else { "{visits}, and possibly {seen.possible} more" }
+}
+
+pub fn bar(reason: Bar) -> Text {
+  match reason {
+    :already_joined => "She has already joined."
+    :excluded => "She's excluded."
+    :closed => "It's closed."
+    :saw(id) => "She has seen {pattern(id)}."
+    :may_have_seen(id) => "She may have seen {pattern(id)}."
+    :presumed_gone => "She hasn't been seen within the waiting period."
+    :busy_in(id) => "She has to finish {experiment(id)} first."
+  }
+}
+
+pub fn refusal(reason: Refusal) -> Text {
+  match reason {
+    :mark_taken(id) => {
+      until = notebook.lab.bees[id].wait_ends_at(notebook.lab.waiting_days)
+      "{bee(id)} has this mark and may still be alive. It's held until {locale.moment_date(until)}."
+    }
+    :out_of_stock => "One of these paints is out of stock."
+    :already_reissued(id) => "{bee(id)} would count as alive again, but her mark has gone to another bee. Choose a shorter period for now."
+    :barred(why) => "She can't join. {bar(why)}"
+    :design_in_use => "This experiment has begun, so its design can't change."
+    :not_the_last_visit => "Another visit has been logged since, so this one can't be undone."
+  }
 }

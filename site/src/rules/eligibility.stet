@@ -74,3 +74,17 @@ pub fn eligible_bees(lab: Register, experiment: ExperimentId, now: Moment) -> Li
 pub fn open_to(lab: Register, bee: BeeId, now: Moment) -> List<ExperimentId> {
   lab.catalog.experiment_ids().filter(experiment => bar(lab, bee, experiment, now) is none)
 }
+
+// How many visits that showed a pattern were hers for certain, and how many more may have been.
+pub data Exposure { pattern: PatternId, certain: Size, possible: Size }
+
+pub fn exposures(lab: Register, bee: BeeId) -> List<Exposure> {
+  hers = lab.visits.filter(visit => visit.candidates.has(bee))
+  lab.catalog.pattern_ids()
+    .map(pattern => Exposure {
+      pattern,
+      certain: hers.count(visit => visit.shown.has(pattern) and visit.is_certain()),
+      possible: hers.count(visit => visit.shown.has(pattern) and not visit.is_certain()),
+    })
+    .filter(it => it.certain + it.possible > 0)
+}

@@ -1,5 +1,6 @@
 // Every bee that the lab has marked.
 import fields
+import router
 import extra/data_table { DataTable }
 import ../app { Layout }
 import ../notebook
@@ -16,7 +17,7 @@ data Row is fields.Fields {
   title: Text,
   code: Text,
   standing: Text,
-  can_join: Int,
+  can_join: Text,
   last_sign_at: Moment,
 }
 
@@ -26,34 +27,72 @@ fn row_for(lab: Register, id: BeeId, now: Moment) -> Row {
     title: lab.bees[id].title(id),
     code: lab.bees[id].mark.code(lab.paints),
     standing: standing.of(lab, id, now).label,
-    can_join: eligibility.open_to(lab, id, now).size,
+    can_join: eligibility.open_to(lab, id, now)
+      .map(it => lab.catalog.experiments[it].name)
+      .join(", "),
     last_sign_at: lab.bees[id].last_sign_at,
   }
 }
 
-view BeeList() at "/bees" in Layout {
+view NoBeeOpen() at "/bees" in BeeList { <title>"Bees · Marked Bee Register"</title> }
+
+// The list stays in place beside whichever bee's pane is open.
+pub view BeeList(children: view()) in Layout {
+  live open_number = router.segments().get(1)?.to_int()
   live rows = notebook.lab.bee_ids().map(id => row_for(notebook.lab, id, notebook.now))
-  live columns = [
+  live has_pane = router.segments().size > 1
+  live columns = columns_for(@has_pane)
+  live table = data_table.table(@rows, row => "{row.id}", @columns, default_sort: "-last_sign_at")
+
+  <header class.beside-pane={@has_pane}>
+    <hgroup>
+      <h1>"Bees"</h1>
+      <p>{census(notebook.lab, notebook.now)}</p>
+    </hgroup>
+  </header>
+  <div class="bees" class.has-pane={@has_pane}>
+    <div class.beside-pane={@has_pane}>
+      <DataTable table={@table} label="Bees" empty="No bee has been marked yet.">
+        view cell(row, field) {
+          number = bees.number(row.id)
+          match field {
+            "title" => <a
+              class="row-link"
+              href="/bees/{number}"
+              aria-current={if @open_number == number { "page" }}
+            >
+              {row.title}
+            </a>
+            "code" => <MarkTag mark={notebook.lab.bees[row.id].mark}/>
+            "standing" => <StandingBadge
+              standing={standing.of(notebook.lab, row.id, notebook.now)}
+            />
+            "last_sign_at" => "{words.ago(row.last_sign_at)}"
+            else => "{@table.cell_text(row, field)}"
+          }
+        }
+      </DataTable>
+    </div>
+    children()
+  </div>
+}
+
+fn columns_for(has_pane: Bool) -> List<data_table.Column> {
+  var columns: List<data_table.Column> = [
     data_table.column("title", "Bee"),
     data_table.column("code", "Mark"),
     data_table.column("standing", "Standing", filter: true),
-    data_table.column("can_join", "Can join", searchable: false),
-    data_table.column("last_sign_at", "Last sign"),
   ]
-  live table = data_table.table(@rows, row => "{row.id}", @columns, default_sort: "-last_sign_at")
 
-  <title>"Bees · Marked Bee Register"</title>
-  <header>
-    <hgroup><h1>"Bees"</h1></hgroup>
-  </header>
-  <DataTable table={@table} label="Bees" empty="No bee has been marked yet.">
-    view cell(row, field) {
-      match field {
-        "code" => <MarkTag mark={notebook.lab.bees[row.id].mark}/>
-        "standing" => <StandingBadge standing={standing.of(notebook.lab, row.id, notebook.now)}/>
-        "last_sign_at" => "{words.ago(row.last_sign_at)}"
-        else => "{@table.cell_text(row, field)}"
-      }
-    }
-  </DataTable>
+  if not has_pane {
+    columns.push(data_table.column("can_join", "Can still join"))
+  }
+
+  columns.push(data_table.column("last_sign_at", "Last sign", hidden: has_pane))
+  columns
+}
+
+fn census(lab: Register, now: Moment) -> Text {
+  living = lab.bee_ids().count(id => lab.may_be_alive(id, now))
+  "{lab.bees.size} marked, of whom {living} may be alive"
 }

@@ -1,0 +1,36 @@
+// One bee's trials in one experiment.
+import ../rules/results { Progress }
+import ../words
+
+// A square for each trial, in order, which is filled if she chose her target.
+pub view TrialStrip(outcomes: [Bool], planned: Int) {
+  <span
+    class="strip"
+    role="img"
+    aria-label="{words.score(results.score(outcomes))}, out of {planned} planned"
+  >
+    for trial in 0..max(planned, outcomes.size) {
+      <i class.right={outcomes.get(trial) == true} class.wrong={outcomes.get(trial) == false}></i>
+    }
+  </span>
+}
+
+pub view StageBadge(progress: Progress) {
+  <span
+    class="badge"
+    class.primary={progress.stage == :training}
+    class.success={progress.stage == :finished}
+    class.warning={progress.stage == :missing}
+    class.danger={progress.stage == :dropped}
+  >
+    {progress.stage.label}
+  </span>
+}
+
+pub view StrayWarning(progress: Progress) {
+  if progress.stray_sight is some(pattern) and progress.stage != :dropped {
+    <small class="warning stray">
+      "She may have seen {words.pattern(pattern)} at another experiment since she joined."
+    </small>
+  }
+}

@@ -1,0 +1,25 @@
+import test_tabs { css }
+import ../app { days_ago, open_with, three_bees }
+import ../rules/marks { mark }
+import ../rules/register { seen }
+
+with test_tabs
+
+test "each bee is listed with her standing and what she can join, latest first" {
+  var lab = three_bees()
+  _ = lab.mark_bee(mark("GGG"), "", days_ago(70))
+  _ = lab.enroll(2, 0, days_ago(2), 0)
+  _ = lab.log_visit(seen("RGG", at: 0), days_ago(1))
+  tab = open_with(lab, "/bees")
+  expect tab.is_visible("4 marked, of whom 3 may be alive")
+  expect tab.texts(css("tbody tr")) == [
+    "Bee 2 Bea RGG Available Study 1 1 day ago",
+    "Bee 1 Ada RWB Available Study 0, Study 1, Study 2 2 days ago",
+    "Bee 3 Cleo PCY In training 2 days ago",
+    "Bee 4 GGG Presumed gone 2 months ago",
+  ]
+}
+
+test "an empty register says so" {
+  expect open_with(Register(), "/bees").is_visible("No bee has been marked yet.")
+}

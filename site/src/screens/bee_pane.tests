@@ -1,0 +1,61 @@
+import test_tabs { css }
+import ../app { days_ago, dots_in, open_with, three_bees }
+import ../rules/marks { mark }
+import ../rules/register { seen }
+
+with test_tabs
+
+test "her pane draws her mark, and says how long it's held" {
+  var lab = three_bees()
+  _ = lab.log_visit(seen("R"), days_ago(1))
+  tab = open_with(lab, "/bees")
+  tab.click("Bee 1 Ada")
+  expect dots_in(tab, ".portrait") == ["#e02b2bff", "#ffffffff", "#256bf0ff"]
+  expect tab.is_visible("Red left, White right, Blue abdomen")
+  expect tab.texts(css(".facts dd")) == ["Feb 27, 2027", "Feb 28, 2027", "Apr 29, 2027"]
+}
+
+test "her pane tells what she has seen from what she may have seen, and what each rules out" {
+  var lab = three_bees()
+  for sighting in [seen("RWB", at: 1), seen("RWB", at: 1), seen("R", at: 1), seen("R", at: 0)] {
+    _ = lab.log_visit(sighting, days_ago(1))
+  }
+
+  tab = open_with(lab, "/bees/1")
+  expect tab.texts(css(".openings small"))
+    == ["She may have seen Rings.", "She has seen Checks.", "She has seen Dots."]
+  expect tab.texts(css(".seen small")) == [
+    "possibly, on 1 visit",
+    "possibly, on 1 visit",
+    "2 visits, and possibly 1 more",
+    "2 visits, and possibly 1 more",
+  ]
+  expect tab.count(css(".openings button")) == 0
+  tab.visit("/bees/3")
+  expect tab.count(css(".openings button")) == 3
+}
+
+test "enrolling asks first, and puts her in the smaller group" {
+  var lab = three_bees()
+  _ = lab.enroll(1, 0, days_ago(1), 0)
+  tab = open_with(lab, "/bees/1")
+  tab.click("Enroll in Study 0")
+  tab.click("Cancel")
+  tab.click("Enroll in Study 0")
+  tab.click("Enroll her")
+  expect tab.is_visible("Bee 1 Ada is in Group B, rewarded at Spokes.")
+  tab.reload()
+  expect tab.texts(css(".study small")) == ["Group B, rewarded at Spokes · no trials yet"]
+  expect tab.texts(css(".openings small"))[1] == "She has to finish Study 0 first."
+}
+
+test "a bee whose mark was reissued points to its new wearer" {
+  var lab = three_bees()
+  for days in [100, 5] { _ = lab.mark_bee(mark("GGG"), "", days_ago(days)) }
+  expect open_with(lab, "/bees/4").texts(css(".facts div"))[2] == "Mark reissued to Bee 5"
+}
+
+test "an address with no bee says so" {
+  number = each(0, 4)
+  expect open_with(three_bees(), "/bees/{number}").is_visible("The register has no bee {number}.")
+}
