@@ -37,3 +37,6 @@ main section.card { padding-top: 1.25rem; border-top: 1px solid var(--border) }
 }
 
 .code { font-family: ui-monospace, "DejaVu Sans Mono", monospace; letter-spacing: 0.08em }
+
+.form-dialog { width: min(41rem, 100vw - 2rem); max-width: none }
+.form-dialog form { max-width: none }

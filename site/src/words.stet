@@ -11,6 +11,11 @@ import ./rules/results { Score }
 
 pub fn bee(id: BeeId) -> Text { notebook.lab.bees[id].title(id) }
 
+// Names up to three bees as alternatives, and counts any more than that.
+pub fn some_bees(ids: [BeeId]) -> Text {
+  if ids.size > 3 { "{ids.size} bees" } else { locale.list(ids.map(bee), list_type: :disjunction) }
+}
+
 pub fn pattern(id: PatternId) -> Text { notebook.lab.catalog.patterns[id].name }
 
 pub fn experiment(id: ExperimentId) -> Text { notebook.lab.catalog.experiments[id].name }

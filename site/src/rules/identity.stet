@@ -1,6 +1,7 @@
 // Narrows a half-seen mark down to the bees that it could be.
 import ./bees { BeeId }
 import ./glimpses { Glimpse }
+import ./marks { Mark }
 import ./register { Register }
 
 // Every bee who may be alive and whose mark fits. If there's none, a bee has outlived the waiting
@@ -20,4 +21,11 @@ pub fn candidates(lab: Register, glimpse: Glimpse, now: Moment) -> List<BeeId> {
     lab.bee_ids().filter(id => glimpse.fits(lab.paints, lab.bees[id].mark) and lab.heir(id) is none)
   living = fitting.filter(id => lab.may_be_alive(id, now))
   if living.is_empty() { fitting } else { living }
+}
+
+// The living bees whose marks are closest to this one, and the gap to them.
+pub fn nearest(lab: Register, mark: Mark, now: Moment) -> (Int, List<BeeId>) {
+  living = lab.bee_ids().filter(id => lab.may_be_alive(id, now))
+  gap = marks.clearance(lab.paints, mark, living.map(id => lab.bees[id].mark))
+  (gap, living.filter(id => marks.gap(lab.paints, mark, lab.bees[id].mark) == gap))
 }

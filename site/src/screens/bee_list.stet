@@ -11,6 +11,7 @@ import ../rules/eligibility
 import ../rules/register { Register }
 import ../rules/standing { Standing }
 import ../words
+import ./marking { MarkButton }
 
 data Row is fields.Fields {
   id: BeeId,
@@ -49,6 +50,7 @@ pub view BeeList(children: view()) in Layout {
       <h1>"Bees"</h1>
       <p>{census(notebook.lab, notebook.now)}</p>
     </hgroup>
+    <MarkButton/>
   </header>
   <div class="bees" class.has-pane={@has_pane}>
     <div class.beside-pane={@has_pane}>

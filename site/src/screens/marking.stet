@@ -1,0 +1,114 @@
+// Issues a mark to a newcomer.
+import icons { Icon }
+import router
+import ../notebook
+import ../parts/form_dialog { FormDialog }
+import ../parts/mark_art { BeePortrait }
+import ../parts/paint_picker { PaintPicker }
+import ../rules/bees { BeeId }
+import ../rules/glimpses { Glimpse }
+import ../rules/identity
+import ../rules/marks { Mark }
+import ../words
+
+pub view MarkButton() {
+  var is_open = false
+
+  <button class="primary" on.click={@is_open = true}>
+    <Icon name={icons.paintbrush}/>"Mark a newcomer"
+  </button>
+  if @is_open { <MarkDialog on.close={@is_open = false}/> }
+}
+
+view MarkDialog(on.close) {
+  var mark = notebook.lab.suggest_mark(notebook.now, [])
+  var declined = List<Mark>()
+  var name = ""
+  var problem: Text? = none
+
+  live is_free = @mark is some(chosen) and notebook.lab.wearer(chosen, notebook.now) is none
+
+  fn choose(choice: Mark?) { (@mark, @problem) = (choice, none) }
+
+  // Once every free mark has been declined, the suggestions start over.
+  fn suggest_another() {
+    if @mark is some(shown) { @declined.push(shown) }
+    if notebook.lab.suggest_mark(notebook.now, @declined) is some(next) { return choose(next) }
+    @declined = []
+    choose(notebook.lab.suggest_mark(notebook.now, []))
+  }
+
+  fn issue() {
+    (chosen, typed) = (@mark else return, "{@name.trim()}")
+    id = notebook.change((edit lab, now) => lab.mark_bee(chosen, typed, now)) catch refusal {
+      @problem = words.refusal(refusal)
+      return
+    }
+
+    on.close()
+    router.push("/bees/{bees.number(id)}")
+  }
+
+  <FormDialog
+    title="Mark a newcomer"
+    accept="Issue this mark"
+    problem={@problem}
+    is_ready={@is_free}
+    on.submit={issue()}
+    on.close={on.close()}
+  >
+    if @mark is some(chosen) {
+      <div class="marking">
+        <div class="picture">
+          <BeePortrait glimpse={glimpses.of(chosen)}/>
+          <strong class="code">{chosen.code(notebook.lab.paints)}</strong>
+          <button type="button" class="small" on.click={suggest_another()}>
+            "Suggest another"
+          </button>
+        </div>
+        <div class="stack">
+          <PaintPicker
+            glimpse={glimpses.of(chosen)}
+            purpose={:painting}
+            on.pick={choose(value.whole_mark())}
+          />
+        </div>
+      </div>
+      <Assessment mark={chosen}/>
+      <label>"Name, if she has one" <input autocomplete="off" autofocus value={edit @name}/></label>
+    } else {
+      <p class="alert warning">
+        "No mark is free in the paints that are in stock. Add a paint, or wait for a mark's waiting period to end."
+      </p>
+    }
+  </FormDialog>
+}
+
+view Assessment(mark: Mark) {
+  live nearest = identity.nearest(notebook.lab, mark, notebook.now)
+
+  <div class="assessment" role="status">
+    if notebook.lab.wearer(mark, notebook.now) is some(wearer) {
+      <p class="alert danger">{words.refusal(:mark_taken(wearer))}</p>
+    } else {
+      (gap, rivals) = @nearest
+      <p class="alert" class.success={gap >= 2} class.warning={gap < 2}>{advice(gap, rivals)}</p>
+      if notebook.lab.bees.find_last_where(bee => bee.mark == mark) is some(previous) {
+        <p class="alert">"{words.bee(previous)} wore this mark, and her waiting period is over."</p>
+      }
+    }
+  </div>
+}
+
+fn advice(gap: Int, rivals: [BeeId]) -> Text {
+  if rivals.is_empty() {
+    return "No other bee may be alive, so this mark can't be confused."
+  }
+
+  match gap {
+    0 => "Easy to confuse. In poor light or with the sides mixed up, she could pass for {words.some_bees(rivals)}."
+    1 => "Only one dot clearly tells her from {words.some_bees(rivals)}."
+    2 => "Hard to confuse. Any two of her dots tell her from every living bee."
+    else => "Very hard to confuse. All three dots differ from every living bee's."
+  }
+}

@@ -1,0 +1,75 @@
+import test_tabs { BrowserTab, css, open_tab, wait }
+import ../app { days_ago, dots_in, open_with, three_bees }
+import ../rules/paints { Paint }
+import ../rules/register { Register }
+
+with test_tabs
+
+fn paint(tab: BrowserTab, left: Str, right: Str, abdomen: Str) {
+  tab.click("Left thorax: {left}")
+  tab.click("Right thorax: {right}")
+  tab.click("Abdomen: {abdomen}")
+}
+
+fn open_dialog(lab: Register) -> BrowserTab {
+  tab = open_with(lab, "/bees")
+  tab.click("Mark a newcomer")
+  tab
+}
+
+test "the suggested mark is issued, and her pane opens" {
+  tab = open_dialog(three_bees())
+  expect tab.texts(css("dialog .code")) == ["BBR"]
+  expect tab.is_visible("Very hard to confuse. All three dots differ from every living bee's.")
+  tab.click("Suggest another")
+  expect dots_in(tab, "dialog .portrait") == ["#256bf0ff", "#256bf0ff", "#ff8a1fff"]
+  tab.type("Name, if she has one", " Dot ")
+  tab.click("Issue this mark")
+  expect tab.address() == "/bees/4" and tab.count(css("dialog")) == 0
+  expect tab.texts(css(".pane h2")) == ["Bee 4 Dot"]
+  expect tab.is_visible("Blue left, Blue right, Orange abdomen")
+}
+
+test "a mark that's chosen by hand comes with a warning if it's close to another" {
+  tab = open_dialog(three_bees())
+  paint(tab, "Yellow", "Orange", "Blue")
+  expect tab.has_text(css(".assessment"), "she could pass for Bee 1 Ada.")
+  paint(tab, "Red", "White", "Green")
+  expect tab.is_visible("Only one dot clearly tells her from Bee 1 Ada or Bee 2 Bea.")
+  paint(tab, "Red", "Pink", "Pink")
+  expect tab.has_text(css(".assessment"), "Any two of her dots")
+}
+
+test "a living bee's mark can't be issued, and one whose wait is over can" {
+  var lab = three_bees()
+  _ = lab.mark_bee(Mark { left: 4, right: 4, abdomen: 4 }, "Eve", days_ago(61))
+  tab = open_dialog(lab)
+  paint(tab, "Red", "White", "Blue")
+  expect tab.is_disabled("Issue this mark")
+  expect tab.is_visible(
+    "Bee 1 Ada has this mark and may still be alive. It's held until Apr 28, 2027."
+  )
+  paint(tab, "Green", "Green", "Green")
+  expect tab.is_visible("Bee 4 Eve wore this mark, and her waiting period is over.")
+  tab.click("Issue this mark")
+  expect tab.address() == "/bees/5"
+}
+
+test "two tabs that are offered the same mark can't both issue it" {
+  first = open_dialog(three_bees())
+  second = open_tab("/bees")
+  second.click("Mark a newcomer")
+  first.click("Issue this mark")
+  expect second.has_text(css(".assessment"), "Bee 4 has this mark")
+  expect second.is_disabled("Issue this mark")
+}
+
+test "with no paint in stock, the dialog says what to do" {
+  var lab = Register()
+  for id in lab.paints.ids() {
+    lab.save_paint(id, Paint { ..lab.paints.all[id], is_in_stock: false }, [])
+  }
+
+  tab = open_dialog(lab)
+  expect tab.has_text(css("dialog"), "No mark is free") and tab.is_disabled("Issue this mark")
+}
