@@ -7,12 +7,14 @@ import widgets/toasts
 import widgets/tooltips
 import ./screens/bee_list
 import ./screens/bee_pane
+import ./screens/bench
 
 pub view Layout(children: view()) {
   <div class="shell side">
     <header class="dark">
       <a class="brand" href="/"><img src="/icon.svg" alt=""/>"Marked Bee Register"</a>
       <nav>
+        <a href="/" aria-current={current("")}><Icon name={icons.eye}/>"Bench"</a>
         <a href="/bees" aria-current={current("bees")}><Icon name={icons.bug}/>"Bees"</a>
       </nav>
     </header>

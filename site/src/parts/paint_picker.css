@@ -1,5 +1,5 @@
 .spot { display: grid; gap: 0.4rem }
-.choices { display: flex; flex-wrap: wrap; gap: 0.4rem }
+.choices { --swatch-size: 100%; display: grid; grid-template-columns: repeat(10, minmax(0, 2.4rem)); gap: 0.35rem }
 .choice { position: relative }
 input { position: absolute; inset: 0; width: 100%; height: 100%; margin: 0; opacity: 0; cursor: pointer }
 
@@ -8,7 +8,7 @@ input { position: absolute; inset: 0; width: 100%; height: 100%; margin: 0; opac
   flex: none;
   place-items: center;
   width: var(--swatch-size, 2.15rem);
-  height: var(--swatch-size, 2.15rem);
+  aspect-ratio: 1;
   border-radius: 50%;
   box-shadow: inset 0 0 0 1px #0003;
   color: #000;

@@ -1,7 +1,7 @@
 // Narrows a half-seen mark down to the bees that it could be.
 import ./bees { BeeId }
 import ./glimpses { Glimpse }
-import ./marks { Mark }
+import ./marks { Mark, Spot }
 import ./register { Register }
 
 // Every bee who may be alive and whose mark fits. If there's none, a bee has outlived the waiting
@@ -28,4 +28,15 @@ pub fn nearest(lab: Register, mark: Mark, now: Moment) -> (Int, List<BeeId>) {
   living = lab.bee_ids().filter(id => lab.may_be_alive(id, now))
   gap = marks.clearance(lab.paints, mark, living.map(id => lab.bees[id].mark))
   (gap, living.filter(id => marks.gap(lab.paints, mark, lab.bees[id].mark) == gap))
+}
+
+// The unseen dot that varies most among the candidates, if any would help to tell them apart.
+pub fn most_telling(lab: Register, glimpse: Glimpse, found: [BeeId]) -> Spot? {
+  unseen = Spot.all.filter(spot => glimpse.dots()[Int(spot)] is none)
+  best = try unseen.max_by(spot => variety(lab, found, spot))
+  if variety(lab, found, best) > 1 { best } else { none }
+}
+
+fn variety(lab: Register, found: [BeeId], spot: Spot) -> Size {
+  Set.of(found.map(id => lab.bees[id].mark.dots()[Int(spot)])).size
 }

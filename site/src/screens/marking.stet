@@ -75,7 +75,7 @@ view MarkDialog(on.close) {
         </div>
       </div>
       <Assessment mark={chosen}/>
-      <label>"Name, if she has one" <input autocomplete="off" autofocus value={edit @name}/></label>
+      <label>"Name, if she has one" <input autocomplete="off" value={edit @name}/></label>
     } else {
       <p class="alert warning">
         "No mark is free in the paints that are in stock. Add a paint, or wait for a mark's waiting period to end."

@@ -1,0 +1,51 @@
+import test_tabs { BrowserTab, css }
+import ../app { days_ago, dots_in, open_with, three_bees }
+import ../rules/marks { mark }
+import ../rules/register { Register }
+
+with test_tabs
+
+fn verdict(tab: BrowserTab) -> List<Text> { tab.texts(css(".candidates hgroup > *")) }
+
+test "each dot narrows the candidates, and the page says where to look next" {
+  var lab = three_bees()
+  _ = lab.mark_bee(mark("RWP"), "Dot", days_ago(1))
+  _ = lab.mark_bee(mark("RWC"), "Eve", days_ago(1))
+  tab = open_with(lab, "/")
+  expect verdict(tab)[0] == "5 bees could fit"
+  tab.click("Left thorax: Red")
+  expect verdict(tab) == ["4 bees could fit", "Look at her abdomen next."]
+  expect tab.texts(css(".candidates .name")) == ["Bee 1 Ada", "Bee 2 Bea", "Bee 4 Dot", "Bee 5 Eve"]
+  tab.click("Abdomen: Green")
+  expect verdict(tab) == ["It's Bee 2 Bea", "No other living bee fits."]
+  expect tab.value("Code") == "R?G"
+    and dots_in(tab, ".portrait") == ["#e02b2bff", "unseen", "#1fb25aff"]
+  tab.click("Left thorax: not seen")
+  expect tab.value("Code") == "??G"
+}
+
+test "a misread mark finds its bee once the doubts are allowed for" {
+  tab = open_with(three_bees(), "/")
+  tab.type("Code", "yrb")
+  expect tab.is_checked("Left thorax: Yellow") and verdict(tab)[0] == "No bee has such a mark"
+  tab.click("Poor light: allow look-alike paints")
+  expect verdict(tab)[0] == "No bee has such a mark"
+  tab.click("Left and right may be swapped")
+  expect verdict(tab)[0] == "It's Bee 1 Ada"
+}
+
+test "picking a bee out fills in her mark, and a code with a mistake finds nobody" {
+  tab = open_with(three_bees(), "/")
+  tab.click("It's Bee 3 Cleo")
+  expect tab.value("Code") == "PCY"
+  tab.type("Code", "PXY")
+  expect tab.has_text(css("main"), "A code is up to three paint letters")
+    and verdict(tab).is_empty()
+  tab.click("Clear")
+  expect verdict(tab)[0] == "3 bees could fit"
+}
+
+test "an empty register says how to begin" {
+  expect verdict(open_with(Register(), "/"))
+    == ["No bee has been marked yet", "Mark a newcomer to begin."]
+}
