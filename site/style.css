@@ -21,7 +21,7 @@ main.flow { max-width: 80rem }
 /* The cards and dialogs space their own contents, and have no rules between sections. */
 main section { margin-block: 0; padding-top: 0; border-top: 0 }
 main section.card { padding-top: 1.25rem; border-top: 1px solid var(--border) }
-:is(.card, dialog) :is(h2, h3, p, header, dl, ul) { margin-block: 0 }
+.card > *, :is(.card, dialog) :is(h2, h3, p, header, dl, ul) { margin-block: 0 }
 
 .shell > header { background: #2b2016 }
 .shell > header nav { margin-block: 0 auto }
@@ -35,6 +35,8 @@ main section.card { padding-top: 1.25rem; border-top: 1px solid var(--border) }
   letter-spacing: 0.06em;
   text-transform: uppercase;
 }
+
+.badge.primary { background: light-dark(#fbe3ab, #4a3508); color: light-dark(#6b4200, #f6cd76) }
 
 .code { font-family: ui-monospace, "DejaVu Sans Mono", monospace; letter-spacing: 0.08em }
 

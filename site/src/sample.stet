@@ -67,7 +67,6 @@ fn Season.play(edit self) {
   @train([banksia, @mark("RCY", "Lilly")], flowers, trials: 13, ceiling: 0.9)
   @see("?PG", none)
   @see("C??", flowers)
-  @see("GRP", none)
 }
 
 fn Season.add_patterns(edit self) {

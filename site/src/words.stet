@@ -8,12 +8,32 @@ import ./rules/marks { Mark }
 import ./rules/patterns { PatternId }
 import ./rules/register { Refusal }
 import ./rules/results { Score }
+import ./rules/visits { Visit }
 
 pub fn bee(id: BeeId) -> Text { notebook.lab.bees[id].title(id) }
 
 // Names up to three bees as alternatives, and counts any more than that.
 pub fn some_bees(ids: [BeeId]) -> Text {
   if ids.size > 3 { "{ids.size} bees" } else { locale.list(ids.map(bee), list_type: :disjunction) }
+}
+
+pub fn all_bees(ids: [BeeId]) -> Text {
+  if ids.size > 3 { "{ids.size} bees" } else { locale.list(ids.map(bee)) }
+}
+
+pub fn visitor(visit: Visit) -> Text {
+  if visit.candidates.is_empty() { return "An unknown bee" }
+  if visit.candidates.size > 3 {
+    "One of {some_bees(visit.candidates)}"
+  } else {
+    some_bees(visit.candidates)
+  }
+}
+
+pub fn deed(visit: Visit) -> Text {
+  id = visit.sighting.experiment else return "At the feeder"
+  choice = visit.sighting.choice else return "Didn't land at {experiment(id)}"
+  "Chose {pattern(choice)} at {experiment(id)}"
 }
 
 pub fn pattern(id: PatternId) -> Text { notebook.lab.catalog.patterns[id].name }

@@ -1,4 +1,4 @@
 .strip { display: flex; flex-wrap: wrap; gap: 2px }
-i { width: 0.55rem; height: 0.9rem; border-radius: 2px; background: var(--border); opacity: 0.6 }
-i.right { background: var(--right); opacity: 1 }
-i.wrong { background: none; box-shadow: inset 0 0 0 1.5px var(--destructive); opacity: 1 }
+i { width: var(--trial-size, 0.55rem); aspect-ratio: 0.62; border-radius: 2px; background: color-mix(in srgb, var(--foreground) 11%, transparent) }
+i.right { background: var(--right) }
+i.wrong { background: none; box-shadow: inset 0 0 0 1.5px var(--destructive) }

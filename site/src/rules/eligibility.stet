@@ -88,3 +88,8 @@ pub fn exposures(lab: Register, bee: BeeId) -> List<Exposure> {
     })
     .filter(it => it.certain + it.possible > 0)
 }
+
+// Whether seeing these patterns would bar her from an experiment that she could join now.
+pub fn would_lose_out(lab: Register, bee: BeeId, shown: [PatternId], now: Moment) -> Bool {
+  open_to(lab, bee, now).any(id => shown.any(pattern => lab.design(id).rules_out(pattern)))
+}

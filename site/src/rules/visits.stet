@@ -36,6 +36,25 @@ pub fn Visit.credits(self, bee: BeeId) -> Bool {
 
 pub fn Visit.is_certain(self) -> Bool { @candidates.size == 1 }
 
+pub table Effect    | label: Str {
+  trial             | "Trial"
+  struck            | "Struck out"
+  exposure          | "Exposure"
+  possible_exposure | "Possible exposure"
+  sign_of_life      | "Sign of life"
+  unmatched         | "No match"
+}
+
+pub fn Visit.effect(self) -> Effect {
+  if @is_trial {
+    return if @is_struck { :struck } else { :trial }
+  }
+
+  if @candidates.is_empty() { return :unmatched }
+  if @shown.is_empty() { return :sign_of_life }
+  if @is_certain() { :exposure } else { :possible_exposure }
+}
+
 // The latest time at which the log has any sign of a bee.
 pub fn last_sign(log: [Visit], bee: BeeId, marked_at: Moment) -> Moment {
   claim result >= marked_at

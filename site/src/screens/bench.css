@@ -4,6 +4,7 @@
 .picture :global(.portrait) { max-width: 14.5rem }
 .code-row { position: absolute; inset: auto 0.6rem 0.6rem; display: flex; align-items: center; justify-content: space-between }
 .code-row input { width: 5rem; font-size: 1.15rem; text-align: center; text-transform: uppercase }
+.latest { display: grid; gap: 0.25rem }
 .doubts { display: grid; gap: 0.4rem }
 
 @media (max-width: 68rem) {

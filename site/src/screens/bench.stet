@@ -1,16 +1,33 @@
 // The screen that's open during a session: say what you saw, find out who she is, and log it.
+import widgets/dialog
+import widgets/toasts
 import ../app { Layout }
 import ../notebook
 import ../parts/mark_art { BeePortrait }
 import ../parts/paint_picker { PaintPicker }
+import ../parts/visit_list { VisitList }
+import ../rules/experiments { ExperimentId }
 import ../rules/glimpses { Glimpse }
+import ../rules/patterns { PatternId }
+import ../rules/visits { Sighting, Visit, VisitId }
+import ../words
 import ./candidates { Candidates }
+import ./logging { LogCard }
 import ./marking { MarkButton }
 
 view Bench() at "/" in Layout {
   var code = ""
   var is_color_unsure = false
   var is_side_unsure = false
+  var picked_station = last_station()
+  var just_logged: Visit? = none
+
+  // Another tab may have opened a register that has no such experiment.
+  live station = if @picked_station is some(id) and id < notebook.lab.catalog.experiments.size {
+    some(id)
+  } else {
+    none
+  }
 
   // It's none while the code has a mistake in it.
   live glimpse = glimpses.from_code(notebook.lab.paints, @code).map(dots => Glimpse {
@@ -23,6 +40,22 @@ view Bench() at "/" in Layout {
 
   // The light stays as it is from one bee to the next.
   fn clear() { (@code, @is_side_unsure) = ("", false) }
+
+  action log(choice: PatternId?) {
+    skip if running
+
+    sighting = Sighting { glimpse: @glimpse else return, experiment: @station, choice }
+    if sighting.glimpse.dots_seen() == 0 and not await confirm_unread() { return }
+    @just_logged = notebook.change((edit lab, now) => lab.log_visit(sighting, now))
+    clear()
+  }
+
+  fn log_by_key(event: KeyEvent) {
+    shown: List<PatternId> = if @station is some(id) { notebook.lab.design(id).shown() } else { [] }
+    number = event.key.to_int() else return
+    event.prevent_default()
+    if number == 0 { log(none) } else if shown.get(number - 1) is some(choice) { log(choice) }
+  }
 
   <title>"Marked Bee Register"</title>
   <header>
@@ -45,6 +78,7 @@ view Bench() at "/" in Layout {
             spellcheck="false"
             aria-invalid={@glimpse is none}
             value={edit @code}
+            on.keydown={log_by_key(event)}
           />
           <button class="ghost small" disabled={@code.is_empty()} on.click={clear()}>
             "Clear"
@@ -68,11 +102,59 @@ view Bench() at "/" in Layout {
     <div class="stack">
       if @glimpse is some(glimpse) {
         <Candidates glimpse={glimpse} on.read={show(value)}/>
+        <LogCard
+          glimpse={glimpse}
+          station={@station}
+          on.move={@picked_station = value}
+          on.log={log(value)}
+        />
       } else {
         <p class="alert danger" role="alert">
           "A code is up to three paint letters, with ? for a dot that you didn't see, as in R?B."
         </p>
       }
+      <LatestVisits undoable={@just_logged} on.undo={@just_logged = none}/>
     </div>
   </div>
+}
+
+// A session usually goes on where the last visit was.
+fn last_station() -> ExperimentId? {
+  id = try notebook.lab.visits.last()?.sighting.experiment
+  if notebook.lab.catalog.experiments[id].is_open { id } else { none }
+}
+
+// This also catches a button that's pressed twice, since the first press clears the dots.
+fn confirm_unread() -> Bool {
+  await dialog.confirm(
+    "Log a marked bee without any of her dots?",
+    detail: "Every bee who could fit will count as having possibly made this visit.",
+    accept: "Log it anyway",
+  )
+}
+
+view LatestVisits(undoable: Visit?, on.undo) {
+  live count = notebook.lab.visits.size
+  live ids = List.filled_by(min(@count, 4), back => VisitId(@count - 1 - back)).reversed()
+
+  fn undo(visit: Visit) {
+    on.undo()
+    notebook.change((edit lab, _) => lab.take_back(visit)) catch refusal {
+      toasts.show(words.refusal(refusal), kind: :error)
+    }
+  }
+
+  <section class="card latest" aria-label="Latest visits" tabindex="-1">
+    <h3 class="eyebrow">"Latest visits"</h3>
+    if @ids.is_empty() { <p class="muted">"None has been logged yet."</p> }
+    <div aria-live="polite">
+      <VisitList ids={@ids}>
+        view buttons(id) {
+          if id == @count - 1 and undoable is some(visit) and notebook.lab.visits[id] == visit {
+            <button class="small" on.click={undo(copy visit)}>"Undo"</button>
+          }
+        }
+      </VisitList>
+    </div>
+  </section>
 }

@@ -1,7 +1,7 @@
 hgroup { margin: 0 }
 
 /* The height is fixed, so that the buttons below don't move while the list narrows. */
-.candidates { display: grid; grid-template-rows: auto minmax(0, 1fr); gap: 0.75rem; height: 19.5rem }
+.candidates { display: grid; grid-template-rows: auto minmax(0, 1fr); gap: 0.75rem; height: 18.5rem }
 
 ul { display: grid; grid-template-columns: repeat(auto-fill, minmax(8.2rem, 1fr)); align-content: start; gap: 0.35rem; padding: 0; overflow-y: auto; list-style: none }
 li { margin: 0 }
@@ -11,6 +11,6 @@ li :global(.mark-tag) { display: contents }
 li :global(.mark-tag svg) { grid-row: span 2 }
 .name { overflow: hidden; color: var(--muted-foreground); font-size: 0.72rem; text-overflow: ellipsis; white-space: nowrap }
 
-.identified { display: grid; align-content: start; gap: 0.75rem; padding: 1rem; overflow-y: auto; border-radius: var(--radius); background: var(--honey) }
+.identified { --card-size: 2.6rem; --trial-size: 0.8rem; display: grid; align-content: start; gap: 0.75rem; padding: 1rem; overflow-y: auto; border-radius: var(--radius); background: var(--honey) }
 .identified :global(.mark-tag svg) { width: 3rem; height: 3rem }
 .identified :global(.mark-tag .code) { font-size: 1.3rem }

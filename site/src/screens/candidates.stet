@@ -3,6 +3,7 @@ import unicode
 import ../notebook
 import ../parts/badges { StandingBadge }
 import ../parts/mark_art { MarkTag }
+import ../parts/pattern_art { PatternCard }
 import ../parts/record { StrayWarning, TrialStrip }
 import ../rules/bees { BeeId }
 import ../rules/glimpses { Glimpse }
@@ -81,10 +82,16 @@ view Identified(id: BeeId) {
     </div>
     if @study is some(progress) {
       (experiment, group) = (progress.enrollment.experiment, progress.enrollment.group)
-      <p>
-        <strong>{words.experiment(experiment)}</strong>
-        " · {group.label}, {words.reward(experiment, group)}"
-      </p>
+      <div class="row">
+        if group != :control {
+          <PatternCard id={notebook.lab.design(experiment).target(group)}/>
+        }
+        <p>
+          <strong>{words.experiment(experiment)}</strong>
+          <br/>
+          "{group.label}, {words.reward(experiment, group)}"
+        </p>
+      </div>
       <TrialStrip outcomes={progress.outcomes} planned={notebook.lab.design(experiment).trials}/>
       <StrayWarning progress={progress}/>
     } else if notebook.lab.bees[id].exclusion is some(exclusion) {

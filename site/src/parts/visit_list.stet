@@ -1,0 +1,35 @@
+// A few visits, with the latest first.
+import ../notebook
+import ../rules/visits { Effect, Visit, VisitId }
+import ../words
+import ./mark_art { GlimpseTag }
+
+// `buttons` is drawn at the end of each row.
+pub view VisitList(ids: [VisitId], buttons: view(VisitId)) {
+  <ul class="visits">
+    for id in ids.reversed() {
+      visit = notebook.lab.visits[id]
+      <li>
+        <GlimpseTag glimpse={visit.sighting.glimpse}/>
+        <div>
+          {words.visitor(visit)} <small class="muted">
+            "{words.deed(visit)} · {words.ago(visit.at)}"
+          </small>
+        </div>
+        buttons(id)
+        <EffectBadge effect={visit.effect()}/>
+      </li>
+    }
+  </ul>
+}
+
+pub view EffectBadge(effect: Effect) {
+  <span
+    class="badge"
+    class.success={effect == :trial}
+    class.warning={effect is :exposure | :possible_exposure}
+    class.danger={effect == :struck}
+  >
+    {effect.label}
+  </span>
+}

@@ -1,0 +1,105 @@
+import test_tabs { BrowserTab, css, open_tab, wait }
+import ../app { days_ago, open_with, three_bees }
+
+with test_tabs
+
+// Ada is in group A of Study 0, which is rewarded at Rings.
+fn at_study_0() -> BrowserTab {
+  var lab = three_bees()
+  _ = lab.enroll(0, 0, days_ago(1), 0)
+  tab = open_with(lab, "/")
+  tab.click("Study 0")
+  tab
+}
+
+fn forecast(tab: BrowserTab) -> Text { tab.texts(css(".forecast")).join("") }
+
+fn latest(tab: BrowserTab) -> List<Text> { tab.texts(css(".visits li")) }
+
+test "a known bee's choices are her trials, until she has done them all" {
+  tab = at_study_0()
+  tab.type("Code", "RW")
+  expect forecast(tab) == "A choice is her trial 1 of 2."
+  tab.click("Chose Rings")
+  expect tab.value("Code") == ""
+  expect latest(tab) == ["RW? Bee 1 Ada Chose Rings at Study 0 · just now Undo Trial"]
+  tab.type("Code", "RWB")
+  expect forecast(tab) == "A choice is her trial 2 of 2."
+  tab.press_in("Code", "2")
+  tab.type("Code", "RWB")
+  expect forecast(tab).starts_with("She isn't training here")
+  tab.visit("/bees/1")
+  expect tab.texts(css(".study small")) == ["Group A, rewarded at Rings · 1 of 2 (50%)"]
+  expect tab.count(css(".strip .right:first-child + .wrong")) == 1
+}
+
+test "an ambiguous sighting credits nobody, and bars every candidate" {
+  tab = at_study_0()
+  tab.click("Left thorax: Red")
+  expect forecast(tab)
+    == "It's ambiguous, so nobody gets a trial, and all 2 may have seen both patterns. That leaves fewer experiments for Bee 2 Bea."
+  tab.click("Chose Rings")
+  expect latest(tab)
+    == ["R?? Bee 1 Ada or Bee 2 Bea Chose Rings at Study 0 · just now Undo Possible exposure"]
+  tab.visit("/bees/1")
+  expect tab.has_text(css(".study"), "no trials yet")
+  tab.visit("/bees/2")
+  expect tab.texts(css(".openings small"))
+    == ["She can join.", "She may have seen Rings.", "She may have seen Rings."]
+}
+
+test "a double press logs one visit, and a bee with no dots is logged only on purpose" {
+  tab = at_study_0()
+  tab.type("Code", "RWB")
+  tab.click("Didn't land")
+  tab.click("Didn't land")
+  tab.click("Cancel")
+  expect latest(tab) == ["RWB Bee 1 Ada Didn't land at Study 0 · just now Undo Exposure"]
+  tab.click("Feeder")
+  tab.click("Seen at the feeder")
+  tab.click("Log it anyway")
+  expect latest(tab)[0]
+    == "??? Bee 1 Ada, Bee 2 Bea, or Bee 3 Cleo At the feeder · just now Undo Sign of life"
+}
+
+test "Undo takes back one visit, with its exposure" {
+  tab = at_study_0()
+  for code in ["GGG", "PCY"] {
+    tab.type("Code", code)
+    tab.click("Chose Spokes")
+  }
+
+  tab.click("Undo")
+  expect latest(tab) == ["GGG An unknown bee Chose Spokes at Study 0 · just now No match"]
+  tab.visit("/bees/3")
+  expect tab.is_visible("None. She's naive to every pattern.")
+}
+
+test "a code with a mistake, or a number with no button, logs nothing" {
+  tab = at_study_0()
+  for (code, key) in [("RXB", "1"), ("RWB", "3")] {
+    tab.type("Code", code)
+    tab.press_in("Code", key)
+  }
+
+  expect latest(tab).is_empty() and tab.value("Code") == "RWB"
+}
+
+test "two observers' tabs share one log, and neither can undo the other's visit" {
+  first = at_study_0()
+  second = open_tab("/")
+  first.type("Code", "RWB")
+  second.type("Code", "PCY")
+  first.click("Chose Rings")
+  second.click("Seen at the feeder")
+  expect latest(first).size == 2 and latest(second).size == 2
+  expect second.is_visible("Undo") and not first.is_visible("Undo")
+}
+
+test "after a reload, the bench is still at the last visit's experiment" {
+  tab = at_study_0()
+  tab.type("Code", "RWB")
+  tab.click("Chose Rings")
+  tab.reload()
+  expect tab.is_visible("Chose Rings")
+}
