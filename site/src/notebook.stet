@@ -1,7 +1,12 @@
 // The register as this browser keeps it, and the time that it's read at.
 import json { Json }
 import storage
+import ./rules/bees { BeeId, Exclusion }
+import ./rules/experiments { ExperimentId, Group }
+import ./rules/marks { Mark }
 import ./rules/register { Register }
+import ./rules/training
+import ./rules/visits { Sighting, Visit }
 import ./sample
 
 pub const storage_key = "marked-bees"
@@ -27,8 +32,33 @@ task follow_the_clock {
 }
 
 // Changes the newest register that any tab has saved. A change that's refused saves nothing.
-pub fn change<R: Owned, E>(make_change: pure fn(edit Register, Moment) -> R fails E) -> R fails E {
+fn change<R: Owned, E>(make_change: pure fn(edit Register, Moment) -> R fails E) -> R fails E {
   @now = Clock.now()
   at = @now
   @slot.change(notebook => make_change(edit notebook.lab, at))
 }
+
+pub fn mark_bee(mark: Mark, name: Str) -> BeeId {
+  change((edit lab, at) => lab.mark_bee(mark, name, at))
+}
+
+pub fn describe_bee(id: BeeId, name: Str, notes: Str) {
+  change((edit lab, _) => lab.describe_bee(id, name, notes))
+}
+
+pub fn exclude(id: BeeId, reason: Str, dropped_from: [ExperimentId]) {
+  change((edit lab, at) => lab.exclude(id, Exclusion { at, reason, dropped_from }))
+}
+
+pub fn reinstate(id: BeeId) { change((edit lab, _) => lab.reinstate(id)) }
+
+pub fn enroll(bee: BeeId, experiment: ExperimentId) -> Group {
+  roll = Random.below(training.die_faces)
+  change((edit lab, at) => lab.enroll(bee, experiment, at, roll))
+}
+
+pub fn log_visit(sighting: Sighting) -> Visit {
+  change((edit lab, at) => lab.log_visit(sighting, at))
+}
+
+pub fn take_back(visit: Visit) { change((edit lab, _) => lab.take_back(visit)) }

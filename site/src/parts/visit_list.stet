@@ -1,13 +1,13 @@
-// A few visits, with the latest first.
+// The last few of some visits, with the latest first.
 import ../notebook
 import ../rules/visits { Effect, Visit, VisitId }
 import ../words
 import ./mark_art { GlimpseTag }
 
 // `buttons` is drawn at the end of each row.
-pub view VisitList(ids: [VisitId], buttons: view(VisitId)) {
+pub view VisitList(ids: [VisitId], most: Size, buttons: view(VisitId)) {
   <ul class="visits">
-    for id in ids.reversed() {
+    for id in ids[max(0, ids.size - most)..].reversed() {
       visit = notebook.lab.visits[id]
       <li>
         <GlimpseTag glimpse={visit.sighting.glimpse}/>

@@ -61,6 +61,8 @@ pub fn Register.new() -> Register { Register { waiting_days: 60, paints: paints.
 
 pub fn Register.bee_ids(self) -> List<BeeId> { List.filled_by(@bees.size, id => id) }
 
+pub fn Register.visit_ids(self) -> List<VisitId> { List.filled_by(@visits.size, id => id) }
+
 pub fn Register.design(self, id: ExperimentId) -> read Design { @catalog.experiments[id].design }
 
 pub fn Register.has_begun(self, id: ExperimentId) -> Bool {

@@ -6,6 +6,7 @@ import ../parts/badges { StandingBadge }
 import ../parts/mark_art { BeePortrait }
 import ../parts/pattern_art { PatternCard, PatternPair }
 import ../parts/record { StageBadge, StrayWarning, TrialStrip }
+import ../parts/visit_list { VisitList }
 import ../rules/bees { BeeId }
 import ../rules/eligibility
 import ../rules/experiments { ExperimentId }
@@ -13,6 +14,7 @@ import ../rules/glimpses
 import ../rules/results { Progress }
 import ../rules/standing
 import ../words
+import ./bee_forms { BeeActions }
 import ./bee_list { BeeList }
 import ./enrolling
 
@@ -23,9 +25,11 @@ view BeePane(number: Int) at "/bees/{number}" in BeeList {
       <title>"{words.bee(id)} · Marked Bee Register"</title>
       <Heading id={id}/>
       <Facts id={id}/>
+      <BeeActions id={id}/>
       <Openings id={id}/>
       <PatternsSeen id={id}/>
       <Training id={id}/>
+      <HerVisits id={id}/>
     } else {
       <p class="empty">"The register has no bee {number}."</p>
     }
@@ -155,4 +159,16 @@ view Study(progress: Progress) {
     <TrialStrip outcomes={progress.outcomes} planned={notebook.lab.design(experiment).trials}/>
     <StrayWarning progress={progress}/>
   </div>
+}
+
+view HerVisits(id: BeeId) {
+  live hers =
+    notebook.lab.visit_ids().filter(visit => notebook.lab.visits[visit].candidates.has(id))
+
+  if not @hers.is_empty() {
+    <section>
+      <h3 class="eyebrow">"Latest visits"</h3>
+      <VisitList ids={@hers} most={5}/>
+    </section>
+  }
 }

@@ -9,7 +9,7 @@ import ../parts/visit_list { VisitList }
 import ../rules/experiments { ExperimentId }
 import ../rules/glimpses { Glimpse }
 import ../rules/patterns { PatternId }
-import ../rules/visits { Sighting, Visit, VisitId }
+import ../rules/visits { Sighting, Visit }
 import ../words
 import ./candidates { Candidates }
 import ./logging { LogCard }
@@ -46,7 +46,7 @@ view Bench() at "/" in Layout {
 
     sighting = Sighting { glimpse: @glimpse else return, experiment: @station, choice }
     if sighting.glimpse.dots_seen() == 0 and not await confirm_unread() { return }
-    @just_logged = notebook.change((edit lab, now) => lab.log_visit(sighting, now))
+    @just_logged = notebook.log_visit(sighting)
     clear()
   }
 
@@ -134,23 +134,20 @@ fn confirm_unread() -> Bool {
 }
 
 view LatestVisits(undoable: Visit?, on.undo) {
-  live count = notebook.lab.visits.size
-  live ids = List.filled_by(min(@count, 4), back => VisitId(@count - 1 - back)).reversed()
+  live ids = notebook.lab.visit_ids()
 
   fn undo(visit: Visit) {
     on.undo()
-    notebook.change((edit lab, _) => lab.take_back(visit)) catch refusal {
-      toasts.show(words.refusal(refusal), kind: :error)
-    }
+    notebook.take_back(visit) catch refusal { toasts.show(words.refusal(refusal), kind: :error) }
   }
 
   <section class="card latest" aria-label="Latest visits" tabindex="-1">
     <h3 class="eyebrow">"Latest visits"</h3>
     if @ids.is_empty() { <p class="muted">"None has been logged yet."</p> }
     <div aria-live="polite">
-      <VisitList ids={@ids}>
+      <VisitList ids={@ids} most={4}>
         view buttons(id) {
-          if id == @count - 1 and undoable is some(visit) and notebook.lab.visits[id] == visit {
+          if id == @ids.size - 1 and undoable is some(visit) and notebook.lab.visits[id] == visit {
             <button class="small" on.click={undo(copy visit)}>"Undo"</button>
           }
         }

@@ -4,7 +4,6 @@ import widgets/toasts
 import ../notebook
 import ../rules/bees { BeeId }
 import ../rules/experiments { ExperimentId }
-import ../rules/training
 import ../words
 
 // It asks first, since a group that could be drawn again wouldn't be random.
@@ -20,8 +19,7 @@ pub action enroll(bee: BeeId, experiment: ExperimentId) {
 }
 
 fn assign(bee: BeeId, experiment: ExperimentId) {
-  roll = Random.below(training.die_faces)
-  group = notebook.change((edit lab, now) => lab.enroll(bee, experiment, now, roll)) catch refusal {
+  group = notebook.enroll(bee, experiment) catch refusal {
     return toasts.show(words.refusal(refusal), kind: :error)
   }
 

@@ -39,8 +39,7 @@ view MarkDialog(on.close) {
   }
 
   fn issue() {
-    (chosen, typed) = (@mark else return, "{@name.trim()}")
-    id = notebook.change((edit lab, now) => lab.mark_bee(chosen, typed, now)) catch refusal {
+    id = notebook.mark_bee(@mark else return, @name.trim()) catch refusal {
       @problem = words.refusal(refusal)
       return
     }
