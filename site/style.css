@@ -8,9 +8,6 @@
   --background: light-dark(#fdfaf3, #1a1713);
   --honey: light-dark(#fbefd0, #33280f);
   --honey-edge: light-dark(#e3b04b, #8a6516);
-  --group-a: light-dark(#b56600, #f0a92e);
-  --group-b: light-dark(#1f6fb2, #6db4f0);
-  --group-control: light-dark(#77706a, #aaa39b);
   --right: light-dark(#2c8a4b, #5cc47e);
 }
 
@@ -42,3 +39,8 @@ main section.card { padding-top: 1.25rem; border-top: 1px solid var(--border) }
 
 .form-dialog { width: min(41rem, 100vw - 2rem); max-width: none }
 .form-dialog form { max-width: none }
+
+.group-a { --group: light-dark(#cf7a00, #f0a92e) }
+.group-b { --group: light-dark(#1f6fb2, #6db4f0) }
+.group-control { --group: light-dark(#77706a, #aaa39b) }
+.group-key::before { content: ""; display: inline-block; width: 0.65em; height: 0.65em; margin-inline-end: 0.4em; border-radius: 50%; background: var(--group) }

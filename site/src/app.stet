@@ -8,6 +8,8 @@ import widgets/tooltips
 import ./screens/bee_list
 import ./screens/bee_pane
 import ./screens/bench
+import ./screens/experiment_list
+import ./screens/experiment_page
 
 pub view Layout(children: view()) {
   <div class="shell side">
@@ -16,6 +18,9 @@ pub view Layout(children: view()) {
       <nav>
         <a href="/" aria-current={current("")}><Icon name={icons.eye}/>"Bench"</a>
         <a href="/bees" aria-current={current("bees")}><Icon name={icons.bug}/>"Bees"</a>
+        <a href="/experiments" aria-current={current("experiments")}>
+          <Icon name={icons.flask_conical}/>"Experiments"
+        </a>
       </nav>
     </header>
     <main class="flow">children()</main>

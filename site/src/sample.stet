@@ -16,7 +16,7 @@ const counting = 3
 type Season { lab: Register, ends_at: Moment, now: Moment, dice: Rng }
 
 pub fn season(ends_at: Moment) -> Register {
-  var season = Season { lab: Register(), ends_at, now: ends_at, dice: random.new(7) }
+  var season = Season { lab: Register(), ends_at, now: ends_at, dice: random.new(11) }
   season.play() catch _ { panic("the sample breaks the register's rules") }
   season.lab
 }
@@ -147,7 +147,7 @@ fn Season.train(
 
   for trial in 0..trials {
     for (glimpse, group) in members {
-      learned = if group == :control { 0.0 } else { min(1.0, F64(trial) / 14.0) }
+      learned = if group == :control { 0.0 } else { min(1.0, F64(trial) / 18.0) }
       target = design.target(group)
       other = if target == design.first { design.second } else { design.first }
       choice = if @dice.float() < 0.5 + (ceiling - 0.5) * learned { target } else { other }

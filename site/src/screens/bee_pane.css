@@ -13,7 +13,8 @@ dd { margin: 0; font-weight: 500 }
 
 .openings li { padding: 0.5rem 0.7rem; border: 1px solid var(--border); border-radius: var(--radius) }
 .openings li.open { border-color: var(--right); background: color-mix(in srgb, var(--right) 7%, transparent) }
-.openings li:not(.open) strong { font-weight: 500 }
+.openings a, .study a { color: inherit; font-weight: 600; text-decoration: none }
+.openings a:hover, .study a:hover { text-decoration: underline }
 
 .seen { grid-template-columns: repeat(auto-fill, minmax(11rem, 1fr)); gap: 0.7rem }
 .doubtful :global(.pattern) { opacity: 0.45; outline: 1.5px dashed var(--foreground); outline-offset: 2px }

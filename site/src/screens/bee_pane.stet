@@ -95,7 +95,7 @@ view Opening(bee: BeeId, experiment: ExperimentId, bar: eligibility.Bar?) {
   <li class.open={bar is none}>
     <PatternPair design={notebook.lab.design(experiment)}/>
     <div>
-      <strong>{words.experiment(experiment)}</strong>
+      <a href="/experiments/{experiment + 1}">{words.experiment(experiment)}</a>
       if bar is some(reason) {
         <small class.danger={reason is :saw(_)} class.warning={reason is :may_have_seen(_)}>
           {words.bar(reason)}
@@ -149,7 +149,7 @@ view Study(progress: Progress) {
 
   <div class="study">
     <div class="row">
-      <strong>{words.experiment(experiment)}</strong>
+      <a href="/experiments/{experiment + 1}">{words.experiment(experiment)}</a>
       <StageBadge progress={progress}/>
     </div>
     <small class="muted">
