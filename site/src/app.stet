@@ -10,6 +10,7 @@ import ./screens/bee_pane
 import ./screens/bench
 import ./screens/experiment_list
 import ./screens/experiment_page
+import ./screens/pattern_list
 
 pub view Layout(children: view()) {
   <div class="shell side">
@@ -20,6 +21,9 @@ pub view Layout(children: view()) {
         <a href="/bees" aria-current={current("bees")}><Icon name={icons.bug}/>"Bees"</a>
         <a href="/experiments" aria-current={current("experiments")}>
           <Icon name={icons.flask_conical}/>"Experiments"
+        </a>
+        <a href="/patterns" aria-current={current("patterns")}>
+          <Icon name={icons.target}/>"Patterns"
         </a>
       </nav>
     </header>

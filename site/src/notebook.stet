@@ -4,6 +4,7 @@ import storage
 import ./rules/bees { BeeId, Exclusion }
 import ./rules/experiments { ExperimentId, Group }
 import ./rules/marks { Mark }
+import ./rules/patterns { Pattern, PatternId }
 import ./rules/register { Register }
 import ./rules/training
 import ./rules/visits { Sighting, Visit }
@@ -62,3 +63,8 @@ pub fn log_visit(sighting: Sighting) -> Visit {
 }
 
 pub fn take_back(visit: Visit) { change((edit lab, _) => lab.take_back(visit)) }
+
+// With no id, each of these adds a new one.
+pub fn save_pattern(id: PatternId?, pattern: Pattern) {
+  change((edit lab, _) => lab.save_pattern(id else lab.catalog.patterns.size, pattern))
+}

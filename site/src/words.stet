@@ -2,6 +2,7 @@
 import locale
 import ./notebook
 import ./rules/bees { BeeId }
+import ./rules/catalog { CatalogRefusal }
 import ./rules/eligibility { Bar, Exposure }
 import ./rules/experiments { ExperimentId, Group }
 import ./rules/marks { Mark }
@@ -92,5 +93,13 @@ pub fn refusal(reason: Refusal) -> Text {
     :barred(why) => "She can't join. {bar(why)}"
     :design_in_use => "This experiment has begun, so its design can't change."
     :not_the_last_visit => "Another visit has been logged since, so this one can't be undone."
+  }
+}
+
+pub fn catalog_refusal(reason: CatalogRefusal) -> Text {
+  match reason {
+    :name_taken(name) => "The name {name} is taken."
+    :figure_taken(name) => "This is the same figure as {name}. Under a second name, it would let a trained bee pass for a naive one."
+    :figure_in_use => "An experiment relies on this pattern, so only its name can change."
   }
 }

@@ -1,12 +1,16 @@
 // Draws a pattern as the round card that a bee sees. The card has a radius of 50.
 import ../notebook
 import ../rules/experiments { Design }
-import ../rules/patterns { Pattern, PatternId }
+import ../rules/patterns { Figure, PatternId }
 import ../words
 
 const full_turn = 6.283185307179586
 
-pub view PatternCard(id: PatternId) { <Card pattern={notebook.lab.catalog.patterns[id]}/> }
+pub view PatternCard(id: PatternId) {
+  pattern = notebook.lab.catalog.patterns[id]
+
+  <Card figure={pattern.figure} name={pattern.name}/>
+}
 
 pub view PatternPair(design: Design) {
   <span
@@ -19,16 +23,11 @@ pub view PatternPair(design: Design) {
   </span>
 }
 
-pub view Card(pattern: Pattern) {
-  repeats = pattern.figure.repeats
+pub view Card(figure: Figure, name: Str) {
+  repeats = figure.repeats
 
-  <svg
-    class="pattern"
-    viewBox="-50 -50 100 100"
-    aria-hidden="true"
-    data-shape={pattern.figure.shape.name}
-  >
-    match pattern.figure.shape {
+  <svg class="pattern" viewBox="-50 -50 100 100" aria-hidden="true" data-shape={figure.shape.name}>
+    match figure.shape {
       :vertical => <Bars count={repeats} tilt={0}/>
       :horizontal => <Bars count={repeats} tilt={90}/>
       :rising => <Bars count={repeats} tilt={45}/>
@@ -38,7 +37,7 @@ pub view Card(pattern: Pattern) {
       :spokes => <Blades count={repeats} is_curved={false}/>
       :pinwheel => <Blades count={repeats} is_curved={true}/>
       :dots => <Dots count={repeats}/>
-      :artwork => <text y="13">{initials(pattern.name)}</text>
+      :artwork => <text y="13">{initials(name)}</text>
     }
   </svg>
 }

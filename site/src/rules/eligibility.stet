@@ -93,3 +93,9 @@ pub fn exposures(lab: Register, bee: BeeId) -> List<Exposure> {
 pub fn would_lose_out(lab: Register, bee: BeeId, shown: [PatternId], now: Moment) -> Bool {
   open_to(lab, bee, now).any(id => shown.any(pattern => lab.design(id).rules_out(pattern)))
 }
+
+// How many bees who may be alive may also have seen this pattern.
+pub fn living_viewers(lab: Register, pattern: PatternId, now: Moment) -> Size {
+  viewers = Set.of(lab.visits.filter(it => it.shown.has(pattern)).flat_map(it => it.candidates))
+  lab.bee_ids().count(bee => viewers.has(bee) and lab.may_be_alive(bee, now))
+}
