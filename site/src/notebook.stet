@@ -2,7 +2,7 @@
 import json { Json }
 import storage
 import ./rules/bees { BeeId, Exclusion }
-import ./rules/experiments { ExperimentId, Group }
+import ./rules/experiments { Experiment, ExperimentId, Group }
 import ./rules/marks { Mark }
 import ./rules/patterns { Pattern, PatternId }
 import ./rules/register { Register }
@@ -64,7 +64,24 @@ pub fn log_visit(sighting: Sighting) -> Visit {
 
 pub fn take_back(visit: Visit) { change((edit lab, _) => lab.take_back(visit)) }
 
+pub fn set_open(id: ExperimentId, is_open: Bool) {
+  change((edit lab, _) => lab.save_experiment(id, Experiment {
+    ..lab.catalog.experiments[id],
+    is_open,
+  })) catch _ {
+    panic("its name and design haven't changed")
+  }
+}
+
 // With no id, each of these adds a new one.
 pub fn save_pattern(id: PatternId?, pattern: Pattern) {
   change((edit lab, _) => lab.save_pattern(id else lab.catalog.patterns.size, pattern))
+}
+
+pub fn save_experiment(id: ExperimentId?, experiment: Experiment) -> ExperimentId {
+  change((edit lab, _) => {
+    place = id else lab.catalog.experiments.size
+    lab.save_experiment(place, experiment)
+    place
+  })
 }

@@ -1,12 +1,17 @@
 // Every experiment, with the open ones first.
+import icons { Icon }
 import ../app { Layout }
 import ../notebook
 import ../parts/pattern_art { PatternPair }
 import ../rules/eligibility
 import ../rules/experiments { ExperimentId }
 import ../rules/training
+import ./experiment_form { ExperimentForm }
 
 view ExperimentList() at "/experiments" in Layout {
+  var is_adding = false
+
+  live has_patterns = notebook.lab.catalog.patterns.size >= 2
   live ids = notebook.lab.catalog.experiment_ids()
     .sorted_by(id => not notebook.lab.catalog.experiments[id].is_open)
 
@@ -16,9 +21,17 @@ view ExperimentList() at "/experiments" in Layout {
       <h1>"Experiments"</h1>
       <p>"Each takes only bees who can't have seen its patterns."</p>
     </hgroup>
+    <button class="primary" disabled={not @has_patterns} on.click={@is_adding = true}>
+      <Icon name={icons.plus}/>"Set up an experiment"
+    </button>
   </header>
-  if @ids.is_empty() {
-    <p class="empty">"There are no experiments yet. Add two patterns, and then set one up."</p>
+  if @is_adding {
+    <ExperimentForm id={none} on.close={@is_adding = false}/>
+  }
+  if not @has_patterns {
+    <p class="empty">"An experiment needs two patterns." <a href="/patterns">"Add patterns"</a></p>
+  } else if @ids.is_empty() {
+    <p class="empty">"There are no experiments yet."</p>
   }
   <div class="tiles">
     for id in @ids { <Tile id={id}/> }

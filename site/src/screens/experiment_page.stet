@@ -13,6 +13,7 @@ import ../rules/results { Progress }
 import ../rules/training
 import ../words
 import ./enrolling
+import ./experiment_form { ExperimentForm }
 
 view ExperimentPage(number: Int) at "/experiments/{number}" in Layout {
   if 1 <= number <= notebook.lab.catalog.experiments.size {
@@ -23,6 +24,8 @@ view ExperimentPage(number: Int) at "/experiments/{number}" in Layout {
 }
 
 view Overview(id: ExperimentId) {
+  var is_editing = false
+
   live members = results.of_experiment(notebook.lab, id, notebook.now)
 
   experiment = notebook.lab.catalog.experiments[id]
@@ -34,7 +37,14 @@ view Overview(id: ExperimentId) {
       <h1>{experiment.name}</h1>
       <p>{experiment.question}</p>
     </hgroup>
+    <div class="row">
+      <button on.click={@is_editing = true}>"Edit"</button>
+      <button on.click={notebook.set_open(id, not experiment.is_open)}>
+        if experiment.is_open { "Close experiment" } else { "Reopen experiment" }
+      </button>
+    </div>
   </header>
+  if @is_editing { <ExperimentForm id={id} on.close={@is_editing = false}/> }
   <div class="overview">
     <section class="card">
       <h2>"Right choices"</h2>
