@@ -10,6 +10,7 @@ import ./screens/bee_pane
 import ./screens/bench
 import ./screens/experiment_list
 import ./screens/experiment_page
+import ./screens/paint_list
 import ./screens/pattern_list
 
 pub view Layout(children: view()) {
@@ -25,6 +26,7 @@ pub view Layout(children: view()) {
         <a href="/patterns" aria-current={current("patterns")}>
           <Icon name={icons.target}/>"Patterns"
         </a>
+        <a href="/paints" aria-current={current("paints")}><Icon name={icons.palette}/>"Paints"</a>
       </nav>
     </header>
     <main class="flow">children()</main>

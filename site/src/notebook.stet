@@ -4,6 +4,7 @@ import storage
 import ./rules/bees { BeeId, Exclusion }
 import ./rules/experiments { Experiment, ExperimentId, Group }
 import ./rules/marks { Mark }
+import ./rules/paints { Paint, PaintId }
 import ./rules/patterns { Pattern, PatternId }
 import ./rules/register { Register }
 import ./rules/training
@@ -84,4 +85,8 @@ pub fn save_experiment(id: ExperimentId?, experiment: Experiment) -> ExperimentI
     lab.save_experiment(place, experiment)
     place
   })
+}
+
+pub fn save_paint(id: PaintId?, paint: Paint, lookalikes: [PaintId]) {
+  change((edit lab, _) => lab.save_paint(id else lab.paints.all.size, paint, lookalikes))
 }

@@ -6,6 +6,7 @@ import ./rules/catalog { CatalogRefusal }
 import ./rules/eligibility { Bar, Exposure }
 import ./rules/experiments { ExperimentId, Group }
 import ./rules/marks { Mark }
+import ./rules/paints { PaintClash, PaintId }
 import ./rules/patterns { PatternId }
 import ./rules/register { Refusal }
 import ./rules/results { Score }
@@ -37,6 +38,8 @@ pub fn deed(visit: Visit) -> Text {
   "Chose {pattern(choice)} at {experiment(id)}"
 }
 
+pub fn paint(id: PaintId) -> Text { notebook.lab.paints.all[id].name }
+
 pub fn pattern(id: PatternId) -> Text { notebook.lab.catalog.patterns[id].name }
 
 pub fn experiment(id: ExperimentId) -> Text { notebook.lab.catalog.experiments[id].name }
@@ -47,8 +50,7 @@ pub fn ago(at: Moment) -> Text {
 }
 
 pub fn mark(dots: Mark) -> Text {
-  paints = notebook.lab.paints.all
-  "{paints[dots.left].name} left, {paints[dots.right].name} right, {paints[dots.abdomen].name} abdomen"
+  "{paint(dots.left)} left, {paint(dots.right)} right, {paint(dots.abdomen)} abdomen"
 }
 
 pub fn reward(id: ExperimentId, group: Group) -> Text {
@@ -101,5 +103,13 @@ pub fn catalog_refusal(reason: CatalogRefusal) -> Text {
     :name_taken(name) => "The name {name} is taken."
     :figure_taken(name) => "This is the same figure as {name}. Under a second name, it would let a trained bee pass for a naive one."
     :figure_in_use => "An experiment relies on this pattern, so only its name can change."
+  }
+}
+
+pub fn paint_clash(clash: PaintClash) -> Text {
+  match clash {
+    :name(other) => "There's already a paint called {other}."
+    :letter(other) => "{other} already has this letter."
+    :color(other) => "{other} already has this color."
   }
 }

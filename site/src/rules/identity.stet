@@ -40,3 +40,14 @@ pub fn most_telling(lab: Register, glimpse: Glimpse, found: [BeeId]) -> Spot? {
 fn variety(lab: Register, found: [BeeId], spot: Spot) -> Size {
   Set.of(found.map(id => lab.bees[id].mark.dots()[Int(spot)])).size
 }
+
+// How many marks are being worn, how many are free, and how many of those have a gap of two or
+// more.
+pub data Supply { worn: Size, free: Size, clear: Size }
+
+pub fn supply(lab: Register, now: Moment) -> Supply {
+  worn = lab.worn_marks(now)
+  free = marks.paintable(lab.paints).filter(mark => not worn.has(mark))
+  clear = free.count(mark => marks.clearance(lab.paints, mark, worn) >= 2)
+  Supply { worn: worn.size, free: free.size, clear }
+}

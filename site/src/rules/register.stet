@@ -90,9 +90,14 @@ pub fn Register.heir(self, id: BeeId) -> BeeId? {
   none
 }
 
+pub fn Register.worn_marks(self, now: Moment) -> List<Mark> {
+  @bees.filter(bee => bee.may_be_alive(@waiting_days, now)).map(bee => bee.mark)
+}
+
 pub fn Register.suggest_mark(self, now: Moment, declined: [Mark]) -> Mark? {
-  worn = @bees.filter(bee => bee.may_be_alive(@waiting_days, now)).map(bee => bee.mark)
-  marks.suggest(@paints, worn, @bees.map(bee => bee.mark), declined)
+  claim if result is some(mark) { @wearer(mark, now) is none and mark.is_in_stock(@paints) }
+
+  marks.suggest(@paints, @worn_marks(now), @bees.map(bee => bee.mark), declined)
 }
 
 pub fn Register.mark_bee(edit self, mark: Mark, name: Str, now: Moment) -> BeeId {

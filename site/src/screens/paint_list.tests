@@ -1,0 +1,49 @@
+import test_tabs { css }
+import ../app { days_ago, open_with, three_bees }
+import ../rules/marks { mark }
+import ../rules/register { Register }
+
+with test_tabs
+
+test "the supply of marks leaves out what's worn, and what's close to it" {
+  var lab = Register()
+  _ = lab.mark_bee(mark("GGG"), "", days_ago(1))
+  _ = lab.mark_bee(mark("GPP"), "", days_ago(90))
+  tab = open_with(lab, "/paints")
+
+  // Nine paints give 729 marks. Green looks like no other, so 3 × 8 are one dot from GGG.
+  expect tab.texts(css(".stats dd")) == ["1", "728", "704"]
+  expect tab.texts(css(".pot:nth-child(5) small")) == ["Looks like no other", "On 1 living bee"]
+}
+
+test "a new paint's look-alikes follow its color until they're set by hand" {
+  tab = open_with(three_bees(), "/paints")
+  tab.click("Add a paint")
+  tab.type("Name", "Teal")
+  tab.type("Color", "#109070")
+  expect tab.is_checked(css("[aria-label=Green]"))
+    and not tab.is_checked(css("[aria-label=Yellow]"))
+  tab.click(css("[aria-label=Cyan]"))
+  tab.click("Save")
+  expect tab.is_visible("Give it one letter, from A to Z.")
+  tab.type("Letter", "g")
+  tab.click("Save")
+  expect tab.is_visible("Green already has this letter.")
+  tab.type("Letter", "t")
+  tab.click("Save")
+  expect tab.texts(css(".pot:last-child small"))[0] == "Looks like Green and Cyan"
+  expect tab.texts(css(".pot:nth-child(5) small"))[0] == "Looks like Teal"
+}
+
+test "a paint that's out of stock can still be seen on a bee, but isn't offered for a new mark" {
+  tab = open_with(three_bees(), "/paints")
+  tab.click("Edit Red")
+  tab.click("In stock for new marks")
+  tab.click("Save")
+  expect tab.texts(css(".pot:first-child div > *"))
+    == ["Red", "Looks like Orange", "On 2 living bees", "Out of stock"]
+  tab.visit("/")
+  tab.click("Mark a newcomer")
+  expect tab.count(css("input[aria-label='Abdomen: Red']")) == 1
+  expect tab.count(css("input[aria-label='Abdomen: Blue']")) == 2
+}
