@@ -12,6 +12,7 @@ import ./screens/experiment_list
 import ./screens/experiment_page
 import ./screens/paint_list
 import ./screens/pattern_list
+import ./screens/visit_log
 
 pub view Layout(children: view()) {
   <div class="shell side">
@@ -23,6 +24,7 @@ pub view Layout(children: view()) {
         <a href="/experiments" aria-current={current("experiments")}>
           <Icon name={icons.flask_conical}/>"Experiments"
         </a>
+        <a href="/visits" aria-current={current("visits")}><Icon name={icons.list}/>"Visits"</a>
         <a href="/patterns" aria-current={current("patterns")}>
           <Icon name={icons.target}/>"Patterns"
         </a>

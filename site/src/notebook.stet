@@ -8,7 +8,7 @@ import ./rules/paints { Paint, PaintId }
 import ./rules/patterns { Pattern, PatternId }
 import ./rules/register { Register }
 import ./rules/training
-import ./rules/visits { Sighting, Visit }
+import ./rules/visits { Sighting, Visit, VisitId }
 import ./sample
 
 pub const storage_key = "marked-bees"
@@ -64,6 +64,8 @@ pub fn log_visit(sighting: Sighting) -> Visit {
 }
 
 pub fn take_back(visit: Visit) { change((edit lab, _) => lab.take_back(visit)) }
+
+pub fn strike(id: VisitId) { change((edit lab, _) => lab.strike(id)) }
 
 pub fn set_open(id: ExperimentId, is_open: Bool) {
   change((edit lab, _) => lab.save_experiment(id, Experiment {

@@ -63,6 +63,11 @@ pub fn Register.bee_ids(self) -> List<BeeId> { List.filled_by(@bees.size, id => 
 
 pub fn Register.visit_ids(self) -> List<VisitId> { List.filled_by(@visits.size, id => id) }
 
+// The visits that may have been hers.
+pub fn Register.visits_by(self, bee: BeeId) -> List<VisitId> {
+  @visit_ids().filter(id => @visits[id].candidates.has(bee))
+}
+
 pub fn Register.design(self, id: ExperimentId) -> read Design { @catalog.experiments[id].design }
 
 pub fn Register.has_begun(self, id: ExperimentId) -> Bool {

@@ -162,13 +162,15 @@ view Study(progress: Progress) {
 }
 
 view HerVisits(id: BeeId) {
-  live hers =
-    notebook.lab.visit_ids().filter(visit => notebook.lab.visits[visit].candidates.has(id))
+  live hers = notebook.lab.visits_by(id)
 
   if not @hers.is_empty() {
     <section>
       <h3 class="eyebrow">"Latest visits"</h3>
       <VisitList ids={@hers} most={5}/>
+      <a href="/visits?bee={bees.number(id)}">
+        "See her {@hers.size.with_noun("visit", "visits")} in the log"
+      </a>
     </section>
   }
 }

@@ -1,0 +1,119 @@
+// Every visit, or those that one bee may have made.
+import browser
+import fields
+import icons { Icon }
+import locale
+import extra/data_table { DataTable }
+import widgets/dialog
+import ../app { Layout }
+import ../notebook
+import ../parts/mark_art { GlimpseTag }
+import ../parts/visit_list { EffectBadge }
+import ../rules/bees { BeeId }
+import ../rules/spreadsheet
+import ../rules/visits { VisitId }
+import ../words
+
+data Row is fields.Fields {
+  id: VisitId,
+  code: Text,
+  who: Text,
+  place: Text,
+  choice: Text,
+  effect: Text,
+}
+
+fn row_for(id: VisitId) -> Row {
+  visit = notebook.lab.visits[id]
+  Row {
+    id,
+    code: visit.sighting.glimpse.code(notebook.lab.paints),
+    who: visit.candidates.map(words.bee).join(", "),
+    place: visit.sighting.experiment.map(words.experiment) else "Feeder",
+    choice: visit.sighting.choice.map(words.pattern) else "",
+    effect: visit.effect().label,
+  }
+}
+
+view VisitLog(bee: Int? = none) at "/visits" in Layout {
+  live only = notebook.lab.bee_ids().first_where(id => bee == bees.number(id))
+  live rows = visits_by(@only).map(row_for)
+  live columns = [
+    data_table.column("id", "When", searchable: false),
+    data_table.column("code", "Seen"),
+    data_table.column("who", "Bee", cell_class: "wrap"),
+    data_table.column("place", "Where", filter: true),
+    data_table.column("choice", "Chose"),
+    data_table.column("effect", "Counts as", filter: true),
+    data_table.actions_column("Strike out"),
+  ]
+  live table = data_table.table(@rows, row => "{row.id}", @columns, default_sort: "-id")
+
+  fn download() {
+    ids = @table.matching_rows().map(row => row.id).sorted()
+    Files.download(File([spreadsheet.of_visits(notebook.lab, ids)], "visits.csv"))
+  }
+
+  <title>"Visits · Marked Bee Register"</title>
+  <header>
+    <hgroup>
+      <h1>"Visits"</h1>
+      if @only is some(id) {
+        <p>
+          "Those that may have been {words.bee(id)}'s. " <a href="/visits">"Show everyone's"</a>
+        </p>
+      } else {
+        <p>"A trial that was logged wrongly can be struck out. No visit is ever deleted here."</p>
+      }
+    </hgroup>
+    <button disabled={@table.total == 0} on.click={download()}>
+      <Icon name={icons.download}/>"Download these as CSV"
+    </button>
+  </header>
+  <DataTable table={@table} label="Visits" empty="No visit has been logged yet.">
+    view cell(row, field) {
+      visit = notebook.lab.visits.get(row.id) else return
+      match field {
+        "id" => "{locale.date_time(visit.at)}"
+        "code" => <GlimpseTag glimpse={visit.sighting.glimpse}/>
+        "who" => if row.who.is_empty() { "An unknown bee" } else { "{row.who}" }
+        "place" => "{row.place}"
+        "choice" => "{row.choice}"
+        "effect" => <EffectBadge effect={visit.effect()}/>
+        else => if visit.effect() == :trial {
+          <button
+            class="ghost small"
+            aria-label="Strike out visit {row.id + 1}"
+            on.click={strike(row.id)}
+          >
+            "Strike out"
+          </button>
+        }
+      }
+    }
+  </DataTable>
+}
+
+fn visits_by(bee: BeeId?) -> List<VisitId> {
+  id = bee else return notebook.lab.visit_ids()
+  notebook.lab.visits_by(id)
+}
+
+action strike(id: VisitId) {
+  skip if running
+
+  visit = copy notebook.lab.visits[id]
+  question = "Strike out this trial by {words.visitor(visit)}?"
+  detail = "It stays in the log and she has still seen the patterns, but it won't count as a trial. This can't be undone."
+  if not await dialog.confirm(
+    question,
+    detail: detail,
+    accept: "Strike it out",
+    is_destructive: true,
+  ) {
+    return
+  }
+
+  // Meanwhile, another tab may have undone it and logged a different visit in its place.
+  if notebook.lab.visits.get(id) == visit { notebook.strike(id) }
+}
