@@ -5,6 +5,8 @@ import router
 import widgets/dialog
 import widgets/toasts
 import widgets/tooltips
+import ./backups
+import ./notebook
 import ./screens/bee_list
 import ./screens/bee_pane
 import ./screens/bench
@@ -12,7 +14,11 @@ import ./screens/experiment_list
 import ./screens/experiment_page
 import ./screens/paint_list
 import ./screens/pattern_list
+import ./screens/settings
 import ./screens/visit_log
+
+// Nothing replaces the register unless someone has just agreed to that.
+claim before notebook.replace_with(_) { dialog.confirm returned true }
 
 pub view Layout(children: view()) {
   <div class="shell side">
@@ -30,12 +36,46 @@ pub view Layout(children: view()) {
         </a>
         <a href="/paints" aria-current={current("paints")}><Icon name={icons.palette}/>"Paints"</a>
       </nav>
+      <div class="row">
+        <a class="button ghost" href="/settings" aria-current={current("settings")}>
+          <Icon name={icons.settings}/>"Settings"
+        </a>
+      </div>
     </header>
-    <main class="flow">children()</main>
+    <main class="flow" key={notebook.edition}>
+      <Notices/>
+      children()
+    </main>
   </div>
   <dialog.ConfirmDialog/>
   <toasts.ToastList/>
   <tooltips.Tooltips/>
+}
+
+view Notices() {
+  if notebook.has_save_failed {
+    <div class="alert danger notice" role="alert">
+      <span>
+        "This browser couldn't save the latest changes, and may be out of room. Download a backup before you close the page."
+      </span>
+      <button class="small" on.click={backups.download()}>"Download it now"</button>
+    </div>
+  }
+  if notebook.is_unreadable {
+    <div class="alert danger notice" role="alert">
+      <span>
+        "The register that's saved here can't be read, so this is the sample. Download yours before you change anything."
+      </span>
+      <button class="small" on.click={backups.download_unreadable()}>
+        "Download what's saved"
+      </button>
+    </div>
+  } else if notebook.is_sample {
+    <div class="notice sample">
+      <span>"This is a made-up season, so try anything."</span>
+      <button class="link" on.click={backups.start_afresh()}>"Start your own register"</button>
+    </div>
+  }
 }
 
 fn current(section: Str) -> Literal? {

@@ -36,4 +36,41 @@ pub fn dots_in(tab: BrowserTab, drawing: Str) -> List<Text> {
   )
 }
 
-test "a first visit has the sample's bees" { expect open_tab("/bees").count(css("tbody tr")) == 16 }
+test "a first visit has the sample, until the lab starts its own register" {
+  tab = open_tab("/")
+  expect tab.is_visible("14 bees could fit")
+  tab.click("Start your own register")
+  tab.click("Cancel")
+  expect tab.is_visible("14 bees could fit")
+  tab.click("Start your own register")
+  tab.click("Erase and start")
+  tab.reload()
+  expect tab.is_visible("No bee has been marked yet")
+    and not tab.is_visible("Start your own register")
+}
+
+test "a saved register that can't be read is offered as a file" {
+  tab = open_tab("/")
+  tab.store(:local, notebook.storage_key, "damaged")
+  tab.reload()
+  tab.click("Download what's saved")
+  expect tab.downloads()[0].text() == "damaged"
+}
+
+test "when the browser is full, the page says so, and a backup has the unsaved visit" {
+  tab = open_with(three_bees(), "/")
+  tab.set_storage_full(true)
+  tab.type("Code", "RWB")
+  tab.click("Seen at the feeder")
+  tab.click("Download it now")
+  expect json.decode<Notebook>(tab.downloads()[0].text()).lab.visits.size == 1
+}
+
+test "a bee is presumed gone when her wait ends, even on a page that's left open" {
+  var lab = three_experiments()
+  _ = lab.mark_bee(mark("RWB"), "", days_ago(60) + 5m)
+  tab = open_with(lab, "/bees")
+  expect tab.is_visible("Available")
+  test_tabs.wait(7m)
+  expect tab.is_visible("Presumed gone")
+}

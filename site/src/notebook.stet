@@ -1,7 +1,7 @@
 // The register as this browser keeps it, and the time that it's read at.
 import json { Json }
 import storage
-import ./rules/bees { BeeId, Exclusion }
+import ./rules/bees { BeeId, Exclusion, WaitingDays }
 import ./rules/experiments { Experiment, ExperimentId, Group }
 import ./rules/marks { Mark }
 import ./rules/paints { Paint, PaintId }
@@ -13,7 +13,13 @@ import ./sample
 
 pub const storage_key = "marked-bees"
 
-pub data Notebook { lab: Register, is_sample: Bool = false }
+pub data Notebook {
+  lab: Register,
+  is_sample: Bool = false,
+  // This changes when the register is replaced, which gives every id a new meaning.
+  edition: Int = 0,
+}
+
 pub Notebook is Json
 
 // The screens are drawn for this time. A change reads the clock afresh.
@@ -21,16 +27,30 @@ pub var now = Clock.now()
 
 var opened_at = Clock.now()
 
-live slot = storage.slot(storage_key, Notebook { lab: sample.season(@opened_at), is_sample: true })
+live slot = storage.slot(
+  storage_key,
+  Notebook { lab: sample.season(@opened_at), is_sample: true },
+  shows_notice: false,
+)
 
 pub live lab = @slot.value.lab
 pub live is_sample = @slot.value.is_sample
+pub live edition = @slot.value.edition
+pub live is_unreadable = @slot.is_unreadable
+pub live has_save_failed = @slot.has_failed
 
 task follow_the_clock {
   loop {
     await sleep(1m)
     @now = Clock.now()
   }
+}
+
+pub fn as_json() -> Text { json.encode(@slot.value) }
+
+pub fn replace_with(other: Notebook) {
+  @now = Clock.now()
+  @slot.set(Notebook { ..other, edition: @edition + 1 })
 }
 
 // Changes the newest register that any tab has saved. A change that's refused saves nothing.
@@ -66,6 +86,10 @@ pub fn log_visit(sighting: Sighting) -> Visit {
 pub fn take_back(visit: Visit) { change((edit lab, _) => lab.take_back(visit)) }
 
 pub fn strike(id: VisitId) { change((edit lab, _) => lab.strike(id)) }
+
+pub fn set_waiting_days(days: WaitingDays) {
+  change((edit lab, at) => lab.set_waiting_days(days, at))
+}
 
 pub fn set_open(id: ExperimentId, is_open: Bool) {
   change((edit lab, _) => lab.save_experiment(id, Experiment {

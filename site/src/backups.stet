@@ -1,0 +1,61 @@
+// Takes the whole register out of the browser, or puts another in its place.
+import browser
+import json
+import locale
+import router
+import widgets/dialog
+import widgets/toasts
+import ./notebook { Notebook }
+import ./rules/register { Register }
+
+pub fn download() { offer(notebook.as_json()) }
+
+// What's saved but can't be read may still be mended by hand, and opened as a backup.
+pub fn download_unreadable() {
+  if Storage.get(:local, notebook.storage_key) is some(text) { offer(text) }
+}
+
+fn offer(text: Str) {
+  today = locale.local_date(Clock.now()).map(day => "-{day}") else ""
+  Files.download(File([text], "marked-bees{today}.json"))
+}
+
+pub action restore(file: File) {
+  skip if running
+
+  text = await Files.read_text(file) else ""
+  backup = json.try_decode<Notebook>(text) else return toasts.show(
+    "That file isn't a backup, or it breaks the register's rules. Nothing has changed.",
+    kind: :error,
+  )
+
+  detail = "The backup has {contents(backup.lab)}. It takes the place of the {contents(notebook.lab)} here."
+  if await dialog.confirm(
+    "Open this backup?",
+    detail: detail,
+    accept: "Replace the register",
+    is_destructive: true,
+  ) {
+    notebook.replace_with(backup)
+    router.push("/bees")
+  }
+}
+
+pub action start_afresh() {
+  skip if running
+
+  detail = "This erases {contents(notebook.lab)}, with every pattern and experiment, and resets the paints."
+  if await dialog.confirm(
+    "Start an empty register?",
+    detail: detail,
+    accept: "Erase and start",
+    is_destructive: true,
+  ) {
+    notebook.replace_with(Notebook { lab: Register() })
+    router.push("/")
+  }
+}
+
+fn contents(lab: Register) -> Text {
+  "{lab.bees.size.with_noun("bee", "bees")} and {lab.visits.size.with_noun("visit", "visits")}"
+}

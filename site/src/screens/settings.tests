@@ -1,0 +1,66 @@
+import test_tabs { css, open_tab }
+import ../app { days_ago, open_with, three_bees }
+import ../rules/marks { mark }
+
+with test_tabs
+
+test "a shorter wait warns of the marks that it frees, and then frees them" {
+  tab = open_with(three_bees(), "/settings")
+  tab.type("Days", "0")
+  expect tab.is_disabled("Save")
+  tab.type("Days", "1")
+  expect tab.has_text(css("form .alert"), "free the marks of 3 bees")
+  tab.click("Save")
+  tab.visit("/bees")
+  expect tab.is_visible("3 marked, of whom 0 may be alive")
+}
+
+test "a longer wait is refused if it would put one mark on two living bees" {
+  var lab = three_bees()
+  for days in [70, 1] { _ = lab.mark_bee(mark("GGG"), "", days_ago(days)) }
+  tab = open_with(lab, "/settings")
+  tab.type("Days", "90")
+  tab.click("Save")
+  expect tab.has_text(css("form .alert"), "Bee 4 would count as alive again")
+  tab.type("Days", "69")
+  tab.click("Save")
+  expect tab.is_visible("The waiting period is now 69 days.")
+}
+
+test "a backup brings back what was erased" {
+  tab = open_with(three_bees(), "/settings")
+  tab.click("Download a backup")
+  backup = copy tab.downloads()[0]
+  expect backup.name == "marked-bees-2027-03-01.json"
+  tab.click("Erase the register")
+  tab.click("Erase and start")
+  expect tab.is_visible("No bee has been marked yet")
+
+  tab.click("Settings")
+  tab.add_file("backup.json", "application/json", backup.body)
+  tab.type(css("input[type=file]"), "backup.json")
+  expect tab.is_visible(
+    "The backup has 3 bees and 0 visits. It takes the place of the 0 bees and 0 visits here."
+  )
+  tab.click("Replace the register")
+  expect tab.is_visible("3 marked, of whom 3 may be alive")
+}
+
+test "a file that isn't a backup changes nothing" {
+  tab = open_with(three_bees(), "/settings")
+  tab.add_file("other.json", "application/json", "\{}".bytes)
+  tab.type(css("input[type=file]"), "other.json")
+  expect tab.has_text(css(".toast"), "That file isn't a backup")
+  tab.visit("/bees")
+  expect tab.count(css("tbody tr")) == 3
+}
+
+test "another tab starts over when the register is replaced" {
+  bench = open_with(three_bees(), "/")
+  bench.click("Study 2")
+  bench.type("Code", "RWB")
+  settings = open_tab("/settings")
+  settings.click("Erase the register")
+  settings.click("Erase and start")
+  expect bench.value("Code") == "" and bench.is_visible("Seen at the feeder")
+}
