@@ -5,7 +5,7 @@
 :root {
   --font-heading: "Iowan Old Style", Charter, Georgia, "Liberation Serif", serif;
   --radius: 10px;
-  --background: light-dark(#fdfaf3, #1a1713);
+  --background: light-dark(#fdfaf3, #120f0c);
   --honey: light-dark(#fbefd0, #33280f);
   --honey-edge: light-dark(#e3b04b, #8a6516);
   --right: light-dark(#2c8a4b, #5cc47e);
@@ -46,5 +46,9 @@ main section.card { padding-top: 1.25rem; border-top: 1px solid var(--border) }
 .group-key::before { content: ""; display: inline-block; width: 0.65em; height: 0.65em; margin-inline-end: 0.4em; border-radius: 50%; background: var(--group) }
 
 .notice { display: flex; flex-wrap: wrap; align-items: center; justify-content: space-between; gap: 0.25rem 1rem }
-.notice.sample { margin-top: -1rem; padding: 0.35rem 0.9rem; border-radius: var(--radius); background: var(--honey) }
+.notice.sample { padding: 0.35rem 0.9rem; border-radius: var(--radius); background: var(--honey) }
 .notice + * { margin-top: 1rem }
+
+@media (min-width: 50rem) {
+  .notice.sample { margin-top: -1rem }
+}

@@ -82,7 +82,7 @@ fn current(section: Str) -> Literal? {
   if (router.segments().first() else "") == section { "page" } else { none }
 }
 
-view NotFound(error: CallError) at else in Layout {
+view NotFound(_error: CallError) at else in Layout {
   <title>"Not found · Marked Bee Register"</title>
   <p class="empty">"There's nothing at this address."</p>
 }

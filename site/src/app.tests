@@ -74,3 +74,23 @@ test "a bee is presumed gone when her wait ends, even on a page that's left open
   test_tabs.wait(7m)
   expect tab.is_visible("Presumed gone")
 }
+
+test "every screen fits a phone" {
+  set_time_limit(120s)
+  tab = open_tab("/")
+  tab.resize(360, 740)
+  for address in [
+    "/", "/bees", "/bees/3", "/experiments", "/experiments/4", "/visits", "/patterns", "/paints",
+    "/settings",
+  ] {
+    tab.visit(address)
+    expect not tab.overflows_horizontally(css("html"))
+  }
+}
+
+test "a pane that's opened from the foot of the list starts in view" {
+  tab = open_tab("/bees")
+  tab.resize(each(390, 1360), 500)
+  tab.click("Bee 1 Acacia")
+  expect 0.0 <= tab.bounding_box(css(".pane h2")).y < 400.0
+}

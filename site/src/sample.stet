@@ -58,7 +58,7 @@ fn Season.play(edit self) {
   @train(
     [@mark("WBR", "Karri"), @mark("BPB", "Mallee"), @mark("VCP", "Kunzea")],
     counting,
-    trials: 16,
+    trials: 20,
     ceiling: 0.85,
   )
 

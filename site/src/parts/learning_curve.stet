@@ -46,7 +46,8 @@ view Line(design: Design, group: Group, scores: [Score], blocks: Int) {
     block => (x_of(block, blocks), y_of(scores[block].percent() else panic("a block has a trial"))),
   )
 
-  <g class="group-{group.name}">
+  // Each group is set a little to one side, so that equal scores don't hide each other.
+  <g class="group-{group.name}" transform="translate({Int(group) * 6 - 3} 0)">
     <polyline points={@points.map(((x, y)) => "{x},{y}").join(" ")}/>
     for block, (x, y) in @points key block {
       label = "{group.label}, trials {span(design, block)}: {words.score(scores[block])}"

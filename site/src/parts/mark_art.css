@@ -5,6 +5,7 @@
 
 .portrait { display: block; width: 100%; height: auto }
 .body, .band { fill: #33261a }
+.body { stroke: light-dark(transparent, #8a6c44) }
 .eye { fill: #140e08 }
 .abdomen { fill: #d9982a }
 .fur { fill: #8a6630; stroke: #b98d45; stroke-width: 7; stroke-dasharray: 1.2 1.6 }

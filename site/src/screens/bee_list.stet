@@ -82,12 +82,12 @@ pub view BeeList(children: view()) in Layout {
 fn columns_for(has_pane: Bool) -> List<data_table.Column> {
   var columns: List<data_table.Column> = [
     data_table.column("title", "Bee"),
-    data_table.column("code", "Mark"),
+    data_table.column("code", "Mark", cell_class: "card-top"),
     data_table.column("standing", "Standing", filter: true),
   ]
 
   if not has_pane {
-    columns.push(data_table.column("can_join", "Can still join"))
+    columns.push(data_table.column("can_join", "Can still join", cell_class: "wrap"))
   }
 
   columns.push(data_table.column("last_sign_at", "Last sign", hidden: has_pane))

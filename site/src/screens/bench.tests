@@ -37,7 +37,7 @@ test "an ambiguous sighting credits nobody, and bars every candidate" {
   tab = at_study_0()
   tab.click("Left thorax: Red")
   expect forecast(tab)
-    == "It's ambiguous, so nobody gets a trial, and all 2 may have seen both patterns. That leaves fewer experiments for Bee 2 Bea."
+    == "It's ambiguous, so nobody gets a trial, and each of them may have seen both patterns. That leaves fewer experiments for Bee 2 Bea."
   tab.click("Chose Rings")
   expect latest(tab)
     == ["R?? Bee 1 Ada or Bee 2 Bea Chose Rings at Study 0 · just now Undo Possible exposure"]

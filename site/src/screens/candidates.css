@@ -11,6 +11,17 @@ li :global(.mark-tag) { display: contents }
 li :global(.mark-tag svg) { grid-row: span 2 }
 .name { overflow: hidden; color: var(--muted-foreground); font-size: 0.72rem; text-overflow: ellipsis; white-space: nowrap }
 
+/* A few candidates are drawn whole, to hold up against the bee herself. */
+.few { grid-template-columns: repeat(4, minmax(0, 1fr)) }
+.few button { grid-template-columns: minmax(0, 1fr); justify-items: center; padding-block: 0.6rem; text-align: center }
+.few :global(.portrait) { max-width: 8rem }
+.few :global(.mark-tag svg) { display: none }
+.few .name { max-width: 100%; font-size: 0.8rem; white-space: normal }
+
 .identified { --card-size: 2.6rem; --trial-size: 0.8rem; display: grid; align-content: start; gap: 0.75rem; padding: 1rem; overflow-y: auto; border-radius: var(--radius); background: var(--honey) }
 .identified :global(.mark-tag svg) { width: 3rem; height: 3rem }
 .identified :global(.mark-tag .code) { font-size: 1.3rem }
+
+@media (max-width: 40rem) {
+  .candidates { height: auto; max-height: 18.5rem }
+}

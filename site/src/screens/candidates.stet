@@ -2,7 +2,7 @@
 import unicode
 import ../notebook
 import ../parts/badges { StandingBadge }
-import ../parts/mark_art { MarkTag }
+import ../parts/mark_art { BeePortrait, MarkTag }
 import ../parts/pattern_art { PatternCard }
 import ../parts/record { StrayWarning, TrialStrip }
 import ../rules/bees { BeeId }
@@ -16,6 +16,7 @@ import ../words
 // `on.read` has the whole mark of a bee whom the observer has picked out.
 pub view Candidates(glimpse: Glimpse, on.read: Glimpse) {
   live found = identity.candidates(notebook.lab, glimpse, notebook.now)
+  live is_few = @found.size <= 4
 
   <section class="card candidates" aria-label="Candidates">
     <hgroup role="status">
@@ -25,7 +26,7 @@ pub view Candidates(glimpse: Glimpse, on.read: Glimpse) {
     if @found is [only] and glimpse.dots_seen() > 0 {
       <Identified id={only}/>
     } else {
-      <ul tabindex="-1">
+      <ul tabindex="-1" class.few={@is_few}>
         for id in @found {
           mark = notebook.lab.bees[id].mark
           <li>
@@ -34,6 +35,7 @@ pub view Candidates(glimpse: Glimpse, on.read: Glimpse) {
               aria-label="It's {words.bee(id)}"
               on.click={on.read(glimpses.of(mark))}
             >
+              if @is_few { <BeePortrait glimpse={glimpses.of(mark)}/> }
               <MarkTag mark={mark}/>
               <span class="name">{words.bee(id)}</span>
             </button>

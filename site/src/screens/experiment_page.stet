@@ -136,10 +136,12 @@ view GroupCard(id: ExperimentId, group: Group, members: [Progress]) {
         <li class="member" class.dropped={member.stage == :dropped}>
           <div class="row">
             <BeeLink id={member.enrollment.bee}/>
-            <small class="muted end">{words.score(results.score(member.outcomes))}</small>
-            <StageBadge progress={member}/>
+            <span class="end"><StageBadge progress={member}/></span>
           </div>
-          <TrialStrip outcomes={member.outcomes} planned={design.trials}/>
+          <div class="row">
+            <TrialStrip outcomes={member.outcomes} planned={design.trials}/>
+            <small class="muted end">{words.score(results.score(member.outcomes))}</small>
+          </div>
           <StrayWarning progress={member}/>
         </li>
       }

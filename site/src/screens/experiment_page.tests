@@ -40,10 +40,10 @@ test "each group lists its bees, and pools all but those who were dropped" {
   expect tab.texts(css(".group header small"))
     == ["2 bees, rewarded at Rings · 10 of 18 (56%)", "1 bee, rewarded at Spokes · 3 of 4 (75%)"]
   expect tab.texts(css(".member")) == [
-    "RWB Bee 1 Ada 8 of 12 (67%) Finished",
-    "PCY Bee 3 Cleo 2 of 6 (33%) Training",
-    "RGG Bee 2 Bea 3 of 4 (75%) Training",
-    "BBP Bee 4 Dot 0 of 3 (0%) Dropped",
+    "RWB Bee 1 Ada Finished 8 of 12 (67%)",
+    "PCY Bee 3 Cleo Training 2 of 6 (33%)",
+    "RGG Bee 2 Bea Training 3 of 4 (75%)",
+    "BBP Bee 4 Dot Dropped 0 of 3 (0%)",
   ]
   expect tab.attribute(css(".group.group-b .pattern"), "data-shape") == "spokes"
 }

@@ -84,7 +84,7 @@ fn no_trial(found: [BeeId]) -> Text {
     return "She isn't training here, so it's no trial, but she has seen both patterns."
   }
 
-  "It's ambiguous, so nobody gets a trial, and all {found.size} may have seen both patterns."
+  "It's ambiguous, so nobody gets a trial, and each of them may have seen both patterns."
 }
 
 fn cost(found: [BeeId], experiment: ExperimentId) -> Text {

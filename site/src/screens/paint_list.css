@@ -1,4 +1,4 @@
-.pots { display: grid; grid-template-columns: repeat(auto-fill, minmax(min(19rem, 100%), 1fr)); gap: 1rem }
+.pots { display: grid; grid-template-columns: repeat(auto-fill, minmax(min(19rem, 100%), 1fr)); gap: 1rem; margin-top: 1.5rem }
 .pot { --swatch-size: 3.75rem; display: flex; align-items: center; gap: 1rem }
 .pot > :global(.swatch) { font-size: 1.4rem }
 .pot > div { display: grid; flex: 1; justify-items: start; overflow-wrap: anywhere }

@@ -32,7 +32,11 @@ view PaintList() at "/paints" in Layout {
   <dl class="stats">
     <div><dt>"Marks being worn"</dt><dd>{@supply.worn.with_commas()}</dd></div>
     <div><dt>"Free marks"</dt><dd>{@supply.free.with_commas()}</dd></div>
-    <div><dt>"Free and hard to confuse"</dt><dd>{@supply.clear.with_commas()}</dd></div>
+    <div>
+      <dt>"Free and hard to confuse"</dt>
+      <dd>{@supply.clear.with_commas()}</dd>
+      <dd class="muted">"Issuing one also uses up those near it."</dd>
+    </div>
   </dl>
   <div class="pots">
     for id in notebook.lab.paints.ids() { <Pot id={id}/> }

@@ -12,7 +12,7 @@ test "the supply of marks leaves out what's worn, and what's close to it" {
   tab = open_with(lab, "/paints")
 
   // Nine paints give 729 marks. Green looks like no other, so 3 × 8 are one dot from GGG.
-  expect tab.texts(css(".stats dd")) == ["1", "728", "704"]
+  expect tab.texts(css(".stats dt + dd")) == ["1", "728", "704"]
   expect tab.texts(css(".pot:nth-child(5) small")) == ["Looks like no other", "On 1 living bee"]
 }
 

@@ -46,7 +46,7 @@ view Tile(id: PatternId) {
     <h2>{words.pattern(id)}</h2>
     <small class="muted">
       if @users.is_empty() {
-        "Not shown in any experiment"
+        "Not in use"
       } else {
         "Shown in {locale.list(@users.map(words.experiment))}"
       }

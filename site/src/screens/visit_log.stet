@@ -16,6 +16,8 @@ import ../words
 
 data Row is fields.Fields {
   id: VisitId,
+  number: Int,
+  at: Moment,
   code: Text,
   who: Text,
   place: Text,
@@ -27,6 +29,8 @@ fn row_for(id: VisitId) -> Row {
   visit = notebook.lab.visits[id]
   Row {
     id,
+    number: id + 1,
+    at: visit.at,
     code: visit.sighting.glimpse.code(notebook.lab.paints),
     who: visit.candidates.map(words.bee).join(", "),
     place: visit.sighting.experiment.map(words.experiment) else "Feeder",
@@ -39,7 +43,8 @@ view VisitLog(bee: Int? = none) at "/visits" in Layout {
   live only = notebook.lab.bee_ids().first_where(id => bee == bees.number(id))
   live rows = visits_by(@only).map(row_for)
   live columns = [
-    data_table.column("id", "When", searchable: false),
+    data_table.column("number", "No.", cell_class: "wide-only", searchable: false),
+    data_table.column("at", "When"),
     data_table.column("code", "Seen"),
     data_table.column("who", "Bee", cell_class: "wrap"),
     data_table.column("place", "Where", filter: true),
@@ -47,7 +52,7 @@ view VisitLog(bee: Int? = none) at "/visits" in Layout {
     data_table.column("effect", "Counts as", filter: true),
     data_table.actions_column("Strike out"),
   ]
-  live table = data_table.table(@rows, row => "{row.id}", @columns, default_sort: "-id")
+  live table = data_table.table(@rows, row => "{row.id}", @columns, default_sort: "-number")
 
   fn download() {
     ids = @table.matching_rows().map(row => row.id).sorted()
@@ -74,7 +79,8 @@ view VisitLog(bee: Int? = none) at "/visits" in Layout {
     view cell(row, field) {
       visit = notebook.lab.visits.get(row.id) else return
       match field {
-        "id" => "{locale.date_time(visit.at)}"
+        "number" => "{row.number}"
+        "at" => "{locale.date_time(visit.at)}"
         "code" => <GlimpseTag glimpse={visit.sighting.glimpse}/>
         "who" => if row.who.is_empty() { "An unknown bee" } else { "{row.who}" }
         "place" => "{row.place}"
@@ -82,11 +88,12 @@ view VisitLog(bee: Int? = none) at "/visits" in Layout {
         "effect" => <EffectBadge effect={visit.effect()}/>
         else => if visit.effect() == :trial {
           <button
-            class="ghost small"
-            aria-label="Strike out visit {row.id + 1}"
+            class="ghost small icon"
+            data-tip="Strike out"
+            aria-label="Strike out visit {row.number}"
             on.click={strike(row.id)}
           >
-            "Strike out"
+            <Icon name={icons.strikethrough}/>
           </button>
         }
       }

@@ -28,10 +28,10 @@ fn five_visits() -> Register {
 
 test "the log has every visit, latest first" {
   tab = open_with(five_visits(), "/visits")
-  expect tab.texts(css("tbody td:nth-child(2)")) == ["GGG", "P??", "?W?", "R??", "RWB"]
-  expect tab.texts(css("tbody td:nth-child(3)"))
+  expect tab.texts(css("tbody td:nth-child(3)")) == ["GGG", "P??", "?W?", "R??", "RWB"]
+  expect tab.texts(css("tbody td:nth-child(4)"))
     == ["An unknown bee", "Bee 3 Cleo", "Bee 1 Ada", "Bee 1 Ada, Bee 2 Bea", "Bee 1 Ada"]
-  expect tab.texts(css("tbody td:nth-child(5)")) == ["", "Checks", "Rings", "Spokes", "Spokes"]
+  expect tab.texts(css("tbody td:nth-child(6)")) == ["", "Checks", "Rings", "Spokes", "Spokes"]
   expect tab.texts(css("tbody .badge"))
     == ["No match", "Trial", "Trial", "Possible exposure", "Trial"]
 }
@@ -39,7 +39,7 @@ test "the log has every visit, latest first" {
 test "her pane leads to the visits that may have been hers" {
   tab = open_with(five_visits(), "/bees/2")
   tab.click("See her 1 visit in the log")
-  expect tab.texts(css("tbody td:nth-child(2)")) == ["R??"]
+  expect tab.texts(css("tbody td:nth-child(3)")) == ["R??"]
 }
 
 test "a trial that's struck out stays in the log, and leaves her score" {
