@@ -9,7 +9,7 @@ with test_tabs
 // Opens the page on a register that the test has made.
 pub fn open_with(lab: Register, address: Str) -> BrowserTab {
   tab = open_tab("/nowhere")
-  tab.store(:local, notebook.storage_key, json.encode(Notebook { lab }))
+  tab.store(:unsent, notebook.storage_key, json.encode(Notebook { lab }))
   tab.visit(address)
   tab
 }
@@ -51,7 +51,7 @@ test "a first visit has the sample, until the lab starts its own register" {
 
 test "a saved register that can't be read is offered as a file" {
   tab = open_tab("/")
-  tab.store(:local, notebook.storage_key, "damaged")
+  tab.store(:unsent, notebook.storage_key, "damaged")
   tab.reload()
   tab.click("Download what's saved")
   expect tab.downloads()[0].text() == "damaged"

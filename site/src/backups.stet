@@ -12,7 +12,7 @@ pub fn download() { offer(notebook.as_json()) }
 
 // What's saved but can't be read may still be mended by hand, and opened as a backup.
 pub fn download_unreadable() {
-  if Storage.get(:local, notebook.storage_key) is some(text) { offer(text) }
+  if Storage.get(notebook.storage_area, notebook.storage_key) is some(text) { offer(text) }
 }
 
 fn offer(text: Str) {

@@ -1,5 +1,6 @@
 // The register as this browser keeps it, and the time that it's read at.
 import json { Json }
+import page
 import storage
 import ./rules/bees { BeeId, Exclusion, WaitingDays }
 import ./rules/experiments { Experiment, ExperimentId, Group }
@@ -12,6 +13,9 @@ import ./rules/visits { Sighting, Visit, VisitId }
 import ./sample
 
 pub const storage_key = "marked-bees"
+
+// This area outlasts a crash, which could otherwise lose a mark that's already on a bee.
+pub const storage_area = page.StorageArea.unsent
 
 pub data Notebook {
   lab: Register,
@@ -30,6 +34,7 @@ var opened_at = Clock.now()
 live slot = storage.slot(
   storage_key,
   Notebook { lab: sample.season(@opened_at), is_sample: true },
+  area: storage_area,
   shows_notice: false,
 )
 
