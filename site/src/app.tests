@@ -94,3 +94,9 @@ test "a pane that's opened from the foot of the list starts in view" {
   tab.click("Bee 1 Acacia")
   expect 0.0 <= tab.bounding_box(css(".pane h2")).y < 400.0
 }
+
+test "random clicks and typing never break a screen" {
+  set_time_limit(120s)
+  tab = open_with(three_bees(), each("/", "/bees/1", "/experiments/1", "/paints"))
+  tab.run_random_steps(60)
+}

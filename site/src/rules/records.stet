@@ -26,3 +26,11 @@ spec fn keeps_visits(was: Register, now: Register) -> Bool {
     now.visits.get(id) == visit or now.visits.get(id) == Visit { ..visit, is_struck: true }
   }
 }
+
+// Once a bee has joined an experiment, its patterns can't be changed to ones that she has seen.
+pub spec fn keeps_designs(was: Register, now: Register) -> Bool {
+  every joined in was.enrollments {
+    now.catalog.experiments.get(joined.experiment)?.design
+      == was.catalog.experiments.get(joined.experiment)?.design
+  }
+}

@@ -50,6 +50,7 @@ pub type Register {
   }
   // Nothing that's on record is lost or rewritten, whatever else changes.
   claim every method except [take_back] { records.are_kept(old self, self) }
+  claim every method { records.keeps_designs(old self, self) }
   // These are the only ways in, so their claims cover every mark, enrollment and visit.
   claim every method except [mark_bee] { @bees.size == old @bees.size }
   claim every method except [enroll] { @enrollments == old @enrollments }
@@ -96,6 +97,8 @@ pub fn Register.heir(self, id: BeeId) -> BeeId? {
 }
 
 pub fn Register.worn_marks(self, now: Moment) -> List<Mark> {
+  claim every mark: Mark { result.has(mark) == (@wearer(mark, now) is not none) }
+
   @bees.filter(bee => bee.may_be_alive(@waiting_days, now)).map(bee => bee.mark)
 }
 
@@ -168,6 +171,9 @@ pub fn Register.enroll(
     }
   }
 
+  // Groups that were within one bee of each other still are.
+  claim if training.are_even(old self, experiment) { training.are_even(self, experiment) }
+
   if eligibility.bar(self, bee, experiment, now) is some(bar) { fail Refusal.barred(bar) }
   smallest = training.smallest_groups(self, experiment)
   group = smallest[roll % smallest.size]
@@ -178,6 +184,8 @@ pub fn Register.enroll(
 pub fn Register.log_visit(edit self, sighting: Sighting, now: Moment) -> Visit {
   require sighting.is_from(@paints, @catalog)
   claim @visits == old @visits + [result] and result.at == now and result.sighting == sighting
+
+  claim result.candidates == identity.candidates(old self, sighting.glimpse, now)
 
   // Every living bee whose mark fits may now have seen both patterns.
   claim every id, bee in old @bees {
@@ -202,6 +210,8 @@ pub fn Register.log_visit(edit self, sighting: Sighting, now: Moment) -> Visit {
       and training.current(old self, result.candidates[0]) is some(joined)
       and sighting.experiment == joined.experiment)
 
+  claim if result.is_trial { @bees[result.candidates[0]].exclusion is none }
+
   candidates = identity.candidates(self, sighting.glimpse, now)
   shown: List<PatternId> = if sighting.experiment is some(id) { @design(id).shown() } else { [] }
   has_chosen = sighting.choice is some(choice) and shown.has(choice)
@@ -220,6 +230,7 @@ pub fn Register.log_visit(edit self, sighting: Sighting, now: Moment) -> Visit {
 // Undoes a slip of the hand, so long as nothing has been logged since.
 pub fn Register.take_back(edit self, visit: Visit) {
   claim if fails { identical(self, old self) } else { @visits + [visit] == old @visits }
+  claim every id, bee in old @bees { Bee { ..@bees[id], last_sign_at: bee.last_sign_at } == bee }
 
   if @visits.last() != visit { fail Refusal.not_the_last_visit }
   @visits.pop()

@@ -36,6 +36,15 @@ pub fn group_size(lab: Register, experiment: ExperimentId, group: Group) -> Size
   )
 }
 
+pub spec fn are_even(lab: Register, experiment: ExperimentId) -> Bool {
+  groups = lab.design(experiment).groups()
+  every one in groups {
+    every other in groups {
+      group_size(lab, experiment, one) <= group_size(lab, experiment, other) + 1
+    }
+  }
+}
+
 // The groups that the next bee may be put in.
 pub fn smallest_groups(lab: Register, experiment: ExperimentId) -> List<Group> {
   groups = lab.design(experiment).groups()

@@ -66,7 +66,7 @@ view Forecast(found: [BeeId], station: ExperimentId?) {
     if found.is_empty() {
       "This is logged as an unknown bee."
     } else if station is none {
-      "The feeder has no patterns, so this only shows that she's alive."
+      "The feeder has no patterns, so this is only a sign of life."
     } else if training.trainee(notebook.lab, found, station) is some(joined) {
       done = training.trials_done(notebook.lab, joined.bee, joined.experiment)
       <strong class="success">

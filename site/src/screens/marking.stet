@@ -101,7 +101,7 @@ view Assessment(mark: Mark) {
 
 fn advice(gap: Int, rivals: [BeeId]) -> Text {
   if rivals.is_empty() {
-    return "No other bee may be alive, so this mark can't be confused."
+    return "No other mark is being worn, so this one can't be confused."
   }
 
   match gap {

@@ -1,0 +1,1 @@
+// This module has no code. Its tests play random seasons against a plain model of the brief.

@@ -1,0 +1,121 @@
+import ./bees { Exclusion }
+import ./eligibility
+import ./marks { mark }
+import ./register { Register, day, seen, three_experiments }
+import ./training
+
+// With so few marks and bees, random steps often meet.
+const codes = ["RWB", "RWG", "RGG"]
+const sightings = ["RWB", "RWG", "RGG", "RW?", "??G", "???"]
+
+// What each of `three_experiments` shows, and what it rules out.
+const shown = ["01", "23", "34"]
+const ruled_out = ["01", "23", "034"]
+
+type OneOf3 = Int where 0 <= it < 3
+type OneOf6 = Int where 0 <= it < 6
+
+type Step =
+  | wait_a_month
+  | mark_bee(OneOf3)
+  | visit(sighting: OneOf6, experiment: OneOf3, did_land: Bool)
+  | enroll(bee: OneOf3, experiment: OneOf3)
+  | exclude(OneOf3)
+
+data PlainBee {
+  code: Text,
+  last_day: Int,
+  patterns_seen: Text = "",
+  joined: List<Int> = [],
+  trials: List<Int> = [0, 0, 0],
+  is_excluded: Bool = false,
+  is_replaced: Bool = false,
+}
+
+fn PlainBee.is_alive(self, today: Int) -> Bool { today - @last_day <= 60 }
+
+fn PlainBee.fits(self, sighting: Str) -> Bool {
+  not @is_replaced and [0, 1, 2].all(at => sighting[at] == '?' or sighting[at] == @code[at])
+}
+
+fn PlainBee.study(self) -> Int? {
+  latest = try @joined.last()
+  if @is_excluded or @trials[latest] == 2 { none } else { latest }
+}
+
+fn PlainBee.can_join(self, experiment: Int, today: Int) -> Bool {
+  is_naive = not ruled_out[experiment].bytes.any(pattern => @patterns_seen.has(pattern))
+  is_free = @study() is none and not @is_excluded and not @joined.has(experiment)
+  is_naive and is_free and @is_alive(today)
+}
+
+data Both { lab: Register, plain: List<PlainBee> = [], today: Int = 0 }
+
+fn Both.mark_bee(edit self, code: Str) {
+  if @plain.any(bee => bee.code == code and bee.is_alive(@today)) {
+    expect @lab.mark_bee(mark(code), "", day(@today)) fails :mark_taken(_)
+    return
+  }
+
+  _ = @lab.mark_bee(mark(code), "", day(@today))
+  for edit bee in @plain {
+    if bee.code == code { bee.is_replaced = true }
+  }
+
+  @plain.push(PlainBee { code, last_day: @today })
+}
+
+fn Both.visit(edit self, sighting: Str, experiment: OneOf3, did_land: Bool) {
+  choice: Size? = if did_land { Size(shown[experiment][0] - '0') } else { none }
+  _ = @lab.log_visit(seen(sighting, at: experiment, chose: choice), day(@today))
+
+  living = @plain.count(bee => bee.fits(sighting) and bee.is_alive(@today))
+  count = if living > 0 { living } else { @plain.count(bee => bee.fits(sighting)) }
+  for edit bee in @plain {
+    if not bee.fits(sighting) or (living > 0 and not bee.is_alive(@today)) { continue }
+    if count == 1 and did_land and bee.study() == experiment { bee.trials[experiment] += 1 }
+    bee.patterns_seen.add(shown[experiment])
+    bee.last_day = @today
+  }
+}
+
+fn Both.enroll(edit self, bee: OneOf3, experiment: OneOf3) {
+  if @plain[bee].can_join(experiment, @today) {
+    _ = @lab.enroll(bee, experiment, day(@today), 0)
+    @plain[bee].joined.push(experiment)
+  } else {
+    expect @lab.enroll(bee, experiment, day(@today), 0) fails :barred(_)
+  }
+}
+
+fn Both.compare(self) {
+  for id, bee in @plain {
+    expect @lab.may_be_alive(id, day(@today)) == bee.is_alive(@today)
+    for experiment in 0..3 {
+      expect training.trials_done(@lab, id, experiment) == bee.trials[experiment]
+      expect (eligibility.bar(@lab, id, experiment, day(@today)) is none)
+        == bee.can_join(experiment, @today)
+    }
+  }
+}
+
+test "the register agrees with a plain model" (steps: List<Step>) {
+  var both = Both { lab: three_experiments() }
+  for code in codes { both.mark_bee(code) }
+  both.enroll(0, 0)
+  for step in steps {
+    match step {
+      :wait_a_month => both.today += 30
+      :mark_bee(code) => both.mark_bee(codes[code])
+      :visit(sighting, experiment, did_land) =>
+        both.visit(sightings[sighting], experiment, did_land)
+      :enroll(bee, experiment) => both.enroll(bee, experiment)
+      :exclude(bee) => {
+        both.lab.exclude(bee, Exclusion { at: day(both.today), reason: "Hurt" })
+        both.plain[bee].is_excluded = true
+      }
+    }
+
+    both.compare()
+  }
+}
