@@ -43,9 +43,25 @@ main section.card { padding-top: 1.25rem; border-top: 1px solid var(--border) }
 .group-a { --group: light-dark(#cf7a00, #f0a92e) }
 .group-b { --group: light-dark(#1f6fb2, #6db4f0) }
 .group-control { --group: light-dark(#77706a, #aaa39b) }
-.group-key::before { content: ""; display: inline-block; width: 0.65em; height: 0.65em; margin-inline-end: 0.4em; border-radius: 50%; background: var(--group) }
 
-.notice { display: flex; flex-wrap: wrap; align-items: center; justify-content: space-between; gap: 0.25rem 1rem }
+.group-key::before {
+  content: "";
+  display: inline-block;
+  width: 0.65em;
+  height: 0.65em;
+  margin-inline-end: 0.4em;
+  border-radius: 50%;
+  background: var(--group);
+}
+
+.notice {
+  display: flex;
+  flex-wrap: wrap;
+  align-items: center;
+  justify-content: space-between;
+  gap: 0.25rem 1rem;
+}
+
 .notice.sample { padding: 0.35rem 0.9rem; border-radius: var(--radius); background: var(--honey) }
 .notice + * { margin-top: 1rem }
 

@@ -1,7 +1,23 @@
 .spot { display: grid; gap: 0.4rem }
-.choices { --swatch-size: 100%; display: grid; grid-template-columns: repeat(10, minmax(0, 2.4rem)); gap: 0.35rem }
+
+.choices {
+  --swatch-size: 100%;
+  display: grid;
+  grid-template-columns: repeat(10, minmax(0, 2.4rem));
+  gap: 0.35rem;
+}
+
 .choice { position: relative }
-input { position: absolute; inset: 0; width: 100%; height: 100%; margin: 0; opacity: 0; cursor: pointer }
+
+input {
+  position: absolute;
+  inset: 0;
+  width: 100%;
+  height: 100%;
+  margin: 0;
+  opacity: 0;
+  cursor: pointer;
+}
 
 .swatch {
   display: grid;
@@ -16,7 +32,12 @@ input { position: absolute; inset: 0; width: 100%; height: 100%; margin: 0; opac
 }
 
 .on-dark { color: #fff }
-.unseen { border: 1.5px dashed var(--muted-foreground); box-shadow: none; color: var(--muted-foreground) }
+
+.unseen {
+  border: 1.5px dashed var(--muted-foreground);
+  box-shadow: none;
+  color: var(--muted-foreground);
+}
 
 input:checked + .swatch { outline: 2.5px solid var(--foreground); outline-offset: 2px }
 input:checked + .unseen { outline-color: var(--border) }

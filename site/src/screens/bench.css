@@ -1,8 +1,31 @@
-.bench { display: grid; grid-template-columns: minmax(0, 27.5rem) minmax(0, 1fr); align-items: start; gap: 1.25rem }
+.bench {
+  display: grid;
+  grid-template-columns: minmax(0, 27.5rem) minmax(0, 1fr);
+  align-items: start;
+  gap: 1.25rem;
+}
+
 .sighting { display: grid; gap: 1rem }
-.picture { position: relative; display: grid; justify-items: center; padding: 0.6rem; border-radius: var(--radius); background: radial-gradient(circle at 50% 45%, light-dark(#fffdf6, #584620), var(--honey) 75%) }
+
+.picture {
+  position: relative;
+  display: grid;
+  justify-items: center;
+  padding: 0.6rem;
+  border-radius: var(--radius);
+  background: radial-gradient(circle at 50% 45%, light-dark(#fffdf6, #584620), var(--honey) 75%);
+}
+
 .picture :global(.portrait) { max-width: 14.5rem }
-.code-row { position: absolute; inset: auto 0.6rem 0.6rem; display: flex; align-items: center; justify-content: space-between }
+
+.code-row {
+  position: absolute;
+  inset: auto 0.6rem 0.6rem;
+  display: flex;
+  align-items: center;
+  justify-content: space-between;
+}
+
 .code-row input { width: 5rem; font-size: 1.15rem; text-align: center; text-transform: uppercase }
 .latest { display: grid; gap: 0.25rem }
 .doubts { display: grid; gap: 0.4rem }

@@ -2,7 +2,12 @@
 .heading hgroup { flex: 1 1 14rem }
 .overview, .groups { display: grid; gap: 1.25rem }
 .overview { grid-template-columns: minmax(0, 3fr) minmax(0, 2fr) }
-.groups { grid-template-columns: repeat(auto-fit, minmax(min(18rem, 100%), 1fr)); margin-top: 1.25rem }
+
+.groups {
+  grid-template-columns: repeat(auto-fit, minmax(min(18rem, 100%), 1fr));
+  margin-top: 1.25rem;
+}
+
 .card { display: grid; align-content: start; gap: 0.75rem }
 
 ul { display: grid; gap: 0.5rem; padding: 0; list-style: none }
