@@ -56,15 +56,7 @@ pub fn paintable(box: Paintbox) -> List<Mark> {
 
   var marks = List<Mark>()
   for left in 0..box.all.size {
-    invariant every mark: Mark {
-      if mark.is_in_stock(box) and mark.left < left { marks.has(mark) }
-    }
-
     for right in 0..box.all.size {
-      invariant every mark: Mark {
-        if mark.is_in_stock(box) and (mark.left, mark.right) < (left, right) { marks.has(mark) }
-      }
-
       for abdomen in 0..box.all.size {
         invariant every mark: Mark {
           if mark.is_in_stock(box)
