@@ -55,6 +55,7 @@ pub type Register {
   claim every method except [mark_bee] { @bees.size == old @bees.size }
   claim every method except [enroll] { @enrollments == old @enrollments }
   claim every method except [log_visit, take_back, strike] { @visits == old @visits }
+  claim every method except [set_waiting_days] { @waiting_days == old @waiting_days }
 
 pub Register is Json
 
@@ -117,7 +118,7 @@ pub fn Register.mark_bee(edit self, mark: Mark, name: Str, now: Moment) -> BeeId
   claim if fails {
     identical(self, old self)
   } else {
-    result == old @bees.size and @bees[result].mark == mark
+    result == old @bees.size and @bees[result].mark == mark and @bees[result].marked_at == now
   }
 
   // No bee who was even possibly seen within the waiting period has her mark given away.
@@ -184,7 +185,6 @@ pub fn Register.enroll(
 pub fn Register.log_visit(edit self, sighting: Sighting, now: Moment) -> Visit {
   require sighting.is_from(@paints, @catalog)
   claim @visits == old @visits + [result] and result.at == now and result.sighting == sighting
-
   claim result.candidates == identity.candidates(old self, sighting.glimpse, now)
 
   // Every living bee whose mark fits may now have seen both patterns.
@@ -210,6 +210,7 @@ pub fn Register.log_visit(edit self, sighting: Sighting, now: Moment) -> Visit {
       and training.current(old self, result.candidates[0]) is some(joined)
       and sighting.experiment == joined.experiment)
 
+  // An excluded bee earns nothing.
   claim if result.is_trial { @bees[result.candidates[0]].exclusion is none }
 
   candidates = identity.candidates(self, sighting.glimpse, now)
