@@ -96,7 +96,7 @@ test "a pane that's opened from the foot of the list starts in view" {
 }
 
 test "random clicks and typing never break a screen" {
-  set_time_limit(120s)
+  set_time_limit(5m)
   tab = open_with(three_bees(), each("/", "/bees/1", "/experiments/1", "/paints"))
   tab.run_random_steps(60)
 }

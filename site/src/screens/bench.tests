@@ -103,3 +103,14 @@ test "after a reload, the bench is still at the last visit's experiment" {
   tab.reload()
   expect tab.is_visible("Chose Rings")
 }
+
+test "poor light lasts from one visit to the next, but a doubt about the sides doesn't" {
+  tab = at_study_0()
+  tab.click("Poor light: allow look-alike paints")
+  tab.click("Left and right may be swapped")
+  tab.type("Code", "YOV")
+  tab.click("Chose Rings")
+  expect latest(tab) == ["YOV Bee 1 Ada Chose Rings at Study 0 · just now Undo Trial"]
+  expect tab.is_checked("Poor light: allow look-alike paints")
+  expect not tab.is_checked("Left and right may be swapped")
+}

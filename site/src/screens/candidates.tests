@@ -49,3 +49,13 @@ test "an empty register says how to begin" {
   expect verdict(open_with(Register(), "/"))
     == ["No bee has been marked yet", "Mark a newcomer to begin."]
 }
+
+test "a bee who's identified is shown with her dots, and the pattern to reward her at" {
+  var lab = three_bees()
+  _ = lab.enroll(2, 0, days_ago(1), 1)
+  tab = open_with(lab, "/")
+  tab.type("Code", "P")
+  expect dots_in(tab, ".identified .mark-tag") == ["#ff8fd0ff", "#45dcf0ff", "#ffe135ff"]
+  expect tab.has_text(css(".identified"), "Group B, rewarded at Spokes")
+  expect tab.attribute(css(".identified .pattern"), "data-shape") == "spokes"
+}

@@ -1,3 +1,4 @@
+import json
 import test_tabs { css }
 import ../app { days_ago, open_with, three_bees }
 import ../rules/bees { Exclusion }
@@ -102,4 +103,21 @@ test "the list gives each experiment's groups, and how many can join" {
   ]
   tab.click("Study 1")
   expect tab.is_visible("The next bee is drawn by lot for Group A, Group B, or Control.")
+}
+
+test "a tie is drawn by lot, so the first bee doesn't always go in one group" {
+  set_time_limit(120s)
+  lab = three_bees()
+  var firsts = Set<Text>()
+  tab = open_with(lab, "/")
+  for _ in 0..12 {
+    tab.store(:unsent, notebook.storage_key, json.encode(notebook.Notebook { lab }))
+    tab.visit("/experiments/2")
+    tab.click("Enroll Bee 1 Ada")
+    tab.click("Enroll her")
+    firsts.add(tab.texts(css(".group:has(.member) h2")).join(""))
+    if firsts.size > 1 { break }
+  }
+
+  expect firsts.size > 1
 }

@@ -45,3 +45,11 @@ test "a pattern that's in use counts the living bees who may have seen it, and c
   tab.click("Save")
   expect tab.texts(css(".tile h2"))[3] == "Four dots"
 }
+
+test "each grating is drawn at its own angle" {
+  tab = test_tabs.open_tab("/patterns")
+  angles = ["vertical", "rising", "horizontal", "falling"].map(
+    shape => tab.attribute(css("[data-shape={shape}] g"), "transform") else ""
+  )
+  expect angles == ["rotate(0)", "rotate(45)", "rotate(90)", "rotate(135)"]
+}
