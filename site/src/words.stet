@@ -44,11 +44,6 @@ pub fn pattern(id: PatternId) -> Text { notebook.lab.catalog.patterns[id].name }
 
 pub fn experiment(id: ExperimentId) -> Text { notebook.lab.catalog.experiments[id].name }
 
-// The page's clock ticks once a minute, so another tab's visit can seem to lie just ahead.
-pub fn ago(at: Moment) -> Text {
-  if notebook.now - at < 1m { "just now" } else { locale.relative_time(at, notebook.now) }
-}
-
 pub fn mark(dots: Mark) -> Text {
   "{paint(dots.left)} left, {paint(dots.right)} right, {paint(dots.abdomen)} abdomen"
 }

@@ -1,4 +1,5 @@
 // The last few of some visits, with the latest first.
+import widgets/relative_time { RelativeTime }
 import ../notebook
 import ../rules/visits { Effect, Visit, VisitId }
 import ../words
@@ -13,7 +14,7 @@ pub view VisitList(ids: [VisitId], most: Size, buttons: view(VisitId)) {
         <GlimpseTag glimpse={visit.sighting.glimpse}/>
         <div>
           {words.visitor(visit)} <small class="muted">
-            "{words.deed(visit)} · {words.ago(visit.at)}"
+            "{words.deed(visit)} · " <RelativeTime at={visit.at} is_past={true}/>
           </small>
         </div>
         buttons(id)

@@ -2,6 +2,7 @@
 import fields
 import router
 import extra/data_table { DataTable }
+import widgets/relative_time { RelativeTime }
 import ../app { Layout }
 import ../notebook
 import ../parts/badges { StandingBadge }
@@ -10,7 +11,6 @@ import ../rules/bees { BeeId }
 import ../rules/eligibility
 import ../rules/register { Register }
 import ../rules/standing { Standing }
-import ../words
 import ./marking { MarkButton }
 
 data Row is fields.Fields {
@@ -69,7 +69,7 @@ pub view BeeList(children: view()) in Layout {
             "standing" => <StandingBadge
               standing={standing.of(notebook.lab, row.id, notebook.now)}
             />
-            "last_sign_at" => "{words.ago(row.last_sign_at)}"
+            "last_sign_at" => <RelativeTime at={row.last_sign_at} is_past={true}/>
             else => "{@table.cell_text(row, field)}"
           }
         }

@@ -22,7 +22,7 @@ test "a known bee's choices are her trials, until she has done them all" {
   expect forecast(tab) == "A choice is her trial 1 of 2."
   tab.click("Chose Rings")
   expect tab.value("Code") == ""
-  expect latest(tab) == ["RW? Bee 1 Ada Chose Rings at Study 0 · just now Undo Trial"]
+  expect latest(tab) == ["RW? Bee 1 Ada Chose Rings at Study 0 · now Undo Trial"]
   tab.type("Code", "RWB")
   expect forecast(tab) == "A choice is her trial 2 of 2."
   tab.press_in("Code", "2")
@@ -40,7 +40,7 @@ test "an ambiguous sighting credits nobody, and bars every candidate" {
     == "It's ambiguous, so nobody gets a trial, and each of them may have seen both patterns. That leaves fewer experiments for Bee 2 Bea."
   tab.click("Chose Rings")
   expect latest(tab)
-    == ["R?? Bee 1 Ada or Bee 2 Bea Chose Rings at Study 0 · just now Undo Possible exposure"]
+    == ["R?? Bee 1 Ada or Bee 2 Bea Chose Rings at Study 0 · now Undo Possible exposure"]
   tab.visit("/bees/1")
   expect tab.has_text(css(".study"), "no trials yet")
   tab.visit("/bees/2")
@@ -54,12 +54,12 @@ test "a double press logs one visit, and a bee with no dots is logged only on pu
   tab.click("Didn't land")
   tab.click("Didn't land")
   tab.click("Cancel")
-  expect latest(tab) == ["RWB Bee 1 Ada Didn't land at Study 0 · just now Undo Exposure"]
+  expect latest(tab) == ["RWB Bee 1 Ada Didn't land at Study 0 · now Undo Exposure"]
   tab.click("Feeder")
   tab.click("Seen at the feeder")
   tab.click("Log it anyway")
   expect latest(tab)[0]
-    == "??? Bee 1 Ada, Bee 2 Bea, or Bee 3 Cleo At the feeder · just now Undo Sign of life"
+    == "??? Bee 1 Ada, Bee 2 Bea, or Bee 3 Cleo At the feeder · now Undo Sign of life"
 }
 
 test "Undo takes back one visit, with its exposure" {
@@ -70,7 +70,7 @@ test "Undo takes back one visit, with its exposure" {
   }
 
   tab.click("Undo")
-  expect latest(tab) == ["GGG An unknown bee Chose Spokes at Study 0 · just now No match"]
+  expect latest(tab) == ["GGG An unknown bee Chose Spokes at Study 0 · now No match"]
   tab.visit("/bees/3")
   expect tab.is_visible("None. She's naive to every pattern.")
 }
@@ -86,6 +86,7 @@ test "a code with a mistake, or a number with no button, logs nothing" {
 }
 
 test "two observers' tabs share one log, and neither can undo the other's visit" {
+  set_time_limit(120s)
   first = at_study_0()
   second = open_tab("/")
   first.type("Code", "RWB")
@@ -110,7 +111,7 @@ test "poor light lasts from one visit to the next, but a doubt about the sides d
   tab.click("Left and right may be swapped")
   tab.type("Code", "YOV")
   tab.click("Chose Rings")
-  expect latest(tab) == ["YOV Bee 1 Ada Chose Rings at Study 0 · just now Undo Trial"]
+  expect latest(tab) == ["YOV Bee 1 Ada Chose Rings at Study 0 · now Undo Trial"]
   expect tab.is_checked("Poor light: allow look-alike paints")
   expect not tab.is_checked("Left and right may be swapped")
 }

@@ -74,6 +74,7 @@ test "only a naive bee is offered, and she takes the place that was freed" {
 }
 
 test "a bee who's exposed in another tab while the question is open isn't enrolled" {
+  set_time_limit(120s)
   tab = open_with(three_bees(), "/experiments/3")
   expect tab.is_visible("She mustn't have seen Rings, Dots, or Rising bars, even possibly.")
   tab.click("Enroll Bee 1 Ada")

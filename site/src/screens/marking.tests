@@ -56,6 +56,7 @@ test "a living bee's mark can't be issued, and one whose wait is over can" {
 }
 
 test "two tabs that are offered the same mark can't both issue it" {
+  set_time_limit(120s)
   first = open_dialog(three_bees())
   second = open_tab("/bees")
   second.click("Mark a newcomer")

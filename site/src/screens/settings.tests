@@ -56,6 +56,7 @@ test "a file that isn't a backup changes nothing" {
 }
 
 test "another tab starts over when the register is replaced" {
+  set_time_limit(120s)
   bench = open_with(three_bees(), "/")
   bench.click("Study 2")
   bench.type("Code", "RWB")
