@@ -44,6 +44,8 @@ li :global(.mark-tag svg) { grid-row: span 2 }
   white-space: nowrap;
 }
 
+.first-steps { display: grid; align-content: start; gap: 0.75rem; padding-inline-start: 1.25rem }
+
 /* A few candidates are drawn whole, to hold up against the bee herself. */
 .few { grid-template-columns: repeat(4, minmax(0, 1fr)) }
 

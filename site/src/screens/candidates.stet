@@ -23,7 +23,9 @@ pub view Candidates(glimpse: Glimpse, on.read: Glimpse) {
       <h2>{headline(glimpse, @found)}</h2>
       <p class="muted">{hint(glimpse, @found)}</p>
     </hgroup>
-    if @found is [only] and glimpse.dots_seen() > 0 {
+    if notebook.lab.bees.is_empty() {
+      <FirstSteps/>
+    } else if @found is [only] and glimpse.dots_seen() > 0 {
       <Identified id={only}/>
     } else {
       <ul tabindex="-1" class.few={@is_few}>
@@ -70,6 +72,21 @@ fn hint(glimpse: Glimpse, found: [BeeId]) -> Text {
   spot = identity.most_telling(notebook.lab, glimpse, found)
     else return "Only a better look can tell them apart."
   "Look at her {unicode.lower(spot.label)} next."
+}
+
+view FirstSteps() {
+  <ol class="first-steps">
+    <li>"Check that the " <a href="/paints">"paint colors"</a> " are the ones in your lab."</li>
+    <li>
+      "Add "
+      <a href="/patterns">"two patterns"</a>
+      ", and "
+      <a href="/experiments">"an experiment"</a>
+      " that shows them."
+    </li>
+    <li>"Mark a bee at the feeder, and enroll her before she sees either one."</li>
+    <li>"Come back here to log each choice that she makes."</li>
+  </ol>
 }
 
 view Identified(id: BeeId) {

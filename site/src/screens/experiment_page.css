@@ -16,7 +16,7 @@ li { margin: 0 }
 .next { font-weight: 500 }
 
 .group { --card-size: 2.75rem }
-.group header { display: flex; align-items: center; gap: 0.75rem }
+.group header { display: flex; flex-wrap: nowrap; justify-content: start; align-items: center; gap: 0.75rem }
 .member { display: grid; gap: 0.4rem; padding-top: 0.6rem; border-top: 1px solid var(--border) }
 .dropped :global(.strip) { opacity: 0.4 }
 
