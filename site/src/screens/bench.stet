@@ -51,6 +51,9 @@ view Bench() at "/" in Layout {
   }
 
   fn log_by_key(event: KeyEvent) {
+    // With one of these held, a number switches the browser's tabs.
+    if event.ctrl or event.alt or event.meta { return }
+
     shown: List<PatternId> = if @station is some(id) { notebook.lab.design(id).shown() } else { [] }
     number = event.key.to_int() else return
     event.prevent_default()

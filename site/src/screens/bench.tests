@@ -75,9 +75,9 @@ test "Undo takes back one visit, with its exposure" {
   expect tab.is_visible("None. She's naive to every pattern.")
 }
 
-test "a code with a mistake, or a number with no button, logs nothing" {
+test "a code with a mistake, a number with no button or a browser's shortcut logs nothing" {
   tab = at_study_0()
-  for (code, key) in [("RXB", "1"), ("RWB", "3")] {
+  for (code, key) in [("RXB", "1"), ("RWB", "3"), ("RWB", "ctrl+1")] {
     tab.type("Code", code)
     tab.press_in("Code", key)
   }
