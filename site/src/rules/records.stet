@@ -1,4 +1,5 @@
 // What it means for a change to keep the register's records. Only the proofs use this.
+import ./bees { BeeId }
 import ./register { Register }
 import ./visits { Visit }
 
@@ -15,6 +16,25 @@ spec fn keeps_bees(was: Register, now: Register) -> Bool {
       and now.bees[id].marked_at == bee.marked_at
       and now.bees[id].last_sign_at >= bee.last_sign_at
   }
+}
+
+pub spec fn keeps_names_and_notes(was: Register, now: Register) -> Bool {
+  every id, bee in was.bees {
+    id < now.bees.size and now.bees[id].name == bee.name and now.bees[id].notes == bee.notes
+  }
+}
+
+pub spec fn keeps_exclusions(was: Register, now: Register) -> Bool {
+  every id, bee in was.bees { id < now.bees.size and now.bees[id].exclusion == bee.exclusion }
+}
+
+pub spec fn keeps_last_signs(was: Register, now: Register) -> Bool {
+  every id, bee in was.bees { id < now.bees.size and now.bees[id].last_sign_at == bee.last_sign_at }
+}
+
+// A change to one bee's record touches nobody else's.
+pub spec fn keeps_other_bees(was: Register, now: Register, changed: BeeId) -> Bool {
+  every id, bee in was.bees { id == changed or now.bees.get(id) == bee }
 }
 
 spec fn keeps_enrollments(was: Register, now: Register) -> Bool {

@@ -51,11 +51,17 @@ pub type Register {
   // Nothing that's on record is lost or rewritten, whatever else changes.
   claim every method except [take_back] { records.are_kept(old self, self) }
   claim every method { records.keeps_designs(old self, self) }
+  claim every method except [describe_bee] { records.keeps_names_and_notes(old self, self) }
+  claim every method except [exclude, reinstate] { records.keeps_exclusions(old self, self) }
+  claim every method except [log_visit, take_back] { records.keeps_last_signs(old self, self) }
   // These are the only ways in, so their claims cover every mark, enrollment and visit.
   claim every method except [mark_bee] { @bees.size == old @bees.size }
   claim every method except [enroll] { @enrollments == old @enrollments }
   claim every method except [log_visit, take_back, strike] { @visits == old @visits }
   claim every method except [set_waiting_days] { @waiting_days == old @waiting_days }
+  claim every method except [save_paint] { identical(@paints, old @paints) }
+  claim every method except [save_pattern] { @catalog.patterns == old @catalog.patterns }
+  claim every method except [save_experiment] { @catalog.experiments == old @catalog.experiments }
 
 pub Register is Json
 
@@ -118,7 +124,8 @@ pub fn Register.mark_bee(edit self, mark: Mark, name: Str, now: Moment) -> BeeId
   claim if fails {
     identical(self, old self)
   } else {
-    result == old @bees.size and @bees[result].mark == mark and @bees[result].marked_at == now
+    result == old @bees.size
+      and @bees == old @bees + [Bee { mark, marked_at: now, last_sign_at: now, name }]
   }
 
   // No bee who was even possibly seen within the waiting period has her mark given away.
@@ -135,17 +142,26 @@ pub fn Register.mark_bee(edit self, mark: Mark, name: Str, now: Moment) -> BeeId
 }
 
 pub fn Register.describe_bee(edit self, id: BeeId, name: Str, notes: Str) {
+  claim @bees[id] == Bee { ..(old @bees)[id], name, notes }
+  claim records.keeps_other_bees(old self, self, id)
+
   @bees[id].name = name
   @bees[id].notes = notes
 }
 
 pub fn Register.exclude(edit self, id: BeeId, exclusion: Exclusion) {
   claim @bees[id] == Bee { ..(old @bees)[id], exclusion }
+  claim records.keeps_other_bees(old self, self, id)
 
   @bees[id].exclusion = exclusion
 }
 
-pub fn Register.reinstate(edit self, id: BeeId) { @bees[id].exclusion = none }
+pub fn Register.reinstate(edit self, id: BeeId) {
+  claim @bees[id] == Bee { ..(old @bees)[id], exclusion: none }
+  claim records.keeps_other_bees(old self, self, id)
+
+  @bees[id].exclusion = none
+}
 
 // Puts her in one of the smallest groups. `roll` is a random number, which settles a tie.
 pub fn Register.enroll(
@@ -210,6 +226,12 @@ pub fn Register.log_visit(edit self, sighting: Sighting, now: Moment) -> Visit {
       and training.current(old self, result.candidates[0]) is some(joined)
       and sighting.experiment == joined.experiment)
 
+  // The wait starts again for each candidate, and for nobody else.
+  claim every id, bee in old @bees {
+    @bees[id].last_sign_at
+      == if result.candidates.has(id) { max(bee.last_sign_at, now) } else { bee.last_sign_at }
+  }
+
   // An excluded bee earns nothing.
   claim if result.is_trial { @bees[result.candidates[0]].exclusion is none }
 
@@ -230,8 +252,14 @@ pub fn Register.log_visit(edit self, sighting: Sighting, now: Moment) -> Visit {
 
 // Undoes a slip of the hand, so long as nothing has been logged since.
 pub fn Register.take_back(edit self, visit: Visit) {
+  claim succeeds == ((old @visits).last() == visit)
   claim if fails { identical(self, old self) } else { @visits + [visit] == old @visits }
   claim every id, bee in old @bees { Bee { ..@bees[id], last_sign_at: bee.last_sign_at } == bee }
+
+  // Each wait goes back to what the rest of the log gives.
+  claim if succeeds {
+    every id, bee in @bees { bee.last_sign_at == visits.last_sign(@visits, id, bee.marked_at) }
+  }
 
   if @visits.last() != visit { fail Refusal.not_the_last_visit }
   @visits.pop()
@@ -241,7 +269,12 @@ pub fn Register.take_back(edit self, visit: Visit) {
   })
 }
 
-pub fn Register.strike(edit self, id: VisitId) { @visits[id].is_struck = true }
+pub fn Register.strike(edit self, id: VisitId) {
+  claim @visits.size == old @visits.size and @visits[id].is_struck
+  claim every other, visit in old @visits { other == id or @visits[other] == visit }
+
+  @visits[id].is_struck = true
+}
 
 // A longer wait is refused while it would bring back a bee whose mark has gone to another.
 pub fn Register.set_waiting_days(edit self, days: WaitingDays, now: Moment) {

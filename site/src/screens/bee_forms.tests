@@ -1,5 +1,6 @@
 import test_tabs { css }
 import ../app { days_ago, open_with, three_bees }
+import ../rules/bees { Exclusion }
 import ../rules/register { seen }
 
 with test_tabs
@@ -16,6 +17,20 @@ test "her name and notes are saved, unless the form is canceled" {
   tab.click("Save")
   tab.reload()
   expect tab.texts(css(".pane h2, .pane .notes")) == ["Bee 2 Beatrix", "Slow to land"]
+}
+
+test "editing an excluded bee leaves her excluded, and reinstating her leaves her notes" {
+  var lab = three_bees()
+  lab.exclude(1, Exclusion { at: days_ago(1), reason: "Torn wing" })
+  tab = open_with(lab, "/bees/2")
+  tab.click("Edit name and notes")
+  tab.type("Notes", "Slow to land")
+  tab.click("Save")
+  expect tab.texts(css(".pane h2, .pane .alert, .pane .notes"))
+    == ["Bee 2 Bea", "Excluded on Feb 28, 2027: Torn wing", "Slow to land"]
+  tab.click("Reinstate")
+  tab.click("Reinstate her")
+  expect tab.texts(css(".pane h2, .pane .alert, .pane .notes")) == ["Bee 2 Bea", "Slow to land"]
 }
 
 test "an excluded bee keeps her records, and is dropped only from the study that she hadn't finished" {
