@@ -69,7 +69,7 @@ pub fn mark_bee(mark: Mark, name: Str) -> BeeId {
   change((edit lab, at) => lab.mark_bee(mark, name, at))
 }
 
-pub fn describe_bee(id: BeeId, name: Str, notes: Str) {
+pub fn describe_bee(id: BeeId, name: Text?, notes: Text?) {
   change((edit lab, _) => lab.describe_bee(id, name, notes))
 }
 

@@ -88,6 +88,7 @@ pub fn refusal(reason: Refusal) -> Text {
     :out_of_stock => "One of these paints is out of stock."
     :already_reissued(id) => "{bee(id)} would count as alive again, but her mark has gone to another bee. Choose a shorter period for now."
     :barred(why) => "She can't join. {bar(why)}"
+    :already_excluded => "She's already excluded. To change why, reinstate her first."
     :design_in_use => "This experiment has begun, so its design can't change."
     :not_the_last_visit => "Another visit has been logged since, so this one can't be undone."
   }

@@ -88,6 +88,16 @@ fn Both.enroll(edit self, bee: OneOf3, experiment: OneOf3) {
   }
 }
 
+fn Both.exclude(edit self, bee: OneOf3) {
+  exclusion = Exclusion { at: day(@today), reason: "Hurt" }
+  if @plain[bee].is_excluded {
+    expect @lab.exclude(bee, exclusion) fails :already_excluded
+  } else {
+    @lab.exclude(bee, exclusion)
+    @plain[bee].is_excluded = true
+  }
+}
+
 fn Both.compare(self) {
   for id, bee in @plain {
     expect @lab.may_be_alive(id, day(@today)) == bee.is_alive(@today)
@@ -110,10 +120,7 @@ test "the register agrees with a plain model" (steps: List<Step>) {
       :visit(sighting, experiment, did_land) =>
         both.visit(sightings[sighting], experiment, did_land)
       :enroll(bee, experiment) => both.enroll(bee, experiment)
-      :exclude(bee) => {
-        both.lab.exclude(bee, Exclusion { at: day(both.today), reason: "Hurt" })
-        both.plain[bee].is_excluded = true
-      }
+      :exclude(bee) => both.exclude(bee)
     }
 
     both.compare()

@@ -17,6 +17,7 @@ pub type Refusal =
   | out_of_stock
   | already_reissued(BeeId)
   | barred(Bar)
+  | already_excluded
   | design_in_use
   | not_the_last_visit
 
@@ -141,18 +142,23 @@ pub fn Register.mark_bee(edit self, mark: Mark, name: Str, now: Moment) -> BeeId
   @bees.size - 1
 }
 
-pub fn Register.describe_bee(edit self, id: BeeId, name: Str, notes: Str) {
-  claim @bees[id] == Bee { ..(old @bees)[id], name, notes }
+// What's none stays as it is, since someone else may have just changed it.
+pub fn Register.describe_bee(edit self, id: BeeId, name: Text?, notes: Text?) {
+  require id < @bees.size
+  claim @bees[id].name == (name else (old @bees)[id].name)
+  claim @bees[id].notes == (notes else (old @bees)[id].notes)
   claim records.keeps_other_bees(old self, self, id)
 
-  @bees[id].name = name
-  @bees[id].notes = notes
+  if name is some(text) { @bees[id].name = text }
+  if notes is some(text) { @bees[id].notes = text }
 }
 
 pub fn Register.exclude(edit self, id: BeeId, exclusion: Exclusion) {
-  claim @bees[id] == Bee { ..(old @bees)[id], exclusion }
+  claim succeeds == ((old @bees)[id].exclusion is none)
+  claim if fails { identical(self, old self) } else { @bees[id].exclusion == exclusion }
   claim records.keeps_other_bees(old self, self, id)
 
+  if @bees[id].exclusion is not none { fail Refusal.already_excluded }
   @bees[id].exclusion = exclusion
 }
 

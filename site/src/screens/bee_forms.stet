@@ -44,11 +44,12 @@ pub view BeeActions(id: BeeId) {
 }
 
 view NotesForm(id: BeeId, on.close) {
+  var as_opened = copy notebook.lab.bees[id]
   var name = copy notebook.lab.bees[id].name
   var notes = copy notebook.lab.bees[id].notes
 
   fn save() {
-    notebook.describe_bee(id, @name.trim(), @notes.trim())
+    notebook.describe_bee(id, edited(@name, @as_opened.name), edited(@notes, @as_opened.notes))
     on.close()
   }
 
@@ -58,6 +59,11 @@ view NotesForm(id: BeeId, on.close) {
   </FormDialog>
 }
 
+// A field that wasn't touched isn't saved, or it would undo a change from another tab.
+fn edited(typed: Str, was: Str) -> Text? {
+  if typed == was { none } else { typed.trim() }
+}
+
 view ExclusionForm(id: BeeId, on.close) {
   live studies = results.of_bee(notebook.lab, id, notebook.now)
 
@@ -65,15 +71,21 @@ view ExclusionForm(id: BeeId, on.close) {
   var dropped_from: List<ExperimentId> = results.of_bee(notebook.lab, id, notebook.now)
     .filter(it => it.stage is :training | :missing)
     .map(it => it.enrollment.experiment)
+  var problem: Text? = none
 
   fn save() {
-    notebook.exclude(id, @reason.trim(), @dropped_from)
+    notebook.exclude(id, @reason.trim(), @dropped_from) catch refusal {
+      @problem = words.refusal(refusal)
+      return
+    }
+
     on.close()
   }
 
   <FormDialog
     title="Exclude {words.bee(id)}"
     accept="Exclude her"
+    problem={@problem}
     is_ready={not @reason.is_blank()}
     on.submit={save()}
     on.close={on.close()}

@@ -1,4 +1,4 @@
-import test_tabs { css }
+import test_tabs { css, open_tab }
 import ../app { days_ago, open_with, three_bees }
 import ../rules/bees { Exclusion }
 import ../rules/register { seen }
@@ -55,4 +55,34 @@ test "an excluded bee keeps her records, and is dropped only from the study that
   tab.click("Reinstate")
   tab.click("Reinstate her")
   expect tab.texts(css(".study .badge")) == ["Finished", "Training"]
+}
+
+test "a form that was open in a second tab doesn't replace her exclusion" {
+  set_time_limit(120s)
+  first = open_with(three_bees(), "/bees/2")
+  second = open_tab("/bees/2")
+  first.click("Exclude")
+  second.click("Exclude")
+  first.type("Reason", "Torn wing")
+  second.type("Reason", "Side bias")
+  first.click("Exclude her")
+  second.click("Exclude her")
+  expect first.texts(css(".pane > .alert")) == ["Excluded on Mar 1, 2027: Torn wing"]
+  expect second.texts(css("dialog .alert"))
+    == ["She's already excluded. To change why, reinstate her first."]
+}
+
+test "a new name in one tab and new notes in another are both kept" {
+  set_time_limit(120s)
+  first = open_with(three_bees(), "/bees/2")
+  second = open_tab("/bees/2")
+  first.click("Edit name and notes")
+  second.click("Edit name and notes")
+  first.type("Name", "Beatrix")
+  second.type("Notes", "Slow to land")
+  is_name_first = each(true, false)
+  if is_name_first { first.click("Save") }
+  second.click("Save")
+  if not is_name_first { first.click("Save") }
+  expect first.texts(css(".pane h2, .pane .notes")) == ["Bee 2 Beatrix", "Slow to land"]
 }
