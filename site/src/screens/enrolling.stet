@@ -13,9 +13,15 @@ pub action enroll(bee: BeeId, experiment: ExperimentId) {
   question = "Enroll {words.bee(bee)} in {words.experiment(experiment)}?"
   detail =
     "She'll go in the smallest group, or be drawn by lot if there's a tie. This can't be undone."
-  if await dialog.confirm(question, detail: detail, accept: "Enroll her") {
-    assign(bee, experiment)
+  edition = notebook.edition
+  if not await dialog.confirm(question, detail: detail, accept: "Enroll her") { return }
+
+  // Meanwhile, another tab may have opened a register in which this id is a different bee.
+  if notebook.edition != edition {
+    return toasts.show("The register was replaced, so nobody was enrolled.", kind: :error)
   }
+
+  assign(bee, experiment)
 }
 
 fn assign(bee: BeeId, experiment: ExperimentId) {

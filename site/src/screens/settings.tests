@@ -1,8 +1,17 @@
-import test_tabs { css, open_tab }
+import json
+import test_tabs { BrowserTab, css, open_tab }
 import ../app { days_ago, open_with, three_bees }
+import ../notebook { Notebook }
 import ../rules/marks { mark }
+import ../rules/register { three_experiments }
 
 with test_tabs
+
+fn open_backup(tab: BrowserTab, text: Str) {
+  tab.add_file("backup.json", "application/json", text.bytes)
+  tab.click("Open a backup")
+  tab.type(css("input[type=file]"), "backup.json")
+}
 
 test "a shorter wait warns of the marks that it frees, and then frees them" {
   tab = open_with(three_bees(), "/settings")
@@ -64,4 +73,19 @@ test "another tab starts over when the register is replaced" {
   settings.click("Erase the register")
   settings.click("Erase and start")
   expect bench.value("Code") == "" and bench.is_visible("Seen at the feeder")
+}
+
+test "a bee isn't enrolled in a register that was opened while the question was up" {
+  set_time_limit(120s)
+  pane = open_with(three_bees(), "/bees/1")
+  pane.click("Enroll in Study 0")
+  var other = three_experiments()
+  _ = other.mark_bee(mark("GGG"), "Eve", days_ago(1))
+  settings = open_tab("/settings")
+  open_backup(settings, json.encode(Notebook { lab: other }))
+  settings.click("Replace the register")
+  pane.click("Enroll her")
+  expect pane.is_visible("The register was replaced, so nobody was enrolled.")
+  expect pane.texts(css(".pane h2")) == ["Bee 1 Eve"]
+  expect pane.texts(css(".openings small")) == ["She can join.", "She can join.", "She can join."]
 }
