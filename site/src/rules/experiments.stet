@@ -39,6 +39,8 @@ pub fn Design.rules_out(self, pattern: PatternId) -> Bool {
 }
 
 pub fn Design.groups(self) -> List<Group> {
+  claim every group: Group { result.has(group) == (group != :control or @has_control) }
+
   if @has_control { [:a, :b, :control] } else { [:a, :b] }
 }
 

@@ -25,11 +25,15 @@ pub spec fn keeps_names_and_notes(was: Register, now: Register) -> Bool {
 }
 
 pub spec fn keeps_exclusions(was: Register, now: Register) -> Bool {
-  every id, bee in was.bees { id < now.bees.size and now.bees[id].exclusion == bee.exclusion }
+  every id, bee in was.bees {
+    id < now.bees.size and now.bees[id].exclusion == bee.exclusion
+  }
 }
 
 pub spec fn keeps_last_signs(was: Register, now: Register) -> Bool {
-  every id, bee in was.bees { id < now.bees.size and now.bees[id].last_sign_at == bee.last_sign_at }
+  every id, bee in was.bees {
+    id < now.bees.size and now.bees[id].last_sign_at == bee.last_sign_at
+  }
 }
 
 // A change to one bee's record touches nobody else's.

@@ -194,12 +194,15 @@ pub fn Register.enroll(
     }
   }
 
+  claim if succeeds {
+    result == training.draw(training.smallest_groups(old self, experiment), roll)
+  }
+
   // Groups that were within one bee of each other still are.
   claim if training.are_even(old self, experiment) { training.are_even(self, experiment) }
 
   if eligibility.bar(self, bee, experiment, now) is some(bar) { fail Refusal.barred(bar) }
-  smallest = training.smallest_groups(self, experiment)
-  group = smallest[roll % smallest.size]
+  group = training.draw(training.smallest_groups(self, experiment), roll)
   @enrollments.push(Enrollment { bee, experiment, group, at: now })
   group
 }
@@ -264,7 +267,9 @@ pub fn Register.take_back(edit self, visit: Visit) {
 
   // Each wait goes back to what the rest of the log gives.
   claim if succeeds {
-    every id, bee in @bees { bee.last_sign_at == visits.last_sign(@visits, id, bee.marked_at) }
+    every id, bee in @bees {
+      bee.last_sign_at == visits.last_sign(@visits, id, bee.marked_at)
+    }
   }
 
   if @visits.last() != visit { fail Refusal.not_the_last_visit }

@@ -31,9 +31,23 @@ pub fn trainee(lab: Register, candidates: [BeeId], experiment: ExperimentId?) ->
 pub fn Enrollment.counts(self, bees: [Bee]) -> Bool { not bees[@bee].is_dropped_from(@experiment) }
 
 pub fn group_size(lab: Register, experiment: ExperimentId, group: Group) -> Size {
+  claim result == lab.enrollments.count(it => fills_a_place(lab, it, experiment, group))
+
   lab.enrollments.count(
     it => it.experiment == experiment and it.group == group and it.counts(lab.bees)
   )
+}
+
+// A bee keeps her place in a group unless she's dropped from that very experiment.
+spec fn fills_a_place(
+  lab: Register,
+  joined: Enrollment,
+  experiment: ExperimentId,
+  group: Group,
+) -> Bool {
+  is_dropped = lab.bees.get(joined.bee)?.exclusion is some(exclusion)
+    and exclusion.dropped_from.has(experiment)
+  joined.experiment == experiment and joined.group == group and not is_dropped
 }
 
 pub spec fn are_even(lab: Register, experiment: ExperimentId) -> Bool {
@@ -47,11 +61,43 @@ pub spec fn are_even(lab: Register, experiment: ExperimentId) -> Bool {
 
 // The groups that the next bee may be put in.
 pub fn smallest_groups(lab: Register, experiment: ExperimentId) -> List<Group> {
+  require experiment < lab.catalog.experiments.size
+  claim result.size <= Group.all.size
+  claim every group: Group {
+    result.count(it => it == group) == if is_smallest(lab, experiment, group) { 1 } else { 0 }
+  }
+
   groups = lab.design(experiment).groups()
   fewest = groups.map(group => group_size(lab, experiment, group)).min()
-    else panic("there are at least two groups")
   groups.filter(group => group_size(lab, experiment, group) == fewest)
+}
+
+pub spec fn is_smallest(lab: Register, experiment: ExperimentId, group: Group) -> Bool {
+  groups = lab.design(experiment).groups()
+  groups.has(group) and every other in groups {
+    group_size(lab, experiment, group) <= group_size(lab, experiment, other)
+  }
 }
 
 // A die settles a tie, which is fair between two groups or three.
 pub const die_faces = 6
+
+// The one of these groups that a roll of the die picks.
+pub fn draw(tied: [Group], roll: Size) -> Group {
+  require not tied.is_empty()
+
+  tied[roll % tied.size]
+}
+
+// However many groups tie, each is picked by an equal share of the die's faces.
+pub proof fn the_lot_is_fair(tied: [Group], group: Group) {
+  require tied.size <= Group.all.size and tied.count(it => it == group) == 1
+  claim faces_for(tied, group) * tied.size == die_faces and die_faces > 0
+
+  prove tied == [tied[0]] or tied == [tied[0], tied[1]] or tied == [tied[0], tied[1], tied[2]]
+  prove range_list(0, die_faces) == [0, 1, 2, 3, 4, 5]
+}
+
+spec fn faces_for(tied: [Group], group: Group) -> Int {
+  range_list(0, die_faces).count(roll => draw(tied, roll) == group)
+}

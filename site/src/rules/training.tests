@@ -56,3 +56,22 @@ test "three groups fill evenly, however the die falls" (rolls: [u8; 9]) {
 
   expect Group.all.map(group => group_size(lab, 1, group)) == [3, 3, 3]
 }
+
+test "a tie is drawn evenly by the die's faces, between three groups or two" {
+  var lab = three_experiments()
+  for code in ["RWB", "RGG"] { _ = lab.mark_bee(mark(code), "", day(0)) }
+  expect draws(lab, 0) == [2, 2, 2]
+  expect lab.enroll(0, 1, day(0), 1) == :b
+  expect draws(lab, 1) == [3, 0, 3]
+}
+
+// For each group of experiment 1, how many of the die's faces would put this bee in it.
+fn draws(lab: Register, bee: BeeId) -> List<Size> {
+  var faces = List.filled(Group.all.size, Size(0))
+  for roll in 0..die_faces {
+    var trial = lab
+    faces[Int(trial.enroll(bee, 1, day(0), roll))] += 1
+  }
+
+  faces
+}

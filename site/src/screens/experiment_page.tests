@@ -106,19 +106,19 @@ test "the list gives each experiment's groups, and how many can join" {
   expect tab.is_visible("The next bee is drawn by lot for Group A, Group B, or Control.")
 }
 
-test "a tie is drawn by lot, so the first bee doesn't always go in one group" {
+test "a tie is drawn by lot, so the first bee may go in any of the three groups" {
   set_time_limit(120s)
   lab = three_bees()
   var firsts = Set<Text>()
   tab = open_with(lab, "/")
-  for _ in 0..12 {
+  for _ in 0..24 {
     tab.store(:unsent, notebook.storage_key, json.encode(notebook.Notebook { lab }))
     tab.visit("/experiments/2")
     tab.click("Enroll Bee 1 Ada")
     tab.click("Enroll her")
     firsts.add(tab.texts(css(".group:has(.member) h2")).join(""))
-    if firsts.size > 1 { break }
+    if firsts.size == 3 { break }
   }
 
-  expect firsts.size > 1
+  expect firsts.keys().sorted() == ["Control", "Group A", "Group B"]
 }
