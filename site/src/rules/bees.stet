@@ -29,7 +29,11 @@ pub Bee is Json
 // The last moment at which she's counted as alive, unless there's another sign of her.
 pub fn Bee.wait_ends_at(self, days: WaitingDays) -> Moment { @last_sign_at + 24h * days }
 
-pub fn Bee.may_be_alive(self, days: WaitingDays, now: Moment) -> Bool { now <= @wait_ends_at(days) }
+pub fn Bee.may_be_alive(self, days: WaitingDays, now: Moment) -> Bool {
+  claim result == (now <= @last_sign_at + 24h * days)
+
+  now <= @wait_ends_at(days)
+}
 
 // A clock that's been set back doesn't shorten her wait.
 pub fn Bee.seen_at(self, at: Moment) -> Bee { Bee { ..self, last_sign_at: max(@last_sign_at, at) } }

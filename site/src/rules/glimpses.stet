@@ -37,6 +37,8 @@ pub fn Glimpse.with_dot(self, spot: Spot, dot: PaintId?) -> Glimpse {
 
 // Whether a bee with this mark could be the one that was seen.
 pub fn Glimpse.fits(self, box: Paintbox, mark: Mark) -> Bool {
+  claim result == is_explained_by(box, self, mark)
+
   @fits_as_read(box, mark) or (@is_side_unsure and @fits_as_read(box, mark.mirrored()))
 }
 
@@ -49,6 +51,24 @@ fn Glimpse.fits_as_read(self, box: Paintbox, mark: Mark) -> Bool {
 fn Glimpse.could_be(self, box: Paintbox, dot: PaintId?, paint: PaintId) -> Bool {
   seen = dot else return true
   seen == paint or (@is_color_unsure and box.are_alike(seen, paint))
+}
+
+// Poor light lets any of the dots be a look-alike, whether or not the sides are in doubt too. A
+// doubt about the sides lets the thorax's two dots change places, and never the abdomen's.
+spec fn is_explained_by(box: Paintbox, glimpse: Glimpse, mark: Mark) -> Bool {
+  in_poor_light = glimpse.is_color_unsure
+  is_straight = passes_for(box, mark.left, glimpse.left, in_poor_light)
+    and passes_for(box, mark.right, glimpse.right, in_poor_light)
+  is_crossed = passes_for(box, mark.right, glimpse.left, in_poor_light)
+    and passes_for(box, mark.left, glimpse.right, in_poor_light)
+  passes_for(box, mark.abdomen, glimpse.abdomen, in_poor_light)
+    and (is_straight or (glimpse.is_side_unsure and is_crossed))
+}
+
+spec fn passes_for(box: Paintbox, paint: PaintId, dot: PaintId?, in_poor_light: Bool) -> Bool {
+  dot is none
+    or dot == paint
+    or (in_poor_light and dot is some(seen) and box.are_alike(paint, seen))
 }
 
 // Every dot that was seen was read correctly.
@@ -64,6 +84,14 @@ pub proof fn keeps_the_true_mark(box: Paintbox, glimpse: Glimpse, mark: Mark) {
   claim if glimpse.is_side_unsure and is_true_to(glimpse, mark.mirrored()) {
     glimpse.fits(box, mark)
   }
+}
+
+// Owning up to a doubt, or leaving out a dot, never costs a bee her place among those who fit.
+pub proof fn caution_loses_nobody(box: Paintbox, glimpse: Glimpse, mark: Mark, spot: Spot) {
+  require glimpse.fits(box, mark)
+  claim Glimpse { ..glimpse, is_color_unsure: true }.fits(box, mark)
+  claim Glimpse { ..glimpse, is_side_unsure: true }.fits(box, mark)
+  claim glimpse.with_dot(spot, none).fits(box, mark)
 }
 
 // A gap of two is what makes a mark hard to confuse: any two of her dots rule the other bee out,

@@ -17,10 +17,28 @@ pub fn candidates(lab: Register, glimpse: Glimpse, now: Moment) -> List<BeeId> {
     }
   }
 
+  // A bee who's presumed gone is a candidate just when no living bee fits.
+  claim every id in 0..lab.bees.size {
+    if could_be(lab, glimpse, id) and not lab.may_be_alive(id, now) {
+      result.has(id) == every other in 0..lab.bees.size {
+        not (could_be(lab, glimpse, other) and lab.may_be_alive(other, now))
+      }
+    }
+  }
+
+  // Nobody is listed twice, which would make a certain sighting look ambiguous.
+  claim every later in 0..result.size {
+    every earlier in 0..later { result[earlier] < result[later] }
+  }
+
   fitting =
     lab.bee_ids().filter(id => glimpse.fits(lab.paints, lab.bees[id].mark) and lab.heir(id) is none)
   living = fitting.filter(id => lab.may_be_alive(id, now))
   if living.is_empty() { fitting } else { living }
+}
+
+spec fn could_be(lab: Register, glimpse: Glimpse, id: BeeId) -> Bool {
+  glimpse.fits(lab.paints, lab.bees[id].mark) and lab.heir(id) is none
 }
 
 // The living bees whose marks are closest to this one, and the gap to them.

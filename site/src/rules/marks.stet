@@ -15,7 +15,11 @@ pub table Spot | label: Str {
 pub fn Mark.dots(self) -> [PaintId; 3] { [@left, @right, @abdomen] }
 
 // What someone reads if they mix up her left and her right.
-pub fn Mark.mirrored(self) -> Mark { Mark { left: @right, right: @left, abdomen: @abdomen } }
+pub fn Mark.mirrored(self) -> Mark {
+  claim result.left == @right and result.right == @left and result.abdomen == @abdomen
+
+  Mark { left: @right, right: @left, abdomen: @abdomen }
+}
 
 pub fn Mark.code(self, box: Paintbox) -> Text { @dots().map(id => box.all[id].letter).join("") }
 
@@ -24,6 +28,9 @@ pub fn Mark.is_from(self, box: Paintbox) -> Bool {
 }
 
 pub fn Mark.is_in_stock(self, box: Paintbox) -> Bool {
+  claim result
+    == every id in [@left, @right, @abdomen] { id < box.all.size and box.all[id].is_in_stock }
+
   box.is_in_stock(@left) and box.is_in_stock(@right) and box.is_in_stock(@abdomen)
 }
 
@@ -31,8 +38,26 @@ pub fn Mark.is_in_stock(self, box: Paintbox) -> Bool {
 // mixed up. With two or more, any one dot can be hidden.
 pub fn gap(box: Paintbox, a: Mark, b: Mark) -> Int {
   claim 0 <= result <= 3
+  claim result
+    == 3 - max(
+      likenesses(box, a, b.left, b.right, b.abdomen),
+      likenesses(box, a, b.right, b.left, b.abdomen),
+    )
 
   min(clear_differences(box, a, b), clear_differences(box, a, b.mirrored()))
+}
+
+// How many of a mark's dots could pass for these.
+spec fn likenesses(
+  box: Paintbox,
+  mark: Mark,
+  left: PaintId,
+  right: PaintId,
+  abdomen: PaintId,
+) -> Int {
+  [(mark.left, left), (mark.right, right), (mark.abdomen, abdomen)].count(
+    pair => box.are_alike(pair.0, pair.1)
+  )
 }
 
 fn clear_differences(box: Paintbox, a: Mark, b: Mark) -> Int {

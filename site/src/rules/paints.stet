@@ -27,6 +27,8 @@ pub fn Paintbox.new() -> Paintbox { Paintbox {} }
 
 // Whether a dot of one paint could pass for a dot of the other.
 pub fn Paintbox.are_alike(self, a: PaintId, b: PaintId) -> Bool {
+  claim result == (a == b or @lookalikes.has((a, b)) or @lookalikes.has((b, a)))
+
   a == b or @lookalikes.any(pair => (pair.0 == a and pair.1 == b) or (pair.0 == b and pair.1 == a))
 }
 
@@ -43,6 +45,20 @@ pub fn Paintbox.save(edit self, id: PaintId, paint: Paint, lookalikes: [PaintId]
   require id <= @all.size and lookalikes.all(other => other < @all.size)
   claim @all.size >= old @all.size
   claim if fails { identical(self, old self) } else { @all[id] == paint }
+  claim every other, was in old @all { other == id or @all[other] == was }
+
+  // It looks like just the paints that were given, and no other pair changes.
+  claim if succeeds {
+    every other: PaintId {
+      other == id or @are_alike(id, other) == lookalikes.has(other)
+    }
+  }
+
+  claim every a: PaintId {
+    every b: PaintId {
+      a == id or b == id or @are_alike(a, b) == (old self).are_alike(a, b)
+    }
+  }
 
   // One paint under two entries would let the same dots be issued as two marks.
   for other_id, other in @all {

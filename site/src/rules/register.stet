@@ -84,6 +84,8 @@ pub fn Register.has_begun(self, id: ExperimentId) -> Bool {
 }
 
 pub fn Register.may_be_alive(self, id: BeeId, now: Moment) -> Bool {
+  claim result == (now <= @bees[id].last_sign_at + 24h * @waiting_days)
+
   @bees[id].may_be_alive(@waiting_days, now)
 }
 
@@ -112,6 +114,14 @@ pub fn Register.worn_marks(self, now: Moment) -> List<Mark> {
 
 pub fn Register.suggest_mark(self, now: Moment, declined: [Mark]) -> Mark? {
   claim if result is some(mark) { @wearer(mark, now) is none and mark.is_in_stock(@paints) }
+  claim every other: Mark {
+    if @wearer(other, now) is none and other.is_in_stock(@paints) and not declined.has(other) {
+      result is some(best)
+        and not declined.has(best)
+        and marks.clearance(@paints, best, @worn_marks(now))
+          >= marks.clearance(@paints, other, @worn_marks(now))
+    }
+  }
 
   marks.suggest(@paints, @worn_marks(now), @bees.map(bee => bee.mark), declined)
 }
@@ -304,6 +314,12 @@ pub fn Register.set_waiting_days(edit self, days: WaitingDays, now: Moment) {
 }
 
 pub fn Register.save_paint(edit self, id: PaintId, paint: Paint, lookalikes: [PaintId]) {
+  claim if succeeds {
+    @paints.all[id] == paint and every other: PaintId {
+      other == id or @paints.are_alike(id, other) == lookalikes.has(other)
+    }
+  }
+
   @paints.save(id, paint, lookalikes)
 }
 
