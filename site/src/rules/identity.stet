@@ -37,7 +37,7 @@ pub fn candidates(lab: Register, glimpse: Glimpse, now: Moment) -> List<BeeId> {
   if living.is_empty() { fitting } else { living }
 }
 
-spec fn could_be(lab: Register, glimpse: Glimpse, id: BeeId) -> Bool {
+pub spec fn could_be(lab: Register, glimpse: Glimpse, id: BeeId) -> Bool {
   glimpse.fits(lab.paints, lab.bees[id].mark) and lab.heir(id) is none
 }
 

@@ -251,6 +251,26 @@ pub fn Register.log_visit(edit self, sighting: Sighting, now: Moment) -> Visit {
       == if result.candidates.has(id) { max(bee.last_sign_at, now) } else { bee.last_sign_at }
   }
 
+  // A trial adds one to that bee's count in that experiment, and no other count changes.
+  claim every id in 0..@bees.size {
+    every experiment in 0..@catalog.experiments.size {
+      is_hers = result.is_trial and result.candidates == [id] and sighting.experiment == experiment
+      training.trials_done(self, id, experiment)
+        == training.trials_done(old self, id, experiment) + if is_hers { 1 } else { 0 }
+    }
+  }
+
+  // If it could have been either of two living bees, nobody earns a trial.
+  claim every one in 0..@bees.size {
+    every other in 0..one {
+      if [one, other].all(
+        id => identity.could_be(old self, sighting.glimpse, id) and (old self).may_be_alive(id, now)
+      ) {
+        not result.is_trial
+      }
+    }
+  }
+
   // An excluded bee earns nothing.
   claim if result.is_trial { @bees[result.candidates[0]].exclusion is none }
 

@@ -8,16 +8,44 @@ pub data Enrollment { bee: BeeId, experiment: ExperimentId, group: Group, at: Mo
 pub Enrollment is Json
 
 pub fn trials_done(lab: Register, bee: BeeId, experiment: ExperimentId) -> Size {
+  claim result == lab.visits.count(
+    it => it.is_trial
+      and not it.is_struck
+      and it.candidates == [bee]
+      and it.sighting.experiment == experiment
+  )
+
   lab.visits.count(visit => visit.credits(bee) and visit.sighting.experiment == experiment)
 }
 
 // The experiment that she's in the middle of. That can only be the last one that she joined.
 pub fn current(lab: Register, bee: BeeId) -> Enrollment? {
+  claim if result is some(joined) {
+    any at in 0..lab.enrollments.size {
+      lab.enrollments[at] == joined and is_under_way(lab, bee, at)
+    }
+  }
+
+  claim if result is none {
+    every at in 0..lab.enrollments.size { not is_under_way(lab, bee, at) }
+  }
+
   joined = try lab.enrollments.last_where(it => it.bee == bee)
   experiment = lab.catalog.experiments[joined.experiment]
   if lab.bees[bee].exclusion is not none or not experiment.is_open { return none }
   if trials_done(lab, bee, joined.experiment) >= experiment.design.trials { return none }
   joined
+}
+
+// This enrollment is her latest, nothing has stopped her, and she has trials left to do.
+spec fn is_under_way(lab: Register, bee: BeeId, at: Int) -> Bool {
+  joined = lab.enrollments.get(at) else return false
+  experiment = lab.catalog.experiments[joined.experiment]
+  joined.bee == bee
+    and (every later in at + 1..lab.enrollments.size { lab.enrollments[later].bee != bee })
+    and lab.bees[bee].exclusion is none
+    and experiment.is_open
+    and trials_done(lab, bee, joined.experiment) < experiment.design.trials
 }
 
 // The enrollment that a choice at this experiment would count toward.

@@ -30,6 +30,7 @@ pub Visit is Json
 pub fn Visit.credits(self, bee: BeeId) -> Bool {
   // An ambiguous sighting credits no bee with a trial.
   claim if result { @candidates == [bee] }
+  claim result == (@is_trial and not @is_struck and @candidates == [bee])
 
   @is_trial and not @is_struck and @candidates.has(bee)
 }
