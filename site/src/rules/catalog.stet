@@ -31,6 +31,7 @@ pub fn Catalog.save_pattern(edit self, id: PatternId, pattern: Pattern) {
   require id <= @patterns.size
   claim @patterns.size >= old @patterns.size and @experiments == old @experiments
   claim if fails { identical(self, old self) } else { @patterns[id] == pattern }
+  claim every other, was in old @patterns { other == id or @patterns[other] == was }
 
   // One figure under two names would let a trained bee pass for a naive one.
   for other_id, other in @patterns {

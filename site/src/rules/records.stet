@@ -1,5 +1,7 @@
 // What it means for a change to keep the register's records. Only the proofs use this.
 import ./bees { BeeId }
+import ./experiments { ExperimentId }
+import ./patterns { PatternId }
 import ./register { Register }
 import ./visits { Visit }
 
@@ -51,10 +53,25 @@ spec fn keeps_visits(was: Register, now: Register) -> Bool {
   }
 }
 
-// Once a bee has joined an experiment, its patterns can't be changed to ones that she has seen.
+// Once a bee has joined or visited an experiment, its design stays as it is, and so does the figure
+// on each card that it shows or rules out.
 pub spec fn keeps_designs(was: Register, now: Register) -> Bool {
-  every joined in was.enrollments {
-    now.catalog.experiments.get(joined.experiment)?.design
-      == was.catalog.experiments.get(joined.experiment)?.design
+  every id, experiment in was.catalog.experiments {
+    if is_begun(was, id) {
+      design = experiment.design
+      now.catalog.experiments.get(id)?.design == design
+        and keeps_figure(was, now, design.first)
+        and keeps_figure(was, now, design.second)
+        and (every pattern in design.also_unseen { keeps_figure(was, now, pattern) })
+    }
   }
+}
+
+pub spec fn is_begun(lab: Register, experiment: ExperimentId) -> Bool {
+  (any joined in lab.enrollments { joined.experiment == experiment })
+    or (any visit in lab.visits { visit.sighting.experiment == experiment })
+}
+
+spec fn keeps_figure(was: Register, now: Register, id: PatternId) -> Bool {
+  now.catalog.patterns.get(id)?.figure == was.catalog.patterns.get(id)?.figure
 }

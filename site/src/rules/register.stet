@@ -344,10 +344,15 @@ pub fn Register.save_paint(edit self, id: PaintId, paint: Paint, lookalikes: [Pa
 }
 
 pub fn Register.save_pattern(edit self, id: PatternId, pattern: Pattern) {
+  claim if fails { identical(self, old self) } else { @catalog.patterns[id] == pattern }
+
   @catalog.save_pattern(id, pattern)
 }
 
 pub fn Register.save_experiment(edit self, id: ExperimentId, experiment: Experiment) {
+  claim if fails { identical(self, old self) } else { @catalog.experiments[id] == experiment }
+  claim if fails :design_in_use { records.is_begun(self, id) }
+
   if @has_begun(id) and experiment.design != @design(id) { fail Refusal.design_in_use }
   @catalog.save_experiment(id, experiment)
 }

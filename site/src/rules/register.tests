@@ -1,6 +1,7 @@
 import ./catalog { pattern }
 import ./glimpses { glimpse }
 import ./marks { mark }
+import ./patterns { Figure }
 
 // The moment at which this many days have passed since the tests' first morning.
 pub fn day(number: Int) -> Moment {
@@ -97,6 +98,19 @@ test "only the last visit can be taken back, which leaves no trace of it" {
   expect lab.take_back(first) fails :not_the_last_visit
   lab.take_back(second)
   expect lab == before
+}
+
+test "a card that an experiment shows or rules out can't be redrawn under its bees" {
+  var lab = three_experiments()
+  lab.save_pattern(5, pattern("Pinwheel", :pinwheel))
+  design = Design { first: 0, second: 1, trials: 2, also_unseen: [5] }
+  lab.save_experiment(0, Experiment { name: "Study 0", design })
+  _ = lab.enroll(lab.mark_bee(mark("RWB"), "", day(0)), 0, day(0), 0)
+  id = each(0, 1, 5)
+  was = copy lab.catalog.patterns[id]
+  figure = each(Figure { ..was.figure, shape: :falling }, Figure { ..was.figure, repeats: 5 })
+  expect lab.save_pattern(id, Pattern { ..was, figure }) fails :figure_in_use
+  expect lab.save_pattern(id, Pattern { ..was, name: "Renamed" }) succeeds
 }
 
 test "an experiment's design is fixed once a bee has visited it" {
