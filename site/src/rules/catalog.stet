@@ -11,6 +11,14 @@ pub type Catalog {
   pub readonly experiments: List<Experiment> = [],
 }
   claim every experiment in @experiments { experiment.design.uses_only(@patterns.size) }
+  // One figure under two names would let a trained bee pass for a naive one.
+  // allow(slow-guard): a lab has only dozens of patterns.
+  claim every later in 0..@patterns.size {
+    every earlier in 0..later {
+      @patterns[earlier].figure != @patterns[later].figure
+        or @patterns[later].figure.shape == :artwork
+    }
+  }
 
 pub Catalog is Json
 
@@ -33,7 +41,6 @@ pub fn Catalog.save_pattern(edit self, id: PatternId, pattern: Pattern) {
   claim if fails { identical(self, old self) } else { @patterns[id] == pattern }
   claim every other, was in old @patterns { other == id or @patterns[other] == was }
 
-  // One figure under two names would let a trained bee pass for a naive one.
   for other_id, other in @patterns {
     if other_id == id { continue }
     if names.are_same(other.name, pattern.name) { fail CatalogRefusal.name_taken(other.name) }

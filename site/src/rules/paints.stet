@@ -20,6 +20,13 @@ pub type Paintbox {
   pub readonly lookalikes: List<(PaintId, PaintId)> = [],
 }
   claim every pair in @lookalikes { pair.0 < @all.size and pair.1 < @all.size }
+  // One paint under two entries would let the same dots be issued as two marks.
+  // allow(slow-guard): each paint has its own letter, so there are at most 26.
+  claim every later in 0..@all.size {
+    every earlier in 0..later {
+      @all[earlier].letter != @all[later].letter and @all[earlier].color != @all[later].color
+    }
+  }
 
 pub Paintbox is Json
 
@@ -60,7 +67,6 @@ pub fn Paintbox.save(edit self, id: PaintId, paint: Paint, lookalikes: [PaintId]
     }
   }
 
-  // One paint under two entries would let the same dots be issued as two marks.
   for other_id, other in @all {
     if other_id == id { continue }
     if names.are_same(other.name, paint.name) { fail PaintClash.name(other.name) }

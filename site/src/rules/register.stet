@@ -9,6 +9,7 @@ import ./marks { Mark }
 import ./paints { Paint, PaintId, Paintbox }
 import ./patterns { Pattern, PatternId }
 import ./records
+import ./soundness
 import ./training { Enrollment }
 import ./visits { Sighting, Visit, VisitId }
 
@@ -33,20 +34,42 @@ pub type Register {
     bee.mark.is_from(@paints) and bee.marked_at <= bee.last_sign_at
   }
   claim every it in @enrollments {
-    it.bee < @bees.size and it.experiment < @catalog.experiments.size
+    it.bee < @bees.size and soundness.is_in_a_real_group(it, @catalog)
   }
-  claim every visit in @visits { visit.is_from(@paints, @catalog) }
+  claim every visit in @visits {
+    visit.is_from(@paints, @catalog) and soundness.shows_its_patterns(visit, @catalog)
+  }
+  // allow(slow-guard): each bee is enrolled by hand, so there are only hundreds of enrollments.
+  claim every visit in @visits {
+    not visit.is_trial or soundness.is_earned(visit, @enrollments)
+  }
+  // No bee is in an experiment twice, or in one that her earlier training rules her out of.
+  // allow(slow-guard): the log is only searched for a bee who joined two experiments that overlap.
+  claim every later in 0..@enrollments.size {
+    every earlier in 0..later {
+      @enrollments[earlier].bee != @enrollments[later].bee
+        or soundness.may_follow(@enrollments[earlier], @enrollments[later], @catalog, @visits)
+    }
+  }
   // A visit starts the wait again for every bee that it could have been.
   // allow(slow-guard): the inner loop is over one visit's few candidates.
   claim every visit in @visits {
     every id in visit.candidates { id < @bees.size and visit.at <= @bees[id].last_sign_at }
   }
-  // There's no sign of a bee once her mark has gone to another.
+  // Which paints look alike may have changed since, so this leaves out visits in poor light.
+  // allow(slow-guard): this too loops over one visit's few candidates.
+  claim every visit in @visits {
+    visit.sighting.glimpse.is_color_unsure or every id in visit.candidates {
+      id < @bees.size and visit.sighting.glimpse.fits(@paints, @bees[id].mark)
+    }
+  }
+  // A mark goes to another bee only after the last sign of this one, and the shortest wait of a
+  // day.
   // allow(slow-guard): each bee is painted by hand, so there are only hundreds.
   claim every later in 0..@bees.size {
     every earlier in 0..later {
       @bees[earlier].mark != @bees[later].mark
-        or @bees[earlier].last_sign_at < @bees[later].marked_at
+        or @bees[earlier].last_sign_at + 24h < @bees[later].marked_at
     }
   }
   // Nothing that's on record is lost or rewritten, whatever else changes.

@@ -1,0 +1,55 @@
+// What's true of every register that the page can make. The register's claims use these, so each
+// change is proved to keep them, and a saved register is tested against them as it's read.
+import ./catalog { Catalog }
+import ./experiments { Design }
+import ./training { Enrollment }
+import ./visits { Visit }
+
+pub spec fn is_in_a_real_group(joined: Enrollment, catalog: Catalog) -> Bool {
+  joined.experiment < catalog.experiments.size
+    and (joined.group != :control or catalog.experiments[joined.experiment].design.has_control)
+}
+
+// A visit to an experiment shows both of its patterns, and one to the feeder shows none.
+pub spec fn shows_its_patterns(visit: Visit, catalog: Catalog) -> Bool {
+  if visit.sighting.experiment is some(id) {
+    id < catalog.experiments.size
+      and visit.shown
+        == [catalog.experiments[id].design.first, catalog.experiments[id].design.second]
+  } else {
+    visit.shown.is_empty()
+  }
+}
+
+// She chose one of the patterns, in an experiment that she has joined.
+pub spec fn is_earned(trial: Visit, enrollments: [Enrollment]) -> Bool {
+  trial.sighting.choice is some(choice)
+    and trial.shown.has(choice)
+    and enrollments.any(joined => is_trial_in(trial, joined))
+}
+
+// The patterns that she was trained on don't spoil her for an experiment that she joined later.
+pub spec fn may_follow(
+  earlier: Enrollment,
+  later: Enrollment,
+  catalog: Catalog,
+  log: [Visit],
+) -> Bool {
+  earlier.experiment != later.experiment
+    and earlier.experiment < catalog.experiments.size
+    and later.experiment < catalog.experiments.size
+    and (not spoils(
+      catalog.experiments[earlier.experiment].design,
+      catalog.experiments[later.experiment].design,
+    ) or not log.any(visit => is_trial_in(visit, earlier)))
+}
+
+spec fn is_trial_in(visit: Visit, joined: Enrollment) -> Bool {
+  visit.sighting.experiment == joined.experiment
+    and visit.is_trial
+    and visit.candidates.has(joined.bee)
+}
+
+spec fn spoils(trained: Design, next: Design) -> Bool {
+  next.rules_out(trained.first) or next.rules_out(trained.second)
+}
