@@ -64,7 +64,7 @@ view Notices() {
   if notebook.is_unreadable {
     <div class="alert danger notice" role="alert">
       <span>
-        "The register that's saved here can't be read, so this is the sample. Download yours before you change anything."
+        "The register that's saved here can't be read or breaks the rules, so this is the sample. Download yours before you change anything."
       </span>
       <button class="small" on.click={backups.download_unreadable()}>
         "Download what's saved"

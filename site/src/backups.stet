@@ -1,6 +1,5 @@
 // Takes the whole register out of the browser, or puts another in its place.
 import browser
-import json
 import locale
 import router
 import widgets/dialog
@@ -24,7 +23,7 @@ pub action restore(file: File) {
   skip if running
 
   text = await Files.read_text(file) else ""
-  backup = json.try_decode<Notebook>(text) else return toasts.show(
+  backup = notebook.from_json(text) else return toasts.show(
     "That file isn't a backup, or it breaks the register's rules. Nothing has changed.",
     kind: :error,
   )

@@ -8,6 +8,7 @@ import ./rules/marks { Mark }
 import ./rules/paints { Paint, PaintId }
 import ./rules/patterns { Pattern, PatternId }
 import ./rules/register { Register }
+import ./rules/soundness
 import ./rules/training
 import ./rules/visits { Sighting, Visit, VisitId }
 import ./sample
@@ -26,6 +27,14 @@ pub data Notebook {
 
 pub Notebook is Json
 
+// Reads what this browser has saved, or a backup. It's none if that breaks the register's rules.
+fn read(text: Str, at: Moment) -> Notebook? {
+  claim if result is some(opened) { soundness.are_marks_unshared(opened.lab, at) }
+
+  notebook = try json.try_decode<Notebook>(text)
+  if notebook.lab.has_shared_mark(at) { none } else { notebook }
+}
+
 // The screens are drawn for this time. A change reads the clock afresh.
 pub var now = Clock.now()
 
@@ -34,6 +43,7 @@ var opened_at = Clock.now()
 live slot = storage.slot(
   storage_key,
   Notebook { lab: sample.season(@opened_at), is_sample: true },
+  from_text: read(_, @opened_at),
   area: storage_area,
   shows_notice: false,
 )
@@ -52,6 +62,8 @@ task follow_the_clock {
 }
 
 pub fn as_json() -> Text { json.encode(@slot.value) }
+
+pub fn from_json(text: Str) -> Notebook? { read(text, @opened_at) }
 
 pub fn replace_with(other: Notebook) {
   @now = Clock.now()

@@ -1,3 +1,4 @@
+import json
 import ./bees { Exclusion }
 import ./eligibility
 import ./marks { mark }
@@ -125,4 +126,6 @@ test "the register agrees with a plain model" (steps: List<Step>) {
 
     both.compare()
   }
+
+  expect json.try_decode<Register>(json.encode(both.lab)) == both.lab
 }

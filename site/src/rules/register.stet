@@ -24,6 +24,8 @@ pub type Refusal =
 
 pub type Register {
   pub readonly waiting_days: WaitingDays,
+  // When the wait was last made longer. A mark that was reissued before then had a shorter wait.
+  pub readonly lengthened_at: Moment? = none,
   pub readonly paints: Paintbox,
   pub readonly catalog: Catalog = Catalog(),
   pub readonly bees: List<Bee> = [],
@@ -72,6 +74,12 @@ pub type Register {
         or @bees[earlier].last_sign_at + 24h < @bees[later].marked_at
     }
   }
+  // No change puts one mark on two living bees. So a register that has opened will open again.
+  claim every method {
+    every now: Moment {
+      if soundness.are_marks_unshared(old self, now) { soundness.are_marks_unshared(self, now) }
+    }
+  }
   // Nothing that's on record is lost or rewritten, whatever else changes.
   claim every method except [take_back] { records.are_kept(old self, self) }
   claim every method { records.keeps_designs(old self, self) }
@@ -82,7 +90,9 @@ pub type Register {
   claim every method except [mark_bee] { @bees.size == old @bees.size }
   claim every method except [enroll] { @enrollments == old @enrollments }
   claim every method except [log_visit, take_back, strike] { @visits == old @visits }
-  claim every method except [set_waiting_days] { @waiting_days == old @waiting_days }
+  claim every method except [set_waiting_days] {
+    @waiting_days == old @waiting_days and @lengthened_at == old @lengthened_at
+  }
   claim every method except [save_paint] { identical(@paints, old @paints) }
   claim every method except [save_pattern] { @catalog.patterns == old @catalog.patterns }
   claim every method except [save_experiment] { @catalog.experiments == old @catalog.experiments }
@@ -127,6 +137,21 @@ pub fn Register.heir(self, id: BeeId) -> BeeId? {
   }
 
   none
+}
+
+// Whether two bees who may both be alive wear one mark. This can't be a claim on the type, since
+// a register that was saved before `lengthened_at` was kept can only be judged by the time.
+pub fn Register.has_shared_mark(self, now: Moment) -> Bool {
+  claim result == not soundness.are_marks_unshared(self, now)
+
+  for later, heir in @bees {
+    at = max(max(now, heir.marked_at), @lengthened_at else now)
+    if @bees[..later].any(bee => bee.mark == heir.mark and bee.may_be_alive(@waiting_days, at)) {
+      return true
+    }
+  }
+
+  false
 }
 
 pub fn Register.worn_marks(self, now: Moment) -> List<Mark> {
@@ -347,10 +372,22 @@ pub fn Register.set_waiting_days(edit self, days: WaitingDays, now: Moment) {
     every id in 0..@bees.size { @heir(id) is none or not @may_be_alive(id, now) }
   }
 
+  claim @lengthened_at
+    == if succeeds and days > old @waiting_days { some(now) } else { old @lengthened_at }
+
+  // It's refused for no other reason.
+  claim if fails {
+    days > @waiting_days and any id in 0..@bees.size {
+      @heir(id) is not none and now <= @bees[id].last_sign_at + 24h * days
+    }
+  }
+
   if days > @waiting_days {
     for id, bee in @bees {
       if bee.may_be_alive(days, now) and @heir(id) is not none { fail Refusal.already_reissued(id) }
     }
+
+    @lengthened_at = now
   }
 
   @waiting_days = days

@@ -2,6 +2,7 @@
 // change is proved to keep them, and a saved register is tested against them as it's read.
 import ./catalog { Catalog }
 import ./experiments { Design }
+import ./register { Register }
 import ./training { Enrollment }
 import ./visits { Visit }
 
@@ -52,4 +53,33 @@ spec fn is_trial_in(visit: Visit, joined: Enrollment) -> Bool {
 
 spec fn spoils(trained: Design, next: Design) -> Bool {
   next.rules_out(trained.first) or next.rules_out(trained.second)
+}
+
+// Each bee whose mark has gone to another is past her wait. A clock that's behind the reissue, or
+// behind the lengthening of the wait, isn't held against the register.
+pub spec fn are_marks_unshared(lab: Register, now: Moment) -> Bool {
+  every later in 0..lab.bees.size {
+    every earlier in 0..later {
+      wait_ends_at = lab.bees[earlier].last_sign_at + 24h * lab.waiting_days
+      lab.bees[earlier].mark != lab.bees[later].mark
+        or wait_ends_at < now
+        or wait_ends_at < lab.bees[later].marked_at
+        or (lab.lengthened_at is some(at) and wait_ends_at < at)
+    }
+  }
+}
+
+// In a register that has opened, no two bees who may be alive wear the same mark, unless the clock
+// has gone back.
+pub proof fn no_living_bees_share_a_mark(lab: Register, opened_at: Moment, now: Moment) {
+  require are_marks_unshared(lab, opened_at)
+  require opened_at <= now and (lab.lengthened_at else now) <= now
+  require every bee in lab.bees { bee.marked_at <= now }
+  claim every one, bee in lab.bees {
+    every other, rival in lab.bees {
+      if one != other and bee.mark == rival.mark {
+        not lab.may_be_alive(one, now) or not lab.may_be_alive(other, now)
+      }
+    }
+  }
 }

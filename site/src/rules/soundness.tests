@@ -89,3 +89,17 @@ test "a register isn't read if it has one figure or one paint under two names" {
     it => for edit pattern in it.catalog.patterns { pattern.figure.shape = :artwork }
   )
 }
+
+test "a mark that's reissued too soon is shared until the first bee's wait ends" {
+  var saved = sound()
+  saved.bees.push(bee_with("RWB", day(2)))
+  lab = json.decode<Register>(json.encode(saved))
+  expect lab.has_shared_mark(day(each(0, 2, 60))) and not lab.has_shared_mark(day(60) + 1ms)
+}
+
+test "a clock that's set back doesn't make a reissued mark look shared" {
+  var lab = Register()
+  for marked_on in [0, 70] { _ = lab.mark_bee(mark("RWB"), "", day(marked_on)) }
+  if each(false, true) { lab.set_waiting_days(90, day(91)) }
+  expect not json.decode<Register>(json.encode(lab)).has_shared_mark(day(each(-9000, 30, 80)))
+}

@@ -1,9 +1,10 @@
 import json
 import test_tabs { BrowserTab, css, open_tab }
 import ../app { days_ago, open_with, three_bees }
-import ../notebook { Notebook }
+import ../notebook { Notebook, text_of }
 import ../rules/marks { mark }
 import ../rules/register { three_experiments }
+import ../rules/soundness { bee_with, saved_from }
 
 with test_tabs
 
@@ -88,4 +89,14 @@ test "a bee isn't enrolled in a register that was opened while the question was 
   expect pane.is_visible("The register was replaced, so nobody was enrolled.")
   expect pane.texts(css(".pane h2")) == ["Bee 1 Eve"]
   expect pane.texts(css(".openings small")) == ["She can join.", "She can join.", "She can join."]
+}
+
+test "a backup in which two living bees wear one mark changes nothing" {
+  var lab = saved_from(three_bees())
+  lab.bees.push(bee_with("RWB", lab.bees[0].marked_at + each(1m, 47h)))
+  tab = open_with(three_bees(), "/settings")
+  open_backup(tab, text_of(lab))
+  expect tab.has_text(css(".toast"), "it breaks the register's rules")
+  tab.visit("/bees")
+  expect tab.count(css("tbody tr")) == 3
 }
