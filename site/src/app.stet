@@ -7,6 +7,9 @@ import widgets/toasts
 import widgets/tooltips
 import ./backups
 import ./notebook
+import ./rules/register { Register }
+import ./rules/training
+import ./sample
 import ./screens/bee_list
 import ./screens/bee_pane
 import ./screens/bench
@@ -19,6 +22,13 @@ import ./screens/visit_log
 
 // Nothing replaces the register unless someone has just agreed to that.
 claim before notebook.replace_with(_) { dialog.confirm returned true }
+
+// There's no other way to save a register, or to make an empty one.
+claim never uses Storage.set except [notebook.replace_with, notebook.change]
+claim never uses Register.new except [backups.start_afresh, sample.season]
+
+// A lot is fair only if it's drawn with the whole die.
+claim before Random.below(faces) { faces == training.die_faces }
 
 pub view Layout(children: view()) {
   <div class="shell side">

@@ -57,3 +57,13 @@ test "a tab that's been left open still reads the register after another lengthe
   expect settings.is_visible("The waiting period is now 90 days.")
   expect left_open.is_visible("5 marked, of whom 4 may be alive")
 }
+
+test "a change is timed by the clock, and not by when the screen was last drawn" {
+  tab = open_with(three_bees(), "/")
+  tab.type("Code", "RWB")
+  wait(40s)
+  before = Clock.now()
+  tab.click("Seen at the feeder")
+  saved = json.decode<Notebook>(tab.stored(:unsent, storage_key) else "")
+  expect before - 1ms <= saved.lab.visits[0].at <= Clock.now()
+}

@@ -268,6 +268,7 @@ pub fn Register.enroll(
 pub fn Register.log_visit(edit self, sighting: Sighting, now: Moment) -> Visit {
   require sighting.is_from(@paints, @catalog)
   claim @visits == old @visits + [result] and result.at == now and result.sighting == sighting
+  claim not result.is_struck
   claim result.candidates == identity.candidates(old self, sighting.glimpse, now)
 
   // Every living bee whose mark fits may now have seen both patterns.
