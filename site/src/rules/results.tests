@@ -28,6 +28,16 @@ test "the same choice is right for one group and wrong for the other" {
   expect curve(members, 5) == [pooled(members)] and pooled(members).percent() == 67
 }
 
+test "a control is scored on the first pattern" {
+  var lab = three_experiments()
+  expect lab.enroll(lab.mark_bee(mark("RWB"), "", day(0)), 1, day(0), 2) == :control
+  for choice in [2, 3] {
+    _ = lab.log_visit(seen("RWB", at: 1, chose: Size(choice)), day(1))
+  }
+
+  expect of_bee(lab, 0, day(1))[0].outcomes == [true, false]
+}
+
 test "a bee who stops coming is missing, and one who's excluded counts unless she's dropped" {
   var lab = two_trainees()
   for _ in 0..2 { _ = lab.log_visit(seen("RWB", at: 2, chose: 3), day(1)) }
