@@ -26,35 +26,66 @@ browser, which has room for about 20,000 visits.
 
 ## The rules that it keeps
 
-These are proved of the code in site/src/rules, through which every change to a register is made.
+These are proved of the code in site/src/rules, for the times and ids that the page passes to it.
 
 - **A mark is never reissued while its bee may be alive.** It's refused until the waiting period has
-  passed since she was marked, and since every visit that could have been hers. After that it's
-  granted, if its paints are in stock. The period can't be lengthened while that would bring back a
-  bee whose mark has gone to another.
+  passed since she was marked, and since every visit that lists her as a candidate. After that it's
+  granted, if its paints are in stock. The period can be changed at any time, except that it can't be
+  lengthened while that would bring back a bee whose mark has gone to another. So two living bees
+  never wear one mark, unless the clock goes back.
 - **The suggested mark is free, and no free mark is further from those being worn,** apart from any
   that you've passed over. Look-alike paints and swapped sides don't count as differences. If two
   marks are two dots apart, any two dots that are read correctly tell them apart.
-- **The candidates for a sighting include every bee who fits and may be alive,** unless her mark has
-  been reissued, and no bee who doesn't fit. A dot that wasn't seen never rules a bee out.
+- **The candidates for a sighting are just the living bees who fit,** or if there's none, those who
+  fit and were presumed gone. A bee whose mark has been reissued is never one. A dot that wasn't seen
+  fits any paint. Poor light lets any dot be a look-alike, a doubt about the sides lets the two on the
+  thorax change places, and both doubts together allow both.
 - **An ambiguous sighting credits no bee with a trial.** At an experiment, it's recorded as showing
-  both patterns to every candidate.
+  both patterns to every candidate. A trial adds one to one bee's count, in the experiment that she's
+  in the middle of.
 - **A bee can't join an experiment if she may have seen one of its patterns,** or one that it rules
-  out. Nor can she if she's excluded or presumed gone, or if it's closed. Its design can't change
-  once a bee has joined.
+  out. Nor can she if she's excluded, presumed gone, in the middle of another or has joined it before,
+  or if it's closed. Otherwise she can.
+- **An experiment's design can't change once a bee has joined or visited it,** and nor can the figures
+  on the cards that it shows or rules out. No figure is listed under two names, and no two paints have
+  one letter or color.
 - **A newcomer goes in a smallest group,** so enrolling keeps even groups within one bee of each other.
+  A group counts every bee who joined it, unless she's dropped from that very experiment. Groups that
+  tie are each picked by an equal share of a die's faces.
 - **Excluded bees keep their records,** and earn no more trials. No change removes a bee, an
   enrollment or a visit, except that Undo takes back the latest visit. A trial that's struck out
-  still counts as exposure.
+  still counts as exposure. A bee's name and notes change only when they're edited, and her exclusion
+  stays as it was written until she's reinstated.
 
 Erasing the register or opening a backup replaces all of it, so those rules don't span that. It's
-proved that the page asks first.
+proved that the page asks first, and the compiler checks that it saves in only one other place, which
+is where it calls the rules.
 
-**Only tested:** all that the screens show and pass to the rules, saving and sharing between tabs,
-the scores, curves and CSV, the warning about a trainee who strays, drawing lots on a tie, refusing
-duplicate paints and patterns, and working out which experiment a bee is in the middle of. Random
-seasons are also played against a plain model of the rules. Nothing checks the device's clock: if
-it's set far ahead, marks are freed early.
+**Checked each time that a saved register or a backup is read.** It's proved that no change can make a
+register fail these checks. It's refused if it has:
+
+- one mark on two bees who may both be alive, or a mark that was reissued within a day;
+- a bee who's in an experiment twice, in a group that it doesn't have, or in one that rules out a
+  pattern that she was trained on earlier;
+- a visit that doesn't show its experiment's patterns, that's later than a candidate's last sign, or
+  that was in good light and has a candidate who doesn't fit;
+- a trial that's ambiguous, has no choice of a pattern on show, or is by a bee who hasn't joined;
+- a figure or a paint that's listed twice, or a mark, an enrollment, a visit or a design that names
+  something which isn't there.
+
+Those checks don't replay the season. So a file that's been edited by hand can still leave out a visit
+or a candidate, or have uneven groups, more trials than were planned, or a bee who joined after she had
+merely seen a pattern. Its dates are believed too.
+
+**Only tested:** all that the screens show and pass to the rules, including the time and the die's
+roll; saving, and sharing between tabs; the scores, curves and CSV; which reason is given for keeping a
+bee out; the warning about a trainee who strays; refusing duplicate names; and that a valid paint,
+pattern or experiment is accepted. Random seasons are also played against a plain model of the rules.
+
+**Not checked:** the device's clock, which frees marks early if it's set far ahead. Nor can the page
+see the lab's real paints and cards. It takes each piece of the lab's own artwork to be different, and
+a paint whose color is edited to be the same paint. If two tabs save within a few milliseconds, one
+change may be lost.
 
 ## Where the brief was silent
 
@@ -64,6 +95,7 @@ it's set far ahead, marks are freed early.
   done the planned number. Any other visit to an experiment is only exposure.
 - A trainee who may have seen a ruled-out pattern elsewhere is flagged, and the lab decides.
 - Whoever excludes a bee chooses which results she's dropped from. That frees her place in the group.
+  To change an exclusion, reinstate her and exclude her again.
 - Visits are logged as they happen, and can't be backdated. A mark that fits nobody is logged as an
   unknown bee, and exposes nobody.
 - Paints, patterns and experiments are edited, put out of stock or closed, and never deleted.
@@ -71,6 +103,7 @@ it's set far ahead, marks are freed early.
 ## The code
 
 site/src/rules has the rules, with no vars or views, and register.stet is the place to start.
+records.stet says what a change has to keep, and soundness.stet what a saved register has to meet.
 notebook.stet keeps the register in the browser, screens/ has the screens, and parts/ has the drawings.
 Check a change with `stet prove --thorough`, and then `stet test --thorough --scripts`.
 
