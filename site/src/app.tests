@@ -57,6 +57,15 @@ test "a saved register that can't be read is offered as a file" {
   expect tab.downloads()[0].text() == "damaged"
 }
 
+test "a saved register that can't be read outlasts a click on one of the screens" {
+  tab = open_tab("/nowhere")
+  tab.store(:unsent, notebook.storage_key, "damaged")
+  tab.visit("/experiments/2")
+  if tab.is_visible("Close experiment") { tab.click("Close experiment") }
+  expect (tab.stored(:unsent, notebook.storage_key) == "damaged")
+    and tab.is_visible("Download what's saved")
+}
+
 test "when the browser is full, the page says so, and a backup has the unsaved visit" {
   tab = open_with(three_bees(), "/")
   tab.set_storage_full(true)
