@@ -72,6 +72,9 @@ pub fn replace_with(other: Notebook) {
 
 // Changes the newest register that any tab has saved. A change that's refused saves nothing.
 fn change<R: Owned, E>(make_change: pure fn(edit Register, Moment) -> R fails E) -> R fails E {
+  // The slot then holds the sample, which would be saved over the lab's register.
+  if @is_unreadable { panic("no screen is drawn while the register can't be read") }
+
   @now = Clock.now()
   at = @now
   @slot.change(notebook => make_change(edit notebook.lab, at))
