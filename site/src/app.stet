@@ -18,6 +18,7 @@ import ./screens/experiment_page
 import ./screens/paint_list
 import ./screens/pattern_list
 import ./screens/settings
+import ./screens/unreadable { Unreadable }
 import ./screens/visit_log
 
 // Nothing replaces the register unless someone has just agreed to that.
@@ -53,8 +54,12 @@ pub view Layout(children: view()) {
       </div>
     </header>
     <main class="flow" key={notebook.edition}>
-      <Notices/>
-      children()
+      if notebook.is_unreadable {
+        <Unreadable/>
+      } else {
+        <Notices/>
+        children()
+      }
     </main>
   </div>
   <dialog.ConfirmDialog/>
@@ -71,16 +76,7 @@ view Notices() {
       <button class="small" on.click={backups.download()}>"Download it now"</button>
     </div>
   }
-  if notebook.is_unreadable {
-    <div class="alert danger notice" role="alert">
-      <span>
-        "The register that's saved here can't be read or breaks the rules, so this is the sample. Download yours before you change anything."
-      </span>
-      <button class="small" on.click={backups.download_unreadable()}>
-        "Download what's saved"
-      </button>
-    </div>
-  } else if notebook.is_sample {
+  if notebook.is_sample {
     <div class="notice sample">
       <span>"This is a made-up season, so try anything."</span>
       <button class="link" on.click={backups.start_afresh()}>"Start your own register"</button>

@@ -6,6 +6,12 @@ import ./rules/register { Register, three_experiments }
 
 with test_tabs
 
+// An address for each screen of the sample.
+const screens = [
+  "/", "/bees", "/bees/3", "/experiments", "/experiments/4", "/visits", "/patterns", "/paints",
+  "/settings",
+]
+
 // Opens the page on a register that the test has made.
 pub fn open_with(lab: Register, address: Str) -> BrowserTab {
   tab = open_tab("/nowhere")
@@ -57,13 +63,16 @@ test "a saved register that can't be read is offered as a file" {
   expect tab.downloads()[0].text() == "damaged"
 }
 
-test "a saved register that can't be read outlasts a click on one of the screens" {
+test "no screen offers the sample in place of a saved register that can't be read" {
   tab = open_tab("/nowhere")
   tab.store(:unsent, notebook.storage_key, "damaged")
-  tab.visit("/experiments/2")
-  if tab.is_visible("Close experiment") { tab.click("Close experiment") }
-  expect (tab.stored(:unsent, notebook.storage_key) == "damaged")
-    and tab.is_visible("Download what's saved")
+  for address in screens {
+    tab.visit(address)
+    expect tab.texts(css("main button"))
+      == ["Download what's saved", "Open a backup", "Erase the register"]
+  }
+
+  expect tab.stored(:unsent, notebook.storage_key) == "damaged"
 }
 
 test "when the browser is full, the page says so, and a backup has the unsaved visit" {
@@ -88,10 +97,7 @@ test "every screen fits a phone" {
   set_time_limit(120s)
   tab = open_tab("/")
   tab.resize(360, 740)
-  for address in [
-    "/", "/bees", "/bees/3", "/experiments", "/experiments/4", "/visits", "/patterns", "/paints",
-    "/settings",
-  ] {
+  for address in screens {
     tab.visit(address)
     expect not tab.overflows_horizontally(css("html"))
   }

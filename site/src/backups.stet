@@ -1,7 +1,9 @@
 // Takes the whole register out of the browser, or puts another in its place.
 import browser
+import icons { Icon }
 import locale
 import router
+import uploads
 import widgets/dialog
 import widgets/toasts
 import ./notebook { Notebook }
@@ -19,7 +21,17 @@ fn offer(text: Str) {
   Files.download(File([text], "marked-bees{today}.json"))
 }
 
-pub action restore(file: File) {
+pub view OpenButton() {
+  <uploads.FileButton
+    accept=".json,application/json"
+    multiple={false}
+    on.files={for file in value { restore(file) }}
+  >
+    <Icon name={icons.upload}/>"Open a backup"
+  </uploads.FileButton>
+}
+
+action restore(file: File) {
   skip if running
 
   text = await Files.read_text(file) else ""

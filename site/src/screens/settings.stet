@@ -1,9 +1,8 @@
 // The lab's waiting period, and the register as a whole: backing it up and replacing it.
 import icons { Icon }
-import uploads
 import widgets/toasts
 import ../app { Layout }
-import ../backups
+import ../backups { OpenButton }
 import ../notebook
 import ../rules/bees { WaitingDays }
 import ../words
@@ -22,13 +21,7 @@ view Settings() at "/settings" in Layout {
         <button on.click={backups.download()}>
           <Icon name={icons.download}/>"Download a backup"
         </button>
-        <uploads.FileButton
-          accept=".json,application/json"
-          multiple={false}
-          on.files={for file in value { backups.restore(file) }}
-        >
-          <Icon name={icons.upload}/>"Open a backup"
-        </uploads.FileButton>
+        <OpenButton/>
       </div>
     </section>
     <section class="card">
