@@ -100,3 +100,26 @@ test "a backup in which two living bees wear one mark changes nothing" {
   tab.visit("/bees")
   expect tab.count(css("tbody tr")) == 3
 }
+
+test "a large register that can't be read can still be erased" {
+  tab = open_tab("/nowhere")
+  tab.store(:unsent, notebook.storage_key, "x".repeat(3_000_000))
+  tab.visit("/")
+  tab.click("Erase the register")
+  tab.click("Erase and start")
+  tab.reload()
+  expect tab.is_visible("No bee has been marked yet")
+}
+
+test "a question about a register that can't be read doesn't describe the sample" {
+  tab = open_tab("/nowhere")
+  tab.store(:unsent, notebook.storage_key, "damaged")
+  tab.visit("/")
+  if each(true, false) {
+    tab.click("Erase the register")
+  } else {
+    open_backup(tab, json.encode(Notebook { lab: three_bees() }))
+  }
+
+  expect tab.has_text(css("dialog"), "the register that can't be read")
+}
