@@ -3,7 +3,7 @@ import test_tabs { BrowserTab, css, open_tab }
 import ../app { days_ago, open_with, three_bees }
 import ../notebook { Notebook, text_of }
 import ../rules/marks { mark }
-import ../rules/register { three_experiments }
+import ../rules/register { Register, three_experiments }
 import ../rules/soundness { bee_with, saved_from }
 
 with test_tabs
@@ -122,4 +122,23 @@ test "a question about a register that can't be read doesn't describe the sample
   }
 
   expect tab.has_text(css("dialog"), "the register that can't be read")
+}
+
+test "whatever was saved, replacing it leaves just the new register in the browser" {
+  set_time_limit(120s)
+  tab = open_tab("/nowhere")
+  was = each(none, some("damaged"), some(json.encode(Notebook { lab: three_experiments() })))
+  tab.store(:unsent, notebook.storage_key, was)
+  tab.visit("/settings")
+  lab = each(Register(), three_bees())
+  if lab == Register() {
+    tab.click("Erase the register")
+    tab.click("Erase and start")
+  } else {
+    open_backup(tab, json.encode(Notebook { lab }))
+    tab.click("Replace the register")
+  }
+
+  expect tab.stored_keys(:unsent) == [notebook.storage_key]
+  expect json.decode<Notebook>(tab.stored(:unsent, notebook.storage_key) else "").lab == lab
 }
