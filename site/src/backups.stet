@@ -40,7 +40,7 @@ action restore(file: File) {
     kind: :error,
   )
 
-  detail = "The backup has {contents(backup.lab)}. It takes the place of the {contents(notebook.lab)} here."
+  detail = "The backup has {contents(backup.lab)}. It takes the place of {what_is_here()}."
   if await dialog.confirm(
     "Open this backup?",
     detail: detail,
@@ -55,7 +55,7 @@ action restore(file: File) {
 pub action start_afresh() {
   skip if running
 
-  detail = "This erases {contents(notebook.lab)}, with every pattern and experiment, and resets the paints."
+  detail = "This erases {what_is_here()}, with every pattern and experiment, and resets the paints."
   if await dialog.confirm(
     "Start an empty register?",
     detail: detail,
@@ -64,6 +64,14 @@ pub action start_afresh() {
   ) {
     notebook.replace_with(Notebook { lab: Register() })
     router.push("/")
+  }
+}
+
+fn what_is_here() -> Text {
+  if notebook.is_unreadable {
+    "the register that can't be read"
+  } else {
+    "the {contents(notebook.lab)} here"
   }
 }
 

@@ -66,6 +66,8 @@ pub fn as_json() -> Text { json.encode(@slot.value) }
 pub fn from_json(text: Str) -> Notebook? { read(text, @opened_at) }
 
 pub fn replace_with(other: Notebook) {
+  // The slot would keep a copy of what it can't read, and refuse to save if that didn't fit.
+  if @is_unreadable { _ = Storage.set(storage_area, storage_key, none) }
   @now = Clock.now()
   @slot.set(Notebook { ..other, edition: @edition + 1 })
 }
