@@ -142,3 +142,17 @@ test "whatever was saved, replacing it leaves just the new register in the brows
   expect tab.stored_keys(:unsent) == [notebook.storage_key]
   expect json.decode<Notebook>(tab.stored(:unsent, notebook.storage_key) else "").lab == lab
 }
+
+test "agreeing to erase the sample doesn't erase a register that was begun meanwhile" {
+  set_time_limit(120s)
+  asked = open_tab("/")
+  asked.click("Start your own register")
+  other = open_tab("/")
+  other.click("Start your own register")
+  other.click("Erase and start")
+  other.click("Mark a newcomer")
+  other.click("Issue this mark")
+  asked.click("Erase and start")
+  expect other.is_visible("1 marked, of whom 1 may be alive")
+  expect asked.is_visible("The register has just changed in another tab, so it wasn't replaced.")
+}
