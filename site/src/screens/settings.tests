@@ -8,7 +8,7 @@ import ../rules/soundness { bee_with, saved_from }
 
 with test_tabs
 
-fn open_backup(tab: BrowserTab, text: Str) {
+pub fn open_backup(tab: BrowserTab, text: Str) {
   tab.add_file("backup.json", "application/json", text.bytes)
   tab.click("Open a backup")
   tab.type(css("input[type=file]"), "backup.json")

@@ -1,0 +1,66 @@
+import json
+import test_tabs { BrowserTab }
+import ./app { days_ago, open_with, three_bees }
+import ./notebook { Notebook }
+import ./rules/bees { Exclusion }
+import ./rules/marks { mark }
+import ./rules/register { Register, seen, three_experiments }
+import ./screens/settings { open_backup }
+
+with test_tabs
+
+table Question | address: Str | button: Str          | yes: Str {
+  erase        | "/settings"  | "Erase the register" | "Erase and start"
+  restore      | "/settings"  | "Open a backup"      | "Replace the register"
+  enroll       | "/bees/2"    | "Enroll in Study 0"  | "Enroll her"
+  reinstate    | "/bees/3"    | "Reinstate"          | "Reinstate her"
+  strike       | "/visits"    | "Strike out visit 1" | "Strike it out"
+  log_unread   | "/"          | "Didn't land"        | "Log it anyway"
+}
+
+// The first bee has done a trial, the second is free, and the third is excluded.
+fn season(codes: [Str]) -> Register {
+  var lab = three_experiments()
+  for code in codes { _ = lab.mark_bee(mark(code), "", days_ago(2)) }
+  _ = lab.enroll(0, 0, days_ago(1), 0)
+  _ = lab.log_visit(seen(codes[0], at: 0, chose: 0), days_ago(1))
+  lab.exclude(2, Exclusion { at: days_ago(1), reason: "Torn wing" })
+  lab
+}
+
+fn ask(question: Question, lab: Register) -> BrowserTab {
+  tab = open_with(lab, question.address)
+  if question == :restore {
+    open_backup(tab, json.encode(Notebook { lab: three_bees() }))
+  } else {
+    tab.click(question.button)
+  }
+
+  expect tab.is_visible(question.yes)
+  tab
+}
+
+fn saved(tab: BrowserTab) -> Notebook {
+  json.decode<Notebook>(tab.stored(:unsent, notebook.storage_key) else "")
+}
+
+test "no yes changes a register that has taken the place of the one it was asked about" {
+  question = Question.all[each(0..Question.all.size)]
+  tab = ask(question, season(["RWB", "RGG", "PCY"]))
+  other = Notebook { lab: season(["GGG", "BBB", "WWW"]), edition: 1 }
+  tab.store(:unsent, notebook.storage_key, json.encode(other))
+
+  // A question that belongs to a screen goes when the screen starts over.
+  if tab.is_visible(question.yes) { tab.click(question.yes) }
+  expect saved(tab) == other
+}
+
+test "no yes loses a bee who was marked while the question was up" {
+  question = Question.all[each(0..Question.all.size)]
+  var lab = season(["RWB", "RGG", "PCY"])
+  tab = ask(question, lab)
+  _ = lab.mark_bee(mark("GGG"), "Eve", days_ago(0))
+  tab.store(:unsent, notebook.storage_key, json.encode(Notebook { lab }))
+  tab.click(question.yes)
+  expect saved(tab).lab.bees.get(3)?.name == "Eve"
+}
