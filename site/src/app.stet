@@ -7,6 +7,7 @@ import widgets/toasts
 import widgets/tooltips
 import ./backups
 import ./notebook
+import ./questions
 import ./rules/register { Register }
 import ./rules/training
 import ./sample
@@ -22,7 +23,10 @@ import ./screens/unreadable { Unreadable }
 import ./screens/visit_log
 
 // Nothing replaces the register unless someone has just agreed to that.
-claim before notebook.replace_with(_) { dialog.confirm returned true }
+claim before notebook.replace_with(_, _) { dialog.confirm returned true }
+
+// Every question checks that it's still about the same register.
+claim never uses dialog.confirm except [questions.confirm]
 
 // There's no other way to save a register, or to make an empty one.
 claim never uses Storage.set except [notebook.replace_with, notebook.change]

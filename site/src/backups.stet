@@ -4,16 +4,16 @@ import icons { Icon }
 import locale
 import router
 import uploads
-import widgets/dialog
 import widgets/toasts
 import ./notebook { Notebook }
+import ./questions
 import ./rules/register { Register }
 
 pub fn download() { offer(notebook.as_json()) }
 
 // What's saved but can't be read may still be mended by hand, and opened as a backup.
 pub fn download_unreadable() {
-  if Storage.get(notebook.storage_area, notebook.storage_key) is some(text) { offer(text) }
+  if notebook.saved_text() is some(text) { offer(text) }
 }
 
 fn offer(text: Str) {
@@ -41,13 +41,7 @@ action restore(file: File) {
   )
 
   detail = "The backup has {contents(backup.lab)}. It takes the place of {what_is_here()}."
-  if await dialog.confirm(
-    "Open this backup?",
-    detail: detail,
-    accept: "Replace the register",
-    is_destructive: true,
-  ) {
-    notebook.replace_with(backup)
+  if await ask_to_replace(backup, "Open this backup?", detail, "Replace the register") {
     router.push("/bees")
   }
 }
@@ -56,15 +50,19 @@ pub action start_afresh() {
   skip if running
 
   detail = "This erases {what_is_here()}, with every pattern and experiment, and resets the paints."
-  if await dialog.confirm(
-    "Start an empty register?",
-    detail: detail,
-    accept: "Erase and start",
-    is_destructive: true,
-  ) {
-    notebook.replace_with(Notebook { lab: Register() })
+  empty = Notebook { lab: Register() }
+  if await ask_to_replace(empty, "Start an empty register?", detail, "Erase and start") {
     router.push("/")
   }
+}
+
+// Returns whether the register was replaced.
+fn ask_to_replace(other: Notebook, question: Str, detail: Str, accept: Str) -> Bool {
+  described = notebook.saved_text()
+  if not await questions.confirm(question, detail, accept, is_destructive: true) { return false }
+  if notebook.replace_with(other, described) { return true }
+  questions.say_too_late()
+  false
 }
 
 fn what_is_here() -> Text {

@@ -65,11 +65,18 @@ pub fn as_json() -> Text { json.encode(@slot.value) }
 
 pub fn from_json(text: Str) -> Notebook? { read(text, @opened_at) }
 
-pub fn replace_with(other: Notebook) {
+pub fn saved_text() -> Text? { Storage.get(storage_area, storage_key) }
+
+// `agreed` is the saved text that someone agreed to lose. If another tab has saved since, this
+// returns false and replaces nothing.
+pub fn replace_with(other: Notebook, agreed: Text?) -> Bool {
+  if saved_text() != agreed { return false }
+
   // The slot would keep a copy of what it can't read, and refuse to save if that didn't fit.
   if @is_unreadable { _ = Storage.set(storage_area, storage_key, none) }
   @now = Clock.now()
   @slot.set(Notebook { ..other, edition: @edition + 1 })
+  true
 }
 
 // Changes the newest register that any tab has saved. A change that's refused saves nothing.

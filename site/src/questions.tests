@@ -49,9 +49,7 @@ test "no yes changes a register that has taken the place of the one it was asked
   tab = ask(question, season(["RWB", "RGG", "PCY"]))
   other = Notebook { lab: season(["GGG", "BBB", "WWW"]), edition: 1 }
   tab.store(:unsent, notebook.storage_key, json.encode(other))
-
-  // A question that belongs to a screen goes when the screen starts over.
-  if tab.is_visible(question.yes) { tab.click(question.yes) }
+  tab.click(question.yes)
   expect saved(tab) == other
 }
 

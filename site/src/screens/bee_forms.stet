@@ -1,9 +1,9 @@
 // Changes to one bee's record: her name and notes, and her exclusion.
 import locale
-import widgets/dialog
 import ../notebook
 import ../parts/form_dialog { FormDialog }
 import ../parts/ticks
+import ../questions
 import ../rules/bees { BeeId }
 import ../rules/experiments { ExperimentId }
 import ../rules/results
@@ -18,7 +18,7 @@ pub view BeeActions(id: BeeId) {
     skip if running
 
     detail = "She'll count in all her groups again, which may leave them uneven."
-    if await dialog.confirm("Reinstate {words.bee(id)}?", detail: detail, accept: "Reinstate her") {
+    if await questions.confirm("Reinstate {words.bee(id)}?", detail, "Reinstate her") {
       notebook.reinstate(id)
     }
   }

@@ -1,11 +1,11 @@
 // The screen that's open during a session: say what you saw, find out who she is, and log it.
-import widgets/dialog
 import widgets/toasts
 import ../app { Layout }
 import ../notebook
 import ../parts/mark_art { BeePortrait }
 import ../parts/paint_picker { PaintPicker }
 import ../parts/visit_list { VisitList }
+import ../questions
 import ../rules/experiments { ExperimentId }
 import ../rules/glimpses { Glimpse }
 import ../rules/patterns { PatternId }
@@ -129,10 +129,10 @@ fn last_station() -> ExperimentId? {
 
 // This also catches a button that's pressed twice, since the first press clears the dots.
 fn confirm_unread() -> Bool {
-  await dialog.confirm(
+  await questions.confirm(
     "Log a marked bee without any of her dots?",
-    detail: "Every bee who could fit will count as having possibly made this visit.",
-    accept: "Log it anyway",
+    "Every bee who could fit will count as having possibly made this visit.",
+    "Log it anyway",
   )
 }
 

@@ -1,7 +1,7 @@
 // Puts a bee in an experiment, from her pane or from its page.
-import widgets/dialog
 import widgets/toasts
 import ../notebook
+import ../questions
 import ../rules/bees { BeeId }
 import ../rules/experiments { ExperimentId }
 import ../words
@@ -13,15 +13,7 @@ pub action enroll(bee: BeeId, experiment: ExperimentId) {
   question = "Enroll {words.bee(bee)} in {words.experiment(experiment)}?"
   detail =
     "She'll go in the smallest group, or be drawn by lot if there's a tie. This can't be undone."
-  edition = notebook.edition
-  if not await dialog.confirm(question, detail: detail, accept: "Enroll her") { return }
-
-  // Meanwhile, another tab may have opened a register in which this id is a different bee.
-  if notebook.edition != edition {
-    return toasts.show("The register was replaced, so nobody was enrolled.", kind: :error)
-  }
-
-  assign(bee, experiment)
+  if await questions.confirm(question, detail, "Enroll her") { assign(bee, experiment) }
 }
 
 fn assign(bee: BeeId, experiment: ExperimentId) {

@@ -86,7 +86,7 @@ test "a bee isn't enrolled in a register that was opened while the question was 
   open_backup(settings, json.encode(Notebook { lab: other }))
   settings.click("Replace the register")
   pane.click("Enroll her")
-  expect pane.is_visible("The register was replaced, so nobody was enrolled.")
+  expect pane.is_visible("The register has changed in another tab, so nothing was done.")
   expect pane.texts(css(".pane h2")) == ["Bee 1 Eve"]
   expect pane.texts(css(".openings small")) == ["She can join.", "She can join.", "She can join."]
 }
@@ -154,5 +154,5 @@ test "agreeing to erase the sample doesn't erase a register that was begun meanw
   other.click("Issue this mark")
   asked.click("Erase and start")
   expect other.is_visible("1 marked, of whom 1 may be alive")
-  expect asked.is_visible("The register has just changed in another tab, so it wasn't replaced.")
+  expect asked.is_visible("The register has changed in another tab, so nothing was done.")
 }

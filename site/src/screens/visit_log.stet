@@ -4,11 +4,11 @@ import fields
 import icons { Icon }
 import locale
 import extra/data_table { DataTable }
-import widgets/dialog
 import ../app { Layout }
 import ../notebook
 import ../parts/mark_art { GlimpseTag }
 import ../parts/visit_list { EffectBadge }
+import ../questions
 import ../rules/bees { BeeId }
 import ../rules/spreadsheet
 import ../rules/visits { VisitId }
@@ -112,15 +112,8 @@ action strike(id: VisitId) {
   visit = copy notebook.lab.visits[id]
   question = "Strike out this trial by {words.visitor(visit)}?"
   detail = "It stays in the log and she has still seen the patterns, but it won't count as a trial. This can't be undone."
-  if not await dialog.confirm(
-    question,
-    detail: detail,
-    accept: "Strike it out",
-    is_destructive: true,
-  ) {
-    return
-  }
+  if not await questions.confirm(question, detail, "Strike it out", is_destructive: true) { return }
 
   // Meanwhile, another tab may have undone it and logged a different visit in its place.
-  if notebook.lab.visits.get(id) == visit { notebook.strike(id) }
+  if notebook.lab.visits.get(id) == visit { notebook.strike(id) } else { questions.say_too_late() }
 }
