@@ -1,4 +1,4 @@
-import test_tabs { css }
+import test_tabs { css, open_tab }
 import ../app { days_ago, open_with, three_bees }
 import ../rules/register { seen }
 
@@ -61,4 +61,19 @@ test "closing an experiment stops its training and takes it off the bench, until
 test "an experiment can't be set up until there are two patterns" {
   tab = open_with(register.Register(), "/experiments")
   expect tab.is_disabled("Set up an experiment") and tab.is_visible("Add patterns")
+}
+
+test "a new question in one tab doesn't let in the bees whom another has just ruled out" {
+  set_time_limit(120s)
+  var lab = three_bees()
+  _ = lab.log_visit(seen("RWB", at: 1), days_ago(1))
+  first = open_with(lab, "/experiments/1")
+  second = open_tab("/experiments/1")
+  for tab in [first, second] { tab.click("Edit") }
+  first.click(css("input[aria-label=Checks]"))
+  first.click("Save")
+  second.type("Question", "Why?")
+  second.click("Save")
+  expect first.texts(css(".eligible a")) == ["Bee 2 Bea", "Bee 3 Cleo"]
+  expect first.is_visible("Why?")
 }
