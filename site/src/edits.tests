@@ -1,0 +1,68 @@
+import test_tabs { BrowserTab, css, open_tab }
+import ./app { open_with, three_bees }
+import ./rules/catalog { pattern }
+
+with test_tabs
+
+table Form   | address: Str     | opener: Str {
+  bee        | "/bees/1"        | ".pane .row > button:first-child"
+  pattern    | "/patterns"      | ".tile:last-child button"
+  paint      | "/paints"        | ".pot:first-child button"
+  experiment | "/experiments/1" | ".heading button:first-child"
+}
+
+// Fields with the same `part` are saved together. Those with nothing to type are checkboxes.
+table Field       | form: Form  | part: Str    | label: Str               | first: Str | second: Str {
+  bee_name        | :bee        | "name"       | "Name"                   | "Eve"      | "Fay"
+  notes           | :bee        | "notes"      | "Notes"                  | "Slow"     | "Shy"
+  pattern_name    | :pattern    | "name"       | "Name"                   | "Fan"      | "Whirl"
+  shape           | :pattern    | "figure"     | "Figure"                 | "vertical" | "falling"
+  repeats         | :pattern    | "figure"     | "Repeats"                | "2"        | "7"
+  paint_name      | :paint      | "name"       | "Name"                   | "Ruby"     | "Rust"
+  letter          | :paint      | "letter"     | "Letter"                 | "X"        | "Z"
+  color           | :paint      | "color"      | "Color"                  | "#aa0000"  | "#cc2200"
+  lookalike       | :paint      | "lookalikes" | "Pink"                   | ""         | ""
+  stock           | :paint      | "stock"      | "In stock for new marks" | ""         | ""
+  experiment_name | :experiment | "name"       | "Name"                   | "Tilt"     | "Turn"
+  question        | :experiment | "question"   | "Question"               | "Why?"     | "How?"
+  trials          | :experiment | "design"     | "Trials for each bee"    | "5"        | "9"
+  unseen          | :experiment | "design"     | "Checks"                 | ""         | ""
+}
+
+fn Field.is_checkbox(self) -> Bool { @first.is_empty() }
+
+fn Field.shown_in(self, tab: BrowserTab) -> Text {
+  if @is_checkbox() { "{tab.is_checked(@label)}" } else { tab.value(@label) }
+}
+
+// Changes the field and saves the form. It returns what the field showed.
+fn Field.save_in(self, tab: BrowserTab, typed: Str) -> Text {
+  if @is_checkbox() { tab.click(@label) } else { tab.type(@label, typed) }
+  shown = @shown_in(tab)
+  tab.click("Save")
+  shown
+}
+
+test "a form never undoes what another tab saved, and is refused only if they clash" {
+  set_time_limit(5m)
+  one = Field.all[each(0..Field.all.size)]
+  siblings = Field.all.filter(field => field.form == one.form)
+  other = siblings[each(0..siblings.size)]
+
+  var lab = three_bees()
+  lab.save_pattern(5, pattern("Pinwheel", :pinwheel))
+  first = open_with(lab, one.form.address)
+  second = open_tab(one.form.address)
+  for tab in [first, second] { tab.click(css(one.form.opener)) }
+  saved_first = one.save_in(first, one.first)
+  saved_second = other.save_in(second, other.second)
+
+  first.click(css(one.form.opener))
+  expect one.shown_in(first) == saved_first
+  if one.part == other.part and (one != other or saved_first != saved_second) {
+    expect second.has_text(css("dialog [role=alert]"), "another tab")
+    expect other.shown_in(second) == saved_second
+  } else {
+    expect other.shown_in(first) == saved_second and second.count(css("dialog")) == 0
+  }
+}
