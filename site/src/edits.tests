@@ -1,5 +1,6 @@
-import test_tabs { BrowserTab, css, open_tab }
+import test_tabs { BrowserTab, css }
 import ./app { open_with, three_bees }
+import ./notebook
 import ./rules/catalog { pattern }
 
 with test_tabs
@@ -43,26 +44,41 @@ fn Field.save_in(self, tab: BrowserTab, typed: Str) -> Text {
   shown
 }
 
+// Two real tabs are slow, so the first save is made, put aside, and heard as another tab's.
+fn edit_both(tab: BrowserTab, one: Field, other: Field) {
+  opener = css(one.form.opener)
+  before = tab.stored(:unsent, notebook.storage_key)
+  tab.click(opener)
+  saved_first = one.save_in(tab, one.first)
+  after = tab.stored(:unsent, notebook.storage_key)
+  tab.store(:unsent, notebook.storage_key, before)
+  tab.click(opener)
+  tab.store(:unsent, notebook.storage_key, after)
+  saved_second = other.save_in(tab, other.second)
+
+  if one.part == other.part and (one != other or saved_first != saved_second) {
+    expect tab.has_text(css("dialog [role=alert]"), "another tab")
+    expect other.shown_in(tab) == saved_second
+    tab.click("Cancel")
+    tab.click(opener)
+  } else {
+    tab.click(opener)
+    expect other.shown_in(tab) == saved_second
+  }
+
+  expect one.shown_in(tab) == saved_first
+  tab.click("Cancel")
+  tab.store(:unsent, notebook.storage_key, before)
+}
+
 test "a form never undoes what another tab saved, and is refused only if they clash" {
   set_time_limit(5m)
-  one = Field.all[each(0..Field.all.size)]
-  siblings = Field.all.filter(field => field.form == one.form)
-  other = siblings[each(0..siblings.size)]
-
+  form = Form.all[each(0..Form.all.size)]
   var lab = three_bees()
   lab.save_pattern(5, pattern("Pinwheel", :pinwheel))
-  first = open_with(lab, one.form.address)
-  second = open_tab(one.form.address)
-  for tab in [first, second] { tab.click(css(one.form.opener)) }
-  saved_first = one.save_in(first, one.first)
-  saved_second = other.save_in(second, other.second)
-
-  first.click(css(one.form.opener))
-  expect one.shown_in(first) == saved_first
-  if one.part == other.part and (one != other or saved_first != saved_second) {
-    expect second.has_text(css("dialog [role=alert]"), "another tab")
-    expect other.shown_in(second) == saved_second
-  } else {
-    expect other.shown_in(first) == saved_second and second.count(css("dialog")) == 0
+  tab = open_with(lab, form.address)
+  fields = Field.all.filter(field => field.form == form)
+  for one in fields {
+    for other in fields { edit_both(tab, one, other) }
   }
 }

@@ -2,11 +2,11 @@
 import json { Json }
 import page
 import storage
-import ./rules/bees { BeeId, Exclusion, WaitingDays }
+import ./edits { Opened, PaintEntry }
+import ./rules/bees { Bee, BeeId, Exclusion, WaitingDays }
 import ./rules/experiments { Experiment, ExperimentId, Group }
 import ./rules/marks { Mark }
-import ./rules/paints { Paint, PaintId }
-import ./rules/patterns { Pattern, PatternId }
+import ./rules/patterns { Pattern }
 import ./rules/register { Register }
 import ./rules/soundness
 import ./rules/training
@@ -93,8 +93,14 @@ pub fn mark_bee(mark: Mark, name: Str) -> BeeId {
   change((edit lab, at) => lab.mark_bee(mark, name, at))
 }
 
-pub fn describe_bee(id: BeeId, name: Text?, notes: Text?) {
-  change((edit lab, _) => lab.describe_bee(id, name, notes))
+pub fn describe_bee(opened: Opened<Bee>, name: Text, notes: Text) {
+  change(
+    (edit lab, _) => lab.describe_bee(
+      opened.id,
+      edits.merge(opened.was.name, name, lab.bees[opened.id].name),
+      edits.merge(opened.was.notes, notes, lab.bees[opened.id].notes),
+    )
+  )
 }
 
 pub fn exclude(id: BeeId, reason: Str, dropped_from: [ExperimentId]) {
@@ -129,19 +135,31 @@ pub fn set_open(id: ExperimentId, is_open: Bool) {
   }
 }
 
-// With no id, each of these adds a new one.
-pub fn save_pattern(id: PatternId?, pattern: Pattern) {
-  change((edit lab, _) => lab.save_pattern(id else lab.catalog.patterns.size, pattern))
-}
-
-pub fn save_experiment(id: ExperimentId?, experiment: Experiment) -> ExperimentId {
-  change((edit lab, _) => {
-    place = id else lab.catalog.experiments.size
-    lab.save_experiment(place, experiment)
-    place
+// If nothing was opened, each of these adds a new one.
+pub fn save_pattern(opened: Opened<Pattern>?, pattern: Pattern) {
+  change((edit lab, _) => if opened is some(Opened { id, was }) {
+    lab.save_pattern(id, edits.merge_pattern(was, pattern, lab.catalog.patterns[id]))
+  } else {
+    lab.save_pattern(lab.catalog.patterns.size, pattern)
   })
 }
 
-pub fn save_paint(id: PaintId?, paint: Paint, lookalikes: [PaintId]) {
-  change((edit lab, _) => lab.save_paint(id else lab.paints.all.size, paint, lookalikes))
+pub fn save_experiment(opened: Opened<Experiment>?, experiment: Experiment) -> ExperimentId {
+  change((edit lab, _) => if opened is some(Opened { id, was }) {
+    lab.save_experiment(id, edits.merge_experiment(was, experiment, lab.catalog.experiments[id]))
+    id
+  } else {
+    id = lab.catalog.experiments.size
+    lab.save_experiment(id, experiment)
+    id
+  })
+}
+
+pub fn save_paint(opened: Opened<PaintEntry>?, entry: PaintEntry) {
+  change((edit lab, _) => if opened is some(Opened { id, was }) {
+    merged = edits.merge_paint(was, entry, edits.paint_entry(lab.paints, id))
+    lab.save_paint(id, merged.paint, merged.lookalikes)
+  } else {
+    lab.save_paint(lab.paints.all.size, entry.paint, entry.lookalikes)
+  })
 }

@@ -109,3 +109,5 @@ pub fn paint_clash(clash: PaintClash) -> Text {
     :color(other) => "{other} already has this color."
   }
 }
+
+pub const conflict = "Someone has just changed this in another tab, so yours wasn't saved. Copy what you need, and then cancel and edit it again."

@@ -200,15 +200,13 @@ pub fn Register.mark_bee(edit self, mark: Mark, name: Str, now: Moment) -> BeeId
   @bees.size - 1
 }
 
-// What's none stays as it is, since someone else may have just changed it.
-pub fn Register.describe_bee(edit self, id: BeeId, name: Text?, notes: Text?) {
+pub fn Register.describe_bee(edit self, id: BeeId, name: Str, notes: Str) {
   require id < @bees.size
-  claim @bees[id].name == (name else (old @bees)[id].name)
-  claim @bees[id].notes == (notes else (old @bees)[id].notes)
+  claim @bees[id].name == name and @bees[id].notes == notes
   claim records.keeps_other_bees(old self, self, id)
 
-  if name is some(text) { @bees[id].name = text }
-  if notes is some(text) { @bees[id].notes = text }
+  @bees[id].name = name
+  @bees[id].notes = notes
 }
 
 pub fn Register.exclude(edit self, id: BeeId, exclusion: Exclusion) {

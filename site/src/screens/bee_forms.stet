@@ -1,5 +1,6 @@
 // Changes to one bee's record: her name and notes, and her exclusion.
 import locale
+import ../edits { Opened }
 import ../notebook
 import ../parts/form_dialog { FormDialog }
 import ../parts/ticks
@@ -44,24 +45,30 @@ pub view BeeActions(id: BeeId) {
 }
 
 view NotesForm(id: BeeId, on.close) {
-  var as_opened = copy notebook.lab.bees[id]
+  var opened = Opened { id, was: notebook.lab.bees[id] }
   var name = copy notebook.lab.bees[id].name
   var notes = copy notebook.lab.bees[id].notes
+  var problem: Text? = none
 
   fn save() {
-    notebook.describe_bee(id, edited(@name, @as_opened.name), edited(@notes, @as_opened.notes))
+    notebook.describe_bee(@opened, @name.trim(), @notes.trim()) catch _ {
+      @problem = words.conflict
+      return
+    }
+
     on.close()
   }
 
-  <FormDialog title="Edit {words.bee(id)}" accept="Save" on.submit={save()} on.close={on.close()}>
+  <FormDialog
+    title="Edit {words.bee(id)}"
+    accept="Save"
+    problem={@problem}
+    on.submit={save()}
+    on.close={on.close()}
+  >
     <label>"Name" <input autocomplete="off" value={edit @name}/></label>
     <label>"Notes" <textarea rows="3" value={edit @notes}></textarea></label>
   </FormDialog>
-}
-
-// A field that wasn't touched isn't saved, or it would undo a change from another tab.
-fn edited(typed: Str, was: Str) -> Text? {
-  if typed == was { none } else { typed.trim() }
 }
 
 view ExclusionForm(id: BeeId, on.close) {

@@ -1,5 +1,6 @@
 // Sets up an experiment, or changes one.
 import router
+import ../edits { Conflict, Opened }
 import ../notebook
 import ../parts/form_dialog { FormDialog }
 import ../parts/pattern_art { PatternCard }
@@ -48,24 +49,25 @@ fn Draft.design(self) -> Design? {
 }
 
 pub view ExperimentForm(id: ExperimentId?, on.close) {
+  var opened = id.map(it => Opened { id: it, was: notebook.lab.catalog.experiments[it] })
   var draft = id.map(it => draft_of(notebook.lab.catalog.experiments[it])) else Draft {}
   var problem: Text? = none
 
   live is_fixed = id is some(saved) and notebook.lab.has_begun(saved)
 
   fn save() {
-    is_open = id.map(it => notebook.lab.catalog.experiments[it].is_open) else true
     experiment = Experiment {
       name: Name.of(@draft.name.trim()) else return,
       question: @draft.question.trim(),
       design: @draft.design() else return,
-      is_open,
+      is_open: @opened?.was.is_open else true,
     }
 
-    saved = notebook.save_experiment(id, experiment) catch failure {
+    saved = notebook.save_experiment(@opened, experiment) catch failure {
       @problem = match failure {
         CatalogRefusal(reason) => words.catalog_refusal(reason)
         Refusal(reason) => words.refusal(reason)
+        Conflict(_) => words.conflict
       }
 
       return

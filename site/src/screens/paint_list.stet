@@ -3,13 +3,14 @@ import colors
 import icons { Icon }
 import locale
 import ../app { Layout }
+import ../edits { Conflict, Opened, PaintEntry }
 import ../notebook
 import ../parts/form_dialog { FormDialog }
 import ../parts/paint_picker { Swatch }
 import ../parts/ticks
 import ../rules/identity
 import ../rules/names { Name }
-import ../rules/paints { Letter, Paint, PaintId }
+import ../rules/paints { Letter, Paint, PaintClash, PaintId }
 import ../words
 
 view PaintList() at "/paints" in Layout {
@@ -76,6 +77,7 @@ view Pot(id: PaintId) {
 const first_color = colors.rgb(0xa8, 0xe0, 0x2c)
 
 view PaintForm(id: PaintId?, on.close) {
+  var opened = id.map(it => Opened { id: it, was: edits.paint_entry(notebook.lab.paints, it) })
   var name = id.map(words.paint) else ""
   var letter = id.map(it => "{notebook.lab.paints.all[it].letter}") else ""
   var color = id.map(it => notebook.lab.paints.all[it].color) else first_color
@@ -106,8 +108,12 @@ view PaintForm(id: PaintId?, on.close) {
       is_in_stock: @is_in_stock,
     }
 
-    notebook.save_paint(id, paint, @lookalikes) catch clash {
-      @problem = words.paint_clash(clash)
+    notebook.save_paint(@opened, PaintEntry { paint, lookalikes: @lookalikes }) catch failure {
+      @problem = match failure {
+        PaintClash(clash) => words.paint_clash(clash)
+        Conflict(_) => words.conflict
+      }
+
       return
     }
 

@@ -2,9 +2,11 @@
 import icons { Icon }
 import locale
 import ../app { Layout }
+import ../edits { Conflict, Opened }
 import ../notebook
 import ../parts/form_dialog { FormDialog }
 import ../parts/pattern_art { Card, PatternCard }
+import ../rules/catalog { CatalogRefusal }
 import ../rules/eligibility
 import ../rules/names { Name }
 import ../rules/patterns { Figure, Pattern, PatternId, Shape }
@@ -62,6 +64,7 @@ view Tile(id: PatternId) {
 }
 
 view PatternForm(id: PatternId?, on.close) {
+  var opened = id.map(it => Opened { id: it, was: notebook.lab.catalog.patterns[it] })
   var name = id.map(words.pattern) else ""
   var figure = id.map(it => notebook.lab.catalog.patterns[it].figure)
     else Figure { shape: :vertical, repeats: 4 }
@@ -71,8 +74,12 @@ view PatternForm(id: PatternId?, on.close) {
 
   fn save() {
     pattern = Pattern { name: Name.of(@name.trim()) else return, figure: @figure }
-    notebook.save_pattern(id, pattern) catch refusal {
-      @problem = words.catalog_refusal(refusal)
+    notebook.save_pattern(@opened, pattern) catch failure {
+      @problem = match failure {
+        CatalogRefusal(reason) => words.catalog_refusal(reason)
+        Conflict(_) => words.conflict
+      }
+
       return
     }
 
