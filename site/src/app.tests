@@ -84,6 +84,17 @@ test "when the browser is full, the page says so, and a backup has the unsaved v
   expect json.decode<Notebook>(tab.downloads()[0].text()).lab.visits.size == 1
 }
 
+test "the browser asks before leaving, just while there are changes that it couldn't save" {
+  tab = open_with(three_bees(), "/")
+  is_full = each(true, false)
+  tab.set_storage_full(is_full)
+  tab.click("Mark a newcomer")
+  tab.click("Issue this mark")
+  tab.click("Bench")
+  tab.reload()
+  expect tab.browser_messages().size == if is_full { 1 } else { 0 }
+}
+
 test "a bee is presumed gone when her wait ends, even on a page that's left open" {
   var lab = three_experiments()
   _ = lab.mark_bee(mark("RWB"), "", days_ago(60) + 5m)

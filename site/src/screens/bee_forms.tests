@@ -86,3 +86,13 @@ test "a new name in one tab and new notes in another are both kept" {
   if not is_name_first { first.click("Save") }
   expect first.texts(css(".pane h2, .pane .notes")) == ["Bee 2 Beatrix", "Slow to land"]
 }
+
+test "notes that are being typed outlast a stray Escape" {
+  tab = open_with(three_bees(), "/bees/2")
+  tab.click("Edit name and notes")
+  tab.type("Notes", "Slow to land")
+  tab.press("escape")
+  tab.click("Keep editing")
+  tab.click("Save")
+  expect tab.texts(css(".pane .notes")) == ["Slow to land"]
+}
