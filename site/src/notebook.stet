@@ -1,4 +1,5 @@
 // The register as this browser keeps it, and the time that it's read at.
+import browser
 import json { Json }
 import page
 import storage
@@ -59,6 +60,11 @@ task follow_the_clock {
     await sleep(1m)
     @now = Clock.now()
   }
+}
+
+// Changes that couldn't be saved are only in this tab, so the browser asks before it goes.
+task guard_unsaved_changes {
+  window.on_beforeunload(event => if @has_save_failed { event.prevent_default() })
 }
 
 pub fn as_json() -> Text { json.encode(@slot.value) }

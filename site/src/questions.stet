@@ -4,10 +4,21 @@ import widgets/toasts
 import ./notebook
 
 // A yes doesn't count if the register was replaced meanwhile, since its ids then mean other bees.
-pub fn confirm(question: Str, detail: Str, accept: Str, is_destructive: Bool = false) -> Bool {
+pub fn confirm(
+  question: Str,
+  detail: Str,
+  accept: Str,
+  decline: Str = "Cancel",
+  is_destructive: Bool = false,
+) -> Bool {
   asked_of = (notebook.edition, notebook.is_unreadable)
-  is_yes =
-    await dialog.confirm(question, detail: detail, accept: accept, is_destructive: is_destructive)
+  is_yes = await dialog.confirm(
+    question,
+    detail: detail,
+    accept: accept,
+    decline: decline,
+    is_destructive: is_destructive,
+  )
   if not is_yes { return false }
   if (notebook.edition, notebook.is_unreadable) == asked_of { return true }
   say_too_late()
