@@ -67,3 +67,12 @@ test "a change is timed by the clock, and not by when the screen was last drawn"
   saved = json.decode<Notebook>(tab.stored(:unsent, storage_key) else "")
   expect before - 1ms <= saved.lab.visits[0].at <= Clock.now()
 }
+
+test "an experiment can be closed, even if a backup gave another one its name" {
+  var saved = saved_from(three_bees())
+  saved.catalog.experiments[1].name = "Study 0"
+  tab = open_saved(saved)
+  tab.visit("/experiments/1")
+  tab.click("Close experiment")
+  expect tab.is_visible("This experiment is closed.")
+}
