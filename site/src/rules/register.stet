@@ -412,6 +412,13 @@ pub fn Register.save_experiment(edit self, id: ExperimentId, experiment: Experim
   claim if fails { identical(self, old self) } else { @catalog.experiments[id] == experiment }
   claim if fails :design_in_use { records.is_begun(self, id) }
 
+  // Closing it, reopening it or changing its question is never refused.
+  claim if (old @catalog).experiments.get(id) is some(was)
+      and was.name == experiment.name
+      and was.design == experiment.design {
+    succeeds
+  }
+
   if @has_begun(id) and experiment.design != @design(id) { fail Refusal.design_in_use }
   @catalog.save_experiment(id, experiment)
 }
