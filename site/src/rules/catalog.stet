@@ -62,8 +62,10 @@ pub fn Catalog.save_experiment(edit self, id: ExperimentId, experiment: Experime
   claim if fails { identical(self, old self) } else { @experiments[id] == experiment }
   claim every other, was in old @experiments { other == id or @experiments[other] == was }
 
+  // Only a new name can clash, since a backup may already have two that are the same.
+  is_name_new = @experiments.get(id)?.name != experiment.name
   for other_id, other in @experiments {
-    if other_id != id and names.are_same(other.name, experiment.name) {
+    if is_name_new and other_id != id and names.are_same(other.name, experiment.name) {
       fail CatalogRefusal.name_taken(other.name)
     }
   }
