@@ -1,5 +1,5 @@
 import json
-import test_tabs { css }
+import test_tabs { becomes_true, css, role }
 import ../app { days_ago, open_with, three_bees }
 import ../rules/bees { Exclusion }
 import ../rules/experiments { Design, Experiment }
@@ -58,6 +58,13 @@ test "the curves are drawn from each block's pooled score" {
   expect tab.attribute(css(".curve .group-b polyline"), "points") == "124,62"
   expect tab.attribute(css(".curve .group-b circle"), "aria-label")
     == "Group B, trials 1–5: 3 of 4 (75%)"
+}
+
+test "the keyboard can bring up a point's score" {
+  tab = open_with(under_way(), "/experiments/1")
+  tab.focus(role(:img, "Group A, trials 1–5: 3 of 10 (30%)"))
+  tab.press("tab")
+  expect becomes_true(2s, () => tab.texts(role(:tooltip)) == ["Group A, trials 6–10: 5 of 6 (83%)"])
 }
 
 test "only a naive bee is offered, and she takes the place that was freed" {
