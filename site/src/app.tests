@@ -114,6 +114,18 @@ test "every screen fits a phone" {
   }
 }
 
+test "the keyboard can reach everything that has a tooltip" {
+  set_time_limit(120s)
+  focusable = "button, a[href], input, [tabindex='0']"
+  tab = open_tab("/")
+  expect tab.count(css("[data-tip]")) > 0
+  for address in screens {
+    tab.visit(address)
+    expect (address, tab.count(css("[data-tip]:not({focusable}):not(:has({focusable}))")))
+      == (address, 0)
+  }
+}
+
 test "a pane that's opened from the foot of the list starts in view" {
   tab = open_tab("/bees")
   tab.resize(each(390, 1360), 500)
