@@ -51,7 +51,7 @@ view Line(design: Design, group: Group, scores: [Score], blocks: Int) {
     <polyline points={@points.map(((x, y)) => "{x},{y}").join(" ")}/>
     for block, (x, y) in @points key block {
       label = "{group.label}, trials {span(design, block)}: {words.score(scores[block])}"
-      <circle cx={x} cy={y} r="5" role="img" aria-label={label} data-tip={label}/>
+      <circle cx={x} cy={y} r="5" tabindex="0" role="img" aria-label={label} data-tip={label}/>
     }
   </g>
 }
