@@ -1,5 +1,7 @@
 import test_tabs { BrowserTab, css, open_tab, wait }
 import ../app { days_ago, open_with, three_bees }
+import ../rules/marks { mark }
+import ../rules/register { three_experiments }
 
 with test_tabs
 
@@ -60,6 +62,17 @@ test "a double press logs one visit, and a bee with no dots is logged only on pu
   tab.click("Log it anyway")
   expect latest(tab)[0]
     == "??? Bee 1 Ada, Bee 2 Bea, or Bee 3 Cleo At the feeder · now Undo Sign of life"
+}
+
+test "the question about a bee with no dots warns that a lone bee is taken to be her" {
+  var lab = three_experiments()
+  _ = lab.enroll(lab.mark_bee(mark("RWB"), "Ada", days_ago(1)), 0, days_ago(1), 0)
+  tab = open_with(lab, "/")
+  tab.click("Study 0")
+  tab.click("Chose Rings")
+  expect tab.has_text(css("dialog"), "If there's only one, it counts as hers, and may be a trial.")
+  tab.click("Log it anyway")
+  expect latest(tab) == ["??? Bee 1 Ada Chose Rings at Study 0 · now Undo Trial"]
 }
 
 test "Undo takes back one visit, with its exposure" {
