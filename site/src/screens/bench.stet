@@ -131,7 +131,7 @@ fn last_station() -> ExperimentId? {
 fn confirm_unread() -> Bool {
   await questions.confirm(
     "Log a marked bee without any of her dots?",
-    "Every bee who could fit will count as having possibly made this visit.",
+    "Every bee who could fit will count as having possibly made this visit. If there's only one, it counts as hers, and may be a trial.",
     "Log it anyway",
   )
 }
