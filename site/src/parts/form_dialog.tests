@@ -1,4 +1,4 @@
-import test_tabs { BrowserTab, css }
+import test_tabs { BrowserTab, css, wait }
 import ../app { open_with, three_bees }
 
 with test_tabs
@@ -37,5 +37,17 @@ test "each form asks before Escape or a reload discards what's typed, and only t
     expect tab.browser_messages().size == asked
     tab.reload()
     expect tab.browser_messages().size == asked + 1
+  }
+}
+
+test "each form opens in the middle of the window" {
+  set_time_limit(120s)
+  tab = open_with(three_bees(), "/")
+  for (address, opener, _) in forms {
+    tab.visit(address)
+    tab.click(opener)
+    wait(1s)
+    box = tab.bounding_box(css("dialog"))
+    expect (opener, (box.y + box.height / 2.0).round()) == (opener, 400.0)
   }
 }
