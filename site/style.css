@@ -18,7 +18,7 @@ main.flow { max-width: 80rem }
 /* The cards and dialogs space their own contents, and have no rules between sections. */
 main section { margin-block: 0; padding-top: 0; border-top: 0 }
 main section.card { padding-top: 1.25rem; border-top: 1px solid var(--border) }
-.card > *, :is(.card, dialog) :is(h2, h3, p, header, dl, ul) { margin-block: 0 }
+.card > :where(:not(dialog)), :is(.card, dialog) :is(h2, h3, p, header, dl, ul) { margin-block: 0 }
 
 .shell > header { background: #2b2016 }
 .shell > header nav { margin-block: 0 auto }
