@@ -7,6 +7,33 @@ the browser, with no server. It's written in Stet, whose pages are experimental.
     stet run        # serves it at http://127.0.0.1:8080, and needs Node 22.15 or later
     stet release    # writes site/dist, for a host that answers every address with index.html
 
+## Open questions
+
+The brief doesn't settle these, and the proofs allow each of them. The first five can put a trained
+bee in the wrong study, or one mark on two bees, so they need the lab's answer before it relies on
+the page.
+
+1. **Is a bee who comes back after her wait still naive?** While she's presumed gone, a half-seen
+   mark that fits both her and a living bee counts only for the living one, even as a trial. If she
+   then turns up, or the wait is lengthened, she can join that very experiment. The alternative is to
+   count those visits as her possible exposure.
+2. **What should a mark that fits nobody do?** It exposes nobody, though it may be a misread bee. And
+   that mark can be issued at once, though it may be on a bee who was lost from the register with an
+   erasure or an older backup. The alternative is to expose the nearest bees, and hold the mark.
+3. **May a paint change while living bees wear it?** Red can be edited into Teal and a new Red added,
+   and then a living bee's real dots can be issued again. The form only advises against it. The
+   alternative is to lock its name, letter and color, which would also stop corrections.
+4. **Should the page doubt the clock?** One that's far ahead frees marks at once. One that's behind
+   dates new marks and visits too early, so those marks are freed early once it's put right. The
+   alternative is to ask when the clock is behind the latest record, or a whole wait beyond it.
+5. **Should a hand-edited backup be trusted?** It can hold a bee who joined after seeing the patterns,
+   or extra trials. The alternative is to replay the season on opening it, which is slower.
+6. **Should a trainee who strays keep earning trials?** She's flagged on the screens, but her trials
+   are pooled with the rest, and the CSV has no flag. The alternative is to stop her, or add a column.
+7. **Should reinstating a bee keep why she was excluded?** The date and the reason are erased.
+8. **What should a lab do when the browser is full?** Only erasing makes room, which forgets the marks
+   that are flying. The alternative is to archive old seasons, or to use the browser's larger store.
+
 ## Using it
 
 A first visit opens a made-up season to play with. **Start your own register** clears it.
@@ -23,6 +50,10 @@ A first visit opens a made-up season to play with. **Start your own register** c
 **Visits** has the log, and downloads it as CSV. **Paints** says which colors look alike. **Settings**
 has the waiting period, which starts at 60 days, and backups. The register lives only in this
 browser, which has room for about 20,000 visits.
+
+If a save fails, the page says so, and the browser asks before it's closed. Until a save works, that
+tab and any others don't share changes, so keep to one. If what's saved can't be read, the page only
+offers to download it, erase it or open a backup.
 
 ## The rules that it keeps
 
@@ -57,9 +88,13 @@ These are proved of the code in site/src/rules, for the times and ids that the p
   still counts as exposure. A bee's name and notes change only when they're edited, and her exclusion
   stays as it was written until she's reinstated.
 
+It's also proved that merging one field of a form loses neither its change nor another tab's, and is
+refused just when they change it differently. That each form merges all its fields is only tested.
+
 Erasing the register or opening a backup replaces all of it, so those rules don't span that. It's
 proved that the page asks first, and the compiler checks that it saves in only one other place, which
-is where it calls the rules.
+is where it calls the rules. That a yes counts only for the register that it was asked about is
+tested.
 
 **Checked each time that a saved register or a backup is read.** It's proved that no change can make a
 register fail these checks. It's refused if it has:
@@ -78,21 +113,24 @@ or a candidate, or have uneven groups, more trials than were planned, or a bee w
 merely seen a pattern. Its dates are believed too.
 
 **Only tested:** all that the screens show and pass to the rules, including the time and the die's
-roll; saving, and sharing between tabs; the scores, curves and CSV; which reason is given for keeping a
-bee out; the warning about a trainee who strays; refusing duplicate names; and that a valid paint,
-pattern or experiment is accepted. Random seasons are also played against a plain model of the rules.
+roll; saving, sharing between tabs, and asking before unsaved work is dropped; the scores, curves and
+CSV; which reason is given for keeping a bee out; the warning about a trainee who strays; refusing
+duplicate names; and that a valid paint, pattern or experiment is accepted. Random seasons are also
+played against a plain model of the rules.
 
-**Not checked:** the device's clock, which frees marks early if it's set far ahead. Nor can the page
-see the lab's real paints and cards. It takes each piece of the lab's own artwork to be different, and
-a paint whose color is edited to be the same paint. If two tabs save within a few milliseconds, one
-change may be lost.
+**Not checked:** the device's clock, which frees marks early if it's wrong either way. Nor can the
+page see the lab's real paints and cards. It takes each piece of the lab's own artwork to be
+different, and a paint whose color is edited to be the same paint. If two tabs save at nearly the same
+moment, one change may be lost. In Chromium that took under 20 ms with 300 visits, and up to 0.2 s
+with 18,000.
 
 ## Where the brief was silent
 
 - A bee who's past the waiting period is a candidate only if no living bee fits. Logging her starts
   her wait again. A bee who's found dead is excluded, and her mark waits like any other.
 - A bee trains in one experiment at a time. A trial is a choice that she makes there, until she has
-  done the planned number. Any other visit to an experiment is only exposure.
+  done the planned number. Any other visit to an experiment is only exposure. A sighting with one
+  candidate is hers for certain, however few dots were seen.
 - A trainee who may have seen a ruled-out pattern elsewhere is flagged, and the lab decides.
 - Whoever excludes a bee chooses which results she's dropped from. That frees her place in the group.
   To change an exclusion, reinstate her and exclude her again.
@@ -104,7 +142,8 @@ change may be lost.
 
 site/src/rules has the rules, with no vars or views, and register.stet is the place to start.
 records.stet says what a change has to keep, and soundness.stet what a saved register has to meet.
-notebook.stet keeps the register in the browser, screens/ has the screens, and parts/ has the drawings.
+notebook.stet keeps the register in the browser, and edits.stet and questions.stet allow for what other
+tabs save meanwhile. screens/ has the screens, and parts/ has the drawings.
 Check a change with `stet prove --thorough`, and then `stet test --thorough --scripts`.
 
 The page uses Stet's look, data tables, dialogs, toasts, tooltips, relative times, icons and file
