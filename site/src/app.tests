@@ -34,6 +34,14 @@ pub fn three_bees() -> Register {
   lab
 }
 
+// Logs a visit from the bench, by keyboard. Key 1 or 2 is a choice, and 0 is none.
+pub fn log_at_bench(tab: BrowserTab, code: Str, station: Str, key: Str) {
+  tab.visit("/")
+  tab.click(station)
+  tab.type("Code", code)
+  tab.press_in("Code", key)
+}
+
 // The colors of the dots in a drawing: left, right and abdomen.
 pub fn dots_in(tab: BrowserTab, drawing: Str) -> List<Text> {
   [3, 2, 1].map(

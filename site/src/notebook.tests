@@ -15,6 +15,26 @@ fn open_saved(saved: Saved) -> BrowserTab {
   tab
 }
 
+// The page saved this before a visit kept the bees who fit it and were presumed gone.
+//
+// Bees 1 to 4 are RWB, OWP, PPP and CCC, and were presumed gone when 5 to 8 were marked RGB, RGP,
+// PPP and CGC. Then came R?B at E1, R?P in poor light at E2, and PPP and C?C at E1. Bee 4 came
+// back, joined E3 and did a trial. GGG and VVV were seen and fit nobody. Last, bees 9 and 10 were
+// marked RYB and GGG, and bee 7 was excluded.
+const older_register: [u8] = embed "older_register.json"
+
+pub fn open_older(address: Str) -> BrowserTab {
+  tab = open_tab("/nowhere")
+  tab.store(:unsent, storage_key, older_register.utf8())
+  tab.visit(address)
+  tab
+}
+
+fn patterns_seen(tab: BrowserTab, bee: Int) -> List<Text> {
+  tab.visit("/bees/{bee}")
+  tab.texts(css(".seen li"))
+}
+
 fn is_refused(tab: BrowserTab) -> Bool { tab.is_visible("Download what's saved") }
 
 test "a saved register in which two living bees wear one mark isn't opened" {
@@ -75,4 +95,32 @@ test "an experiment can be closed, even if a backup gave another one its name" {
   tab.visit("/experiments/1")
   tab.click("Close experiment")
   expect tab.is_visible("This experiment is closed.")
+}
+
+test "an older register's visits expose the bees who fit them and were presumed gone" {
+  set_time_limit(120s)
+  tab = open_older("/bees")
+  expect patterns_seen(tab, 1) == ["Rings possibly, on 1 visit", "Spokes possibly, on 1 visit"]
+  expect patterns_seen(tab, 2) == ["Checks possibly, on 1 visit", "Dots possibly, on 1 visit"]
+  expect patterns_seen(tab, 5) == ["Rings 1 visit", "Spokes 1 visit"]
+
+  // One's mark had been reissued, and the other wasn't marked yet.
+  expect patterns_seen(tab, 3).is_empty() and patterns_seen(tab, 9).is_empty()
+  expect tab.is_visible("None. She's naive to every pattern.")
+}
+
+test "an older visit in poor light still exposes her after the look-alikes change" {
+  tab = open_older("/paints")
+  tab.click("Edit Red")
+  tab.click(css("[aria-label=Orange]"))
+  tab.click("Save")
+  expect tab.texts(css(".pot:first-child small"))[0] == "Looks like no other"
+  expect patterns_seen(tab, 2) == ["Checks possibly, on 1 visit", "Dots possibly, on 1 visit"]
+}
+
+test "a bee who was let in though she may have seen a pattern keeps her trial, and is flagged" {
+  tab = open_older("/experiments/3")
+  expect tab.texts(css(".member .row")) == ["CCC Bee 4 Training", "1 of 1 (100%)"]
+  expect tab.texts(css(".stray"))
+    == ["She may have seen Rings at another experiment before she joined."]
 }

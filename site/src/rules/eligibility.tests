@@ -41,3 +41,10 @@ test "nobody joins a closed experiment, and an excluded or vanished bee joins no
   expect bar(lab, 1, 1, day(1)) == :excluded
   expect bar(lab, 2, 1, day(61)) == :presumed_gone
 }
+
+test "a bee whose mark was reissued joins nothing, even if the clock goes back into her wait" {
+  var lab = three_bees()
+  _ = lab.mark_bee(mark("RWB"), "", day(61))
+  _ = lab.log_visit(seen("RWB", at: 0), day(61))
+  expect lab.enroll(0, 0, day(59), 0) fails :barred(_)
+}

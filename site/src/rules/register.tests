@@ -1,6 +1,7 @@
 import ./catalog { pattern }
 import ./glimpses { glimpse }
 import ./marks { mark }
+import ./names
 import ./patterns { Figure }
 
 // The moment at which this many days have passed since the tests' first morning.
@@ -25,6 +26,28 @@ pub fn three_experiments() -> Register {
   for id, design in designs {
     lab.save_experiment(id, Experiment { name: "Study {id}", design })
   }
+
+  lab
+}
+
+// E1 shows Rings and Spokes, which are patterns 0 and 1, and E2 shows Checks and Dots. E3 shows
+// Rising and Falling, and also rules out Rings. Each takes four trials.
+pub fn e1_to_e3() -> Register {
+  var lab = Register()
+  cards: List<(names.Name, patterns.Shape)> = [
+    ("Rings", :rings), ("Spokes", :spokes), ("Checks", :checks), ("Dots", :dots),
+    ("Rising", :rising), ("Falling", :falling),
+  ]
+
+  for id, (name, shape) in cards { lab.save_pattern(id, pattern(name, shape)) }
+
+  designs = [
+    Design { first: 0, second: 1, trials: 4 },
+    Design { first: 2, second: 3, trials: 4 },
+    Design { first: 4, second: 5, trials: 4, also_unseen: [0] },
+  ]
+
+  for id, design in designs { lab.save_experiment(id, Experiment { name: "E{id + 1}", design }) }
 
   lab
 }

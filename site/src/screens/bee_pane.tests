@@ -1,7 +1,7 @@
 import test_tabs { css }
-import ../app { days_ago, dots_in, open_with, three_bees }
+import ../app { days_ago, dots_in, log_at_bench, open_with, three_bees }
 import ../rules/marks { mark }
-import ../rules/register { seen }
+import ../rules/register { e1_to_e3, seen }
 
 with test_tabs
 
@@ -58,4 +58,34 @@ test "a bee whose mark was reissued points to its new wearer" {
 test "an address with no bee says so" {
   number = each(0, 4)
   expect open_with(three_bees(), "/bees/{number}").is_visible("The register has no bee {number}.")
+}
+
+test "a bee who comes back may have seen what a visit that fit her showed meanwhile" {
+  var lab = e1_to_e3()
+  _ = lab.mark_bee(mark("RWB"), "", days_ago(61))
+  _ = lab.enroll(lab.mark_bee(mark("RGB"), "", days_ago(0)), 0, days_ago(0), 0)
+  tab = open_with(lab, "/")
+  log_at_bench(tab, "R?B", "E1", "1")
+  expect tab.texts(css(".visits li")) == ["R?B Bee 2 Chose Rings at E1 · now Undo Trial"]
+  tab.visit("/bees/1")
+  expect tab.texts(css(".pane header .badge, .facts dd"))
+    == ["Presumed gone", "Dec 30, 2026", "Dec 30, 2026", "Feb 28, 2027"]
+
+  if each(true, false) {
+    log_at_bench(tab, "RWB", "Feeder", "0")
+  } else {
+    tab.visit("/settings")
+    tab.type("Days", "90")
+    tab.click("Save")
+  }
+
+  tab.visit("/bees/1")
+  expect tab.texts(css(".seen li")) == ["Rings possibly, on 1 visit", "Spokes possibly, on 1 visit"]
+  expect tab.texts(css(".openings li > div"))
+    == ["E2 She can join.", "E1 She may have seen Rings.", "E3 She may have seen Rings."]
+  tab.visit("/bees/2")
+  expect tab.texts(css(".study small")) == ["Group A, rewarded at Rings · 1 of 1 (100%)"]
+  expect tab.texts(css(".seen small")) == ["1 visit", "1 visit"]
+  tab.visit("/patterns")
+  expect tab.texts(css(".tile:first-child small"))[1] == "2 living bees may have seen it"
 }

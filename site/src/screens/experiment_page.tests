@@ -129,3 +129,11 @@ test "a tie is drawn by lot, so the first bee may go in any of the three groups"
 
   expect firsts.keys().sorted() == ["Control", "Group A", "Group B"]
 }
+
+test "a missing trainee is flagged if a visit elsewhere fit her, though it's taken as another's" {
+  var lab = three_bees()
+  _ = lab.enroll(lab.mark_bee(mark("RYB"), "", days_ago(70)), 2, days_ago(70), 0)
+  expect lab.log_visit(seen("R?B", at: 0), days_ago(1)).candidates == [0]
+  expect open_with(lab, "/experiments/3").texts(css(".stray"))
+    == ["She may have seen Rings at another experiment since she joined."]
+}
