@@ -44,6 +44,13 @@ fn PlainBee.study(self) -> Int? {
   if @is_excluded or @trials[latest] == 2 { none } else { latest }
 }
 
+// Each pattern that she may have seen, and on how many visits.
+fn PlainBee.sights(self) -> List<(Size, Int)> {
+  "01234".bytes
+    .map(digit => (Size(digit - '0'), @patterns_seen.bytes.count(it => it == digit)))
+    .filter(it => it.1 > 0)
+}
+
 fn PlainBee.can_join(self, experiment: Int, today: Int) -> Bool {
   is_naive = not ruled_out[experiment].bytes.any(pattern => @patterns_seen.has(pattern))
   is_free = @study() is none and not @is_excluded and not @joined.has(experiment)
@@ -73,9 +80,10 @@ fn Both.visit(edit self, sighting: Str, experiment: OneOf3, did_land: Bool) {
   living = @plain.count(bee => bee.fits(sighting) and bee.is_alive(@today))
   count = if living > 0 { living } else { @plain.count(bee => bee.fits(sighting)) }
   for edit bee in @plain {
-    if not bee.fits(sighting) or (living > 0 and not bee.is_alive(@today)) { continue }
-    if count == 1 and did_land and bee.study() == experiment { bee.trials[experiment] += 1 }
+    if not bee.fits(sighting) { continue }
     bee.patterns_seen.add(shown[experiment])
+    if living > 0 and not bee.is_alive(@today) { continue }
+    if count == 1 and did_land and bee.study() == experiment { bee.trials[experiment] += 1 }
     bee.last_day = @today
   }
 }
@@ -102,6 +110,8 @@ fn Both.exclude(edit self, bee: OneOf3) {
 fn Both.compare(self) {
   for id, bee in @plain {
     expect @lab.may_be_alive(id, day(@today)) == bee.is_alive(@today)
+    expect eligibility.exposures(@lab, id).map(it => (it.pattern, it.certain + it.possible))
+      == bee.sights()
     for experiment in 0..3 {
       expect training.trials_done(@lab, id, experiment) == bee.trials[experiment]
       expect (eligibility.bar(@lab, id, experiment, day(@today)) is none)

@@ -278,6 +278,19 @@ pub fn Register.log_visit(edit self, sighting: Sighting, now: Moment) -> Visit {
     }
   }
 
+  // No bee whose mark fits, however long she has been away, can then join an experiment that uses
+  // or rules out what was shown, whatever the clock says by then.
+  claim every id, bee in old @bees {
+    every next in 0..@catalog.experiments.size {
+      if sighting.glimpse.fits(@paints, bee.mark)
+          and (any pattern in result.shown { @design(next).rules_out(pattern) }) {
+        every later: Moment {
+          not (eligibility.is_naive(self, id, next) and eligibility.is_free(self, id, next, later))
+        }
+      }
+    }
+  }
+
   claim if sighting.experiment is some(id) {
     result.shown == [@design(id).first, @design(id).second]
   } else {
