@@ -13,10 +13,6 @@ The brief doesn't settle these, and the proofs allow each of them. The first fiv
 bee in the wrong study, or one mark on two bees, so they need the lab's answer before it relies on
 the page.
 
-1. **Is a bee who comes back after her wait still naive?** While she's presumed gone, a half-seen
-   mark that fits both her and a living bee counts only for the living one, even as a trial. If she
-   then turns up, or the wait is lengthened, she can join that very experiment. The alternative is to
-   count those visits as her possible exposure.
 2. **What should a mark that fits nobody do?** It exposes nobody, though it may be a misread bee. And
    that mark can be issued at once, though it may be on a bee who was lost from the register with an
    erasure or an older backup. The alternative is to expose the nearest bees, and hold the mark.
@@ -74,9 +70,12 @@ These are proved of the code in site/src/rules, for the times and ids that the p
 - **An ambiguous sighting credits no bee with a trial.** At an experiment, it's recorded as showing
   both patterns to every candidate. A trial adds one to one bee's count, in the experiment that she's
   in the middle of.
+- **A visit exposes just the bees who fit it when it's logged,** apart from those whose marks have been
+  reissued. If one is presumed gone and a living bee fits too, she isn't a candidate, her wait doesn't
+  start again, and the living bee can still earn the trial.
 - **A bee can't join an experiment if she may have seen one of its patterns,** or one that it rules
   out. Nor can she if she's excluded, presumed gone, in the middle of another or has joined it before,
-  or if it's closed. Otherwise she can.
+  if her mark has been reissued, or if it's closed. Otherwise she can.
 - **An experiment's design can't change once a bee has joined or visited it,** and nor can the figures
   on the cards that it shows or rules out. No figure is listed under two names, and no two paints have
   one letter or color.
@@ -128,6 +127,11 @@ with 18,000.
 
 - A bee who's past the waiting period is a candidate only if no living bee fits. Logging her starts
   her wait again. A bee who's found dead is excluded, and her mark waits like any other.
+- A visit that she fit meanwhile shows among the patterns that she may have seen. It isn't listed among
+  her visits, which are those that have her as a candidate.
+- Older pages didn't save which presumed-gone bees fit a visit, so that's worked out when such a
+  register is opened, and kept from then on. It goes by the saved dates and look-alikes. A bee who was
+  let in despite such a visit stays in, and is flagged if it was at another experiment.
 - A bee trains in one experiment at a time. A trial is a choice that she makes there, until she has
   done the planned number. Any other visit to an experiment is only exposure. A sighting with one
   candidate is hers for certain, however few dots were seen.

@@ -31,9 +31,13 @@ pub Notebook is Json
 // Reads what this browser has saved, or a backup. It's none if that breaks the register's rules.
 fn read(text: Str, at: Moment) -> Notebook? {
   claim if result is some(opened) { soundness.are_marks_unshared(opened.lab, at) }
+  claim if result is some(opened) {
+    every visit in opened.lab.visits { visit.also_fit is not none }
+  }
 
   notebook = try json.try_decode<Notebook>(text)
-  if notebook.lab.has_shared_mark(at) { none } else { notebook }
+  if notebook.lab.has_shared_mark(at) { return none }
+  Notebook { ..notebook, lab: notebook.lab.completed() }
 }
 
 // The screens are drawn for this time. A change reads the clock afresh.

@@ -124,3 +124,8 @@ test "a bee who was let in though she may have seen a pattern keeps her trial, a
   expect tab.texts(css(".stray"))
     == ["She may have seen Rings at another experiment before she joined."]
 }
+
+test "an older register takes no more room once it's saved again" {
+  older = older_register.utf8_lossy().replace("\n", "")
+  expect json.encode(read(older, Clock.now()) else panic("it opens")).size <= older.size
+}

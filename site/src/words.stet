@@ -75,6 +75,7 @@ pub fn bar(reason: Bar) -> Text {
     :saw(id) => "She has seen {pattern(id)}."
     :may_have_seen(id) => "She may have seen {pattern(id)}."
     :presumed_gone => "She hasn't been seen within the waiting period."
+    :mark_reissued => "Her mark has gone to another bee."
     :busy_in(id) => "She has to finish {experiment(id)} first."
   }
 }

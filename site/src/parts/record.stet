@@ -29,8 +29,9 @@ pub view StageBadge(progress: Progress) {
 
 pub view StrayWarning(progress: Progress) {
   if progress.stray_sight is some(pattern) and progress.stage != :dropped {
+    when = if progress.did_stray_before_joining { "before" } else { "since" }
     <small class="warning stray">
-      "She may have seen {words.pattern(pattern)} at another experiment since she joined."
+      "She may have seen {words.pattern(pattern)} at another experiment {when} she joined."
     </small>
   }
 }

@@ -13,6 +13,7 @@ pub type Bar =
   | saw(PatternId)
   | may_have_seen(PatternId)
   | presumed_gone
+  | mark_reissued
   | busy_in(ExperimentId)
 
 // The reasons that last come before those that may pass.
@@ -28,6 +29,9 @@ pub fn bar(lab: Register, bee: BeeId, experiment: ExperimentId, now: Moment) -> 
   if not lab.catalog.experiments[experiment].is_open { return :closed }
   if spoiler(lab, bee, experiment) is some(reason) { return reason }
   if not lab.may_be_alive(bee, now) { return :presumed_gone }
+
+  // She only counts as alive if the clock has gone back, and visits no longer expose her.
+  if lab.heir(bee) is not none { return :mark_reissued }
   training.current(lab, bee).map(joined => Bar.busy_in(joined.experiment))
 }
 
@@ -35,7 +39,7 @@ pub fn bar(lab: Register, bee: BeeId, experiment: ExperimentId, now: Moment) -> 
 pub spec fn is_naive(lab: Register, bee: BeeId, experiment: ExperimentId) -> Bool {
   design = lab.catalog.experiments[experiment].design
   every visit in lab.visits {
-    if visit.candidates.has(bee) {
+    if visit.exposes(bee) {
       every pattern in visit.shown {
         pattern != design.first and pattern != design.second and not design.also_unseen.has(pattern)
       }
@@ -47,6 +51,7 @@ pub spec fn is_free(lab: Register, bee: BeeId, experiment: ExperimentId, now: Mo
   lab.catalog.experiments[experiment].is_open
     and lab.bees[bee].exclusion is none
     and lab.may_be_alive(bee, now)
+    and lab.heir(bee) is none
     and training.current(lab, bee) is none
     and (every it in lab.enrollments { it.bee != bee or it.experiment != experiment })
 }
@@ -58,9 +63,9 @@ fn spoiler(lab: Register, bee: BeeId, experiment: ExperimentId) -> Bar? {
   design = lab.design(experiment)
   var doubt: Bar? = none
   for visit in lab.visits {
-    if not visit.candidates.has(bee) { continue }
+    if not visit.exposes(bee) { continue }
     pattern = visit.shown.first_where(it => design.rules_out(it)) else continue
-    if visit.is_certain() { return :saw(pattern) }
+    if visit.is_surely_by(bee) { return :saw(pattern) }
     doubt = :may_have_seen(pattern)
   }
 
@@ -79,12 +84,12 @@ pub fn open_to(lab: Register, bee: BeeId, now: Moment) -> List<ExperimentId> {
 pub data Exposure { pattern: PatternId, certain: Size, possible: Size }
 
 pub fn exposures(lab: Register, bee: BeeId) -> List<Exposure> {
-  hers = lab.visits.filter(visit => visit.candidates.has(bee))
+  hers = lab.visits.filter(visit => visit.exposes(bee))
   lab.catalog.pattern_ids()
     .map(pattern => Exposure {
       pattern,
-      certain: hers.count(visit => visit.shown.has(pattern) and visit.is_certain()),
-      possible: hers.count(visit => visit.shown.has(pattern) and not visit.is_certain()),
+      certain: hers.count(visit => visit.shown.has(pattern) and visit.is_surely_by(bee)),
+      possible: hers.count(visit => visit.shown.has(pattern) and not visit.is_surely_by(bee)),
     })
     .filter(it => it.certain + it.possible > 0)
 }
@@ -96,6 +101,7 @@ pub fn would_lose_out(lab: Register, bee: BeeId, shown: [PatternId], now: Moment
 
 // How many bees who may be alive may also have seen this pattern.
 pub fn living_viewers(lab: Register, pattern: PatternId, now: Moment) -> Size {
-  viewers = Set.of(lab.visits.filter(it => it.shown.has(pattern)).flat_map(it => it.candidates))
+  showings = lab.visits.filter(it => it.shown.has(pattern))
+  viewers = Set.of(showings.flat_map(it => it.candidates + (it.also_fit else [])))
   lab.bee_ids().count(bee => viewers.has(bee) and lab.may_be_alive(bee, now))
 }

@@ -48,3 +48,18 @@ test "a bee whose mark was reissued joins nothing, even if the clock goes back i
   _ = lab.log_visit(seen("RWB", at: 0), day(61))
   expect lab.enroll(0, 0, day(59), 0) fails :barred(_)
 }
+
+test "a visit exposes those who fit it when it was logged, whatever looks alike later" {
+  var lab = three_experiments()
+  for code in ["OWB", "PWB"] { _ = lab.mark_bee(mark(code), "", day(0)) }
+  _ = lab.mark_bee(mark("RGB"), "", day(61))
+  var sighting = seen("R?B", at: 0)
+  sighting.glimpse.is_color_unsure = true
+  expect lab.log_visit(sighting, day(61)).candidates == [2]
+
+  // Red now looks like Pink, and no longer like Orange. The clock is behind when RYB is marked.
+  lab.save_paint(0, copy lab.paints.all[0], [7])
+  _ = lab.mark_bee(mark("RYB"), "", day(50))
+  lab.set_waiting_days(90, day(62))
+  expect eligible_bees(lab.completed(), 0, day(62)) == [1, 3]
+}

@@ -3,6 +3,7 @@ import ./bees { BeeId }
 import ./glimpses { Glimpse }
 import ./marks { Mark, Spot }
 import ./register { Register }
+import ./visits { Visit }
 
 // Every bee who may be alive and whose mark fits. If there's none, a bee has outlived the waiting
 // period, so it's those who were presumed gone. A bee whose mark was reissued is never a candidate.
@@ -31,10 +32,26 @@ pub fn candidates(lab: Register, glimpse: Glimpse, now: Moment) -> List<BeeId> {
     every earlier in 0..later { result[earlier] < result[later] }
   }
 
-  fitting =
-    lab.bee_ids().filter(id => glimpse.fits(lab.paints, lab.bees[id].mark) and lab.heir(id) is none)
-  living = fitting.filter(id => lab.may_be_alive(id, now))
-  if living.is_empty() { fitting } else { living }
+  found = fitting(lab, glimpse)
+  living = found.filter(id => lab.may_be_alive(id, now))
+  if living.is_empty() { found } else { living }
+}
+
+// Every bee whose mark fits and hasn't been reissued, however long she has been away.
+pub fn fitting(lab: Register, glimpse: Glimpse) -> List<BeeId> {
+  lab.bee_ids().filter(id => glimpse.fits(lab.paints, lab.bees[id].mark) and lab.heir(id) is none)
+}
+
+// Works out `also_fit` for a visit that was saved without it. The wait and the look-alikes of that
+// day weren't kept, so this allows for the shortest wait, and goes by the look-alikes as they are.
+pub fn also_fit_then(lab: Register, visit: Visit) -> List<BeeId> {
+  if visit.candidates.is_empty() { return [] }
+  lab.bee_ids().filter(
+    id => visit.sighting.glimpse.fits(lab.paints, lab.bees[id].mark)
+      and not visit.candidates.has(id)
+      and lab.bees[id].marked_at + 24h < visit.at
+      and not (lab.heir(id) is some(heir) and lab.bees[heir].marked_at <= visit.at)
+  )
 }
 
 pub spec fn could_be(lab: Register, glimpse: Glimpse, id: BeeId) -> Bool {

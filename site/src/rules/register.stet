@@ -101,11 +101,45 @@ pub Register is Json
 
 pub fn Register.new() -> Register { Register { waiting_days: 60, paints: paints.starter_box() } }
 
+// A saved register, with `also_fit` filled in wherever an older page left it out.
+pub fn Register.completed(self) -> Register {
+  claim result == Register { ..self, visits: result.visits } and result.visits.size == @visits.size
+
+  // Nothing else about a visit changes, and what it already says of who fit stands.
+  claim every id, visit in @visits {
+    now = result.visits[id]
+    now.also_fit is not none
+      and now == Visit { ..visit, also_fit: now.also_fit }
+      and (visit.also_fit is none or now == visit)
+  }
+
+  // It exposes any bee who fits, unless it fit nobody, or she was too new to be presumed gone, or
+  // her mark has been reissued.
+  claim every id, visit in @visits {
+    every hers, bee in @bees {
+      if visit.also_fit is none
+          and not visit.candidates.is_empty()
+          and identity.could_be(self, visit.sighting.glimpse, hers)
+          and bee.marked_at + 24h < visit.at {
+        result.visits[id].exposes(hers)
+      }
+    }
+  }
+
+  Register {
+    ..self,
+    visits: @visits.map(visit => Visit {
+      ..visit,
+      also_fit: visit.also_fit else identity.also_fit_then(self, visit),
+    }),
+  }
+}
+
 pub fn Register.bee_ids(self) -> List<BeeId> { List.filled_by(@bees.size, id => id) }
 
 pub fn Register.visit_ids(self) -> List<VisitId> { List.filled_by(@visits.size, id => id) }
 
-// The visits that may have been hers.
+// The visits that list her as a candidate.
 pub fn Register.visits_by(self, bee: BeeId) -> List<VisitId> {
   @visit_ids().filter(id => @visits[id].candidates.has(bee))
 }
@@ -278,6 +312,11 @@ pub fn Register.log_visit(edit self, sighting: Sighting, now: Moment) -> Visit {
     }
   }
 
+  // It exposes just the bees who fit and still have their marks, even if they're presumed gone.
+  claim result.also_fit is not none and every id: BeeId {
+    result.exposes(id) == (id < @bees.size and identity.could_be(old self, sighting.glimpse, id))
+  }
+
   // No bee whose mark fits, however long she has been away, can then join an experiment that uses
   // or rules out what was shown, whatever the clock says by then.
   claim every id, bee in old @bees {
@@ -338,7 +377,8 @@ pub fn Register.log_visit(edit self, sighting: Sighting, now: Moment) -> Visit {
   shown: List<PatternId> = if sighting.experiment is some(id) { @design(id).shown() } else { [] }
   has_chosen = sighting.choice is some(choice) and shown.has(choice)
   is_trial = has_chosen and training.trainee(self, candidates, sighting.experiment) is not none
-  visit = Visit { at: now, sighting, candidates, shown, is_trial }
+  also_fit = identity.fitting(self, sighting.glimpse).filter(id => not candidates.has(id))
+  visit = Visit { at: now, sighting, candidates, shown, also_fit, is_trial }
   @bees = List.filled_by(@bees.size, id => if candidates.has(id) {
     @bees[id].seen_at(now)
   } else {

@@ -47,7 +47,9 @@ pub fn e1_to_e3() -> Register {
     Design { first: 4, second: 5, trials: 4, also_unseen: [0] },
   ]
 
-  for id, design in designs { lab.save_experiment(id, Experiment { name: "E{id + 1}", design }) }
+  for id, design in designs {
+    lab.save_experiment(id, Experiment { name: "E{id + 1}", design })
+  }
 
   lab
 }

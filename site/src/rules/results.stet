@@ -18,8 +18,10 @@ pub data Progress {
   stage: Stage,
   // For each trial in turn, whether she chose her group's target.
   outcomes: List<Bool>,
-  // A ruled-out pattern that she may have seen elsewhere, after joining and before her last trial.
+  // A ruled-out pattern that she may have seen elsewhere, before her last trial.
   stray_sight: PatternId?,
+  // An older page could let her join after such a sight.
+  did_stray_before_joining: Bool,
 }
 
 pub data Score { correct: Size, trials: Size }
@@ -36,10 +38,13 @@ pub fn Score.percent(self) -> Int? {
 pub fn progress(lab: Register, enrollment: Enrollment, now: Moment) -> Progress {
   design = lab.design(enrollment.experiment)
   var outcomes = List<Bool>(), stray: PatternId? = none, stray_before_trial: PatternId? = none
+  var did_stray_before_joining = false
   for visit in lab.visits {
-    if not visit.candidates.has(enrollment.bee) { continue }
+    if not visit.exposes(enrollment.bee) { continue }
     if visit.sighting.experiment != enrollment.experiment {
-      if stray is none { stray = visit.shown.first_where(it => design.rules_out(it)) }
+      if stray is not none { continue }
+      stray = visit.shown.first_where(it => design.rules_out(it))
+      did_stray_before_joining = stray is not none and visit.at < enrollment.at
     } else if visit.credits(enrollment.bee) {
       outcomes.push(visit.sighting.choice == design.target(enrollment.group))
       stray_before_trial = stray
@@ -53,6 +58,7 @@ pub fn progress(lab: Register, enrollment: Enrollment, now: Moment) -> Progress 
     stage,
     outcomes,
     stray_sight: if has_trials_left { stray } else { stray_before_trial },
+    did_stray_before_joining,
   }
 }
 

@@ -20,12 +20,16 @@ pub data Visit {
   // The bees that it could have been, and the patterns that were on display.
   candidates: List<BeeId>,
   shown: List<PatternId> = [],
+  // The bees who fit too, but were presumed gone and lost their place to a living one. It's none in
+  // a visit that was saved before this was kept, until `Register.completed` has worked it out.
+  also_fit: List<BeeId>? = none,
   is_trial: Bool = false,
   // A trial that's struck out isn't counted, but the bee has still seen the patterns.
   is_struck: Bool = false,
 } where not is_trial or candidates.size == 1
 
-pub Visit is Json
+// Visits fill the browser's storage, and leaving out their defaults makes room for `also_fit`.
+pub Visit is Json { omits_defaults = true }
 
 pub fn Visit.credits(self, bee: BeeId) -> Bool {
   // An ambiguous sighting credits no bee with a trial.
@@ -36,6 +40,13 @@ pub fn Visit.credits(self, bee: BeeId) -> Bool {
 }
 
 pub fn Visit.is_certain(self) -> Bool { @candidates.size == 1 }
+
+// Whether she may have seen whatever it showed.
+pub fn Visit.exposes(self, bee: BeeId) -> Bool {
+  @candidates.has(bee) or (@also_fit is some(others) and others.has(bee))
+}
+
+pub fn Visit.is_surely_by(self, bee: BeeId) -> Bool { @is_certain() and @candidates.has(bee) }
 
 pub table Effect    | label: Str {
   trial             | "Trial"
