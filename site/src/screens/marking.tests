@@ -1,7 +1,8 @@
 import test_tabs { BrowserTab, css, open_tab, wait }
-import ../app { days_ago, dots_in, open_with, three_bees }
+import ../app { days_ago, dots_in, log_at_bench, open_with, three_bees }
+import ../notebook { open_older }
 import ../rules/paints { Paint }
-import ../rules/register { Register }
+import ../rules/register { Register, e1_to_e3, seen }
 
 with test_tabs
 
@@ -73,4 +74,64 @@ test "with no paint in stock, the dialog says what to do" {
 
   tab = open_dialog(lab)
   expect tab.has_text(css("dialog"), "No mark is free") and tab.is_disabled("Issue this mark")
+}
+
+fn free_marks(tab: BrowserTab) -> Text {
+  tab.visit("/paints")
+  tab.texts(css(".stats dt + dd"))[1]
+}
+
+// Opens the dialog, and returns the mark that it suggests.
+fn suggestion(tab: BrowserTab) -> Text {
+  tab.visit("/bees")
+  tab.click("Mark a newcomer")
+  tab.texts(css("dialog .code")).join("")
+}
+
+test "a mark that was seen flying and fit nobody is held for the waiting period" {
+  (days, seen_on, until) =
+    each((0, "Mar 1, 2027", "Apr 30, 2027"), (59, "Jan 1, 2027", "Mar 2, 2027"))
+  var lab = e1_to_e3()
+  _ = lab.log_visit(seen("RRR", at: 0), days_ago(days))
+  tab = open_with(lab, "/")
+  expect free_marks(tab) == "728" and suggestion(tab) != "RRR"
+  paint(tab, "Red", "Red", "Red")
+  expect tab.is_disabled("Issue this mark")
+  expect tab.texts(css(".assessment p"))
+    == ["An unknown bee was seen with this mark on {seen_on}. It's held until {until}."]
+}
+
+test "once its hold is over the mark is issued, to a bee who has seen nothing" {
+  var lab = e1_to_e3()
+  _ = lab.log_visit(seen("RRR", at: 0), days_ago(61))
+  tab = open_with(lab, "/")
+  expect free_marks(tab) == "729" and suggestion(tab) == "RRR"
+  tab.click("Issue this mark")
+  expect tab.is_visible("Enroll in E1")
+}
+
+test "a visit that's undone or half seen holds no mark" {
+  tab = open_with(e1_to_e3(), "/")
+  code = each("RRR", "RR?")
+  log_at_bench(tab, code, "E1", "0")
+  if code == "RRR" { tab.click("Undo") }
+  expect free_marks(tab) == "729" and suggestion(tab) == "RRR"
+  tab.click("Issue this mark")
+  expect tab.address() == "/bees/1"
+}
+
+test "a mark that's seen flying in another tab can't be issued from a dialog that was open" {
+  set_time_limit(120s)
+  tab = open_dialog(e1_to_e3())
+  expect not tab.is_disabled("Issue this mark")
+  log_at_bench(open_tab("/"), "RRR", "Feeder", "0")
+  expect tab.is_disabled("Issue this mark")
+}
+
+test "an older register's visits hold marks too, and a mark that was issued anyway stays" {
+  tab = open_older("/bees/10")
+  expect tab.is_visible("Green left, Green right, Green abdomen")
+
+  // Seven marks are worn, GGG among them, and VVV is held.
+  expect free_marks(tab) == "721"
 }

@@ -3,7 +3,7 @@ import test_tabs { BrowserTab, css, open_tab }
 import ../app { days_ago, open_with, three_bees }
 import ../notebook { Notebook, text_of }
 import ../rules/marks { mark }
-import ../rules/register { Register, three_experiments }
+import ../rules/register { Register, seen, three_experiments }
 import ../rules/soundness { bee_with, saved_from }
 
 with test_tabs
@@ -23,6 +23,17 @@ test "a shorter wait warns of the marks that it frees, and then frees them" {
   tab.click("Save")
   tab.visit("/bees")
   expect tab.is_visible("3 marked, of whom 0 may be alive")
+}
+
+test "a shorter wait also warns of the marks that it frees from unknown bees" {
+  var lab = three_bees()
+  for (code, days) in [("GGG", 5), ("GGG", 4), ("VVV", 5), ("VVV", 0), ("WWW", 70)] {
+    _ = lab.log_visit(seen(code), days_ago(days))
+  }
+
+  tab = open_with(lab, "/settings")
+  tab.type("Days", "1")
+  expect tab.has_text(css("form .alert"), "free the marks of 4 bees")
 }
 
 test "a longer wait is refused if it would put one mark on two living bees" {
