@@ -5,21 +5,22 @@ import ./marks { mark }
 import ./register { Register, day, seen, three_experiments }
 import ./training
 
-// With so few marks and bees, random steps often meet.
-const codes = ["RWB", "RWG", "RGG"]
-const sightings = ["RWB", "RWG", "RGG", "RW?", "??G", "???"]
+// With so few marks and bees, random steps often meet. Nobody has the last code at first.
+const codes = ["RWB", "RWG", "RGG", "GGG"]
+const sightings = ["RWB", "RWG", "RGG", "RW?", "??G", "???", "GGG", "GG?"]
 
 // What each of `three_experiments` shows, and what it rules out.
 const shown = ["01", "23", "34"]
 const ruled_out = ["01", "23", "034"]
 
 type OneOf3 = Int where 0 <= it < 3
-type OneOf6 = Int where 0 <= it < 6
+type OneOf4 = Int where 0 <= it < 4
+type OneOf8 = Int where 0 <= it < 8
 
 type Step =
   | wait_a_month
-  | mark_bee(OneOf3)
-  | visit(sighting: OneOf6, experiment: OneOf3, did_land: Bool)
+  | mark_bee(OneOf4)
+  | visit(sighting: OneOf8, experiment: OneOf3, did_land: Bool)
   | enroll(bee: OneOf3, experiment: OneOf3)
   | exclude(OneOf3)
 
@@ -57,11 +58,22 @@ fn PlainBee.can_join(self, experiment: Int, today: Int) -> Bool {
   is_naive and is_free and @is_alive(today)
 }
 
-data Both { lab: Register, plain: List<PlainBee> = [], today: Int = 0 }
+data Both {
+  lab: Register,
+  plain: List<PlainBee> = [],
+  // The last day on which each code was read and fit nobody.
+  strangers: Map<Text, Int> = Map(),
+  today: Int = 0,
+}
 
 fn Both.mark_bee(edit self, code: Str) {
   if @plain.any(bee => bee.code == code and bee.is_alive(@today)) {
     expect @lab.mark_bee(mark(code), "", day(@today)) fails :mark_taken(_)
+    return
+  }
+
+  if @strangers.get(code) is some(seen_on) and @today - seen_on <= 60 {
+    expect @lab.mark_bee(mark(code), "", day(@today)) fails _
     return
   }
 
@@ -79,6 +91,7 @@ fn Both.visit(edit self, sighting: Str, experiment: OneOf3, did_land: Bool) {
 
   living = @plain.count(bee => bee.fits(sighting) and bee.is_alive(@today))
   count = if living > 0 { living } else { @plain.count(bee => bee.fits(sighting)) }
+  if count == 0 { @strangers[sighting] = @today }
   for edit bee in @plain {
     if not bee.fits(sighting) { continue }
     bee.patterns_seen.add(shown[experiment])
@@ -122,7 +135,7 @@ fn Both.compare(self) {
 
 test "the register agrees with a plain model" (steps: List<Step>) {
   var both = Both { lab: three_experiments() }
-  for code in codes { both.mark_bee(code) }
+  for code in codes[..3] { both.mark_bee(code) }
   both.enroll(0, 0)
   for step in steps {
     match step {

@@ -228,6 +228,13 @@ pub fn Register.mark_bee(edit self, mark: Mark, name: Str, now: Moment) -> BeeId
     }
   }
 
+  // Nor does an unknown bee, if all three of her dots were read.
+  claim every visit in old @visits {
+    dots = visit.sighting.glimpse
+    is_hers = dots.left == mark.left and dots.right == mark.right and dots.abdomen == mark.abdomen
+    if is_hers and visit.candidates.is_empty() and now <= visit.at + 24h * @waiting_days { fails }
+  }
+
   if @wearer(mark, now) is some(wearer) { fail Refusal.mark_taken(wearer) }
   if not mark.is_in_stock(@paints) { fail Refusal.out_of_stock }
   @bees.push(Bee { mark, marked_at: now, last_sign_at: now, name })
