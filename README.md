@@ -13,9 +13,6 @@ The brief doesn't settle these, and the proofs allow each of them. The first fiv
 bee in the wrong study, or one mark on two bees, so they need the lab's answer before it relies on
 the page.
 
-2. **What should a mark that fits nobody do?** It exposes nobody, though it may be a misread bee. And
-   that mark can be issued at once, though it may be on a bee who was lost from the register with an
-   erasure or an older backup. The alternative is to expose the nearest bees, and hold the mark.
 3. **May a paint change while living bees wear it?** Red can be edited into Teal and a new Red added,
    and then a living bee's real dots can be issued again. The form only advises against it. The
    alternative is to lock its name, letter and color, which would also stop corrections.
@@ -56,10 +53,13 @@ offers to download it, erase it or open a backup.
 These are proved of the code in site/src/rules, for the times and ids that the page passes to it.
 
 - **A mark is never reissued while its bee may be alive.** It's refused until the waiting period has
-  passed since she was marked, and since every visit that lists her as a candidate. After that it's
-  granted, if its paints are in stock. The period can be changed at any time, except that it can't be
-  lengthened while that would bring back a bee whose mark has gone to another. So two living bees
-  never wear one mark, unless the clock goes back.
+  passed since she was marked, and since every visit that lists her as a candidate. The period can
+  be changed at any time, except that it can't be lengthened while that would bring back a bee whose
+  mark has gone to another. So two living bees in the register never wear one mark, unless the clock
+  goes back.
+- **A whole mark that was seen and fit nobody is held too,** as it was read, for the waiting period.
+  Undo takes that back. A mark that's held in either way isn't suggested, issued or counted as free.
+  Any other is granted, if its paints are in stock.
 - **The suggested mark is free, and no free mark is further from those being worn,** apart from any
   that you've passed over. Look-alike paints and swapped sides don't count as differences. If two
   marks are two dots apart, any two dots that are read correctly tell them apart.
@@ -139,7 +139,9 @@ with 18,000.
 - Whoever excludes a bee chooses which results she's dropped from. That frees her place in the group.
   To change an exclusion, reinstate her and exclude her again.
 - Visits are logged as they happen, and can't be backdated. A mark that fits nobody is logged as an
-  unknown bee, and exposes nobody.
+  unknown bee.
+- An unknown bee's hold follows the waiting period when that's changed. Her mark isn't counted as
+  being worn, so one that's close to it may be suggested.
 - Paints, patterns and experiments are edited, put out of stock or closed, and never deleted.
 
 ## The code

@@ -86,6 +86,10 @@ pub fn refusal(reason: Refusal) -> Text {
       until = notebook.lab.bees[id].wait_ends_at(notebook.lab.waiting_days)
       "{bee(id)} has this mark and may still be alive. It's held until {locale.moment_date(until)}."
     }
+    :mark_seen(at) => {
+      until = at + 24h * notebook.lab.waiting_days
+      "An unknown bee was seen with this mark on {locale.moment_date(at)}. It's held until {locale.moment_date(until)}."
+    }
     :out_of_stock => "One of these paints is out of stock."
     :already_reissued(id) => "{bee(id)} would count as alive again, but her mark has gone to another bee. Choose a shorter period for now."
     :barred(why) => "She can't join. {bar(why)}"

@@ -81,8 +81,11 @@ fn variety(lab: Register, found: [BeeId], spot: Spot) -> Size {
 pub data Supply { worn: Size, free: Size, clear: Size }
 
 pub fn supply(lab: Register, now: Moment) -> Supply {
+  claim result.free == marks.paintable(lab.paints).count(mark => lab.hold(mark, now) is none)
+
   worn = lab.worn_marks(now)
-  free = marks.paintable(lab.paints).filter(mark => not worn.has(mark))
+  held = lab.held_marks(lab.waiting_days, now)
+  free = marks.paintable(lab.paints).filter(mark => not held.has(mark))
   clear = free.count(mark => marks.clearance(lab.paints, mark, worn) >= 2)
   Supply { worn: worn.size, free: free.size, clear }
 }

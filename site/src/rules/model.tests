@@ -73,7 +73,8 @@ fn Both.mark_bee(edit self, code: Str) {
   }
 
   if @strangers.get(code) is some(seen_on) and @today - seen_on <= 60 {
-    expect @lab.mark_bee(mark(code), "", day(@today)) fails _
+    expect @lab.mark_bee(mark(code), "", day(@today)) fails :mark_seen(_)
+    expect @lab.hold(mark(code), day(@today)) == :mark_seen(day(seen_on))
     return
   }
 

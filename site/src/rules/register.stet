@@ -15,6 +15,7 @@ import ./visits { Sighting, Visit, VisitId }
 
 pub type Refusal =
   | mark_taken(BeeId)
+  | mark_seen(at: Moment)
   | out_of_stock
   | already_reissued(BeeId)
   | barred(Bar)
@@ -161,6 +162,17 @@ pub fn Register.wearer(self, mark: Mark, now: Moment) -> BeeId? {
   @bees.find_where(bee => bee.mark == mark and bee.may_be_alive(@waiting_days, now))
 }
 
+// Why this mark is held, if it is: for the bee who was given it, or for an unknown one.
+pub fn Register.hold(self, mark: Mark, now: Moment) -> Refusal? {
+  claim (result is none)
+    == (@wearer(mark, now) is none
+      and every visit in @visits { visit.held_mark(@waiting_days, now) != mark })
+
+  if @wearer(mark, now) is some(wearer) { return :mark_taken(wearer) }
+  holding = @visits.filter(visit => visit.held_mark(@waiting_days, now) == mark)
+  :mark_seen(try holding.map(visit => visit.at).max())
+}
+
 // The next bee who was given this one's mark.
 pub fn Register.heir(self, id: BeeId) -> BeeId? {
   claim (result is none)
@@ -194,10 +206,20 @@ pub fn Register.worn_marks(self, now: Moment) -> List<Mark> {
   @bees.filter(bee => bee.may_be_alive(@waiting_days, now)).map(bee => bee.mark)
 }
 
+// The marks that a wait of this many days holds, for known bees and unknown ones.
+pub fn Register.held_marks(self, days: WaitingDays, now: Moment) -> Set<Mark> {
+  claim if days == @waiting_days {
+    every mark: Mark { result.has(mark) == (@hold(mark, now) is not none) }
+  }
+
+  worn = @bees.filter(bee => bee.may_be_alive(days, now)).map(bee => bee.mark)
+  Set.of(worn + @visits.filter_map(visit => visit.held_mark(days, now)))
+}
+
 pub fn Register.suggest_mark(self, now: Moment, declined: [Mark]) -> Mark? {
-  claim if result is some(mark) { @wearer(mark, now) is none and mark.is_in_stock(@paints) }
+  claim if result is some(mark) { @hold(mark, now) is none and mark.is_in_stock(@paints) }
   claim every other: Mark {
-    if @wearer(other, now) is none and other.is_in_stock(@paints) and not declined.has(other) {
+    if @hold(other, now) is none and other.is_in_stock(@paints) and not declined.has(other) {
       result is some(best)
         and not declined.has(best)
         and marks.clearance(@paints, best, @worn_marks(now))
@@ -205,7 +227,8 @@ pub fn Register.suggest_mark(self, now: Moment, declined: [Mark]) -> Mark? {
     }
   }
 
-  marks.suggest(@paints, @worn_marks(now), @bees.map(bee => bee.mark), declined)
+  passed_over = @held_marks(@waiting_days, now).keys() + declined
+  marks.suggest(@paints, @worn_marks(now), @bees.map(bee => bee.mark), passed_over)
 }
 
 pub fn Register.mark_bee(edit self, mark: Mark, name: Str, now: Moment) -> BeeId {
@@ -213,7 +236,9 @@ pub fn Register.mark_bee(edit self, mark: Mark, name: Str, now: Moment) -> BeeId
     bee.mark != mark or now > bee.last_sign_at + 24h * (old @waiting_days)
   }
 
-  claim succeeds == (has_waited and mark.is_in_stock(old @paints))
+  spec is_unseen = every visit in old @visits { visit.held_mark(old @waiting_days, now) != mark }
+
+  claim succeeds == (has_waited and is_unseen and mark.is_in_stock(old @paints))
   claim if fails {
     identical(self, old self)
   } else {
@@ -235,7 +260,7 @@ pub fn Register.mark_bee(edit self, mark: Mark, name: Str, now: Moment) -> BeeId
     if is_hers and visit.candidates.is_empty() and now <= visit.at + 24h * @waiting_days { fails }
   }
 
-  if @wearer(mark, now) is some(wearer) { fail Refusal.mark_taken(wearer) }
+  if @hold(mark, now) is some(refusal) { fail refusal }
   if not mark.is_in_stock(@paints) { fail Refusal.out_of_stock }
   @bees.push(Bee { mark, marked_at: now, last_sign_at: now, name })
   @bees.size - 1

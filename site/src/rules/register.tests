@@ -66,6 +66,17 @@ test "a mark is held to the last moment of the waiting period" {
   expect lab.heir(0) == 1 and lab.heir(1) is none
 }
 
+test "an unknown bee's mark is held as it was read, from the latest date that it was seen on" {
+  var lab = Register()
+  var sighting = seen("RWB")
+  (sighting.glimpse.is_color_unsure, sighting.glimpse.is_side_unsure) = (true, true)
+  for seen_on in [0, 10, 5] { _ = lab.log_visit(sighting, day(seen_on)) }
+  expect lab.held_marks(60, day(10)).keys() == [mark("RWB")]
+  expect lab.hold(mark("RWB"), day(each(-9000, 70))) == :mark_seen(day(10))
+  expect lab.mark_bee(mark("RWB"), "", day(70)) fails :mark_seen(_)
+  expect lab.mark_bee(mark("RWB"), "", day(70) + 1ms) == 0
+}
+
 test "a clock that's been set back doesn't free a mark" {
   var lab = Register()
   _ = lab.mark_bee(mark("RWB"), "", day(1000))

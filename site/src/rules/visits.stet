@@ -1,9 +1,10 @@
 // One sighting of a marked bee, at the feeder or at an experiment.
 import json { Json }
-import ./bees { BeeId }
+import ./bees { BeeId, WaitingDays }
 import ./catalog { Catalog }
 import ./experiments { ExperimentId }
 import ./glimpses { Glimpse }
+import ./marks { Mark }
 import ./paints { Paintbox }
 import ./patterns { PatternId }
 
@@ -47,6 +48,18 @@ pub fn Visit.exposes(self, bee: BeeId) -> Bool {
 }
 
 pub fn Visit.is_surely_by(self, bee: BeeId) -> Bool { @is_certain() and @candidates.has(bee) }
+
+// A whole mark that fit nobody is on an unknown bee, so it's held as it was read.
+pub fn Visit.held_mark(self, days: WaitingDays, now: Moment) -> Mark? {
+  claim every mark: Mark {
+    dots = @sighting.glimpse
+    is_read = dots.left == mark.left and dots.right == mark.right and dots.abdomen == mark.abdomen
+    (result == mark) == (is_read and @candidates.is_empty() and now <= @at + 24h * days)
+  }
+
+  if not @candidates.is_empty() or now > @at + 24h * days { return none }
+  @sighting.glimpse.whole_mark()
+}
 
 pub table Effect    | label: Str {
   trial             | "Trial"

@@ -26,7 +26,7 @@ view MarkDialog(on.close) {
   var name = ""
   var problem: Text? = none
 
-  live is_free = @mark is some(chosen) and notebook.lab.wearer(chosen, notebook.now) is none
+  live is_free = @mark is some(chosen) and notebook.lab.hold(chosen, notebook.now) is none
 
   fn choose(choice: Mark?) { (@mark, @problem) = (choice, none) }
 
@@ -87,8 +87,8 @@ view Assessment(mark: Mark) {
   live nearest = identity.nearest(notebook.lab, mark, notebook.now)
 
   <div class="assessment" role="status">
-    if notebook.lab.wearer(mark, notebook.now) is some(wearer) {
-      <p class="alert danger">{words.refusal(:mark_taken(wearer))}</p>
+    if notebook.lab.hold(mark, notebook.now) is some(refusal) {
+      <p class="alert danger">{words.refusal(refusal)}</p>
     } else {
       (gap, rivals) = @nearest
       <p class="alert" class.success={gap >= 2} class.warning={gap < 2}>{advice(gap, rivals)}</p>

@@ -82,8 +82,7 @@ view WaitingPeriod() {
 }
 
 fn freed_by(days: WaitingDays) -> Int {
-  notebook.lab.bees.count(
-    bee => bee.may_be_alive(notebook.lab.waiting_days, notebook.now)
-      and not bee.may_be_alive(days, notebook.now)
-  )
+  held = notebook.lab.held_marks(notebook.lab.waiting_days, notebook.now)
+  still_held = notebook.lab.held_marks(days, notebook.now)
+  held.keys().count(mark => not still_held.has(mark))
 }
