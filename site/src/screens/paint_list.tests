@@ -1,5 +1,5 @@
-import test_tabs { css }
-import ../app { days_ago, open_with, three_bees }
+import test_tabs { BrowserTab, css }
+import ../app { days_ago, log_at_bench, open_with, three_bees }
 import ../rules/marks { mark }
 import ../rules/register { Register }
 
@@ -46,4 +46,34 @@ test "a paint that's out of stock can still be seen on a bee, but isn't offered 
   tab.click("Mark a newcomer")
   expect tab.count(css("input[aria-label='Abdomen: Red']")) == 1
   expect tab.count(css("input[aria-label='Abdomen: Blue']")) == 2
+}
+
+// Changes one field of a paint, and returns whatever the form says against that.
+fn retype(tab: BrowserTab, paint: Str, field: Str, text: Str) -> List<Text> {
+  tab.visit("/paints")
+  tab.click("Edit {paint}")
+  tab.type(field, text)
+  tab.click("Save")
+  problems = tab.texts(css("dialog [role=alert]"))
+  if not problems.is_empty() { tab.click("Cancel") }
+  problems
+}
+
+test "a paint keeps its name and letter once a mark or a visit uses it" {
+  set_time_limit(120s)
+  why = "A bee's mark or a logged visit uses this paint, so its name and letter can't change. Add a different paint as a new one."
+  var lab = Register()
+  _ = lab.mark_bee(mark("RWB"), "", days_ago(0))
+  tab = open_with(lab, "/paints")
+  expect retype(tab, "Red", "Name", "Teal") == [why] and retype(tab, "Red", "Letter", "T") == [why]
+  expect retype(tab, "Red", "Color", "#aa0000").is_empty()
+  tab.click("Edit Red")
+  expect tab.value("Color") == "#aa0000" and tab.value("Letter") == "R"
+  tab.click("In stock for new marks")
+  tab.click("Save")
+  expect tab.is_visible("Out of stock")
+
+  expect retype(tab, "Cyan", "Name", "Aqua").is_empty()
+  log_at_bench(tab, "C??", "Feeder", "0")
+  expect retype(tab, "Aqua", "Name", "Cyan") == [why]
 }
