@@ -1,6 +1,7 @@
 // What it means for a change to keep the register's records. Only the proofs use this.
 import ./bees { BeeId }
 import ./experiments { ExperimentId }
+import ./paints { PaintId }
 import ./patterns { PatternId }
 import ./register { Register }
 import ./visits { Visit }
@@ -74,4 +75,26 @@ pub spec fn is_begun(lab: Register, experiment: ExperimentId) -> Bool {
 
 spec fn keeps_figure(was: Register, now: Register, id: PatternId) -> Bool {
   now.catalog.patterns.get(id)?.figure == was.catalog.patterns.get(id)?.figure
+}
+
+// Every mark and every sighting goes on reading as it did, in words and as a code.
+pub spec fn keeps_used_paints(was: Register, now: Register) -> Bool {
+  every id, paint in was.paints.all {
+    if is_used(was, id) {
+      id < now.paints.all.size
+        and now.paints.all[id].name == paint.name
+        and now.paints.all[id].letter == paint.letter
+    }
+  }
+}
+
+pub spec fn is_used(lab: Register, paint: PaintId) -> Bool {
+  is_on_a_bee = any bee in lab.bees {
+    bee.mark.left == paint or bee.mark.right == paint or bee.mark.abdomen == paint
+  }
+
+  is_on_a_bee or any visit in lab.visits {
+    dots = visit.sighting.glimpse
+    dots.left == paint or dots.right == paint or dots.abdomen == paint
+  }
 }

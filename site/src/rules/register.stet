@@ -84,6 +84,7 @@ pub type Register {
   // Nothing that's on record is lost or rewritten, whatever else changes.
   claim every method except [take_back] { records.are_kept(old self, self) }
   claim every method { records.keeps_designs(old self, self) }
+  claim every method { records.keeps_used_paints(old self, self) }
   claim every method except [describe_bee] { records.keeps_names_and_notes(old self, self) }
   claim every method except [exclude, reinstate] { records.keeps_exclusions(old self, self) }
   claim every method except [log_visit, take_back] { records.keeps_last_signs(old self, self) }
