@@ -13,9 +13,6 @@ The brief doesn't settle these, and the proofs allow each of them. The first fiv
 bee in the wrong study, or one mark on two bees, so they need the lab's answer before it relies on
 the page.
 
-3. **May a paint change while living bees wear it?** Red can be edited into Teal and a new Red added,
-   and then a living bee's real dots can be issued again. The form only advises against it. The
-   alternative is to lock its name, letter and color, which would also stop corrections.
 4. **Should the page doubt the clock?** One that's far ahead frees marks at once. One that's behind
    dates new marks and visits too early, so those marks are freed early once it's put right. The
    alternative is to ask when the clock is behind the latest record, or a whole wait beyond it.
@@ -79,6 +76,8 @@ These are proved of the code in site/src/rules, for the times and ids that the p
 - **An experiment's design can't change once a bee has joined or visited it,** and nor can the figures
   on the cards that it shows or rules out. No figure is listed under two names, and no two paints have
   one letter or color.
+- **A paint keeps its name and letter once a bee's mark or a logged visit uses it.** That doesn't stop
+  a change to its color, look-alikes or stock.
 - **A newcomer goes in a smallest group,** so enrolling keeps even groups within one bee of each other.
   A group counts every bee who joined it, unless she's dropped from that very experiment. Groups that
   tie are each picked by an equal share of a die's faces.

@@ -5,10 +5,11 @@ import ./rules/catalog { pattern }
 
 with test_tabs
 
+// The paint is Orange, which no bee wears, so all of its fields can change.
 table Form   | address: Str     | opener: Str {
   bee        | "/bees/1"        | ".pane .row > button:first-child"
   pattern    | "/patterns"      | ".tile:last-child button"
-  paint      | "/paints"        | ".pot:first-child button"
+  paint      | "/paints"        | ".pot:nth-child(2) button"
   experiment | "/experiments/1" | ".heading button:first-child"
 }
 

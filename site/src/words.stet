@@ -95,6 +95,7 @@ pub fn refusal(reason: Refusal) -> Text {
     :barred(why) => "She can't join. {bar(why)}"
     :already_excluded => "She's already excluded. To change why, reinstate her first."
     :design_in_use => "This experiment has begun, so its design can't change."
+    :paint_in_use => "A bee's mark or a logged visit uses this paint, so its name and letter can't change. Add a different paint as a new one."
     :not_the_last_visit => "Another visit has been logged since, so this one can't be undone."
   }
 }

@@ -21,6 +21,7 @@ pub type Refusal =
   | barred(Bar)
   | already_excluded
   | design_in_use
+  | paint_in_use
   | not_the_last_visit
 
 pub type Register {
@@ -150,6 +151,12 @@ pub fn Register.design(self, id: ExperimentId) -> read Design { @catalog.experim
 
 pub fn Register.has_begun(self, id: ExperimentId) -> Bool {
   @enrollments.any(it => it.experiment == id) or @visits.any(it => it.sighting.experiment == id)
+}
+
+pub fn Register.uses_paint(self, id: PaintId) -> Bool {
+  claim result == records.is_used(self, id)
+
+  @bees.any(it => it.mark.dots().has(id)) or @visits.any(it => it.sighting.glimpse.dots().has(id))
 }
 
 pub fn Register.may_be_alive(self, id: BeeId, now: Moment) -> Bool {
@@ -483,6 +490,17 @@ pub fn Register.save_paint(edit self, id: PaintId, paint: Paint, lookalikes: [Pa
     @paints.all[id] == paint and every other: PaintId {
       other == id or @paints.are_alike(id, other) == lookalikes.has(other)
     }
+  }
+
+  // Its color, look-alikes and stock can change even while it's in use.
+  claim if fails :paint_in_use {
+    records.is_used(self, id)
+      and (paint.name != @paints.all[id].name or paint.letter != @paints.all[id].letter)
+  }
+
+  if @uses_paint(id) {
+    was = @paints.all[id]
+    if paint.name != was.name or paint.letter != was.letter { fail Refusal.paint_in_use }
   }
 
   @paints.save(id, paint, lookalikes)

@@ -11,6 +11,7 @@ import ../parts/ticks
 import ../rules/identity
 import ../rules/names { Name }
 import ../rules/paints { Letter, Paint, PaintClash, PaintId }
+import ../rules/register { Refusal }
 import ../words
 
 view PaintList() at "/paints" in Layout {
@@ -111,6 +112,7 @@ view PaintForm(id: PaintId?, on.close) {
     notebook.save_paint(@opened, PaintEntry { paint, lookalikes: @lookalikes }) catch failure {
       @problem = match failure {
         PaintClash(clash) => words.paint_clash(clash)
+        Refusal(reason) => words.refusal(reason)
         Conflict(_) => words.conflict
       }
 
