@@ -2,7 +2,7 @@ import json
 import test_tabs { BrowserTab, css, open_blank_tab, open_tab }
 import ./notebook { Notebook }
 import ./rules/marks { mark }
-import ./rules/register { Register, three_experiments }
+import ./rules/register { Register, seen, three_experiments }
 
 with test_tabs
 
@@ -110,6 +110,40 @@ test "a bee is presumed gone when her wait ends, even on a page that's left open
   expect tab.is_visible("Available")
   test_tabs.wait(7m)
   expect tab.is_visible("Presumed gone")
+}
+
+fn clock_warnings(tab: BrowserTab) -> List<Text> {
+  tab.texts(css("main [role=alert]")).filter(text => text.contains("clock"))
+}
+
+fn clock_warning(latest: Str) -> Text {
+  "This device's clock says that it's Mar 1, 2027, but the latest mark or visit is dated {latest}. Check the clock. Marks that are issued while it's behind will be freed early."
+}
+
+test "every screen warns of a clock that's behind the latest visit, and refuses nothing" {
+  set_time_limit(120s)
+  var lab = three_bees()
+  _ = lab.log_visit(seen("RWB"), days_ago(-3))
+  tab = open_with(lab, "/")
+  for address in screens.list() + ["/experiments/1", "/nowhere"] {
+    tab.visit(address)
+    expect (address, clock_warnings(tab)) == (address, [clock_warning("Mar 4, 2027")])
+  }
+
+  log_at_bench(tab, "PCY", "Feeder", "0")
+  expect tab.count(css(".visits li")) == 2 and clock_warnings(tab).size == 1
+  tab.click("Mark a newcomer")
+  tab.click("Issue this mark")
+  expect tab.address() == "/bees/4"
+}
+
+test "the warning ends once the clock is within a day, even on a page that's left open" {
+  var lab = three_bees()
+  _ = lab.log_visit(seen("RWB"), days_ago(-1) + 5m)
+  tab = open_with(lab, "/bees")
+  expect clock_warnings(tab) == [clock_warning("Mar 2, 2027")]
+  test_tabs.wait(7m)
+  expect clock_warnings(tab).is_empty()
 }
 
 test "every screen fits a phone" {
