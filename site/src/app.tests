@@ -137,6 +137,29 @@ test "every screen warns of a clock that's behind the latest visit, and refuses 
   expect tab.address() == "/bees/4"
 }
 
+test "there's a warning just when some mark or visit is over a day ahead, in any order" {
+  set_time_limit(120s)
+  tab = open_tab("/nowhere")
+  for hours in [[23, -72, 0], [25, 0, 0], [0, 72, 25], [-72, 23, 48]] {
+    for is_a_mark in [[true, true, true], [false, false, false], [false, true, false]] {
+      var lab = Register()
+      for id, code in ["RRR", "GGG", "BBB"] {
+        at = Clock.now() + 1h * hours[id]
+        if is_a_mark[id] {
+          _ = lab.mark_bee(mark(code), "", at)
+        } else {
+          _ = lab.log_visit(seen(code), at)
+        }
+      }
+
+      tab.store(:unsent, notebook.storage_key, json.encode(Notebook { lab }))
+      latest = hours.max() else panic("there are three")
+      expect clock_warnings(tab)
+        == if latest > 24 { [clock_warning("Mar {1 + latest / 24}, 2027")] } else { [] }
+    }
+  }
+}
+
 test "the warning ends once the clock is within a day, even on a page that's left open" {
   var lab = three_bees()
   _ = lab.log_visit(seen("RWB"), days_ago(-1) + 5m)
