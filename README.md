@@ -13,9 +13,6 @@ The brief doesn't settle these, and the proofs allow each of them. The first fiv
 bee in the wrong study, or one mark on two bees, so they need the lab's answer before it relies on
 the page.
 
-4. **Should the page doubt the clock?** One that's far ahead frees marks at once. One that's behind
-   dates new marks and visits too early, so those marks are freed early once it's put right. The
-   alternative is to ask when the clock is behind the latest record, or a whole wait beyond it.
 5. **Should a hand-edited backup be trusted?** It can hold a bee who joined after seeing the patterns,
    or extra trials. The alternative is to replay the season on opening it, which is slower.
 6. **Should a trainee who strays keep earning trials?** She's flagged on the screens, but her trials
@@ -43,7 +40,8 @@ browser, which has room for about 20,000 visits.
 
 If a save fails, the page says so, and the browser asks before it's closed. Until a save works, that
 tab and any others don't share changes, so keep to one. If what's saved can't be read, the page only
-offers to download it, erase it or open a backup.
+offers to download it, erase it or open a backup. While the clock is more than a day behind the latest
+mark or visit, every screen warns of that, and the page goes on working.
 
 ## The rules that it keeps
 

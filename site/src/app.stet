@@ -1,6 +1,7 @@
 // The frame around every screen.
 import calls { CallError }
 import icons { Icon }
+import locale
 import router
 import widgets/dialog
 import widgets/toasts
@@ -72,6 +73,11 @@ pub view Layout(children: view()) {
 }
 
 view Notices() {
+  if notebook.lab.ahead_of_clock(notebook.now) is some(latest) {
+    <p class="alert warning notice" role="alert">
+      "This device's clock says that it's {locale.moment_date(notebook.now)}, but the latest mark or visit is dated {locale.moment_date(latest)}. Check the clock. Marks that are issued while it's behind will be freed early."
+    </p>
+  }
   if notebook.has_save_failed {
     <div class="alert danger notice" role="alert">
       <span>

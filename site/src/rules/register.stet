@@ -159,6 +159,16 @@ pub fn Register.uses_paint(self, id: PaintId) -> Bool {
   @bees.any(it => it.mark.dots().has(id)) or @visits.any(it => it.sighting.glimpse.dots().has(id))
 }
 
+// The time of the latest mark or visit, if the clock is more than a day behind it.
+pub fn Register.ahead_of_clock(self, now: Moment) -> Moment? {
+  spec times = @bees.map(bee => bee.marked_at) + @visits.map(visit => visit.at)
+  claim (result is none) == every at in times { at <= now + 24h }
+  claim if result is some(latest) { times.has(latest) and every at in times { at <= latest } }
+
+  last = try (@bees.map(bee => bee.marked_at) + @visits.map(visit => visit.at)).max()
+  if last > now + 24h { last } else { none }
+}
+
 pub fn Register.may_be_alive(self, id: BeeId, now: Moment) -> Bool {
   claim result == (now <= @bees[id].last_sign_at + 24h * @waiting_days)
 
