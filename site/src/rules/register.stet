@@ -163,7 +163,9 @@ pub fn Register.uses_paint(self, id: PaintId) -> Bool {
 pub fn Register.ahead_of_clock(self, now: Moment) -> Moment? {
   spec times = @bees.map(bee => bee.marked_at) + @visits.map(visit => visit.at)
   claim (result is none) == every at in times { at <= now + 24h }
-  claim if result is some(latest) { times.has(latest) and every at in times { at <= latest } }
+  claim if result is some(latest) {
+    times.has(latest) and every at in times { at <= latest }
+  }
 
   last = try (@bees.map(bee => bee.marked_at) + @visits.map(visit => visit.at)).max()
   if last > now + 24h { last } else { none }

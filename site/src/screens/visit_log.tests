@@ -1,9 +1,10 @@
 import csv
-import test_tabs { css }
+import test_tabs { BrowserTab, css }
 import time
 import ../app { days_ago, open_with, three_bees }
 import ../rules/bees { Exclusion }
-import ../rules/register { Register, seen }
+import ../rules/marks { mark }
+import ../rules/register { Register, e1_to_e3, seen }
 
 with test_tabs
 
@@ -56,18 +57,48 @@ test "the spreadsheet scores each trial, and has only the rows that match" {
   tab.click("Download these as CSV")
   expect tab.downloads()[0].body.starts_with("\u{feff}")
   expect csv.rows(tab.downloads()[0].text(), ',').map(cells => cells.join(",")) == [
-    "visit,time,seen,candidates,experiment,choice,effect,group,correct,dropped",
-    "1,2027-02-28T09:30:00.000Z,RWB,1,Study 0,Spokes,Trial,Group B,1,0",
-    "2,2027-02-28T09:30:00.000Z,R??,1 2,Study 0,Spokes,Possible exposure,,,",
-    "3,2027-02-28T09:30:00.000Z,?W?,1,Study 0,Rings,Trial,Group B,0,0",
-    "4,2027-02-28T09:30:00.000Z,P??,3,Study 1,Checks,Trial,Control,,1",
-    "5,2027-02-28T09:30:00.000Z,GGG,,,,No match,,,",
+    "visit,time,seen,candidates,experiment,choice,effect,group,correct,dropped,strayed",
+    "1,2027-02-28T09:30:00.000Z,RWB,1,Study 0,Spokes,Trial,Group B,1,0,0",
+    "2,2027-02-28T09:30:00.000Z,R??,1 2,Study 0,Spokes,Possible exposure,,,,",
+    "3,2027-02-28T09:30:00.000Z,?W?,1,Study 0,Rings,Trial,Group B,0,0,0",
+    "4,2027-02-28T09:30:00.000Z,P??,3,Study 1,Checks,Trial,Control,,1,0",
+    "5,2027-02-28T09:30:00.000Z,GGG,,,,No match,,,,",
   ]
 
   tab.type("Search", "Cleo")
   test_tabs.wait(1s)
   tab.click("Download these as CSV")
   expect tab.downloads()[1].text().lines().size == 2
+}
+
+// The rows of a new download, without the header or the times.
+fn downloaded_rows(tab: BrowserTab) -> List<Text> {
+  tab.click("Download these as CSV")
+  file = tab.downloads().last() else panic("one was just downloaded")
+  csv.rows(file.text(), ',')[1..].map(cells => cells[2..].join(","))
+}
+
+test "the spreadsheet flags the trials that came after she strayed, even if it omits that visit" {
+  var lab = e1_to_e3()
+  _ = lab.enroll(lab.mark_bee(mark("RWB"), "", days_ago(1)), 2, days_ago(1), 0)
+  for sighting in [seen("RWB", at: 2, chose: 4), seen("RWB", at: 0, chose: 0)] {
+    _ = lab.log_visit(sighting, days_ago(1))
+  }
+
+  _ = lab.log_visit(seen("RWB", at: 2, chose: 4), days_ago(1))
+  tab = open_with(lab, "/visits")
+  rows: List<Text> = [
+    "RWB,1,E3,Rising,Trial,Group A,1,0,0",
+    "RWB,1,E1,Rings,Exposure,,,,",
+    "RWB,1,E3,Rising,Trial,Group A,1,0,1",
+  ]
+
+  expect downloaded_rows(tab) == rows
+  tab.type("Search", "Rising")
+  test_tabs.wait(1s)
+  expect downloaded_rows(tab) == [rows[0], rows[2]]
+  tab.visit("/bees/1")
+  expect tab.texts(css(".study > .muted")) == ["Group A, rewarded at Rising · 2 of 2 (100%)"]
 }
 
 test "an empty log says so" {
