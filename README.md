@@ -15,8 +15,6 @@ the page.
 
 5. **Should a hand-edited backup be trusted?** It can hold a bee who joined after seeing the patterns,
    or extra trials. The alternative is to replay the season on opening it, which is slower.
-6. **Should a trainee who strays keep earning trials?** She's flagged on the screens, but her trials
-   are pooled with the rest, and the CSV has no flag. The alternative is to stop her, or add a column.
 7. **Should reinstating a bee keep why she was excluded?** The date and the reason are erased.
 8. **What should a lab do when the browser is full?** Only erasing makes room, which forgets the marks
    that are flying. The alternative is to archive old seasons, or to use the browser's larger store.
@@ -132,7 +130,9 @@ with 18,000.
 - A bee trains in one experiment at a time. A trial is a choice that she makes there, until she has
   done the planned number. Any other visit to an experiment is only exposure. A sighting with one
   candidate is hers for certain, however few dots were seen.
-- A trainee who may have seen a ruled-out pattern elsewhere is flagged, and the lab decides.
+- A trainee who may have seen a ruled-out pattern elsewhere is flagged, and still earns trials. In the
+  CSV, `strayed` is 1 for each of her trials after that, and 0 for any other trial, even if its bee has
+  been dropped. It's blank for a trial that's struck out, and for every other visit.
 - Whoever excludes a bee chooses which results she's dropped from. That frees her place in the group.
   To change an exclusion, reinstate her and exclude her again.
 - Visits are logged as they happen, and can't be backdated. A mark that fits nobody is logged as an

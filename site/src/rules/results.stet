@@ -4,6 +4,7 @@ import ./experiments { ExperimentId, Group }
 import ./patterns { PatternId }
 import ./register { Register }
 import ./training { Enrollment }
+import ./visits { VisitId }
 
 pub table Stage | label: Str {
   training      | "Training"
@@ -19,9 +20,9 @@ pub data Progress {
   // For each trial in turn, whether she chose her group's target.
   outcomes: List<Bool>,
   // A ruled-out pattern that she may have seen elsewhere, before her last trial.
-  stray_sight: PatternId?,
+  stray_sight: PatternId? = none,
   // An older page could let her join after such a sight.
-  did_stray_before_joining: Bool,
+  did_stray_before_joining: Bool = false,
 }
 
 pub data Score { correct: Size, trials: Size }
@@ -35,31 +36,35 @@ pub fn Score.percent(self) -> Int? {
   if @trials == 0 { none } else { (@correct * 200 + @trials) / (@trials * 2) }
 }
 
+// The first visit at which she may have seen, at another experiment, a pattern that hers rules out.
+pub fn first_stray(lab: Register, joined: Enrollment) -> VisitId? {
+  design = lab.design(joined.experiment)
+  lab.visits.find_where(
+    visit => visit.exposes(joined.bee)
+      and visit.sighting.experiment != joined.experiment
+      and visit.shown.any(it => design.rules_out(it))
+  )
+}
+
 pub fn progress(lab: Register, enrollment: Enrollment, now: Moment) -> Progress {
   design = lab.design(enrollment.experiment)
-  var outcomes = List<Bool>(), stray: PatternId? = none, stray_before_trial: PatternId? = none
-  var did_stray_before_joining = false
-  for visit in lab.visits {
-    if not visit.exposes(enrollment.bee) { continue }
-    if visit.sighting.experiment != enrollment.experiment {
-      if stray is not none { continue }
-      stray = visit.shown.first_where(it => design.rules_out(it))
-      did_stray_before_joining = stray is not none and visit.at < enrollment.at
-    } else if visit.credits(enrollment.bee) {
+  var outcomes = List<Bool>(), last_trial = 0
+  for id, visit in lab.visits {
+    if visit.credits(enrollment.bee) and visit.sighting.experiment == enrollment.experiment {
       outcomes.push(visit.sighting.choice == design.target(enrollment.group))
-      stray_before_trial = stray
+      last_trial = id
     }
   }
 
   stage = stage_of(lab, enrollment, outcomes.size, now)
   has_trials_left = stage is :training | :missing
-  Progress {
-    enrollment,
-    stage,
-    outcomes,
-    stray_sight: if has_trials_left { stray } else { stray_before_trial },
-    did_stray_before_joining,
+  var found = Progress { enrollment, stage, outcomes }
+  if first_stray(lab, enrollment) is some(id) and (has_trials_left or id < last_trial) {
+    found.stray_sight = lab.visits[id].shown.first_where(it => design.rules_out(it))
+    found.did_stray_before_joining = lab.visits[id].at < enrollment.at
   }
+
+  found
 }
 
 fn stage_of(lab: Register, enrollment: Enrollment, trials: Size, now: Moment) -> Stage {

@@ -2,18 +2,20 @@
 import csv
 import ./bees
 import ./register { Register }
-import ./visits { Visit, VisitId }
+import ./results
+import ./visits { VisitId }
 
 const header: List<Text> = [
   "visit", "time", "seen", "candidates", "experiment", "choice", "effect", "group", "correct",
-  "dropped",
+  "dropped", "strayed",
 ]
 
 pub fn of_visits(lab: Register, ids: [VisitId]) -> Text {
+  first_strays = lab.enrollments.map(joined => results.first_stray(lab, joined))
   var sheet = csv.Writer.for_people(',')
   sheet.write_row(header)
   for id in ids {
-    sheet.write_row(visit_cells(lab, id) + trial_cells(lab, lab.visits[id]))
+    sheet.write_row(visit_cells(lab, id) + trial_cells(lab, id, first_strays))
   }
 
   // Excel needs this mark to read the file as UTF-8.
@@ -34,15 +36,19 @@ fn visit_cells(lab: Register, id: VisitId) -> List<Text> {
 }
 
 // These are blank for a visit that doesn't count as a trial. A control has no correct choice.
-fn trial_cells(lab: Register, visit: Visit) -> List<Text> {
-  joined = lab.enrollments.first_where(
+// `first_strays` has an entry for each enrollment.
+fn trial_cells(lab: Register, id: VisitId, first_strays: [VisitId?]) -> List<Text> {
+  visit = lab.visits[id]
+  at = lab.enrollments.find_where(
     it => visit.credits(it.bee) and visit.sighting.experiment == it.experiment
-  ) else return ["", "", ""]
+  ) else return ["", "", "", ""]
+  joined = lab.enrollments[at]
   is_correct = visit.sighting.choice == lab.design(joined.experiment).target(joined.group)
   [
     joined.group.label,
     if joined.group == :control { "" } else { flag(is_correct) },
     flag(not joined.counts(lab.bees)),
+    flag(first_strays[at] is some(stray) and stray < id),
   ]
 }
 
