@@ -1,7 +1,8 @@
 import test_tabs { css, open_tab }
 import ../app { days_ago, open_with, three_bees }
 import ../rules/bees { Exclusion }
-import ../rules/register { seen }
+import ../rules/marks { mark }
+import ../rules/register { e1_to_e3, seen }
 
 with test_tabs
 
@@ -95,4 +96,39 @@ test "notes that are being typed outlast a stray Escape" {
   tab.click("Keep editing")
   tab.click("Save")
   expect tab.texts(css(".pane .notes")) == ["Slow to land"]
+}
+
+test "her pane keeps every past exclusion, oldest first" {
+  var lab = e1_to_e3()
+  _ = lab.mark_bee(mark("RWB"), "", days_ago(2))
+  lab.exclude(0, Exclusion { at: days_ago(1), reason: "Side bias" })
+  tab = open_with(lab, "/bees/1")
+  tab.click("Reinstate")
+  tab.click("Reinstate her")
+  tab.click("Exclude")
+  tab.type("Reason", "Torn wing")
+  tab.click("Exclude her")
+  expect tab.count(css(".past-exclusions li")) == 1
+  tab.click("Reinstate")
+  tab.click("Reinstate her")
+  tab.reload()
+  expect tab.texts(css(".past-exclusions li")) == [
+    "Side bias Excluded on Feb 28, 2027, and reinstated on Mar 1, 2027",
+    "Torn wing Excluded on Mar 1, 2027, and reinstated on Mar 1, 2027",
+  ]
+  expect tab.texts(css(".pane header .badge")) == ["Available"]
+  expect tab.count(css(".openings button")) == 3
+}
+
+test "reinstating her from two tabs records her exclusion once" {
+  set_time_limit(120s)
+  var lab = three_bees()
+  lab.exclude(1, Exclusion { at: days_ago(1), reason: "Torn wing" })
+  first = open_with(lab, "/bees/2")
+  second = open_tab("/bees/2")
+  first.click("Reinstate")
+  second.click("Reinstate")
+  first.click("Reinstate her")
+  second.click("Reinstate her")
+  expect first.count(css(".past-exclusions li")) == 1
 }
