@@ -14,6 +14,8 @@ pub type WaitingDays = Int where 1 <= it <= max_waiting_days, "must be from 1 to
 // dropped from, since a bee who's hurt today may have finished a sound study last week.
 pub data Exclusion { at: Moment, reason: Text, dropped_from: List<ExperimentId> = [] }
 
+pub data PastExclusion { exclusion: Exclusion, reinstated_at: Moment }
+
 pub data Bee {
   mark: Mark,
   marked_at: Moment,
@@ -22,6 +24,8 @@ pub data Bee {
   name: Text = "",
   notes: Text = "",
   exclusion: Exclusion? = none,
+  // The oldest comes first.
+  past_exclusions: List<PastExclusion> = [],
 }
 
 pub Bee is Json

@@ -29,7 +29,20 @@ pub spec fn keeps_names_and_notes(was: Register, now: Register) -> Bool {
 
 pub spec fn keeps_exclusions(was: Register, now: Register) -> Bool {
   every id, bee in was.bees {
-    id < now.bees.size and now.bees[id].exclusion == bee.exclusion
+    id < now.bees.size
+      and now.bees[id].exclusion == bee.exclusion
+      and now.bees[id].past_exclusions == bee.past_exclusions
+  }
+}
+
+// Her past exclusions stay as they are, and her present one either stands or comes next among them.
+pub spec fn loses_no_exclusion(was: Register, now: Register) -> Bool {
+  every id, bee in was.bees {
+    now.bees.get(id) is some(kept)
+      and (every at, past in bee.past_exclusions { kept.past_exclusions.get(at) == past })
+      and (bee.exclusion is none
+        or kept.exclusion == bee.exclusion
+        or kept.past_exclusions.get(bee.past_exclusions.size)?.exclusion == bee.exclusion)
   }
 }
 

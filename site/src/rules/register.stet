@@ -87,6 +87,7 @@ pub type Register {
   claim every method { records.keeps_designs(old self, self) }
   claim every method { records.keeps_used_paints(old self, self) }
   claim every method except [describe_bee] { records.keeps_names_and_notes(old self, self) }
+  claim every method { records.loses_no_exclusion(old self, self) }
   claim every method except [exclude, reinstate] { records.keeps_exclusions(old self, self) }
   claim every method except [log_visit, take_back] { records.keeps_last_signs(old self, self) }
   // These are the only ways in, so their claims cover every mark, enrollment and visit.
