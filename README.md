@@ -15,7 +15,6 @@ the page.
 
 5. **Should a hand-edited backup be trusted?** It can hold a bee who joined after seeing the patterns,
    or extra trials. The alternative is to replay the season on opening it, which is slower.
-7. **Should reinstating a bee keep why she was excluded?** The date and the reason are erased.
 8. **What should a lab do when the browser is full?** Only erasing makes room, which forgets the marks
    that are flying. The alternative is to archive old seasons, or to use the browser's larger store.
 
@@ -80,7 +79,8 @@ These are proved of the code in site/src/rules, for the times and ids that the p
 - **Excluded bees keep their records,** and earn no more trials. No change removes a bee, an
   enrollment or a visit, except that Undo takes back the latest visit. A trial that's struck out
   still counts as exposure. A bee's name and notes change only when they're edited, and her exclusion
-  stays as it was written until she's reinstated.
+  stays as it was written until she's reinstated. It then joins her past exclusions, with that date,
+  and those never change.
 
 It's also proved that merging one field of a form loses neither its change nor another tab's, and is
 refused just when they change it differently. That each form merges all its fields is only tested.

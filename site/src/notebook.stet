@@ -117,7 +117,7 @@ pub fn exclude(id: BeeId, reason: Str, dropped_from: [ExperimentId]) {
   change((edit lab, at) => lab.exclude(id, Exclusion { at, reason, dropped_from }))
 }
 
-pub fn reinstate(id: BeeId) { change((edit lab, _) => lab.reinstate(id)) }
+pub fn reinstate(id: BeeId) { change((edit lab, at) => lab.reinstate(id, at)) }
 
 pub fn enroll(bee: BeeId, experiment: ExperimentId) -> Group {
   roll = Random.below(training.die_faces)

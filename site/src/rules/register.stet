@@ -1,6 +1,6 @@
 // The lab's register. Other files can read it, but every change to it is made here.
 import json { Json }
-import ./bees { Bee, BeeId, Exclusion, WaitingDays }
+import ./bees { Bee, BeeId, Exclusion, PastExclusion, WaitingDays }
 import ./catalog { Catalog }
 import ./eligibility { Bar }
 import ./experiments { Design, Experiment, ExperimentId, Group }
@@ -305,11 +305,21 @@ pub fn Register.exclude(edit self, id: BeeId, exclusion: Exclusion) {
   @bees[id].exclusion = exclusion
 }
 
-pub fn Register.reinstate(edit self, id: BeeId) {
-  claim @bees[id] == Bee { ..(old @bees)[id], exclusion: none }
+// If another tab has already reinstated her, this does nothing.
+pub fn Register.reinstate(edit self, id: BeeId, now: Moment) {
+  spec was = (old @bees)[id]
+  claim @bees[id] == Bee { ..was, exclusion: none, past_exclusions: @bees[id].past_exclusions }
+  claim if was.exclusion is some(exclusion) {
+    @bees[id].past_exclusions
+      == was.past_exclusions + [PastExclusion { exclusion, reinstated_at: now }]
+  } else {
+    identical(self, old self)
+  }
+
   claim records.keeps_other_bees(old self, self, id)
 
-  @bees[id].exclusion = none
+  exclusion = @bees[id].exclusion.take() else return
+  @bees[id].past_exclusions.push(PastExclusion { exclusion, reinstated_at: now })
 }
 
 // Puts her in one of the smallest groups. `roll` is a random number, which settles a tie.

@@ -1,5 +1,6 @@
 import test_tabs { css, open_tab }
 import ../app { days_ago, open_with, three_bees }
+import ../notebook { open_older }
 import ../rules/bees { Exclusion }
 import ../rules/marks { mark }
 import ../rules/register { e1_to_e3, seen }
@@ -131,4 +132,12 @@ test "reinstating her from two tabs records her exclusion once" {
   first.click("Reinstate her")
   second.click("Reinstate her")
   expect first.count(css(".past-exclusions li")) == 1
+}
+
+test "an exclusion from an older register is kept when she's reinstated" {
+  tab = open_older("/bees/7")
+  tab.click("Reinstate")
+  tab.click("Reinstate her")
+  expect tab.texts(css(".past-exclusions li"))
+    == ["Side bias Excluded on Feb 25, 2027, and reinstated on Mar 1, 2027"]
 }

@@ -29,6 +29,7 @@ view BeePane(number: Int) at "/bees/{number}" in BeeList {
       <Openings id={id}/>
       <PatternsSeen id={id}/>
       <Training id={id}/>
+      <PastExclusions id={id}/>
       <HerVisits id={id}/>
     } else {
       <p class="empty">"The register has no bee {number}."</p>
@@ -159,6 +160,28 @@ view Study(progress: Progress) {
     <TrialStrip outcomes={progress.outcomes} planned={notebook.lab.design(experiment).trials}/>
     <StrayWarning progress={progress}/>
   </div>
+}
+
+view PastExclusions(id: BeeId) {
+  history = notebook.lab.bees[id].past_exclusions
+
+  if not history.is_empty() {
+    <section>
+      <h3 class="eyebrow">"Past exclusions"</h3>
+      <ul class="past-exclusions">
+        for at, past in history key at {
+          <li>
+            <div>
+              {past.exclusion.reason}
+              <small class="muted">
+                "Excluded on {locale.moment_date(past.exclusion.at)}, and reinstated on {locale.moment_date(past.reinstated_at)}"
+              </small>
+            </div>
+          </li>
+        }
+      </ul>
+    </section>
+  }
 }
 
 view HerVisits(id: BeeId) {
