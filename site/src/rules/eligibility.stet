@@ -19,7 +19,7 @@ pub type Bar =
 // The reasons that last come before those that may pass.
 pub fn bar(lab: Register, bee: BeeId, experiment: ExperimentId, now: Moment) -> Bar? {
   require bee < lab.bees.size and experiment < lab.catalog.experiments.size
-  claim (result is none) == (is_naive(lab, bee, experiment) and is_free(lab, bee, experiment, now))
+  claim (result is none) == can_join(lab, bee, experiment, now)
 
   if lab.enrollments.any(it => it.bee == bee and it.experiment == experiment) {
     return :already_joined
@@ -33,6 +33,10 @@ pub fn bar(lab: Register, bee: BeeId, experiment: ExperimentId, now: Moment) -> 
   // She only counts as alive if the clock has gone back, and visits no longer expose her.
   if lab.heir(bee) is not none { return :mark_reissued }
   training.current(lab, bee).map(joined => Bar.busy_in(joined.experiment))
+}
+
+spec fn can_join(lab: Register, bee: BeeId, experiment: ExperimentId, now: Moment) -> Bool {
+  is_naive(lab, bee, experiment) and is_free(lab, bee, experiment, now)
 }
 
 // No visit that could have been hers showed a pattern that the experiment uses or rules out.
@@ -73,10 +77,18 @@ fn spoiler(lab: Register, bee: BeeId, experiment: ExperimentId) -> Bar? {
 }
 
 pub fn eligible_bees(lab: Register, experiment: ExperimentId, now: Moment) -> List<BeeId> {
+  claim every bee: BeeId {
+    result.has(bee) == (bee < lab.bees.size and can_join(lab, bee, experiment, now))
+  }
+
   lab.bee_ids().filter(bee => bar(lab, bee, experiment, now) is none)
 }
 
 pub fn open_to(lab: Register, bee: BeeId, now: Moment) -> List<ExperimentId> {
+  claim every id: ExperimentId {
+    result.has(id) == (id < lab.catalog.experiments.size and can_join(lab, bee, id, now))
+  }
+
   lab.catalog.experiment_ids().filter(experiment => bar(lab, bee, experiment, now) is none)
 }
 
@@ -84,6 +96,19 @@ pub fn open_to(lab: Register, bee: BeeId, now: Moment) -> List<ExperimentId> {
 pub data Exposure { pattern: PatternId, certain: Size, possible: Size }
 
 pub fn exposures(lab: Register, bee: BeeId) -> List<Exposure> {
+  // It has just the patterns that she may have seen, and counts every visit that showed each.
+  claim every pattern in 0..lab.catalog.patterns.size {
+    (any seen in result { seen.pattern == pattern })
+      == any visit in lab.visits { visit.exposes(bee) and visit.shown.has(pattern) }
+  }
+
+  claim every seen in result {
+    seen.certain == lab.visits.count(it => it.shown.has(seen.pattern) and it.candidates == [bee])
+      and seen.possible == lab.visits.count(
+        it => it.shown.has(seen.pattern) and it.exposes(bee) and it.candidates != [bee]
+      )
+  }
+
   hers = lab.visits.filter(visit => visit.exposes(bee))
   lab.catalog.pattern_ids()
     .map(pattern => Exposure {

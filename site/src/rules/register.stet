@@ -476,6 +476,7 @@ pub fn Register.take_back(edit self, visit: Visit) {
 pub fn Register.strike(edit self, id: VisitId) {
   claim @visits.size == old @visits.size and @visits[id].is_struck
   claim every other, visit in old @visits { other == id or @visits[other] == visit }
+  claim every bee: BeeId { @visits[id].exposes(bee) == (old @visits)[id].exposes(bee) }
 
   @visits[id].is_struck = true
 }

@@ -47,7 +47,7 @@ pub fn Visit.exposes(self, bee: BeeId) -> Bool {
   @candidates.has(bee) or (@also_fit is some(others) and others.has(bee))
 }
 
-pub fn Visit.is_surely_by(self, bee: BeeId) -> Bool { @is_certain() and @candidates.has(bee) }
+pub fn Visit.is_surely_by(self, bee: BeeId) -> Bool { @candidates == [bee] }
 
 // A whole mark that fit nobody is on an unknown bee, so it's held as it was read.
 pub fn Visit.held_mark(self, days: WaitingDays, now: Moment) -> Mark? {

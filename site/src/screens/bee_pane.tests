@@ -2,6 +2,7 @@ import test_tabs { css }
 import ../app { days_ago, dots_in, log_at_bench, open_with, three_bees }
 import ../rules/marks { mark }
 import ../rules/register { e1_to_e3, seen }
+import ./experiment_page { three_candidates }
 
 with test_tabs
 
@@ -88,4 +89,14 @@ test "a bee who comes back may have seen what a visit that fit her showed meanwh
   expect tab.texts(css(".seen small")) == ["1 visit", "1 visit"]
   tab.visit("/patterns")
   expect tab.texts(css(".tile:first-child small"))[1] == "2 living bees may have seen it"
+}
+
+test "her pane counts a visit with three candidates, and a trial that was struck out" {
+  tab = open_with(three_candidates(days_ago(0)), "/bees/1")
+  doubtful: List<Text> = ["Rings possibly, on 1 visit", "Spokes possibly, on 1 visit"]
+  expect tab.texts(css(".seen li")) == doubtful + ["Checks 1 visit", "Dots 1 visit"]
+  for number in [2, 3] {
+    tab.visit("/bees/{number}")
+    expect tab.texts(css(".seen li")) == doubtful
+  }
 }

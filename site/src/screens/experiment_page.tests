@@ -4,7 +4,7 @@ import ../app { days_ago, open_with, three_bees }
 import ../rules/bees { Exclusion }
 import ../rules/experiments { Design, Experiment }
 import ../rules/marks { mark }
-import ../rules/register { Register, seen }
+import ../rules/register { Register, e1_to_e3, seen }
 
 with test_tabs
 
@@ -136,4 +136,26 @@ test "a missing trainee is flagged if a visit elsewhere fit her, though it's tak
   expect lab.log_visit(seen("R?B", at: 0), days_ago(1)).candidates == [0]
   expect open_with(lab, "/experiments/3").texts(css(".stray"))
     == ["She may have seen Rings at another experiment since she joined."]
+}
+
+// RWB, RGB and RYB may each have been at E1. RWB joined E2, where her one trial was struck out.
+pub fn three_candidates(at: Moment) -> Register {
+  var lab = e1_to_e3()
+  for code in ["RWB", "RGB", "RYB"] { _ = lab.mark_bee(mark(code), "", at) }
+  _ = lab.log_visit(seen("R?B", at: 0), at)
+  _ = lab.enroll(0, 1, at, 0)
+  expect lab.log_visit(seen("RWB", at: 1, chose: 2), at).is_trial
+  lab.strike(1)
+  lab
+}
+
+test "a naive bee leaves every list of who can join once she's presumed gone" {
+  is_gone = each(false, true)
+  tab = open_with(three_candidates(days_ago(if is_gone { 61 } else { 0 })), "/experiments/2")
+  expect tab.texts(css(".eligible a")).join(", ") == if is_gone { "" } else { "Bee 2, Bee 3" }
+  tab.visit("/experiments")
+  expect tab.texts(css(".tile footer"))[1]
+    == "Group A: 1 Group B: 0 {if is_gone { 0 } else { 2 }} can join"
+  tab.visit("/bees")
+  expect tab.count(css("td", text: "E2")) == if is_gone { 0 } else { 2 }
 }
