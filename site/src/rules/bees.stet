@@ -28,7 +28,7 @@ pub data Bee {
   past_exclusions: List<PastExclusion> = [],
 }
 
-pub Bee is Json
+pub Bee is Json { omits_defaults = true }
 
 // The last moment at which she's counted as alive, unless there's another sign of her.
 pub fn Bee.wait_ends_at(self, days: WaitingDays) -> Moment { @last_sign_at + 24h * days }
