@@ -1,6 +1,7 @@
 import test_tabs { BrowserTab, css, open_tab, wait }
 import ./app { days_ago, open_with, three_bees }
 import ./rules/marks { mark }
+import ./rules/register { e1_to_e3 }
 import ./rules/soundness { Saved, bee_with, saved_from }
 import ./rules/training { Enrollment }
 
@@ -128,4 +129,41 @@ test "a bee who was let in though she may have seen a pattern keeps her trial, a
 test "an older register takes no more room once it's saved again" {
   older = older_register.utf8_lossy().replace("\n", "")
   expect json.encode(read(older, Clock.now()) else panic("it opens")).size <= older.size
+}
+
+fn saved_lab(tab: BrowserTab) -> Register {
+  json.decode<Notebook>(tab.stored(:unsent, storage_key) else "").lab
+}
+
+test "saving a paint, an experiment or a pattern leaves the others alone" {
+  set_time_limit(120s)
+  was = e1_to_e3()
+  tab = open_with(was, "/paints")
+  tab.click("Edit Green")
+  tab.click("In stock for new marks")
+  tab.click("Save")
+  expect tab.texts(css(".pot:first-child small"))[0] == "Looks like Orange"
+
+  for name in ["E4", "E5", "E6"] {
+    tab.visit("/experiments")
+    tab.click("Set up an experiment")
+    tab.type("Name", name)
+    tab.type("Group A is rewarded at", "Rings")
+    tab.type("Group B is rewarded at", "Dots")
+    tab.click("Save")
+  }
+
+  tab.visit("/patterns")
+  tab.click("Edit Dots")
+  tab.type("Name", "Spots")
+  tab.click("Save")
+
+  var paints = copy was.paints.all, patterns = copy was.catalog.patterns
+  paints[4].is_in_stock = false
+  patterns[3].name = "Spots"
+  saved = saved_lab(tab)
+  expect saved.paints.all == paints and saved.paints.lookalikes == was.paints.lookalikes
+  expect saved.catalog.patterns == patterns
+  expect saved.catalog.experiments.size == 6
+    and saved.catalog.experiments[..3] == was.catalog.experiments
 }

@@ -516,6 +516,14 @@ pub fn Register.save_paint(edit self, id: PaintId, paint: Paint, lookalikes: [Pa
     }
   }
 
+  claim if fails { identical(self, old self) } else { @paints.all.size == max(old @paints.all.size, id + 1) }
+
+  // No other paint changes, and nor does whether any two others look alike.
+  claim every other, was in old @paints.all { other == id or @paints.all[other] == was }
+  claim every a: PaintId {
+    every b: PaintId { a == id or b == id or @paints.are_alike(a, b) == (old @paints).are_alike(a, b) }
+  }
+
   // Its color, look-alikes and stock can change even while it's in use.
   claim if fails :paint_in_use {
     records.is_used(self, id)
@@ -532,12 +540,19 @@ pub fn Register.save_paint(edit self, id: PaintId, paint: Paint, lookalikes: [Pa
 
 pub fn Register.save_pattern(edit self, id: PatternId, pattern: Pattern) {
   claim if fails { identical(self, old self) } else { @catalog.patterns[id] == pattern }
+  claim if succeeds { @catalog.patterns.size == max(old @catalog.patterns.size, id + 1) }
+  claim every other, was in old @catalog.patterns { other == id or @catalog.patterns[other] == was }
 
   @catalog.save_pattern(id, pattern)
 }
 
 pub fn Register.save_experiment(edit self, id: ExperimentId, experiment: Experiment) {
   claim if fails { identical(self, old self) } else { @catalog.experiments[id] == experiment }
+  claim if succeeds { @catalog.experiments.size == max(old @catalog.experiments.size, id + 1) }
+  claim every other, was in old @catalog.experiments {
+    other == id or @catalog.experiments[other] == was
+  }
+
   claim if fails :design_in_use { records.is_begun(self, id) }
 
   // Closing it, reopening it or changing its question is never refused.
