@@ -66,5 +66,5 @@ main section.card { padding-top: 1.25rem; border-top: 1px solid var(--border) }
 .notice + * { margin-top: 1rem }
 
 @media (min-width: 50rem) {
-  .notice.sample { margin-top: -1rem }
+  .notice.sample:first-child { margin-top: -1rem }
 }

@@ -74,9 +74,9 @@ pub view Layout(children: view()) {
 
 view Notices() {
   if notebook.lab.ahead_of_clock(notebook.now) is some(latest) {
-    <p class="alert warning notice" role="alert">
+    <div class="alert danger notice" role="alert">
       "This device's clock says that it's {locale.moment_date(notebook.now)}, but the latest mark or visit is dated {locale.moment_date(latest)}. Check the clock. Marks that are issued while it's behind will be freed early."
-    </p>
+    </div>
   }
   if notebook.has_save_failed {
     <div class="alert danger notice" role="alert">
