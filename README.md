@@ -7,17 +7,6 @@ the browser, with no server. It's written in Stet, whose pages are experimental.
     stet run        # serves it at http://127.0.0.1:8080, and needs Node 22.15 or later
     stet release    # writes site/dist, for a host that answers every address with index.html
 
-## Open questions
-
-The brief doesn't settle these, and the proofs allow each of them. The first five can put a trained
-bee in the wrong study, or one mark on two bees, so they need the lab's answer before it relies on
-the page.
-
-5. **Should a hand-edited backup be trusted?** It can hold a bee who joined after seeing the patterns,
-   or extra trials. The alternative is to replay the season on opening it, which is slower.
-8. **What should a lab do when the browser is full?** Only erasing makes room, which forgets the marks
-   that are flying. The alternative is to archive old seasons, or to use the browser's larger store.
-
 ## Using it
 
 A first visit opens a made-up season to play with. **Start your own register** clears it.
@@ -67,7 +56,8 @@ These are proved of the code in site/src/rules, for the times and ids that the p
   start again, and the living bee can still earn the trial.
 - **A bee can't join an experiment if she may have seen one of its patterns,** or one that it rules
   out. Nor can she if she's excluded, presumed gone, in the middle of another or has joined it before,
-  if her mark has been reissued, or if it's closed. Otherwise she can.
+  if her mark has been reissued, or if it's closed. Otherwise she can. The lists of who can join hold
+  just those bees, and the list of what she may have seen counts every visit that exposes her.
 - **An experiment's design can't change once a bee has joined or visited it,** and nor can the figures
   on the cards that it shows or rules out. No figure is listed under two names, and no two paints have
   one letter or color.
@@ -81,6 +71,12 @@ These are proved of the code in site/src/rules, for the times and ids that the p
   still counts as exposure. A bee's name and notes change only when they're edited, and her exclusion
   stays as it was written until she's reinstated. It then joins her past exclusions, with that date,
   and those never change.
+
+It's proved that saving a paint, a pattern or an experiment leaves the others alone, apart from which
+paints look like that one, and that the clock is found to be behind just when some mark or visit is
+over a day ahead of it. It's proved that an older register's visit exposes every bee who fits it, was
+marked over a day before it and still has her mark, unless it fit nobody. That it leaves out the rest
+is only tested.
 
 It's also proved that merging one field of a form loses neither its change nor another tab's, and is
 refused just when they change it differently. That each form merges all its fields is only tested.
@@ -102,21 +98,33 @@ register fail these checks. It's refused if it has:
 - a figure or a paint that's listed twice, or a mark, an enrollment, a visit or a design that names
   something which isn't there.
 
-Those checks don't replay the season. So a file that's been edited by hand can still leave out a visit
-or a candidate, or have uneven groups, more trials than were planned, or a bee who joined after she had
-merely seen a pattern. Its dates are believed too.
-
 **Only tested:** all that the screens show and pass to the rules, including the time and the die's
 roll; saving, sharing between tabs, and asking before unsaved work is dropped; the scores, curves and
-CSV; which reason is given for keeping a bee out; the warning about a trainee who strays; refusing
-duplicate names; and that a valid paint, pattern or experiment is accepted. Random seasons are also
-played against a plain model of the rules.
+CSV; which reason is given for keeping a bee out, and the dates given for a held mark; the warning about
+a trainee who strays; how many living bees may have seen a pattern; refusing duplicate names; and that
+a valid paint, pattern or experiment is accepted. Random seasons are also played against a plain model
+of the rules.
 
-**Not checked:** the device's clock, which frees marks early if it's wrong either way. Nor can the
-page see the lab's real paints and cards. It takes each piece of the lab's own artwork to be
-different, and a paint whose color is edited to be the same paint. If two tabs save at nearly the same
-moment, one change may be lost. In Chromium that took under 20 ms with 300 visits, and up to 0.2 s
-with 18,000.
+## Limits
+
+- **A hand-edited backup is trusted.** The checks above don't replay the season. So such a file can
+  leave out a visit or a candidate, or have uneven groups, more trials than were planned, or a bee who
+  joined after she had merely seen a pattern. Its dates are believed too.
+- **A clock that's ahead is trusted,** and frees marks early. One that's behind only gets the warning,
+  so marks that are issued meanwhile are freed early once it's put right.
+- **A mark that fits nobody exposes nobody,** though it may be a misread bee. If it was only half seen,
+  it holds nothing either.
+- **An old register may be refused while the clock is wrong.** It's left intact, and opens once the
+  clock is right.
+- **Older pages didn't save which presumed-gone bees fit a visit.** That's worked out from the saved
+  dates and look-alikes when such a register is opened, and kept from the next save. It can be wrong
+  about a visit in poor light, if the look-alikes were changed in between. A bee who was let in despite
+  such a visit stays in, and is flagged if it was at another experiment.
+- **Two tabs that save together may lose a change.** In Chromium that took under 20 ms with 300 visits,
+  and up to 0.2 s with 18,000.
+- **Only erasing makes room in a full browser,** which forgets the marks that are flying.
+- **The page can't see the lab's real paints and cards.** It takes each piece of the lab's own artwork
+  to be different, and a paint whose color is edited to be the same paint.
 
 ## Where the brief was silent
 
@@ -124,9 +132,6 @@ with 18,000.
   her wait again. A bee who's found dead is excluded, and her mark waits like any other.
 - A visit that she fit meanwhile shows among the patterns that she may have seen. It isn't listed among
   her visits, which are those that have her as a candidate.
-- Older pages didn't save which presumed-gone bees fit a visit, so that's worked out when such a
-  register is opened, and kept from then on. It goes by the saved dates and look-alikes. A bee who was
-  let in despite such a visit stays in, and is flagged if it was at another experiment.
 - A bee trains in one experiment at a time. A trial is a choice that she makes there, until she has
   done the planned number. Any other visit to an experiment is only exposure. A sighting with one
   candidate is hers for certain, however few dots were seen.
