@@ -516,12 +516,18 @@ pub fn Register.save_paint(edit self, id: PaintId, paint: Paint, lookalikes: [Pa
     }
   }
 
-  claim if fails { identical(self, old self) } else { @paints.all.size == max(old @paints.all.size, id + 1) }
+  claim if fails {
+    identical(self, old self)
+  } else {
+    @paints.all.size == max(old @paints.all.size, id + 1)
+  }
 
   // No other paint changes, and nor does whether any two others look alike.
   claim every other, was in old @paints.all { other == id or @paints.all[other] == was }
   claim every a: PaintId {
-    every b: PaintId { a == id or b == id or @paints.are_alike(a, b) == (old @paints).are_alike(a, b) }
+    every b: PaintId {
+      a == id or b == id or @paints.are_alike(a, b) == (old @paints).are_alike(a, b)
+    }
   }
 
   // Its color, look-alikes and stock can change even while it's in use.
@@ -540,7 +546,10 @@ pub fn Register.save_paint(edit self, id: PaintId, paint: Paint, lookalikes: [Pa
 
 pub fn Register.save_pattern(edit self, id: PatternId, pattern: Pattern) {
   claim if fails { identical(self, old self) } else { @catalog.patterns[id] == pattern }
-  claim if succeeds { @catalog.patterns.size == max(old @catalog.patterns.size, id + 1) }
+  claim if succeeds {
+    @catalog.patterns.size == max(old @catalog.patterns.size, id + 1)
+  }
+
   claim every other, was in old @catalog.patterns { other == id or @catalog.patterns[other] == was }
 
   @catalog.save_pattern(id, pattern)
@@ -548,7 +557,10 @@ pub fn Register.save_pattern(edit self, id: PatternId, pattern: Pattern) {
 
 pub fn Register.save_experiment(edit self, id: ExperimentId, experiment: Experiment) {
   claim if fails { identical(self, old self) } else { @catalog.experiments[id] == experiment }
-  claim if succeeds { @catalog.experiments.size == max(old @catalog.experiments.size, id + 1) }
+  claim if succeeds {
+    @catalog.experiments.size == max(old @catalog.experiments.size, id + 1)
+  }
+
   claim every other, was in old @catalog.experiments {
     other == id or @catalog.experiments[other] == was
   }
