@@ -14,11 +14,15 @@ A first visit opens a made-up season to play with. **Start your own register** c
 1. Add **Patterns**, and set up an **Experiment** that shows two of them. Group A is rewarded at one,
    group B at the other, and an optional control group at both.
 2. **Mark a newcomer** at the feeder. The page suggests three dots: left thorax, right thorax and
-   abdomen. You can choose others, and it warns you if they're close to a living bee's.
+   abdomen. You can choose others, and it warns you if they're close to a living bee's, or to a mark
+   that's held for an unknown bee.
 3. Her pane shows which experiments she can still join, and why not the rest. **Enroll** her before
    she visits one, since a visit counts as seeing its patterns.
 4. At the **Bench**, pick the dots that you saw and log what she chose. By keyboard, type her code,
-   such as `R?B`, and then `1`, `2`, or `0` for no choice.
+   such as `R?B`, and then `1`, `2`, or `0` for no choice. On a phone, the dots, the line that says
+   who fits and the choice buttons are in view together, and the bees who fit are listed below them.
+5. If she's found dead or collected, **Record her death** on her pane, with the code on the body. If
+   her whole mark is seen again, the bench and her pane say so, and **She's alive** takes it back.
 
 **Visits** has the log, and downloads it as CSV. **Paints** says which colors look alike. **Settings**
 has the waiting period, which starts at 60 days, and backups. The register lives only in this
@@ -34,10 +38,10 @@ mark or visit, every screen warns of that, and the page goes on working.
 These are proved of the code in site/src/rules, for the times and ids that the page passes to it.
 
 - **A mark is never reissued while its bee may be alive.** It's refused until the waiting period has
-  passed since she was marked, and since every visit that lists her as a candidate. The period can
-  be changed at any time, except that it can't be lengthened while that would bring back a bee whose
-  mark has gone to another. So two living bees in the register never wear one mark, unless the clock
-  goes back.
+  passed since she was marked, since every visit that lists her as a candidate, and since any death of
+  hers was taken back. The period can be changed at any time, except that it can't be lengthened while
+  that would bring back a bee whose mark has gone to another, which it never does for a dead bee. So
+  two living bees in the register never wear one mark, unless the clock goes back.
 - **A whole mark that was seen and fit nobody is held too,** as it was read, for the waiting period.
   Undo takes that back. A mark that's held in either way isn't suggested, issued or counted as free.
   Any other is granted, if its paints are in stock.
@@ -45,32 +49,40 @@ These are proved of the code in site/src/rules, for the times and ids that the p
   that you've passed over. Look-alike paints and swapped sides don't count as differences. If two
   marks are two dots apart, any two dots that are read correctly tell them apart.
 - **The candidates for a sighting are just the living bees who fit,** or if there's none, those who
-  fit and were presumed gone. A bee whose mark has been reissued is never one. A dot that wasn't seen
-  fits any paint. Poor light lets any dot be a look-alike, a doubt about the sides lets the two on the
-  thorax change places, and both doubts together allow both.
+  fit and were presumed gone. A bee who's recorded as dead, or whose mark has been reissued, is never
+  one. A dot that wasn't seen fits any paint. Poor light lets any dot be a look-alike, a doubt about
+  the sides lets the two on the thorax change places, and both doubts together allow both.
 - **An ambiguous sighting credits no bee with a trial.** At an experiment, it's recorded as showing
   both patterns to every candidate. A trial adds one to one bee's count, in the experiment that she's
   in the middle of.
-- **A visit exposes just the bees who fit it when it's logged,** apart from those whose marks have been
-  reissued. If one is presumed gone and a living bee fits too, she isn't a candidate, her wait doesn't
-  start again, and the living bee can still earn the trial.
+- **A visit exposes just the bees who fit it when it's logged,** apart from the dead and those whose
+  marks have been reissued. If one is presumed gone and a living bee fits too, she isn't a candidate,
+  her wait doesn't start again, and the living bee can still earn the trial.
 - **A bee can't join an experiment if she may have seen one of its patterns,** or one that it rules
-  out. Nor can she if she's excluded, presumed gone, in the middle of another or has joined it before,
-  if her mark has been reissued, or if it's closed. Otherwise she can. The lists of who can join hold
-  just those bees, and the list of what she may have seen counts every visit that exposes her.
+  out. Nor can she if she's dead, excluded, presumed gone, in the middle of another or has joined it
+  before, if her mark has been reissued, or if it's closed. Otherwise she can. The lists of who can
+  join hold just those bees, and the list of what she may have seen counts every visit that exposes her.
 - **An experiment's design can't change once a bee has joined or visited it,** and nor can the figures
   on the cards that it shows or rules out. No figure is listed under two names, and no two paints have
   one letter or color.
 - **A paint keeps its name and letter once a bee's mark or a logged visit uses it.** That doesn't stop
   a change to its color, look-alikes or stock.
 - **A newcomer goes in a smallest group,** so enrolling keeps even groups within one bee of each other.
-  A group counts every bee who joined it, unless she's dropped from that very experiment. Groups that
-  tie are each picked by an equal share of a die's faces.
+  A group counts every bee who joined it, unless her exclusion or her death drops her from that very
+  experiment. Groups that tie are each picked by an equal share of a die's faces.
 - **Excluded bees keep their records,** and earn no more trials. No change removes a bee, an
   enrollment or a visit, except that Undo takes back the latest visit. A trial that's struck out
   still counts as exposure. A bee's name and notes change only when they're edited, and her exclusion
   stays as it was written until she's reinstated. It then joins her past exclusions, with that date,
   and those never change.
+- **A death is recorded just when the body has her whole mark,** she isn't already dead, and her mark
+  hasn't been reissued. She then joins nothing, earns no trials and doesn't count as alive. Her mark is
+  no longer worn, but it's held until her wait ends. No visit changes.
+- **A death can be taken back until her mark is reissued.** Every visit that fit her when it was logged,
+  while she was recorded as dead, then exposes her, and any trial among them is struck out. Their
+  candidates don't change, and nor does any other visit. Her wait starts again, and Undo never takes
+  that away. An exclusion stands. The death joins her past deaths, with that date, and those never
+  change. Neither step shortens any mark's hold.
 
 It's proved that saving a paint, a pattern or an experiment leaves the others alone, apart from which
 paints look like that one, and that the clock is found to be behind just when some mark or visit is
@@ -129,21 +141,25 @@ of the rules.
 ## Where the brief was silent
 
 - A bee who's past the waiting period is a candidate only if no living bee fits. Logging her starts
-  her wait again. A bee who's found dead is excluded, and her mark waits like any other.
+  her wait again.
 - A visit that she fit meanwhile shows among the patterns that she may have seen. It isn't listed among
-  her visits, which are those that have her as a candidate.
+  her visits, which are those that have her as a candidate. The same goes for a visit that she fit
+  while she was recorded as dead, once that's taken back.
 - A bee trains in one experiment at a time. A trial is a choice that she makes there, until she has
   done the planned number. Any other visit to an experiment is only exposure. A sighting with one
   candidate is hers for certain, however few dots were seen.
 - A trainee who may have seen a ruled-out pattern elsewhere is flagged, and still earns trials. In the
   CSV, `strayed` is 1 for each of her trials after that, and 0 for any other trial, even if its bee has
   been dropped. It's blank for a trial that's struck out, and for every other visit.
-- Whoever excludes a bee chooses which results she's dropped from. That frees her place in the group.
-  To change an exclusion, reinstate her and exclude her again.
+- Whoever excludes a bee, or records her death, chooses which results she's dropped from. That frees her
+  place in the group. To change an exclusion, reinstate her and exclude her again.
+- A dead bee's standing is "Dead", ahead of any other. An unfinished study that she isn't dropped from
+  is "Stopped early".
 - Visits are logged as they happen, and can't be backdated. A mark that fits nobody is logged as an
   unknown bee.
 - An unknown bee's hold follows the waiting period when that's changed. Her mark isn't counted as
-  being worn, so one that's close to it may be suggested.
+  being worn, so one that's close to it may be suggested, with a warning. Close means that fewer than
+  two dots clearly differ.
 - Paints, patterns and experiments are edited, put out of stock or closed, and never deleted.
 
 ## The code
