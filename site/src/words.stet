@@ -70,6 +70,7 @@ pub fn exposure(seen: Exposure) -> Text {
 pub fn bar(reason: Bar) -> Text {
   match reason {
     :already_joined => "She has already joined."
+    :dead => "She's recorded as dead."
     :excluded => "She's excluded."
     :closed => "It's closed."
     :saw(id) => "She has seen {pattern(id)}."
@@ -94,6 +95,9 @@ pub fn refusal(reason: Refusal) -> Text {
     :already_reissued(id) => "{bee(id)} would count as alive again, but her mark has gone to another bee. Choose a shorter period for now."
     :barred(why) => "She can't join. {bar(why)}"
     :already_excluded => "She's already excluded. To change why, reinstate her first."
+    :already_dead => "She's already recorded as dead."
+    :not_her_body => "That isn't her whole mark. All three dots on the body have to match hers."
+    :mark_reissued => "Her mark has gone to another bee, so this can't be done."
     :design_in_use => "This experiment has begun, so its design can't change."
     :paint_in_use => "A bee's mark or a logged visit uses this paint, so its name and letter can't change. Add a different paint as a new one."
     :not_the_last_visit => "Another visit has been logged since, so this one can't be undone."

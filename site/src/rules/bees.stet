@@ -16,6 +16,18 @@ pub data Exclusion { at: Moment, reason: Text, dropped_from: List<ExperimentId> 
 
 pub data PastExclusion { exclusion: Exclusion, reinstated_at: Moment }
 
+pub table DeathKind | label: Str {
+  found_dead        | "Found dead"
+  collected         | "Collected"
+}
+
+pub data Death {
+  at: Moment,
+  kind: DeathKind,
+  note: Text = "",
+  dropped_from: List<ExperimentId> = [],
+}
+
 pub data Bee {
   mark: Mark,
   marked_at: Moment,
@@ -26,24 +38,35 @@ pub data Bee {
   exclusion: Exclusion? = none,
   // The oldest comes first.
   past_exclusions: List<PastExclusion> = [],
+  death: Death? = none,
 }
 
 pub Bee is Json { omits_defaults = true }
 
-// The last moment at which she's counted as alive, unless there's another sign of her.
+// The last moment at which her mark is held for her, unless there's another sign of her.
 pub fn Bee.wait_ends_at(self, days: WaitingDays) -> Moment { @last_sign_at + 24h * days }
 
-pub fn Bee.may_be_alive(self, days: WaitingDays, now: Moment) -> Bool {
+// Her wait runs on even if she's recorded as dead, in case that's a mistake.
+pub fn Bee.is_within_wait(self, days: WaitingDays, now: Moment) -> Bool {
   claim result == (now <= @last_sign_at + 24h * days)
 
   now <= @wait_ends_at(days)
+}
+
+pub fn Bee.is_dead(self) -> Bool { @death is not none }
+
+pub fn Bee.may_be_alive(self, days: WaitingDays, now: Moment) -> Bool {
+  claim result == (@death is none and now <= @last_sign_at + 24h * days)
+
+  not @is_dead() and @is_within_wait(days, now)
 }
 
 // A clock that's been set back doesn't shorten her wait.
 pub fn Bee.seen_at(self, at: Moment) -> Bee { Bee { ..self, last_sign_at: max(@last_sign_at, at) } }
 
 pub fn Bee.is_dropped_from(self, experiment: ExperimentId) -> Bool {
-  @exclusion is some(exclusion) and exclusion.dropped_from.has(experiment)
+  (@exclusion is some(exclusion) and exclusion.dropped_from.has(experiment))
+    or (@death is some(death) and death.dropped_from.has(experiment))
 }
 
 // People count bees from 1.

@@ -8,6 +8,7 @@ import ./training
 // Why a bee can't join an experiment.
 pub type Bar =
   | already_joined
+  | dead
   | excluded
   | closed
   | saw(PatternId)
@@ -25,6 +26,7 @@ pub fn bar(lab: Register, bee: BeeId, experiment: ExperimentId, now: Moment) -> 
     return :already_joined
   }
 
+  if lab.bees[bee].is_dead() { return :dead }
   if lab.bees[bee].exclusion is not none { return :excluded }
   if not lab.catalog.experiments[experiment].is_open { return :closed }
   if spoiler(lab, bee, experiment) is some(reason) { return reason }
@@ -53,6 +55,7 @@ pub spec fn is_naive(lab: Register, bee: BeeId, experiment: ExperimentId) -> Boo
 
 pub spec fn is_free(lab: Register, bee: BeeId, experiment: ExperimentId, now: Moment) -> Bool {
   lab.catalog.experiments[experiment].is_open
+    and lab.bees[bee].death is none
     and lab.bees[bee].exclusion is none
     and lab.may_be_alive(bee, now)
     and lab.heir(bee) is none

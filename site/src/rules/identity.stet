@@ -6,10 +6,14 @@ import ./register { Register }
 import ./visits { Visit }
 
 // Every bee who may be alive and whose mark fits. If there's none, a bee has outlived the waiting
-// period, so it's those who were presumed gone. A bee whose mark was reissued is never a candidate.
+// period, so it's those who were presumed gone. A bee who's dead, or whose mark was reissued, is
+// never a candidate.
 pub fn candidates(lab: Register, glimpse: Glimpse, now: Moment) -> List<BeeId> {
   claim every id in result {
-    id < lab.bees.size and glimpse.fits(lab.paints, lab.bees[id].mark) and lab.heir(id) is none
+    id < lab.bees.size
+      and glimpse.fits(lab.paints, lab.bees[id].mark)
+      and lab.heir(id) is none
+      and lab.bees[id].death is none
   }
 
   claim every id, bee in lab.bees {
@@ -20,7 +24,7 @@ pub fn candidates(lab: Register, glimpse: Glimpse, now: Moment) -> List<BeeId> {
 
   // A bee who's presumed gone is a candidate just when no living bee fits.
   claim every id in 0..lab.bees.size {
-    if could_be(lab, glimpse, id) and not lab.may_be_alive(id, now) {
+    if could_be(lab, glimpse, id) and lab.bees[id].death is none and not lab.may_be_alive(id, now) {
       result.has(id) == every other in 0..lab.bees.size {
         not (could_be(lab, glimpse, other) and lab.may_be_alive(other, now))
       }
@@ -32,12 +36,12 @@ pub fn candidates(lab: Register, glimpse: Glimpse, now: Moment) -> List<BeeId> {
     every earlier in 0..later { result[earlier] < result[later] }
   }
 
-  found = fitting(lab, glimpse)
+  found = fitting(lab, glimpse).filter(id => not lab.bees[id].is_dead())
   living = found.filter(id => lab.may_be_alive(id, now))
   if living.is_empty() { found } else { living }
 }
 
-// Every bee whose mark fits and hasn't been reissued, however long she has been away.
+// Every bee whose mark fits and hasn't been reissued, even if she's presumed gone or dead.
 pub fn fitting(lab: Register, glimpse: Glimpse) -> List<BeeId> {
   lab.bee_ids().filter(id => glimpse.fits(lab.paints, lab.bees[id].mark) and lab.heir(id) is none)
 }

@@ -1,6 +1,6 @@
 import ./glimpses { glimpse }
 import ./marks { mark }
-import ./register { day }
+import ./register { day, find_dead }
 
 test "a bee who's presumed gone is a candidate only if no living bee fits" {
   var lab = Register()
@@ -17,4 +17,14 @@ test "a reissued mark means only its new wearer" {
   _ = lab.mark_bee(mark("RWB"), "Old", day(0))
   _ = lab.mark_bee(mark("RWB"), "Young", day(61))
   expect candidates(lab, glimpse("RWB"), day(each(30, 61, 200))) == [1]
+}
+
+test "a dead bee is never a candidate, and doesn't keep out one who's presumed gone" {
+  var lab = Register()
+  _ = lab.mark_bee(mark("RWB"), "Old", day(0))
+  _ = lab.mark_bee(mark("RGG"), "Young", day(50))
+  find_dead(edit lab, 1, day(51))
+  now = day(each(0, 51, 61, 200))
+  expect candidates(lab, glimpse("R"), now) == [0]
+  expect candidates(lab, glimpse("RGG"), now).is_empty()
 }

@@ -1,6 +1,7 @@
 import json
-import ./bees { Exclusion }
+import ./bees { Death, Exclusion }
 import ./eligibility
+import ./glimpses { glimpse }
 import ./marks { mark }
 import ./register { Register, day, seen, three_experiments }
 import ./training
@@ -23,6 +24,7 @@ type Step =
   | visit(sighting: OneOf8, experiment: OneOf3, did_land: Bool)
   | enroll(bee: OneOf3, experiment: OneOf3)
   | exclude(OneOf3)
+  | record_death(OneOf3)
 
 data PlainBee {
   code: Text,
@@ -32,9 +34,12 @@ data PlainBee {
   trials: List<Int> = [0, 0, 0],
   is_excluded: Bool = false,
   is_replaced: Bool = false,
+  is_dead: Bool = false,
 }
 
-fn PlainBee.is_alive(self, today: Int) -> Bool { today - @last_day <= 60 }
+fn PlainBee.is_held(self, today: Int) -> Bool { today - @last_day <= 60 }
+
+fn PlainBee.is_alive(self, today: Int) -> Bool { not @is_dead and @is_held(today) }
 
 fn PlainBee.fits(self, sighting: Str) -> Bool {
   not @is_replaced and [0, 1, 2].all(at => sighting[at] == '?' or sighting[at] == @code[at])
@@ -42,7 +47,7 @@ fn PlainBee.fits(self, sighting: Str) -> Bool {
 
 fn PlainBee.study(self) -> Int? {
   latest = try @joined.last()
-  if @is_excluded or @trials[latest] == 2 { none } else { latest }
+  if @is_dead or @is_excluded or @trials[latest] == 2 { none } else { latest }
 }
 
 // Each pattern that she may have seen, and on how many visits.
@@ -67,7 +72,7 @@ data Both {
 }
 
 fn Both.mark_bee(edit self, code: Str) {
-  if @plain.any(bee => bee.code == code and bee.is_alive(@today)) {
+  if @plain.any(bee => bee.code == code and bee.is_held(@today)) {
     expect @lab.mark_bee(mark(code), "", day(@today)) fails :mark_taken(_)
     return
   }
@@ -91,10 +96,15 @@ fn Both.visit(edit self, sighting: Str, experiment: OneOf3, did_land: Bool) {
   _ = @lab.log_visit(seen(sighting, at: experiment, chose: choice), day(@today))
 
   living = @plain.count(bee => bee.fits(sighting) and bee.is_alive(@today))
-  count = if living > 0 { living } else { @plain.count(bee => bee.fits(sighting)) }
+  count = if living > 0 {
+    living
+  } else {
+    @plain.count(bee => bee.fits(sighting) and not bee.is_dead)
+  }
+
   if count == 0 { @strangers[sighting] = @today }
   for edit bee in @plain {
-    if not bee.fits(sighting) { continue }
+    if not bee.fits(sighting) or bee.is_dead { continue }
     bee.patterns_seen.add(shown[experiment])
     if living > 0 and not bee.is_alive(@today) { continue }
     if count == 1 and did_land and bee.study() == experiment { bee.trials[experiment] += 1 }
@@ -118,6 +128,18 @@ fn Both.exclude(edit self, bee: OneOf3) {
   } else {
     @lab.exclude(bee, exclusion)
     @plain[bee].is_excluded = true
+  }
+}
+
+fn Both.record_death(edit self, bee: OneOf3) {
+  (body, death) = (glimpse(@plain[bee].code), Death { at: day(@today), kind: :collected })
+  if @plain[bee].is_dead {
+    expect @lab.record_death(bee, body, death) fails :already_dead
+  } else if @plain[bee].is_replaced {
+    expect @lab.record_death(bee, body, death) fails :mark_reissued
+  } else {
+    @lab.record_death(bee, body, death)
+    @plain[bee].is_dead = true
   }
 }
 
@@ -146,6 +168,7 @@ test "the register agrees with a plain model" (steps: List<Step>) {
         both.visit(sightings[sighting], experiment, did_land)
       :enroll(bee, experiment) => both.enroll(bee, experiment)
       :exclude(bee) => both.exclude(bee)
+      :record_death(bee) => both.record_death(bee)
     }
 
     both.compare()

@@ -1,6 +1,7 @@
 // What it means for a change to keep the register's records. Only the proofs use this.
 import ./bees { BeeId }
 import ./experiments { ExperimentId }
+import ./marks { Mark }
 import ./paints { PaintId }
 import ./patterns { PatternId }
 import ./register { Register }
@@ -43,6 +44,17 @@ pub spec fn loses_no_exclusion(was: Register, now: Register) -> Bool {
       and (bee.exclusion is none
         or kept.exclusion == bee.exclusion
         or kept.past_exclusions.get(bee.past_exclusions.size)?.exclusion == bee.exclusion)
+  }
+}
+
+pub spec fn keeps_deaths(was: Register, now: Register) -> Bool {
+  every id, bee in was.bees { id < now.bees.size and now.bees[id].death == bee.death }
+}
+
+// Whenever a mark would have been held, it still is.
+pub spec fn keeps_holds(was: Register, now: Register) -> Bool {
+  every mark: Mark {
+    every at: Moment { was.hold(mark, at) is none or now.hold(mark, at) is not none }
   }
 }
 

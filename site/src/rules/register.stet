@@ -1,9 +1,10 @@
 // The lab's register. Other files can read it, but every change to it is made here.
 import json { Json }
-import ./bees { Bee, BeeId, Exclusion, PastExclusion, WaitingDays }
+import ./bees { Bee, BeeId, Death, Exclusion, PastExclusion, WaitingDays }
 import ./catalog { Catalog }
 import ./eligibility { Bar }
 import ./experiments { Design, Experiment, ExperimentId, Group }
+import ./glimpses { Glimpse }
 import ./identity
 import ./marks { Mark }
 import ./paints { Paint, PaintId, Paintbox }
@@ -20,6 +21,9 @@ pub type Refusal =
   | already_reissued(BeeId)
   | barred(Bar)
   | already_excluded
+  | already_dead
+  | not_her_body
+  | mark_reissued
   | design_in_use
   | paint_in_use
   | not_the_last_visit
@@ -89,6 +93,7 @@ pub type Register {
   claim every method except [describe_bee] { records.keeps_names_and_notes(old self, self) }
   claim every method { records.loses_no_exclusion(old self, self) }
   claim every method except [exclude, reinstate] { records.keeps_exclusions(old self, self) }
+  claim every method except [record_death] { records.keeps_deaths(old self, self) }
   claim every method except [log_visit, take_back] { records.keeps_last_signs(old self, self) }
   // These are the only ways in, so their claims cover every mark, enrollment and visit.
   claim every method except [mark_bee] { @bees.size == old @bees.size }
@@ -173,7 +178,7 @@ pub fn Register.ahead_of_clock(self, now: Moment) -> Moment? {
 }
 
 pub fn Register.may_be_alive(self, id: BeeId, now: Moment) -> Bool {
-  claim result == (now <= @bees[id].last_sign_at + 24h * @waiting_days)
+  claim result == (@bees[id].death is none and now <= @bees[id].last_sign_at + 24h * @waiting_days)
 
   @bees[id].may_be_alive(@waiting_days, now)
 }
@@ -183,13 +188,17 @@ pub fn Register.wearer(self, mark: Mark, now: Moment) -> BeeId? {
   @bees.find_where(bee => bee.mark == mark and bee.may_be_alive(@waiting_days, now))
 }
 
-// Why this mark is held, if it is: for the bee who was given it, or for an unknown one.
+// Why this mark is held, if it is: for the bee who was given it, dead or alive, or for an unknown
+// one.
 pub fn Register.hold(self, mark: Mark, now: Moment) -> Refusal? {
   claim (result is none)
-    == (@wearer(mark, now) is none
-      and every visit in @visits { visit.held_mark(@waiting_days, now) != mark })
+    == ((every bee in @bees {
+      bee.mark != mark or now > bee.last_sign_at + 24h * @waiting_days
+    }) and every visit in @visits { visit.held_mark(@waiting_days, now) != mark })
 
   if @wearer(mark, now) is some(wearer) { return :mark_taken(wearer) }
+  dead = @bees.find_last_where(bee => bee.mark == mark and bee.is_within_wait(@waiting_days, now))
+  if dead is some(id) { return :mark_taken(id) }
   holding = @visits.filter(visit => visit.held_mark(@waiting_days, now) == mark)
   :mark_seen(try holding.map(visit => visit.at).max())
 }
@@ -233,8 +242,8 @@ pub fn Register.held_marks(self, days: WaitingDays, now: Moment) -> Set<Mark> {
     every mark: Mark { result.has(mark) == (@hold(mark, now) is not none) }
   }
 
-  worn = @bees.filter(bee => bee.may_be_alive(days, now)).map(bee => bee.mark)
-  Set.of(worn + @visits.filter_map(visit => visit.held_mark(days, now)))
+  issued = @bees.filter(bee => bee.is_within_wait(days, now)).map(bee => bee.mark)
+  Set.of(issued + @visits.filter_map(visit => visit.held_mark(days, now)))
 }
 
 pub fn Register.suggest_mark(self, now: Moment, declined: [Mark]) -> Mark? {
@@ -322,6 +331,22 @@ pub fn Register.reinstate(edit self, id: BeeId, now: Moment) {
   @bees[id].past_exclusions.push(PastExclusion { exclusion, reinstated_at: now })
 }
 
+// `body` is what was read on the dead bee.
+pub fn Register.record_death(edit self, id: BeeId, body: Glimpse, death: Death) {
+  spec was = (old @bees)[id]
+  spec is_hers =
+    body.left == was.mark.left and body.right == was.mark.right and body.abdomen == was.mark.abdomen
+  claim succeeds == (is_hers and was.death is none and (old self).heir(id) is none)
+  claim if fails { identical(self, old self) } else { @bees[id] == Bee { ..was, death } }
+  claim records.keeps_other_bees(old self, self, id)
+  claim records.keeps_holds(old self, self)
+
+  if @bees[id].is_dead() { fail Refusal.already_dead }
+  if @heir(id) is not none { fail Refusal.mark_reissued }
+  if body.whole_mark() != @bees[id].mark { fail Refusal.not_her_body }
+  @bees[id].death = death
+}
+
 // Puts her in one of the smallest groups. `roll` is a random number, which settles a tie.
 pub fn Register.enroll(
   edit self,
@@ -375,9 +400,16 @@ pub fn Register.log_visit(edit self, sighting: Sighting, now: Moment) -> Visit {
     }
   }
 
-  // It exposes just the bees who fit and still have their marks, even if they're presumed gone.
+  // A bee who's recorded as dead is never a candidate, and so earns nothing.
+  claim every id in result.candidates { (old @bees)[id].death is none }
+
+  // It exposes just the bees who fit and still have their marks, even if they're presumed gone,
+  // unless they're dead.
   claim result.also_fit is not none and every id: BeeId {
-    result.exposes(id) == (id < @bees.size and identity.could_be(old self, sighting.glimpse, id))
+    result.exposes(id)
+      == (id < @bees.size
+        and identity.could_be(old self, sighting.glimpse, id)
+        and @bees[id].death is none)
   }
 
   // No bee whose mark fits, however long she has been away, can then join an experiment that uses
@@ -440,7 +472,8 @@ pub fn Register.log_visit(edit self, sighting: Sighting, now: Moment) -> Visit {
   shown: List<PatternId> = if sighting.experiment is some(id) { @design(id).shown() } else { [] }
   has_chosen = sighting.choice is some(choice) and shown.has(choice)
   is_trial = has_chosen and training.trainee(self, candidates, sighting.experiment) is not none
-  also_fit = identity.fitting(self, sighting.glimpse).filter(id => not candidates.has(id))
+  also_fit = identity.fitting(self, sighting.glimpse)
+    .filter(id => not candidates.has(id) and not @bees[id].is_dead())
   visit = Visit { at: now, sighting, candidates, shown, also_fit, is_trial }
   @bees = List.filled_by(@bees.size, id => if candidates.has(id) {
     @bees[id].seen_at(now)
@@ -494,7 +527,9 @@ pub fn Register.set_waiting_days(edit self, days: WaitingDays, now: Moment) {
   // It's refused for no other reason.
   claim if fails {
     days > @waiting_days and any id in 0..@bees.size {
-      @heir(id) is not none and now <= @bees[id].last_sign_at + 24h * days
+      @bees[id].death is none
+        and @heir(id) is not none
+        and now <= @bees[id].last_sign_at + 24h * days
     }
   }
 

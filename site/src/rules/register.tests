@@ -58,6 +58,12 @@ pub fn seen(code: Str, at: ExperimentId? = none, chose: PatternId? = none) -> Si
   Sighting { glimpse: glimpse(code), experiment: at, choice: chose }
 }
 
+// Records that she was found dead, with her own mark on the body.
+pub fn find_dead(edit lab: Register, id: BeeId, at: Moment, dropped_from: List<ExperimentId> = []) {
+  body = glimpses.of(lab.bees[id].mark)
+  lab.record_death(id, body, Death { at, kind: :found_dead, dropped_from })
+}
+
 test "a mark is held to the last moment of the waiting period" {
   var lab = Register()
   expect lab.mark_bee(mark("RWB"), "", day(0)) == 0
@@ -155,4 +161,48 @@ test "an experiment's design is fixed once a bee has visited it" {
   _ = lab.log_visit(seen("RWB", at: 0), day(0))
   expect lab.save_experiment(0, longer) fails :design_in_use
   lab.save_experiment(1, longer)
+}
+
+test "a death needs her whole mark on the body, and is recorded once" {
+  var lab = Register()
+  for code in ["RWB", "RGB"] { _ = lab.mark_bee(mark(code), "", day(0)) }
+  death = Death { at: day(each(1, 100)), kind: :collected }
+  for code in ["", "RW", "R?B", "RGB", "WRB", "OWB"] {
+    body = Glimpse { ..glimpse(code), is_color_unsure: true, is_side_unsure: true }
+    expect lab.record_death(0, body, death) fails :not_her_body
+  }
+
+  lab.record_death(0, glimpse("RWB"), death)
+  expect find_dead(edit lab, 0, day(101)) fails :already_dead
+  expect lab.bees.map(bee => bee.death) == [death, none]
+}
+
+test "a body with a reissued mark can only be its new wearer's" {
+  var lab = Register()
+  for marked_on in [0, 61] { _ = lab.mark_bee(mark("RWB"), "", day(marked_on)) }
+  expect find_dead(edit lab, 0, day(62)) fails :mark_reissued
+  find_dead(edit lab, 1, day(62))
+  expect lab.log_visit(seen("RWB"), day(63)).candidates.is_empty()
+}
+
+test "a dead bee's mark isn't worn, but is held until the wait from her last sign ends" {
+  var lab = Register()
+  _ = lab.mark_bee(mark("RRR"), "", day(0))
+  _ = lab.log_visit(seen("RRR"), day(5))
+  find_dead(edit lab, 0, day(10))
+  expect lab.worn_marks(day(10)).is_empty() and lab.held_marks(60, day(10)).keys() == [mark("RRR")]
+  expect lab.suggest_mark(day(10), []) == mark("RRO")
+  expect lab.mark_bee(mark("RRR"), "", day(65)) fails :mark_taken(0)
+  expect lab.mark_bee(mark("RRR"), "", day(65) + 1ms) == 1
+}
+
+test "a longer wait isn't refused for a dead bee, and her mark stays its new wearer's" {
+  var lab = Register()
+  _ = lab.mark_bee(mark("RWB"), "", day(0))
+  find_dead(edit lab, 0, day(10))
+  _ = lab.mark_bee(mark("RWB"), "", day(61))
+  lab.set_waiting_days(90, day(61))
+  expect not lab.has_shared_mark(day(61)) and lab.hold(mark("RWB"), day(61)) == :mark_taken(1)
+  find_dead(edit lab, 1, day(62))
+  expect lab.hold(mark("RWB"), day(62)) == :mark_taken(1)
 }

@@ -55,13 +55,14 @@ spec fn spoils(trained: Design, next: Design) -> Bool {
   next.rules_out(trained.first) or next.rules_out(trained.second)
 }
 
-// Each bee whose mark has gone to another is past her wait. A clock that's behind the reissue, or
-// behind the lengthening of the wait, isn't held against the register.
+// Each bee whose mark has gone to another is dead or past her wait. A clock that's behind the
+// reissue, or behind the lengthening of the wait, isn't held against the register.
 pub spec fn are_marks_unshared(lab: Register, now: Moment) -> Bool {
   every later in 0..lab.bees.size {
     every earlier in 0..later {
       wait_ends_at = lab.bees[earlier].last_sign_at + 24h * lab.waiting_days
       lab.bees[earlier].mark != lab.bees[later].mark
+        or lab.bees[earlier].death is not none
         or wait_ends_at < now
         or wait_ends_at < lab.bees[later].marked_at
         or (lab.lengthened_at is some(at) and wait_ends_at < at)

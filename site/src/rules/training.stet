@@ -32,7 +32,8 @@ pub fn current(lab: Register, bee: BeeId) -> Enrollment? {
 
   joined = try lab.enrollments.last_where(it => it.bee == bee)
   experiment = lab.catalog.experiments[joined.experiment]
-  if lab.bees[bee].exclusion is not none or not experiment.is_open { return none }
+  if lab.bees[bee].is_dead() or lab.bees[bee].exclusion is not none { return none }
+  if not experiment.is_open { return none }
   if trials_done(lab, bee, joined.experiment) >= experiment.design.trials { return none }
   joined
 }
@@ -43,6 +44,7 @@ spec fn is_under_way(lab: Register, bee: BeeId, at: Int) -> Bool {
   experiment = lab.catalog.experiments[joined.experiment]
   joined.bee == bee
     and (every later in at + 1..lab.enrollments.size { lab.enrollments[later].bee != bee })
+    and lab.bees[bee].death is none
     and lab.bees[bee].exclusion is none
     and experiment.is_open
     and trials_done(lab, bee, joined.experiment) < experiment.design.trials
@@ -73,8 +75,9 @@ spec fn fills_a_place(
   experiment: ExperimentId,
   group: Group,
 ) -> Bool {
-  is_dropped = lab.bees.get(joined.bee)?.exclusion is some(exclusion)
-    and exclusion.dropped_from.has(experiment)
+  bee = lab.bees.get(joined.bee)
+  is_dropped = (bee?.exclusion is some(exclusion) and exclusion.dropped_from.has(experiment))
+    or (bee?.death is some(death) and death.dropped_from.has(experiment))
   joined.experiment == experiment and joined.group == group and not is_dropped
 }
 
