@@ -2,7 +2,7 @@ import json
 import test_tabs { BrowserTab, css, open_blank_tab, open_tab }
 import ./notebook { Notebook }
 import ./rules/marks { mark }
-import ./rules/register { Register, seen, three_experiments }
+import ./rules/register { Register, e1_to_e3, seen, three_experiments }
 
 with test_tabs
 
@@ -21,6 +21,20 @@ pub fn open_with(lab: Register, address: Str) -> BrowserTab {
 }
 
 pub fn days_ago(days: Int) -> Moment { Clock.now() - 24h * days }
+
+// Closes the page, and opens it again after this many days.
+pub fn days_later(tab: BrowserTab, days: Int, address: Str) -> BrowserTab {
+  tab.close()
+  test_tabs.wait(24h * days)
+  open_tab(address)
+}
+
+// E1 to E3, and a bee for each of these codes, who has just been marked.
+pub fn just_marked(codes: [Str]) -> Register {
+  var lab = e1_to_e3()
+  for code in codes { _ = lab.mark_bee(mark(code), "", days_ago(0)) }
+  lab
+}
 
 // Ada (RWB), Bea (RGG) and Cleo (PCY) were marked two days ago, and have seen nothing. Study 0
 // shows Rings and Spokes. Study 1 shows Checks and Dots, and has a control group. Study 2 shows

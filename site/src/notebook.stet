@@ -4,8 +4,9 @@ import json { Json }
 import page
 import storage
 import ./edits { Opened, PaintEntry }
-import ./rules/bees { Bee, BeeId, Exclusion, WaitingDays }
+import ./rules/bees { Bee, BeeId, Death, DeathKind, Exclusion, WaitingDays }
 import ./rules/experiments { Experiment, ExperimentId, Group }
+import ./rules/glimpses { Glimpse }
 import ./rules/marks { Mark }
 import ./rules/patterns { Pattern }
 import ./rules/register { Register }
@@ -118,6 +119,10 @@ pub fn exclude(id: BeeId, reason: Str, dropped_from: [ExperimentId]) {
 }
 
 pub fn reinstate(id: BeeId) { change((edit lab, at) => lab.reinstate(id, at)) }
+
+pub fn record_death(id: BeeId, body: Glimpse, kind: DeathKind, note: Str, dropped_from: [ExperimentId]) {
+  change((edit lab, at) => lab.record_death(id, body, Death { at, kind, note, dropped_from }))
+}
 
 pub fn enroll(bee: BeeId, experiment: ExperimentId) -> Group {
   roll = Random.below(training.die_faces)

@@ -1,7 +1,7 @@
 // How the page puts the register into words.
 import locale
 import ./notebook
-import ./rules/bees { BeeId }
+import ./rules/bees { BeeId, Death }
 import ./rules/catalog { CatalogRefusal }
 import ./rules/eligibility { Bar, Exposure }
 import ./rules/experiments { ExperimentId, Group }
@@ -36,6 +36,11 @@ pub fn deed(visit: Visit) -> Text {
   id = visit.sighting.experiment else return "At the feeder"
   choice = visit.sighting.choice else return "Didn't land at {experiment(id)}"
   "Chose {pattern(choice)} at {experiment(id)}"
+}
+
+pub fn death(record: Death) -> Text {
+  when = "{record.kind.label} on {locale.moment_date(record.at)}"
+  if record.note.is_empty() { when } else { "{when}: {record.note}" }
 }
 
 pub fn paint(id: PaintId) -> Text { notebook.lab.paints.all[id].name }
@@ -85,7 +90,8 @@ pub fn refusal(reason: Refusal) -> Text {
   match reason {
     :mark_taken(id) => {
       until = notebook.lab.bees[id].wait_ends_at(notebook.lab.waiting_days)
-      "{bee(id)} has this mark and may still be alive. It's held until {locale.moment_date(until)}."
+      why = if notebook.lab.bees[id].is_dead() { "is recorded as dead, but that could be a mistake" } else { "may still be alive" }
+      "{bee(id)} has this mark and {why}. It's held until {locale.moment_date(until)}."
     }
     :mark_seen(at) => {
       until = at + 24h * notebook.lab.waiting_days

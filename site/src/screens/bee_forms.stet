@@ -1,16 +1,17 @@
-// Changes to one bee's record: her name and notes, and her exclusion.
+// Changes to one bee's record: her name and notes, her exclusion and her death.
 import locale
 import ../edits { Opened }
 import ../notebook
 import ../parts/form_dialog { FormDialog }
 import ../parts/ticks
 import ../questions
-import ../rules/bees { BeeId }
+import ../rules/bees { BeeId, DeathKind }
 import ../rules/experiments { ExperimentId }
+import ../rules/glimpses
 import ../rules/results
 import ../words
 
-type Form = notes | exclusion
+type Form = notes | exclusion | death
 
 pub view BeeActions(id: BeeId) {
   var open_form: Form? = none
@@ -18,7 +19,12 @@ pub view BeeActions(id: BeeId) {
   action reinstate() {
     skip if running
 
-    detail = "She'll count in all her groups again, which may leave them uneven."
+    detail = if notebook.lab.bees[id].is_dead() {
+      "She'll count again in any group that her death doesn't drop her from, which may leave them uneven."
+    } else {
+      "She'll count in all her groups again, which may leave them uneven."
+    }
+
     if await questions.confirm("Reinstate {words.bee(id)}?", detail, "Reinstate her") {
       notebook.reinstate(id)
     }
@@ -26,6 +32,7 @@ pub view BeeActions(id: BeeId) {
 
   bee = notebook.lab.bees[id]
 
+  if bee.death is some(death) { <p class="alert">{words.death(death)}</p> }
   if bee.exclusion is some(exclusion) {
     <p class="alert danger">"Excluded on {locale.moment_date(exclusion.at)}: {exclusion.reason}"</p>
   }
@@ -39,9 +46,13 @@ pub view BeeActions(id: BeeId) {
     } else {
       <button class="small" on.click={reinstate()}>"Reinstate"</button>
     }
+    if not bee.is_dead() and notebook.lab.heir(id) is none {
+      <button class="small" on.click={@open_form = :death}>"Record her death"</button>
+    }
   </div>
   if @open_form == :notes { <NotesForm id={id} on.close={@open_form = none}/> }
   if @open_form == :exclusion { <ExclusionForm id={id} on.close={@open_form = none}/> }
+  if @open_form == :death { <DeathForm id={id} on.close={@open_form = none}/> }
 }
 
 view NotesForm(id: BeeId, on.close) {
@@ -72,12 +83,8 @@ view NotesForm(id: BeeId, on.close) {
 }
 
 view ExclusionForm(id: BeeId, on.close) {
-  live studies = results.of_bee(notebook.lab, id, notebook.now)
-
   var reason = ""
-  var dropped_from: List<ExperimentId> = results.of_bee(notebook.lab, id, notebook.now)
-    .filter(it => it.stage is :training | :missing)
-    .map(it => it.enrollment.experiment)
+  var dropped_from = studies_under_way(id)
   var problem: Text? = none
 
   fn save() {
@@ -98,26 +105,94 @@ view ExclusionForm(id: BeeId, on.close) {
     on.close={on.close()}
   >
     <p>
-      "She'll earn no more trials and join nothing new. She keeps her records and her mark, and can still be a candidate for a sighting."
+      "She'll earn no more trials and join nothing new. She keeps her records and her mark, and while she's alive she can still be a candidate for a sighting."
     </p>
     <label>
-      "Reason" <input placeholder="Torn wing, side bias, found dead…" value={edit @reason}/>
+      "Reason" <input placeholder="Torn wing, side bias…" value={edit @reason}/>
     </label>
-    if not @studies.is_empty() {
-      <fieldset>
-        <legend>"Leave her out of these results, and free her place"</legend>
-        for study in @studies key study.enrollment.experiment {
-          experiment = study.enrollment.experiment
-          <label>
-            <input
-              type="checkbox"
-              checked={@dropped_from.has(experiment)}
-              on.change={ticks.set(edit @dropped_from, experiment, checked)}
-            />
-            "{words.experiment(experiment)} ({study.stage.label})"
-          </label>
-        }
-      </fieldset>
-    }
+    <DropTicks id={id} dropped_from={edit @dropped_from}/>
   </FormDialog>
+}
+
+view DeathForm(id: BeeId, on.close) {
+  var kind = DeathKind.found_dead
+  var code = ""
+  var note = ""
+  var dropped_from = studies_under_way(id)
+  var problem: Text? = none
+
+  fn save() {
+    body = glimpses.from_code(notebook.lab.paints, @code) else {
+      @problem = words.refusal(:not_her_body)
+      return
+    }
+
+    notebook.record_death(id, body, @kind, @note.trim(), @dropped_from) catch refusal {
+      @problem = words.refusal(refusal)
+      return
+    }
+
+    on.close()
+  }
+
+  <FormDialog
+    title="Record the death of {words.bee(id)}"
+    accept="Record it"
+    problem={@problem}
+    is_ready={not @code.is_blank()}
+    on.submit={save()}
+    on.close={on.close()}
+  >
+    <p>
+      "She'll no longer be a candidate for any sighting. She keeps her records, and her mark is held until her wait ends, in case this is a mistake."
+    </p>
+    <fieldset>
+      <legend>"What happened"</legend>
+      for choice in DeathKind.all {
+        <label>
+          <input type="radio" name="kind" checked={@kind == choice} on.change={@kind = choice}/>
+          {choice.label}
+        </label>
+      }
+    </fieldset>
+    <label>
+      "Code on the body"
+      <input
+        class="code"
+        autocomplete="off"
+        spellcheck="false"
+        value={edit @code}
+        on.input={@problem = none}
+      />
+    </label>
+    <label>"Note, if any" <input autocomplete="off" value={edit @note}/></label>
+    <DropTicks id={id} dropped_from={edit @dropped_from}/>
+  </FormDialog>
+}
+
+fn studies_under_way(id: BeeId) -> List<ExperimentId> {
+  results.of_bee(notebook.lab, id, notebook.now)
+    .filter(it => it.stage is :training | :missing)
+    .map(it => it.enrollment.experiment)
+}
+
+view DropTicks(id: BeeId, edit dropped_from: List<ExperimentId>) {
+  live studies = results.of_bee(notebook.lab, id, notebook.now)
+
+  if not @studies.is_empty() {
+    <fieldset>
+      <legend>"Leave her out of these results, and free her place"</legend>
+      for study in @studies key study.enrollment.experiment {
+        experiment = study.enrollment.experiment
+        <label>
+          <input
+            type="checkbox"
+            checked={@dropped_from.has(experiment)}
+            on.change={ticks.set(edit @dropped_from, experiment, checked)}
+          />
+          "{words.experiment(experiment)} ({study.stage.label})"
+        </label>
+      }
+    </fieldset>
+  }
 }

@@ -1,9 +1,11 @@
-import test_tabs { css, open_tab }
-import ../app { days_ago, open_with, three_bees }
+import test_tabs { BrowserTab, css, open_tab }
+import ../app { days_ago, days_later, just_marked, log_at_bench, open_with, three_bees }
 import ../notebook { open_older }
 import ../rules/bees { Exclusion }
 import ../rules/marks { mark }
 import ../rules/register { e1_to_e3, seen }
+import ./marking { assess }
+import ./visit_log { downloaded_rows }
 
 with test_tabs
 
@@ -140,4 +142,162 @@ test "an exclusion from an older register is kept when she's reinstated" {
   tab.click("Reinstate her")
   expect tab.texts(css(".past-exclusions li"))
     == ["Side bias Excluded on Feb 25, 2027, and reinstated on Mar 1, 2027"]
+}
+
+// Fills in the form on her pane, and leaves the rest of it as it starts.
+fn start_death(tab: BrowserTab, bee: Int, code: Str) {
+  tab.visit("/bees/{bee}")
+  tab.click("Record her death")
+  tab.type("Code on the body", code)
+}
+
+fn record_death(tab: BrowserTab, bee: Int, code: Str) {
+  start_death(tab, bee, code)
+  tab.click("Record it")
+}
+
+// Her standing, and then her stage in each study.
+fn badges(tab: BrowserTab, bee: Int) -> List<Text> {
+  tab.visit("/bees/{bee}")
+  tab.texts(css(".pane header .badge, .study .badge"))
+}
+
+test "a bee who's found dead no longer costs a living one her trials" {
+  set_time_limit(120s)
+  var lab = just_marked(["RWB", "RGB"])
+  _ = lab.enroll(1, 0, days_ago(0), 0)
+  tab = open_with(lab, "/")
+  log_at_bench(tab, "R?B", "E1", "1")
+  start_death(tab, 1, "")
+  expect tab.is_disabled("Record it")
+  for code in ["R?B", "RGB", "RW", "RWBB", "RXB"] {
+    tab.type("Code on the body", code)
+    tab.click("Record it")
+    expect tab.texts(css("dialog .alert"))
+      == ["That isn't her whole mark. All three dots on the body have to match hers."]
+  }
+
+  tab.type("Code on the body", "rwb")
+  tab.type("Note, if any", " Under the feeder ")
+  tab.click("Record it")
+  log_at_bench(tab, "R?B", "E1", "1")
+  expect tab.texts(css(".visits li")) == [
+    "R?B Bee 2 Chose Rings at E1 · now Undo Trial",
+    "R?B Bee 1 or Bee 2 Chose Rings at E1 · now Possible exposure",
+  ]
+
+  tab.reload()
+  expect badges(tab, 1) == ["Dead"] and not tab.is_visible("Record her death")
+  expect tab.texts(css(".pane > .alert")) == ["Found dead on Mar 1, 2027: Under the feeder"]
+  expect tab.texts(css(".openings small")) == List.filled(3, "She's recorded as dead.")
+  expect tab.texts(css(".seen li")) == ["Rings possibly, on 1 visit", "Spokes possibly, on 1 visit"]
+  expect tab.is_visible("2 marked, of whom 1 may be alive")
+  tab.visit("/paints")
+  expect tab.texts(css(".stats dt + dd"))[..2] == ["1", "727"]
+  expect tab.texts(css(".pot:first-child small"))[1] == "On 1 living bee"
+  tab.visit("/patterns")
+  expect tab.texts(css(".tile:first-child small"))[1] == "1 living bee may have seen it"
+}
+
+test "a bee who's collected is dropped from the study that she's in, unless its tick is cleared" {
+  set_time_limit(120s)
+  var lab = just_marked(["RWB", "RGB"])
+  for bee in 0..2 { _ = lab.enroll(bee, 0, days_ago(0), 0) }
+  for code in ["RWB", "RGB", "RGB", "RGB", "RGB"] {
+    _ = lab.log_visit(seen(code, at: 0, chose: 0), days_ago(0))
+  }
+
+  tab = open_with(lab, "/")
+  is_ticked = each(true, false)
+  for at, code in ["RWB", "RGB"] {
+    start_death(tab, at + 1, code)
+    tab.click("Collected")
+    if at == 0 and not is_ticked { tab.click("E1 (Training)") }
+    tab.click("Record it")
+  }
+
+  expect badges(tab, 1) == ["Dead", if is_ticked { "Dropped" } else { "Stopped early" }]
+  expect badges(tab, 2) == ["Dead", "Finished"]
+  expect tab.texts(css(".pane > .alert")) == ["Collected on Mar 1, 2027"]
+  tab.visit("/visits")
+  expect downloaded_rows(tab)[..2] == [
+    "RWB,1,E1,Rings,Trial,Group A,1,{if is_ticked { 1 } else { 0 }},0",
+    "RGB,2,E1,Rings,Trial,Group B,0,0,0",
+  ]
+
+  tab.visit("/experiments/1")
+  expect tab.texts(css(".group header small")) == [
+    if is_ticked {
+      "0 bees, rewarded at Rings · no trials yet"
+    } else {
+      "1 bee, rewarded at Rings · 1 of 1 (100%)"
+    },
+    "1 bee, rewarded at Spokes · 0 of 4 (0%)",
+  ]
+
+  _ = assess(tab, "Pink", "Pink", "Pink")
+  tab.click("Issue this mark")
+  tab.visit("/experiments/1")
+  expect tab.texts(css(".next")) == [
+    if is_ticked {
+      "The next bee goes in Group A, which is the smallest."
+    } else {
+      "The next bee is drawn by lot for Group A or Group B."
+    },
+  ]
+}
+
+test "a dead bee's mark is held for her wait, and a longer wait doesn't bring her back" {
+  set_time_limit(120s)
+  var tab = days_later(open_with(just_marked(["RWB"]), "/"), 10, "/")
+  record_death(tab, 1, "RWB")
+  expect tab.texts(css(".facts div"))[2] == "Mark held until Apr 30, 2027"
+  expect assess(tab, "Red", "White", "Green")
+    == ["No other mark is being worn, so this one can't be confused."]
+
+  tab = days_later(tab, 49, "/")
+  expect assess(tab, "Red", "White", "Blue") == [
+    "Bee 1 has this mark and is recorded as dead, but that could be a mistake. It's held until Apr 30, 2027.",
+  ]
+  expect tab.is_disabled("Issue this mark")
+
+  tab = days_later(tab, 2, "/")
+  _ = assess(tab, "Red", "White", "Blue")
+  tab.click("Issue this mark")
+  expect tab.address() == "/bees/2"
+  tab.visit("/settings")
+  tab.type("Days", "90")
+  tab.click("Save")
+  expect tab.is_visible("The waiting period is now 90 days.")
+  tab.reload()
+  expect badges(tab, 1) == ["Dead"]
+  expect tab.texts(css(".pane button")) == ["Edit name and notes", "Exclude"]
+  tab.visit("/")
+  tab.type("Code", "RWB")
+  expect tab.is_visible("It's Bee 2") and not tab.has_text(css("main"), "dead")
+}
+
+test "a bee who's presumed gone can be recorded as dead, until her mark is reissued" {
+  var lab = e1_to_e3()
+  for (code, days) in [("RWB", 70), ("GGG", 70), ("GGG", 1)] {
+    _ = lab.mark_bee(mark(code), "", days_ago(days))
+  }
+
+  tab = open_with(lab, "/bees/2")
+  expect not tab.is_visible("Record her death")
+  record_death(tab, 1, "RWB")
+  expect badges(tab, 1) == ["Dead"]
+  expect tab.texts(css(".facts div"))[2] == "Mark free since Feb 19, 2027"
+}
+
+test "a form that was open in a second tab doesn't replace her death" {
+  set_time_limit(120s)
+  first = open_with(just_marked(["RWB"]), "/")
+  second = open_tab("/")
+  start_death(second, 1, "RWB")
+  second.click("Collected")
+  record_death(first, 1, "RWB")
+  second.click("Record it")
+  expect second.texts(css("dialog .alert")) == ["She's already recorded as dead."]
+  expect first.texts(css(".pane > .alert")) == ["Found dead on Mar 1, 2027"]
 }

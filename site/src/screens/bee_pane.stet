@@ -63,7 +63,7 @@ view Facts(id: BeeId) {
         <dd><a href="/bees/{bees.number(heir)}">{words.bee(heir)}</a></dd>
       } else {
         <dt>
-          if notebook.lab.may_be_alive(id, notebook.now) {
+          if bee.is_within_wait(notebook.lab.waiting_days, notebook.now) {
             "Mark held until"
           } else {
             "Mark free since"

@@ -12,6 +12,14 @@ fn paint(tab: BrowserTab, left: Str, right: Str, abdomen: Str) {
   tab.click("Abdomen: {abdomen}")
 }
 
+// Opens the dialog, chooses a mark and returns what's said about it.
+pub fn assess(tab: BrowserTab, left: Str, right: Str, abdomen: Str) -> List<Text> {
+  tab.visit("/bees")
+  tab.click("Mark a newcomer")
+  paint(tab, left, right, abdomen)
+  tab.texts(css(".assessment p"))
+}
+
 fn open_dialog(lab: Register) -> BrowserTab {
   tab = open_with(lab, "/bees")
   tab.click("Mark a newcomer")

@@ -72,7 +72,7 @@ test "the spreadsheet scores each trial, and has only the rows that match" {
 }
 
 // The rows of a new download, without the header or the times.
-fn downloaded_rows(tab: BrowserTab) -> List<Text> {
+pub fn downloaded_rows(tab: BrowserTab) -> List<Text> {
   tab.click("Download these as CSV")
   file = tab.downloads().last() else panic("one was just downloaded")
   csv.rows(file.text(), ',')[1..].map(cells => cells[2..].join(","))
