@@ -120,7 +120,13 @@ pub fn exclude(id: BeeId, reason: Str, dropped_from: [ExperimentId]) {
 
 pub fn reinstate(id: BeeId) { change((edit lab, at) => lab.reinstate(id, at)) }
 
-pub fn record_death(id: BeeId, body: Glimpse, kind: DeathKind, note: Str, dropped_from: [ExperimentId]) {
+pub fn record_death(
+  id: BeeId,
+  body: Glimpse,
+  kind: DeathKind,
+  note: Str,
+  dropped_from: [ExperimentId],
+) {
   change((edit lab, at) => lab.record_death(id, body, Death { at, kind, note, dropped_from }))
 }
 

@@ -89,8 +89,13 @@ pub fn bar(reason: Bar) -> Text {
 pub fn refusal(reason: Refusal) -> Text {
   match reason {
     :mark_taken(id) => {
-      until = notebook.lab.bees[id].wait_ends_at(notebook.lab.waiting_days)
-      why = if notebook.lab.bees[id].is_dead() { "is recorded as dead, but that could be a mistake" } else { "may still be alive" }
+      until = notebook.lab.held_until(id)
+      why = if notebook.lab.bees[id].is_dead() {
+        "is recorded as dead, but that could be a mistake"
+      } else {
+        "may still be alive"
+      }
+
       "{bee(id)} has this mark and {why}. It's held until {locale.moment_date(until)}."
     }
     :mark_seen(at) => {

@@ -46,6 +46,12 @@ pub fn fitting(lab: Register, glimpse: Glimpse) -> List<BeeId> {
   lab.bee_ids().filter(id => glimpse.fits(lab.paints, lab.bees[id].mark) and lab.heir(id) is none)
 }
 
+// The bee who was last given this mark, if she's recorded as dead.
+pub fn dead_owner(lab: Register, mark: Mark) -> BeeId? {
+  id = try lab.bees.find_last_where(bee => bee.mark == mark)
+  if lab.bees[id].is_dead() { id } else { none }
+}
+
 // Works out `also_fit` for a visit that was saved without it. The wait and the look-alikes of that
 // day weren't kept, so this allows for the shortest wait, and goes by the look-alikes as they are.
 pub fn also_fit_then(lab: Register, visit: Visit) -> List<BeeId> {

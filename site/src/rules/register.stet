@@ -64,6 +64,11 @@ pub type Register {
   claim every visit in @visits {
     every id in visit.candidates { id < @bees.size and visit.at <= @bees[id].last_sign_at }
   }
+  // No visit is left waiting on a death that has been taken back.
+  // allow(slow-guard): the inner loop is over the few dead bees who fit one visit.
+  claim every visit in @visits {
+    every id in visit.dead_fit { id < @bees.size and @bees[id].death is not none }
+  }
   // Which paints look alike may have changed since, so this leaves out visits in poor light.
   // allow(slow-guard): this too loops over one visit's few candidates.
   claim every visit in @visits {
@@ -201,6 +206,24 @@ pub fn Register.hold(self, mark: Mark, now: Moment) -> Refusal? {
   if dead is some(id) { return :mark_taken(id) }
   holding = @visits.filter(visit => visit.held_mark(@waiting_days, now) == mark)
   :mark_seen(try holding.map(visit => visit.at).max())
+}
+
+// The last moment at which her mark is held. A sighting of it while she's recorded as dead fits
+// nobody, which holds it beyond her own wait.
+pub fn Register.held_until(self, id: BeeId) -> Moment {
+  bee = @bees[id]
+  sightings =
+    @visits.filter(it => it.candidates.is_empty() and it.sighting.glimpse.whole_mark() == bee.mark)
+  latest = sightings.map(it => it.at).max() else return bee.wait_ends_at(@waiting_days)
+  bee.seen_at(latest).wait_ends_at(@waiting_days)
+}
+
+// The latest date on which all three dots were read as her mark, while she was recorded as dead.
+pub fn Register.seen_since_death(self, id: BeeId) -> Moment? {
+  @visits
+    .filter(it => it.dead_fit.has(id) and it.sighting.glimpse.whole_mark() == @bees[id].mark)
+    .map(it => it.at)
+    .max()
 }
 
 // The next bee who was given this one's mark.
@@ -412,6 +435,14 @@ pub fn Register.log_visit(edit self, sighting: Sighting, now: Moment) -> Visit {
         and @bees[id].death is none)
   }
 
+  // It keeps just the dead who fit and still have their marks, in case a death is taken back.
+  claim every id: BeeId {
+    result.dead_fit.has(id)
+      == (id < @bees.size
+        and identity.could_be(old self, sighting.glimpse, id)
+        and @bees[id].death is not none)
+  }
+
   // No bee whose mark fits, however long she has been away, can then join an experiment that uses
   // or rules out what was shown, whatever the clock says by then.
   claim every id, bee in old @bees {
@@ -472,9 +503,10 @@ pub fn Register.log_visit(edit self, sighting: Sighting, now: Moment) -> Visit {
   shown: List<PatternId> = if sighting.experiment is some(id) { @design(id).shown() } else { [] }
   has_chosen = sighting.choice is some(choice) and shown.has(choice)
   is_trial = has_chosen and training.trainee(self, candidates, sighting.experiment) is not none
-  also_fit = identity.fitting(self, sighting.glimpse)
-    .filter(id => not candidates.has(id) and not @bees[id].is_dead())
-  visit = Visit { at: now, sighting, candidates, shown, also_fit, is_trial }
+  others = identity.fitting(self, sighting.glimpse).filter(id => not candidates.has(id))
+  also_fit = others.filter(id => not @bees[id].is_dead())
+  dead_fit = others.filter(id => @bees[id].is_dead())
+  visit = Visit { at: now, sighting, candidates, shown, also_fit, dead_fit, is_trial }
   @bees = List.filled_by(@bees.size, id => if candidates.has(id) {
     @bees[id].seen_at(now)
   } else {

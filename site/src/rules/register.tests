@@ -58,6 +58,10 @@ pub fn seen(code: Str, at: ExperimentId? = none, chose: PatternId? = none) -> Si
   Sighting { glimpse: glimpse(code), experiment: at, choice: chose }
 }
 
+fn seen_in_poor_light(code: Str, at: ExperimentId? = none) -> Sighting {
+  Sighting { glimpse: Glimpse { ..glimpse(code), is_color_unsure: true }, experiment: at }
+}
+
 // Records that she was found dead, with her own mark on the body.
 pub fn find_dead(edit lab: Register, id: BeeId, at: Moment, dropped_from: List<ExperimentId> = []) {
   body = glimpses.of(lab.bees[id].mark)
@@ -205,4 +209,19 @@ test "a longer wait isn't refused for a dead bee, and her mark stays its new wea
   expect not lab.has_shared_mark(day(61)) and lab.hold(mark("RWB"), day(61)) == :mark_taken(1)
   find_dead(edit lab, 1, day(62))
   expect lab.hold(mark("RWB"), day(62)) == :mark_taken(1)
+}
+
+test "only her whole mark counts as seen since her death, and the latest date is given" {
+  var lab = Register()
+  for code in ["RWB", "OWB"] { _ = lab.mark_bee(mark(code), "", day(0)) }
+  _ = lab.log_visit(seen("RWB"), day(1))
+  find_dead(edit lab, 0, day(1))
+  for code in ["RW", "OWB"] { _ = lab.log_visit(seen_in_poor_light(code), day(30)) }
+  expect lab.seen_since_death(0) is none
+
+  // In poor light these are OWB's visits, so they don't hold RWB for an unknown bee.
+  for seen_on in [20, 10] { _ = lab.log_visit(seen_in_poor_light("RWB"), day(seen_on)) }
+  expect lab.seen_since_death(0) == day(20) and lab.held_until(0) == day(61)
+  _ = lab.log_visit(seen("RWB"), day(5))
+  expect lab.seen_since_death(0) == day(20) and lab.held_until(0) == day(65)
 }

@@ -103,3 +103,11 @@ test "a clock that's set back doesn't make a reissued mark look shared" {
   if each(false, true) { lab.set_waiting_days(90, day(91)) }
   expect not json.decode<Register>(json.encode(lab)).has_shared_mark(day(each(-9000, 30, 80)))
 }
+
+test "a register isn't read if a visit says that it fit a dead bee who isn't dead" {
+  expect not is_read_after(it => it.visits[1].dead_fit = [each(0, 2)])
+  expect is_read_after(it => {
+    it.bees[0].death = bees.Death { at: day(0), kind: :collected }
+    it.visits[1].dead_fit = [0]
+  })
+}

@@ -24,6 +24,8 @@ pub data Visit {
   // The bees who fit too, but were presumed gone and lost their place to a living one. It's none in
   // a visit that was saved before this was kept, until `Register.completed` has worked it out.
   also_fit: List<BeeId>? = none,
+  // The bees who fit and were recorded as dead. One whose death is taken back moves to `also_fit`.
+  dead_fit: List<BeeId> = [],
   is_trial: Bool = false,
   // A trial that's struck out isn't counted, but the bee has still seen the patterns.
   is_struck: Bool = false,

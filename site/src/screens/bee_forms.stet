@@ -33,6 +33,11 @@ pub view BeeActions(id: BeeId) {
   bee = notebook.lab.bees[id]
 
   if bee.death is some(death) { <p class="alert">{words.death(death)}</p> }
+  if notebook.lab.seen_since_death(id) is some(at) {
+    <p class="alert warning">
+      "Her mark has been seen since her death, most recently on {locale.moment_date(at)}."
+    </p>
+  }
   if bee.exclusion is some(exclusion) {
     <p class="alert danger">"Excluded on {locale.moment_date(exclusion.at)}: {exclusion.reason}"</p>
   }

@@ -301,3 +301,44 @@ test "a form that was open in a second tab doesn't replace her death" {
   expect second.texts(css("dialog .alert")) == ["She's already recorded as dead."]
   expect first.texts(css(".pane > .alert")) == ["Found dead on Mar 1, 2027"]
 }
+
+// RWB is marked and recorded as dead. Ten days later, her mark is logged at E1.
+fn seen_after_her_death() -> BrowserTab {
+  first = open_with(just_marked(["RWB"]), "/")
+  record_death(first, 1, "RWB")
+  tab = days_later(first, 10, "/")
+  log_at_bench(tab, "RWB", "E1", "1")
+  tab
+}
+
+test "a dead bee's mark that's seen again fits nobody, is held, and is warned of" {
+  set_time_limit(120s)
+  var tab = seen_after_her_death()
+  expect tab.texts(css(".visits li"))
+    == ["RWB An unknown bee Chose Rings at E1 · now Undo No match"]
+  tab.type("Code", "RWB")
+  expect tab.is_visible("Bee 1 has this mark, and is recorded as dead.")
+  tab.click("Bee 1")
+  expect tab.texts(css(".pane > .alert")) == [
+    "Found dead on Mar 1, 2027",
+    "Her mark has been seen since her death, most recently on Mar 11, 2027.",
+  ]
+  expect tab.is_visible("None. She's naive to every pattern.")
+
+  tab = days_later(tab, 55, "/bees/1")
+  expect tab.texts(css(".facts div"))[2] == "Mark held until May 10, 2027"
+  expect assess(tab, "Red", "White", "Blue")
+    == ["An unknown bee was seen with this mark on Mar 11, 2027. It's held until May 10, 2027."]
+  expect tab.is_disabled("Issue this mark")
+}
+
+test "undoing that visit takes away the warning and the hold" {
+  set_time_limit(120s)
+  var tab = seen_after_her_death()
+  tab.click("Undo")
+  tab = days_later(tab, 55, "/bees/1")
+  expect tab.texts(css(".pane > .alert")) == ["Found dead on Mar 1, 2027"]
+  _ = assess(tab, "Red", "White", "Blue")
+  tab.click("Issue this mark")
+  expect tab.address() == "/bees/2"
+}

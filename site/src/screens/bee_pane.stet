@@ -62,14 +62,11 @@ view Facts(id: BeeId) {
         <dt>"Mark reissued to"</dt>
         <dd><a href="/bees/{bees.number(heir)}">{words.bee(heir)}</a></dd>
       } else {
+        until = notebook.lab.held_until(id)
         <dt>
-          if bee.is_within_wait(notebook.lab.waiting_days, notebook.now) {
-            "Mark held until"
-          } else {
-            "Mark free since"
-          }
+          if notebook.now <= until { "Mark held until" } else { "Mark free since" }
         </dt>
-        <dd>{locale.moment_date(bee.wait_ends_at(notebook.lab.waiting_days))}</dd>
+        <dd>{locale.moment_date(until)}</dd>
       }
     </div>
   </dl>

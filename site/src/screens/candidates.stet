@@ -21,7 +21,15 @@ pub view Candidates(glimpse: Glimpse, on.read: Glimpse) {
   <section class="card candidates" aria-label="Candidates">
     <hgroup role="status">
       <h2>{headline(glimpse, @found)}</h2>
-      <p class="muted">{hint(glimpse, @found)}</p>
+      if glimpse.whole_mark() is some(mark)
+          and identity.dead_owner(notebook.lab, mark) is some(id) {
+        <p class="warning">
+          <a href="/bees/{bees.number(id)}">{words.bee(id)}</a>
+          " has this mark, and is recorded as dead."
+        </p>
+      } else {
+        <p class="muted">{hint(glimpse, @found)}</p>
+      }
     </hgroup>
     if notebook.lab.bees.is_empty() {
       <FirstSteps/>
@@ -51,7 +59,8 @@ pub view Candidates(glimpse: Glimpse, on.read: Glimpse) {
 fn headline(glimpse: Glimpse, found: [BeeId]) -> Text {
   if notebook.lab.bees.is_empty() { return "No bee has been marked yet" }
   match found {
-    [] => "No bee has such a mark"
+    [] if identity.fitting(notebook.lab, glimpse).is_empty() => "No bee has such a mark"
+    [] => "No living bee fits"
     [only] if glimpse.dots_seen() > 0 => "It's {words.bee(only)}"
     else => "{found.size.with_noun("bee", "bees")} could fit"
   }

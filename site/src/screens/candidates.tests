@@ -1,7 +1,7 @@
 import test_tabs { BrowserTab, css }
 import ../app { days_ago, dots_in, open_with, three_bees }
 import ../rules/marks { mark }
-import ../rules/register { Register }
+import ../rules/register { Register, find_dead }
 
 with test_tabs
 
@@ -58,4 +58,21 @@ test "a bee who's identified is shown with her dots, and the pattern to reward h
   expect dots_in(tab, ".identified .mark-tag") == ["#ff8fd0ff", "#45dcf0ff", "#ffe135ff"]
   expect tab.has_text(css(".identified"), "Group B, rewarded at Spokes")
   expect tab.attribute(css(".identified .pattern"), "data-shape") == "spokes"
+}
+
+test "a dead bee is named just when all three dots are read as her mark, whoever else fits" {
+  var lab = three_bees()
+  _ = lab.mark_bee(mark("OWB"), "Dot", days_ago(1))
+  find_dead(edit lab, 0, days_ago(1))
+  notice = "Bee 1 Ada has this mark, and is recorded as dead."
+  tab = open_with(lab, "/")
+  tab.type("Code", "RW")
+  expect verdict(tab)
+    == ["No living bee fits", "Check the dots, or allow for poor light or swapped sides."]
+  tab.type("Code", "RWB")
+  expect verdict(tab) == ["No living bee fits", notice]
+  tab.click("Poor light: allow look-alike paints")
+  expect verdict(tab) == ["It's Bee 4 Dot", notice]
+  tab.type("Code", "OWB")
+  expect verdict(tab) == ["It's Bee 4 Dot", "No other living bee fits."]
 }

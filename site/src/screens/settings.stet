@@ -5,6 +5,7 @@ import ../app { Layout }
 import ../backups { OpenButton }
 import ../notebook
 import ../rules/bees { WaitingDays }
+import ../rules/identity
 import ../words
 
 view Settings() at "/settings" in Layout {
@@ -73,16 +74,28 @@ view WaitingPeriod() {
     </div>
     if @problem is some(message) {
       <p class="alert danger" role="alert">{message}</p>
-    } else if @days is some(typed) and freed_by(typed) > 0 {
-      <p class="alert warning" role="status">
-        "This would free the marks of {freed_by(typed).with_noun("bee", "bees")} who may be alive under the present period."
-      </p>
+    } else if @days is some(typed) and freed_by(typed) is some(whose) {
+      <p class="alert warning" role="status">"This would free the marks of {whose}."</p>
     }
   </form>
 }
 
-fn freed_by(days: WaitingDays) -> Int {
+// The bees whose marks this wait would free, if there are any.
+fn freed_by(days: WaitingDays) -> Text? {
   held = notebook.lab.held_marks(notebook.lab.waiting_days, notebook.now)
   still_held = notebook.lab.held_marks(days, notebook.now)
-  held.keys().count(mark => not still_held.has(mark))
+  freed = held.keys().filter(mark => not still_held.has(mark))
+  dead = freed.count(mark => identity.dead_owner(notebook.lab, mark) is not none)
+  living = freed.size - dead
+
+  var parts = List<Text>()
+  if living > 0 {
+    parts.push("{living.with_noun("bee", "bees")} who may be alive under the present period")
+  }
+
+  if dead > 0 {
+    parts.push("{dead.with_noun("bee", "bees")} recorded as dead")
+  }
+
+  if parts.is_empty() { none } else { parts.join(", and of ") }
 }

@@ -3,7 +3,7 @@ import test_tabs { BrowserTab, css, open_tab }
 import ../app { days_ago, open_with, three_bees }
 import ../notebook { Notebook, text_of }
 import ../rules/marks { mark }
-import ../rules/register { Register, seen, three_experiments }
+import ../rules/register { Register, find_dead, seen, three_experiments }
 import ../rules/soundness { bee_with, saved_from }
 
 with test_tabs
@@ -34,6 +34,16 @@ test "a shorter wait also warns of the marks that it frees from unknown bees" {
   tab = open_with(lab, "/settings")
   tab.type("Days", "1")
   expect tab.has_text(css("form .alert"), "free the marks of 4 bees")
+}
+
+test "a shorter wait warns of a dead bee's mark too, but doesn't count her as alive" {
+  var lab = three_bees()
+  find_dead(edit lab, 0, days_ago(1))
+  tab = open_with(lab, "/settings")
+  tab.type("Days", "1")
+  expect tab.texts(css("form .alert")) == [
+    "This would free the marks of 2 bees who may be alive under the present period, and of 1 bee recorded as dead.",
+  ]
 }
 
 test "a longer wait is refused if it would put one mark on two living bees" {
