@@ -107,6 +107,7 @@ pub fn refusal(reason: Refusal) -> Text {
     :barred(why) => "She can't join. {bar(why)}"
     :already_excluded => "She's already excluded. To change why, reinstate her first."
     :already_dead => "She's already recorded as dead."
+    :not_dead => "She isn't recorded as dead."
     :not_her_body => "That isn't her whole mark. All three dots on the body have to match hers."
     :mark_reissued => "Her mark has gone to another bee, so this can't be done."
     :design_in_use => "This experiment has begun, so its design can't change."

@@ -28,10 +28,14 @@ pub data Death {
   dropped_from: List<ExperimentId> = [],
 }
 
+// A death that turned out to be a mistake.
+pub data PastDeath { death: Death, taken_back_at: Moment }
+
 pub data Bee {
   mark: Mark,
   marked_at: Moment,
-  // The last time that she may have been seen. An ambiguous sighting counts.
+  // The last time that she may have been seen. An ambiguous sighting counts, and so does taking
+  // back her death.
   last_sign_at: Moment,
   name: Text = "",
   notes: Text = "",
@@ -39,6 +43,8 @@ pub data Bee {
   // The oldest comes first.
   past_exclusions: List<PastExclusion> = [],
   death: Death? = none,
+  // The oldest comes first.
+  past_deaths: List<PastDeath> = [],
 }
 
 pub Bee is Json { omits_defaults = true }
@@ -63,6 +69,14 @@ pub fn Bee.may_be_alive(self, days: WaitingDays, now: Moment) -> Bool {
 
 // A clock that's been set back doesn't shorten her wait.
 pub fn Bee.seen_at(self, at: Moment) -> Bee { Bee { ..self, last_sign_at: max(@last_sign_at, at) } }
+
+// The latest sign of her that isn't a visit, and so can't be undone.
+pub fn Bee.last_sign_by_hand(self) -> Moment {
+  claim result >= @marked_at and every past in @past_deaths { past.taken_back_at <= result }
+  claim result == @marked_at or any past in @past_deaths { past.taken_back_at == result }
+
+  max(@marked_at, @past_deaths.map(past => past.taken_back_at).max() else @marked_at)
+}
 
 pub fn Bee.is_dropped_from(self, experiment: ExperimentId) -> Bool {
   (@exclusion is some(exclusion) and exclusion.dropped_from.has(experiment))

@@ -25,6 +25,7 @@ type Step =
   | enroll(bee: OneOf3, experiment: OneOf3)
   | exclude(OneOf3)
   | record_death(OneOf3)
+  | take_back_death(OneOf3)
 
 data PlainBee {
   code: Text,
@@ -35,6 +36,7 @@ data PlainBee {
   is_excluded: Bool = false,
   is_replaced: Bool = false,
   is_dead: Bool = false,
+  shown_while_dead: Text = "",
 }
 
 fn PlainBee.is_held(self, today: Int) -> Bool { today - @last_day <= 60 }
@@ -63,11 +65,15 @@ fn PlainBee.can_join(self, experiment: Int, today: Int) -> Bool {
   is_naive and is_free and @is_alive(today)
 }
 
+// A trial that still counts, and the bees who fit it while they were recorded as dead.
+data PlainTrial { bee: Int, experiment: Int, dead: List<Int> }
+
 data Both {
   lab: Register,
   plain: List<PlainBee> = [],
   // The last day on which each code was read and fit nobody.
   strangers: Map<Text, Int> = Map(),
+  trials: List<PlainTrial> = [],
   today: Int = 0,
 }
 
@@ -103,11 +109,24 @@ fn Both.visit(edit self, sighting: Str, experiment: OneOf3, did_land: Bool) {
   }
 
   if count == 0 { @strangers[sighting] = @today }
-  for edit bee in @plain {
-    if not bee.fits(sighting) or bee.is_dead { continue }
+  dead = List
+    .filled_by(@plain.size, id => Int(id))
+    .filter(id => @plain[id].is_dead and @plain[id].fits(sighting))
+  for id in 0..@plain.size {
+    edit bee = @plain[id]
+    if not bee.fits(sighting) { continue }
+    if bee.is_dead {
+      bee.shown_while_dead.add(shown[experiment])
+      continue
+    }
+
     bee.patterns_seen.add(shown[experiment])
     if living > 0 and not bee.is_alive(@today) { continue }
-    if count == 1 and did_land and bee.study() == experiment { bee.trials[experiment] += 1 }
+    if count == 1 and did_land and bee.study() == experiment {
+      bee.trials[experiment] += 1
+      @trials.push(PlainTrial { bee: id, experiment, dead })
+    }
+
     bee.last_day = @today
   }
 }
@@ -143,6 +162,23 @@ fn Both.record_death(edit self, bee: OneOf3) {
   }
 }
 
+fn Both.take_back_death(edit self, id: OneOf3) {
+  if not @plain[id].is_dead or @plain[id].is_replaced {
+    expect @lab.take_back_death(id, day(@today)) fails :not_dead | :mark_reissued
+    return
+  }
+
+  struck = @trials.filter(trial => trial.dead.has(id))
+  expect @lab.trials_at_stake(id) == struck.size
+  @lab.take_back_death(id, day(@today))
+  for trial in struck { @plain[trial.bee].trials[trial.experiment] -= 1 }
+  @trials.retain(trial => not trial.dead.has(id))
+
+  edit bee = @plain[id]
+  bee.patterns_seen.add(replace(edit bee.shown_while_dead, ""))
+  (bee.is_dead, bee.last_day) = (false, @today)
+}
+
 fn Both.compare(self) {
   for id, bee in @plain {
     expect @lab.may_be_alive(id, day(@today)) == bee.is_alive(@today)
@@ -156,7 +192,7 @@ fn Both.compare(self) {
   }
 }
 
-test "the register agrees with a plain model" (steps: List<Step>) {
+fn play(steps: [Step]) {
   var both = Both { lab: three_experiments() }
   for code in codes[..3] { both.mark_bee(code) }
   both.enroll(0, 0)
@@ -169,10 +205,19 @@ test "the register agrees with a plain model" (steps: List<Step>) {
       :enroll(bee, experiment) => both.enroll(bee, experiment)
       :exclude(bee) => both.exclude(bee)
       :record_death(bee) => both.record_death(bee)
+      :take_back_death(bee) => both.take_back_death(bee)
     }
 
     both.compare()
   }
 
   expect json.try_decode<Register>(json.encode(both.lab)) == both.lab
+}
+
+test "the register agrees with a plain model" (steps: List<Step>) { play(steps) }
+
+// Random steps seldom strike out a trial, so here the trainee earns one that fits two dead bees.
+test "it agrees when deaths are taken back mid-season" (first: List<Step>, second: List<Step>) {
+  start: List<Step> = [:record_death(1), :record_death(2), :visit(5, 0, true)]
+  play(start + first + [:take_back_death(1)] + second + [:take_back_death(2)])
 }

@@ -8,7 +8,7 @@ import ./register { Register }
 import ./visits { Visit }
 
 // Every bee keeps her place, her mark and her wait, and every enrollment and visit stays as it was
-// written, though a visit may be struck out.
+// written, though a visit may be struck out, or come to expose a bee who was recorded as dead.
 pub spec fn are_kept(was: Register, now: Register) -> Bool {
   keeps_bees(was, now) and keeps_enrollments(was, now) and keeps_visits(was, now)
 }
@@ -48,7 +48,22 @@ pub spec fn loses_no_exclusion(was: Register, now: Register) -> Bool {
 }
 
 pub spec fn keeps_deaths(was: Register, now: Register) -> Bool {
-  every id, bee in was.bees { id < now.bees.size and now.bees[id].death == bee.death }
+  every id, bee in was.bees {
+    id < now.bees.size
+      and now.bees[id].death == bee.death
+      and now.bees[id].past_deaths == bee.past_deaths
+  }
+}
+
+// Her past deaths stay as they are, and her present one either stands or comes next among them.
+pub spec fn loses_no_death(was: Register, now: Register) -> Bool {
+  every id, bee in was.bees {
+    now.bees.get(id) is some(kept)
+      and (every at, past in bee.past_deaths { kept.past_deaths.get(at) == past })
+      and (bee.death is none
+        or kept.death == bee.death
+        or kept.past_deaths.get(bee.past_deaths.size)?.death == bee.death)
+  }
 }
 
 // Whenever a mark would have been held, it still is.
@@ -75,8 +90,20 @@ spec fn keeps_enrollments(was: Register, now: Register) -> Bool {
 
 spec fn keeps_visits(was: Register, now: Register) -> Bool {
   every id, visit in was.visits {
-    now.visits.get(id) == visit or now.visits.get(id) == Visit { ..visit, is_struck: true }
+    now.visits.get(id) is some(kept) and keeps_visit(visit, kept)
   }
+}
+
+spec fn keeps_visit(was: Visit, now: Visit) -> Bool {
+  now == Visit { ..was, also_fit: now.also_fit, dead_fit: now.dead_fit, is_struck: now.is_struck }
+    and (now.is_struck or not was.is_struck)
+    and every bee: BeeId {
+      if was.dead_fit.has(bee) and not now.dead_fit.has(bee) {
+        now.exposes(bee)
+      } else {
+        now.exposes(bee) == was.exposes(bee) and now.dead_fit.has(bee) == was.dead_fit.has(bee)
+      }
+    }
 }
 
 // Once a bee has joined or visited an experiment, its design stays as it is, and so does the figure

@@ -1,6 +1,6 @@
 // The lab's register. Other files can read it, but every change to it is made here.
 import json { Json }
-import ./bees { Bee, BeeId, Death, Exclusion, PastExclusion, WaitingDays }
+import ./bees { Bee, BeeId, Death, Exclusion, PastDeath, PastExclusion, WaitingDays }
 import ./catalog { Catalog }
 import ./eligibility { Bar }
 import ./experiments { Design, Experiment, ExperimentId, Group }
@@ -22,6 +22,7 @@ pub type Refusal =
   | barred(Bar)
   | already_excluded
   | already_dead
+  | not_dead
   | not_her_body
   | mark_reissued
   | design_in_use
@@ -40,6 +41,11 @@ pub type Register {
 }
   claim every bee in @bees {
     bee.mark.is_from(@paints) and bee.marked_at <= bee.last_sign_at
+  }
+  // Taking back her death starts her wait again, and no change takes that away.
+  // allow(slow-guard): few bees have even one past death.
+  claim every bee in @bees {
+    every past in bee.past_deaths { past.taken_back_at <= bee.last_sign_at }
   }
   claim every it in @enrollments {
     it.bee < @bees.size and soundness.is_in_a_real_group(it, @catalog)
@@ -98,12 +104,17 @@ pub type Register {
   claim every method except [describe_bee] { records.keeps_names_and_notes(old self, self) }
   claim every method { records.loses_no_exclusion(old self, self) }
   claim every method except [exclude, reinstate] { records.keeps_exclusions(old self, self) }
-  claim every method except [record_death] { records.keeps_deaths(old self, self) }
-  claim every method except [log_visit, take_back] { records.keeps_last_signs(old self, self) }
+  claim every method { records.loses_no_death(old self, self) }
+  claim every method except [record_death, take_back_death] { records.keeps_deaths(old self, self) }
+  claim every method except [log_visit, take_back, take_back_death] {
+    records.keeps_last_signs(old self, self)
+  }
   // These are the only ways in, so their claims cover every mark, enrollment and visit.
   claim every method except [mark_bee] { @bees.size == old @bees.size }
   claim every method except [enroll] { @enrollments == old @enrollments }
-  claim every method except [log_visit, take_back, strike] { @visits == old @visits }
+  claim every method except [log_visit, take_back, strike, take_back_death] {
+    @visits == old @visits
+  }
   claim every method except [set_waiting_days] {
     @waiting_days == old @waiting_days and @lengthened_at == old @lengthened_at
   }
@@ -370,6 +381,60 @@ pub fn Register.record_death(edit self, id: BeeId, body: Glimpse, death: Death) 
   @bees[id].death = death
 }
 
+// How many trials would be struck out if her death were taken back.
+pub fn Register.trials_at_stake(self, id: BeeId) -> Size {
+  @visits.count(visit => visit.dead_fit.has(id) and visit.effect() == :trial)
+}
+
+pub fn Register.take_back_death(edit self, id: BeeId, now: Moment) {
+  spec was = (old @bees)[id]
+  claim succeeds == (was.death is not none and (old self).heir(id) is none)
+  claim if fails { identical(self, old self) }
+  claim records.keeps_other_bees(old self, self, id)
+  claim records.keeps_holds(old self, self)
+
+  // Her wait starts again and the death goes on record. Nothing else about her changes.
+  claim if succeeds and was.death is some(death) {
+    @bees[id] == Bee {
+      ..was,
+      death: none,
+      last_sign_at: max(was.last_sign_at, now),
+      past_deaths: @bees[id].past_deaths,
+    } and @bees[id].past_deaths == was.past_deaths + [PastDeath { death, taken_back_at: now }]
+  }
+
+  // Just the visits that fit her meanwhile change. Each exposes her too, and is struck out if it's
+  // a trial.
+  claim @visits.size == old @visits.size
+  claim every at, visit in old @visits {
+    if succeeds and visit.dead_fit.has(id) {
+      @visits[at].is_struck == (visit.is_struck or visit.is_trial) and every bee: BeeId {
+        @visits[at].exposes(bee) == (bee == id or visit.exposes(bee))
+      }
+    } else {
+      @visits[at] == visit
+    }
+  }
+
+  // She's naive to nothing that such a visit showed, and nobody is credited with it.
+  claim every at, visit in old @visits {
+    if succeeds and visit.dead_fit.has(id) {
+      (every bee: BeeId { not @visits[at].credits(bee) })
+        and every next in 0..@catalog.experiments.size {
+          if any pattern in visit.shown { @design(next).rules_out(pattern) } {
+            not eligibility.is_naive(self, id, next)
+          }
+        }
+    }
+  }
+
+  death = copy @bees[id].death else fail Refusal.not_dead
+  if @heir(id) is not none { fail Refusal.mark_reissued }
+  @visits = @visits.map(visit => visit.with_bee_alive(id))
+  @bees[id] = Bee { ..@bees[id].seen_at(now), death: none }
+  @bees[id].past_deaths.push(PastDeath { death, taken_back_at: now })
+}
+
 // Puts her in one of the smallest groups. `roll` is a random number, which settles a tie.
 pub fn Register.enroll(
   edit self,
@@ -523,10 +588,11 @@ pub fn Register.take_back(edit self, visit: Visit) {
   claim if fails { identical(self, old self) } else { @visits + [visit] == old @visits }
   claim every id, bee in old @bees { Bee { ..@bees[id], last_sign_at: bee.last_sign_at } == bee }
 
-  // Each wait goes back to what the rest of the log gives.
+  // Each wait goes back to what the rest of the log gives, and never to before a death was taken
+  // back.
   claim if succeeds {
     every id, bee in @bees {
-      bee.last_sign_at == visits.last_sign(@visits, id, bee.marked_at)
+      bee.last_sign_at == visits.last_sign(@visits, id, bee.last_sign_by_hand())
     }
   }
 
@@ -534,12 +600,13 @@ pub fn Register.take_back(edit self, visit: Visit) {
   @visits.pop()
   @bees = List.filled_by(@bees.size, id => Bee {
     ..@bees[id],
-    last_sign_at: visits.last_sign(@visits, id, @bees[id].marked_at),
+    last_sign_at: visits.last_sign(@visits, id, @bees[id].last_sign_by_hand()),
   })
 }
 
 pub fn Register.strike(edit self, id: VisitId) {
   claim @visits.size == old @visits.size and @visits[id].is_struck
+  claim @visits[id] == Visit { ..(old @visits)[id], is_struck: true }
   claim every other, visit in old @visits { other == id or @visits[other] == visit }
   claim every bee: BeeId { @visits[id].exposes(bee) == (old @visits)[id].exposes(bee) }
 

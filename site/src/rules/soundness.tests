@@ -111,3 +111,10 @@ test "a register isn't read if a visit says that it fit a dead bee who isn't dea
     it.visits[1].dead_fit = [0]
   })
 }
+
+test "a register isn't read if a death was taken back after her last sign" {
+  death = bees.Death { at: day(0), kind: :collected }
+  days = each(0, 1)
+  past = bees.PastDeath { death, taken_back_at: day(days) }
+  expect is_read_after(it => it.bees[0].past_deaths = [past]) == (days == 0)
+}

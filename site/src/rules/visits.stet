@@ -51,6 +51,18 @@ pub fn Visit.exposes(self, bee: BeeId) -> Bool {
 
 pub fn Visit.is_surely_by(self, bee: BeeId) -> Bool { @candidates == [bee] }
 
+// The visit as it stands once this bee's death is taken back. If it fit her, it may have been hers,
+// so it can't be anyone's trial.
+pub fn Visit.with_bee_alive(self, bee: BeeId) -> Visit {
+  if not @dead_fit.has(bee) { return self }
+  Visit {
+    ..self,
+    also_fit: (@also_fit else []) + [bee],
+    dead_fit: @dead_fit.filter(other => other != bee),
+    is_struck: @is_struck or @is_trial,
+  }
+}
+
 // A whole mark that fit nobody is on an unknown bee, so it's held as it was read.
 pub fn Visit.held_mark(self, days: WaitingDays, now: Moment) -> Mark? {
   claim every mark: Mark {
@@ -82,16 +94,16 @@ pub fn Visit.effect(self) -> Effect {
   if @is_certain() { :exposure } else { :possible_exposure }
 }
 
-// The latest time at which the log has any sign of a bee.
-pub fn last_sign(log: [Visit], bee: BeeId, marked_at: Moment) -> Moment {
-  claim result >= marked_at
+// The latest time at which the log has any sign of a bee, or `earliest` if that's later.
+pub fn last_sign(log: [Visit], bee: BeeId, earliest: Moment) -> Moment {
+  claim result >= earliest
   claim every visit in log {
     if visit.candidates.has(bee) { visit.at <= result }
   }
 
-  claim result == marked_at or any visit in log { visit.candidates.has(bee) and visit.at == result }
+  claim result == earliest or any visit in log { visit.candidates.has(bee) and visit.at == result }
 
-  var last = marked_at
+  var last = earliest
   for visit in log {
     if visit.candidates.has(bee) { last = max(last, visit.at) }
   }
