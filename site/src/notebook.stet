@@ -130,6 +130,8 @@ pub fn record_death(
   change((edit lab, at) => lab.record_death(id, body, Death { at, kind, note, dropped_from }))
 }
 
+pub fn take_back_death(id: BeeId) { change((edit lab, at) => lab.take_back_death(id, at)) }
+
 pub fn enroll(bee: BeeId, experiment: ExperimentId) -> Group {
   roll = Random.below(training.die_faces)
   change((edit lab, at) => lab.enroll(bee, experiment, at, roll))

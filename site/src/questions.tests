@@ -4,7 +4,7 @@ import ./app { days_ago, open_with, three_bees }
 import ./notebook { Notebook }
 import ./rules/bees { Exclusion }
 import ./rules/marks { mark }
-import ./rules/register { Register, seen, three_experiments }
+import ./rules/register { Register, find_dead, seen, three_experiments }
 import ./screens/settings { open_backup }
 
 with test_tabs
@@ -14,17 +14,19 @@ table Question | address: Str | button: Str          | yes: Str {
   restore      | "/settings"  | "Open a backup"      | "Replace the register"
   enroll       | "/bees/2"    | "Enroll in Study 0"  | "Enroll her"
   reinstate    | "/bees/3"    | "Reinstate"          | "Reinstate her"
+  revive       | "/bees/4"    | "She's alive"        | "Take it back"
   strike       | "/visits"    | "Strike out visit 1" | "Strike it out"
   log_unread   | "/"          | "Didn't land"        | "Log it anyway"
 }
 
-// The first bee has done a trial, the second is free, and the third is excluded.
+// The first bee has done a trial, the second is free, the third is excluded and the fourth is dead.
 fn season(codes: [Str]) -> Register {
   var lab = three_experiments()
   for code in codes { _ = lab.mark_bee(mark(code), "", days_ago(2)) }
   _ = lab.enroll(0, 0, days_ago(1), 0)
   _ = lab.log_visit(seen(codes[0], at: 0, chose: 0), days_ago(1))
   lab.exclude(2, Exclusion { at: days_ago(1), reason: "Torn wing" })
+  find_dead(edit lab, lab.mark_bee(mark("VVV"), "", days_ago(2)), days_ago(1))
   lab
 }
 
@@ -60,5 +62,5 @@ test "no yes loses a bee who was marked while the question was up" {
   _ = lab.mark_bee(mark("GGG"), "Eve", days_ago(0))
   tab.store(:unsent, notebook.storage_key, json.encode(Notebook { lab }))
   tab.click(question.yes)
-  expect saved(tab).lab.bees.get(3)?.name == "Eve"
+  expect saved(tab).lab.bees.get(4)?.name == "Eve"
 }

@@ -1,5 +1,6 @@
 // Changes to one bee's record: her name and notes, her exclusion and her death.
 import locale
+import widgets/toasts
 import ../edits { Opened }
 import ../notebook
 import ../parts/form_dialog { FormDialog }
@@ -51,13 +52,35 @@ pub view BeeActions(id: BeeId) {
     } else {
       <button class="small" on.click={reinstate()}>"Reinstate"</button>
     }
-    if not bee.is_dead() and notebook.lab.heir(id) is none {
-      <button class="small" on.click={@open_form = :death}>"Record her death"</button>
+    if notebook.lab.heir(id) is none {
+      if bee.is_dead() {
+        <button class="small" on.click={take_back_death(id)}>"She's alive"</button>
+      } else {
+        <button class="small" on.click={@open_form = :death}>"Record her death"</button>
+      }
     }
   </div>
   if @open_form == :notes { <NotesForm id={id} on.close={@open_form = none}/> }
   if @open_form == :exclusion { <ExclusionForm id={id} on.close={@open_form = none}/> }
   if @open_form == :death { <DeathForm id={id} on.close={@open_form = none}/> }
+}
+
+action take_back_death(id: BeeId) {
+  skip if running
+
+  (death, trials) = (copy notebook.lab.bees[id].death, notebook.lab.trials_at_stake(id))
+  question = "Take back the death of {words.bee(id)}?"
+  detail = "Every visit that fit her meanwhile may have been hers, so {trials.with_noun("trial", "trials")} will be struck out. Her wait starts again. This can't be undone."
+  if not await questions.confirm(question, detail, "Take it back", is_destructive: trials > 0) {
+    return
+  }
+
+  // Meanwhile, another tab may have logged more such trials, or recorded a different death.
+  if notebook.lab.bees[id].death != death or notebook.lab.trials_at_stake(id) != trials {
+    return questions.say_too_late()
+  }
+
+  notebook.take_back_death(id) catch refusal { toasts.show(words.refusal(refusal), kind: :error) }
 }
 
 view NotesForm(id: BeeId, on.close) {

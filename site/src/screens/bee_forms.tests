@@ -3,7 +3,7 @@ import ../app { days_ago, days_later, just_marked, log_at_bench, open_with, thre
 import ../notebook { open_older }
 import ../rules/bees { Exclusion }
 import ../rules/marks { mark }
-import ../rules/register { e1_to_e3, seen }
+import ../rules/register { e1_to_e3, find_dead, seen }
 import ./marking { assess }
 import ./visit_log { downloaded_rows }
 
@@ -154,6 +154,12 @@ fn start_death(tab: BrowserTab, bee: Int, code: Str) {
 fn record_death(tab: BrowserTab, bee: Int, code: Str) {
   start_death(tab, bee, code)
   tab.click("Record it")
+}
+
+fn take_back(tab: BrowserTab, bee: Int) {
+  tab.visit("/bees/{bee}")
+  tab.click("She's alive")
+  tab.click("Take it back")
 }
 
 // Her standing, and then her stage in each study.
@@ -330,6 +336,12 @@ test "a dead bee's mark that's seen again fits nobody, is held, and is warned of
   expect assess(tab, "Red", "White", "Blue")
     == ["An unknown bee was seen with this mark on Mar 11, 2027. It's held until May 10, 2027."]
   expect tab.is_disabled("Issue this mark")
+
+  tab.click("Cancel")
+  take_back(tab, 1)
+  expect tab.count(css(".pane > .alert")) == 0
+  expect tab.texts(css(".openings li > div"))
+    == ["E2 She can join.", "E1 She may have seen Rings.", "E3 She may have seen Rings."]
 }
 
 test "undoing that visit takes away the warning and the hold" {
@@ -341,4 +353,144 @@ test "undoing that visit takes away the warning and the hold" {
   _ = assess(tab, "Red", "White", "Blue")
   tab.click("Issue this mark")
   expect tab.address() == "/bees/2"
+}
+
+test "taking back her death strikes out the trials that fit her, and exposes her to them" {
+  set_time_limit(120s)
+  var lab = just_marked(["RWB", "RGB"])
+  _ = lab.enroll(0, 2, days_ago(0), 0)
+  _ = lab.enroll(1, 0, days_ago(0), 0)
+  var tab = open_with(lab, "/")
+  start_death(tab, 1, "RWB")
+  tab.type("Note, if any", "By the hive")
+  tab.click("Record it")
+  for code in ["R?B", "RGB", "R?B", "RGB"] { log_at_bench(tab, code, "E1", "1") }
+  expect badges(tab, 2) == ["Available", "Finished"] and badges(tab, 1) == ["Dead", "Dropped"]
+
+  tab = days_later(tab, 2, "/bees/1")
+  saved = tab.stored(:unsent, notebook.storage_key)
+  tab.click("She's alive")
+  expect tab.has_text(css("dialog"), "so 2 trials will be struck out")
+  tab.click("Cancel")
+  expect tab.stored(:unsent, notebook.storage_key) == saved
+
+  take_back(tab, 1)
+  expect badges(tab, 1) == ["In training", "Training"]
+  expect tab.texts(css(".stray"))
+    == ["She may have seen Rings at another experiment since she joined."]
+  expect tab.texts(css(".seen li"))
+    == ["Rings possibly, on 2 visits", "Spokes possibly, on 2 visits"]
+  expect tab.texts(css(".past-deaths li"))
+    == ["Found dead on Mar 1, 2027: By the hive Taken back on Mar 3, 2027"]
+  expect badges(tab, 2) == ["In training", "Training"]
+  expect tab.texts(css(".study small")) == ["Group A, rewarded at Rings · 2 of 2 (100%)"]
+  tab.visit("/patterns")
+  expect tab.texts(css(".tile:first-child small"))[1] == "2 living bees may have seen it"
+
+  log_at_bench(tab, "RWB", "E3", "1")
+  tab.visit("/visits")
+  expect downloaded_rows(tab) == [
+    "R?B,2,E1,Rings,Struck out,,,,",
+    "RGB,2,E1,Rings,Trial,Group A,1,0,0",
+    "R?B,2,E1,Rings,Struck out,,,,",
+    "RGB,2,E1,Rings,Trial,Group A,1,0,0",
+    "RWB,1,E3,Rising,Trial,Group A,1,0,1",
+  ]
+}
+
+test "her wait starts again when her death is taken back, and Undo leaves that" {
+  set_time_limit(120s)
+  var tab = open_with(just_marked(["RWB"]), "/")
+  record_death(tab, 1, "RWB")
+  tab = days_later(tab, 50, "/")
+  take_back(tab, 1)
+  log_at_bench(tab, "RWB", "Feeder", "0")
+  tab.click("Undo")
+
+  tab = days_later(tab, 59, "/")
+  expect badges(tab, 1) == ["Available"]
+  expect assess(tab, "Red", "White", "Blue")
+    == ["Bee 1 has this mark and may still be alive. It's held until Jun 19, 2027."]
+  expect tab.is_disabled("Issue this mark")
+
+  tab = days_later(tab, 2, "/")
+  expect badges(tab, 1) == ["Presumed gone"]
+  _ = assess(tab, "Red", "White", "Blue")
+  tab.click("Issue this mark")
+  expect tab.address() == "/bees/2"
+}
+
+test "her exclusion and her death come and go apart, and her pane keeps both" {
+  set_time_limit(120s)
+  var lab = just_marked(["RWB"])
+  _ = lab.enroll(0, 0, days_ago(0), 0)
+  lab.exclude(0, Exclusion { at: days_ago(0), reason: "Side bias", dropped_from: [0] })
+  tab = open_with(lab, "/")
+  record_death(tab, 1, "RWB")
+  expect badges(tab, 1) == ["Dead", "Dropped"]
+  take_back(tab, 1)
+  expect badges(tab, 1) == ["Excluded", "Dropped"]
+
+  start_death(tab, 1, "RWB")
+  tab.click("Collected")
+  tab.click("Record it")
+  tab.click("Reinstate")
+  tab.click("Reinstate her")
+  expect badges(tab, 1) == ["Dead", "Stopped early"]
+  expect tab.count(css(".past-exclusions li")) == 1 and tab.count(css(".past-deaths li")) == 1
+
+  tab.click("Exclude")
+  tab.type("Reason", "Torn wing")
+  tab.click("Exclude her")
+  take_back(tab, 1)
+  expect badges(tab, 1) == ["Excluded", "Stopped early"]
+  expect tab.texts(css(".past-deaths li")) == [
+    "Found dead on Mar 1, 2027 Taken back on Mar 1, 2027",
+    "Collected on Mar 1, 2027 Taken back on Mar 1, 2027",
+  ]
+}
+
+// RWB was marked 70 days ago, and is recorded as dead. RGB is training in E1.
+fn dead_beside_a_trainee() -> BrowserTab {
+  var lab = e1_to_e3()
+  find_dead(edit lab, lab.mark_bee(mark("RWB"), "", days_ago(70)), days_ago(69))
+  _ = lab.enroll(lab.mark_bee(mark("RGB"), "", days_ago(1)), 0, days_ago(1), 0)
+  open_with(lab, "/bees/1")
+}
+
+type Meanwhile = trial | reissue | another_death
+
+test "a yes does nothing if another tab has since changed what it would take back" {
+  set_time_limit(120s)
+  first = dead_beside_a_trainee()
+  first.click("She's alive")
+  expect first.has_text(css("dialog"), "so 0 trials will be struck out")
+  second = open_tab("/")
+  match each(Meanwhile.trial, :reissue, :another_death) {
+    :trial => log_at_bench(second, "R?B", "E1", "1")
+    :reissue => {
+      _ = assess(second, "Red", "White", "Blue")
+      second.click("Issue this mark")
+    }
+    :another_death => {
+      take_back(second, 1)
+      record_death(second, 1, "RWB")
+    }
+  }
+
+  saved = second.stored(:unsent, notebook.storage_key)
+  first.click("Take it back")
+  expect second.stored(:unsent, notebook.storage_key) == saved
+  expect first.has_text(css("body"), "another") and badges(first, 1) == ["Dead"]
+}
+
+test "a visit can still be undone after another tab takes back her death, and her wait stands" {
+  set_time_limit(120s)
+  pane = dead_beside_a_trainee()
+  bench = open_tab("/")
+  log_at_bench(bench, "RWB", "E1", "1")
+  take_back(pane, 1)
+  expect pane.count(css(".seen li")) == 2
+  bench.click("Undo")
+  expect pane.count(css(".seen li")) == 0 and badges(pane, 1) == ["Available"]
 }

@@ -40,7 +40,7 @@ dd { margin: 0; font-weight: 500 }
 .openings a, .study a { color: inherit; font-weight: 600; text-decoration: none }
 .openings a:hover, .study a:hover { text-decoration: underline }
 
-.past-exclusions { overflow-wrap: anywhere }
+.pane > .alert, .past-exclusions, .past-deaths { overflow-wrap: anywhere }
 
 .seen { grid-template-columns: repeat(auto-fill, minmax(11rem, 1fr)); gap: 0.7rem }
 

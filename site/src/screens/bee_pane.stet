@@ -30,6 +30,7 @@ view BeePane(number: Int) at "/bees/{number}" in BeeList {
       <PatternsSeen id={id}/>
       <Training id={id}/>
       <PastExclusions id={id}/>
+      <PastDeaths id={id}/>
       <HerVisits id={id}/>
     } else {
       <p class="empty">"The register has no bee {number}."</p>
@@ -173,6 +174,26 @@ view PastExclusions(id: BeeId) {
               <small class="muted">
                 "Excluded on {locale.moment_date(past.exclusion.at)}, and reinstated on {locale.moment_date(past.reinstated_at)}"
               </small>
+            </div>
+          </li>
+        }
+      </ul>
+    </section>
+  }
+}
+
+view PastDeaths(id: BeeId) {
+  history = notebook.lab.bees[id].past_deaths
+
+  if not history.is_empty() {
+    <section>
+      <h3 class="eyebrow">"Deaths that were taken back"</h3>
+      <ul class="past-deaths">
+        for at, past in history key at {
+          <li>
+            <div>
+              {words.death(past.death)}
+              <small class="muted">"Taken back on {locale.moment_date(past.taken_back_at)}"</small>
             </div>
           </li>
         }

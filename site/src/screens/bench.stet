@@ -136,6 +136,11 @@ fn confirm_unread() -> Bool {
   )
 }
 
+// A death that's taken back in another tab changes whom a visit exposes, but it's the same visit.
+fn is_as_logged(visit: Visit, logged: Visit) -> Bool {
+  logged == Visit { ..visit, also_fit: logged.also_fit, dead_fit: logged.dead_fit }
+}
+
 view LatestVisits(undoable: Visit?, on.undo) {
   live ids = notebook.lab.visit_ids()
 
@@ -150,7 +155,8 @@ view LatestVisits(undoable: Visit?, on.undo) {
     <div aria-live="polite">
       <VisitList ids={@ids} most={4}>
         view buttons(id) {
-          if id == @ids.size - 1 and undoable is some(visit) and notebook.lab.visits[id] == visit {
+          visit = notebook.lab.visits[id]
+          if id == @ids.size - 1 and undoable is some(logged) and is_as_logged(visit, logged) {
             <button class="small" on.click={undo(copy visit)}>"Undo"</button>
           }
         }
