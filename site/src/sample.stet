@@ -1,6 +1,6 @@
 // A made-up season, which a first visit opens with. It's built through the register's own rules.
 import random { Rng }
-import ./rules/bees { BeeId, Exclusion }
+import ./rules/bees { BeeId, Death, Exclusion }
 import ./rules/experiments { Design, Experiment, ExperimentId }
 import ./rules/glimpses { Glimpse }
 import ./rules/patterns { Figure, Pattern, Repeats, Shape }
@@ -49,6 +49,17 @@ fn Season.play(edit self) {
     at: @now,
     reason: "Always lands on the left",
     dropped_from: [flowers],
+  })
+
+  @go_to(days_ago: 4)
+  tuart = @mark("CCR", "Tuart")
+  @train([tuart], obliques, trials: 7, ceiling: 0.85)
+  @now += 3h
+  @lab.record_death(tuart, @read("CCR"), Death {
+    at: @now,
+    kind: :found_dead,
+    note: "In a web by the feeder",
+    dropped_from: [obliques],
   })
 
   @go_to(days_ago: 3)

@@ -10,3 +10,7 @@ test "the sample's marks are hard to confuse, and none of it lies in the future"
 
   expect lab.bee_ids().count(id => lab.may_be_alive(id, day(0))) == 14
 }
+
+test "the sample has a dead bee" {
+  expect season(day(0)).bees.filter(bee => bee.is_dead()).map(bee => bee.name) == ["Tuart"]
+}
