@@ -75,6 +75,16 @@ pub fn nearest(lab: Register, mark: Mark, now: Moment) -> (Int, List<BeeId>) {
   (gap, living.filter(id => marks.gap(lab.paints, mark, lab.bees[id].mark) == gap))
 }
 
+// The marks that are held for unknown bees, and that fewer than two dots clearly tell from this one.
+pub fn close_unknowns(lab: Register, mark: Mark, now: Moment) -> List<Mark> {
+  claim every other: Mark {
+    result.has(other) == (marks.gap(lab.paints, mark, other) < 2 and any visit in lab.visits { visit.held_mark(lab.waiting_days, now) == other })
+  }
+
+  held = Set.of(lab.visits.filter_map(visit => visit.held_mark(lab.waiting_days, now)))
+  held.keys().filter(other => marks.gap(lab.paints, mark, other) < 2)
+}
+
 // The unseen dot that varies most among the candidates, if any would help to tell them apart.
 pub fn most_telling(lab: Register, glimpse: Glimpse, found: [BeeId]) -> Spot? {
   unseen = Spot.all.filter(spot => glimpse.dots()[Int(spot)] is none)

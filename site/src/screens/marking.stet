@@ -1,5 +1,6 @@
 // Issues a mark to a newcomer.
 import icons { Icon }
+import locale
 import router
 import ../notebook
 import ../parts/form_dialog { FormDialog }
@@ -85,13 +86,22 @@ view MarkDialog(on.close) {
 
 view Assessment(mark: Mark) {
   live nearest = identity.nearest(notebook.lab, mark, notebook.now)
+  live unknowns = identity.close_unknowns(notebook.lab, mark, notebook.now)
 
   <div class="assessment" role="status">
     if notebook.lab.hold(mark, notebook.now) is some(refusal) {
       <p class="alert danger">{words.refusal(refusal)}</p>
     } else {
       (gap, rivals) = @nearest
-      <p class="alert" class.success={gap >= 2} class.warning={gap < 2}>{advice(gap, rivals)}</p>
+      if gap < 2 or @unknowns.is_empty() {
+        <p class="alert" class.success={gap >= 2} class.warning={gap < 2}>{advice(gap, rivals)}</p>
+      }
+      if not @unknowns.is_empty() {
+        codes = locale.list(@unknowns.map(other => other.code(notebook.lab.paints)))
+        <p class="alert warning">
+          "This is close to an unknown bee's mark. {codes} fit nobody when seen, and may still be flying."
+        </p>
+      }
       if notebook.lab.bees.find_last_where(bee => bee.mark == mark) is some(previous) {
         <p class="alert">"{words.bee(previous)} wore this mark, and her waiting period is over."</p>
       }

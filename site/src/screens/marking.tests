@@ -143,3 +143,34 @@ test "an older register's visits hold marks too, and a mark that was issued anyw
   // Seven marks are worn, GGG among them, and VVV is held.
   expect free_marks(tab) == "721"
 }
+
+fn close_to(codes: Str) -> Text {
+  "This is close to an unknown bee's mark. {codes} fit nobody when seen, and may still be flying."
+}
+
+test "a mark that's close to an unknown bee's comes with a warning, and can be issued" {
+  tab = open_with(e1_to_e3(), "/")
+  log_at_bench(tab, "RRR", "Feeder", "0")
+  is_close = each(true, false)
+  expect assess(tab, "Red", if is_close { "Red" } else { "Green" }, "Green") == [
+    if is_close {
+      close_to("RRR")
+    } else {
+      "No other mark is being worn, so this one can't be confused."
+    },
+  ]
+
+  tab.click("Issue this mark")
+  expect tab.address() == "/bees/1"
+}
+
+test "that warning allows for look-alikes and sides, lasts as long as the hold, and hides no other" {
+  var lab = three_bees()
+  for (code, days) in [("YOP", 1), ("YOP", 2), ("RWC", 59), ("RWP", 61), ("RRR", 1), ("GG?", 1)] {
+    _ = lab.log_visit(seen(code), days_ago(days))
+  }
+
+  tab = open_with(lab, "/")
+  expect assess(tab, "Red", "White", "Green")
+    == ["Only one dot clearly tells her from Bee 1 Ada or Bee 2 Bea.", close_to("YOP and RWC")]
+}
