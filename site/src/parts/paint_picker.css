@@ -42,3 +42,7 @@ input {
 input:checked + .swatch { outline: 2.5px solid var(--foreground); outline-offset: 2px }
 input:checked + .unseen { outline-color: var(--border) }
 input:focus-visible + .swatch { outline: 3px solid var(--ring) }
+
+@media (max-width: 40rem) {
+  .spot { gap: 0.3rem }
+}

@@ -34,6 +34,25 @@
   .bench { grid-template-columns: minmax(0, 1fr) }
 }
 
+/* On a phone, the dots, the line that says who fits and the choices share the first screen. */
 @media (max-width: 40rem) {
-  .picture :global(.portrait) { max-width: 9rem }
+  header {
+    display: flex;
+    flex-flow: row wrap;
+    align-items: center;
+    gap: 0.5rem;
+    margin-block: 0 0.6rem;
+  }
+
+  header hgroup { flex: 1 1 auto; margin: 0 }
+  header > :global(button) { flex: none; width: auto }
+  h1 { font-size: 1.25rem }
+  .bench, .outcome, .sighting .stack { gap: 0.5rem }
+  .bench { margin-top: 0 }
+  section.card.sighting { gap: 0.5rem; padding: 0.75rem }
+  .picture { padding: 0 }
+  .picture :global(.portrait) { max-width: 3.5rem }
+  .code-row { inset-block: 0 }
+  .doubts { gap: 0.2rem }
+  .latest { order: 2 }
 }

@@ -64,7 +64,7 @@ view Bench() at "/" in Layout {
   <header>
     <hgroup>
       <h1>"Who's that bee?"</h1>
-      <p>"Pick the dots that you saw, and the register narrows her down."</p>
+      <p class="wide-only">"Pick the dots that you saw, and the register narrows her down."</p>
     </hgroup>
     <MarkButton/>
   </header>
@@ -102,7 +102,7 @@ view Bench() at "/" in Layout {
         </label>
       </div>
     </section>
-    <div class="stack">
+    <div class="stack outcome">
       if @glimpse is some(glimpse) {
         <Candidates glimpse={glimpse} on.read={show(value)}/>
         <LogCard

@@ -1,5 +1,5 @@
-import test_tabs { BrowserTab, css, open_tab, wait }
-import ../app { days_ago, open_with, three_bees }
+import test_tabs { BrowserTab, css, open_blank_tab, open_tab, wait }
+import ../app { days_ago, just_marked, open_with, three_bees }
 import ../rules/marks { mark }
 import ../rules/register { three_experiments }
 
@@ -127,4 +127,47 @@ test "poor light lasts from one visit to the next, but a doubt about the sides d
   expect latest(tab) == ["YOV Bee 1 Ada Chose Rings at Study 0 · now Undo Trial"]
   expect tab.is_checked("Poor light: allow look-alike paints")
   expect not tab.is_checked("Left and right may be swapped")
+}
+
+// The dots, the line that says who fits and the choices are all between the top bar and the bottom
+// one.
+fn expect_all_in_view(tab: BrowserTab) {
+  top_bar = tab.bounding_box(css(".shell > header"))
+  bottom_bar = tab.bounding_box(css(".shell nav"))
+  for part in [
+    ".spot:nth-child(1)", ".spot:nth-child(2)", ".spot:nth-child(3)", ".candidates hgroup",
+    ".log .choices",
+  ] {
+    box = tab.bounding_box(css(part))
+    expect top_bar.y + top_bar.height <= box.y and 0.0 <= box.y
+    expect box.y + box.height <= bottom_bar.y and bottom_bar.y < 800.0
+  }
+}
+
+test "on a phone, a visit is logged without scrolling" {
+  set_time_limit(120s)
+  tab = open_with(just_marked(["RWB", "RGB"]), "/")
+  tab.resize(390, 800)
+  for target in ["E1", "Left thorax: Red", "Abdomen: Blue"] { tab.click(target) }
+  expect tab.is_visible("2 bees could fit") and tab.count(css(".log .choices button")) == 3
+  expect_all_in_view(tab)
+  tab.click("Chose Rings")
+  expect latest(tab).size == 1
+  expect_all_in_view(tab)
+}
+
+test "on a touch screen, the choices stay put and in view, whoever fits" {
+  set_time_limit(120s)
+  tab = open_blank_tab()
+  tab.add_touch_screen()
+  tab.resize(390, 800)
+  tab.visit("/")
+  choices = tab.bounding_box(css(".log .choices"))
+
+  // In the sample, these fit several bees, one, a dead one, one who's presumed gone, and nobody.
+  for code in ["?P", "RCY", "CCR", "OOG", "BBB"] {
+    tab.type("Code", code)
+    expect_all_in_view(tab)
+    expect tab.bounding_box(css(".log .choices")) == choices
+  }
 }

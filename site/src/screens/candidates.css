@@ -75,6 +75,11 @@ li :global(.mark-tag svg) { grid-row: span 2 }
 .identified :global(.mark-tag svg) { width: 3rem; height: 3rem }
 .identified :global(.mark-tag .code) { font-size: 1.3rem }
 
+/* On a phone the bees go below the choices, and the line above them keeps one height. */
 @media (max-width: 40rem) {
-  .candidates { height: auto; max-height: 18.5rem }
+  .candidates { display: contents }
+  hgroup { min-height: 3.9rem; padding-inline: 0.25rem }
+  h2 { overflow: hidden; font-size: 1.15rem; text-overflow: ellipsis; white-space: nowrap }
+  hgroup p { font-size: 0.85rem; line-height: 1.25 }
+  ul, .identified, .first-steps { order: 1; max-height: 14rem; margin: 0 }
 }

@@ -36,6 +36,15 @@
 kbd { position: absolute; inset: 0.4rem 0.4rem auto auto }
 .forecast { min-height: 3em }
 
+/* The stations keep to one row, so that more experiments don't push the choices out of view. */
+@media (max-width: 40rem) {
+  section.card.log { grid-template-columns: minmax(0, 1fr); gap: 0.5rem; padding: 0.75rem }
+  .stations { flex-wrap: nowrap; overflow-x: auto }
+  .stations button { flex: none }
+  .choices { --card-size: 2.5rem }
+  .choices button { gap: 0.25rem; padding-block: 0.5rem; font-size: 0.85rem; line-height: 1.15 }
+}
+
 @media (hover: none) {
   kbd, .forecast.muted { visibility: hidden }
 }
