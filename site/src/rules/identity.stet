@@ -36,9 +36,9 @@ pub fn candidates(lab: Register, glimpse: Glimpse, now: Moment) -> List<BeeId> {
     every earlier in 0..later { result[earlier] < result[later] }
   }
 
-  found = fitting(lab, glimpse).filter(id => not lab.bees[id].is_dead())
+  found = fitting(lab, glimpse)
   living = found.filter(id => lab.may_be_alive(id, now))
-  if living.is_empty() { found } else { living }
+  if living.is_empty() { found.filter(id => not lab.bees[id].is_dead()) } else { living }
 }
 
 // Every bee whose mark fits and hasn't been reissued, even if she's presumed gone or dead.
@@ -75,10 +75,13 @@ pub fn nearest(lab: Register, mark: Mark, now: Moment) -> (Int, List<BeeId>) {
   (gap, living.filter(id => marks.gap(lab.paints, mark, lab.bees[id].mark) == gap))
 }
 
-// The marks that are held for unknown bees, and that fewer than two dots clearly tell from this one.
+// The marks that are held for unknown bees, and that fewer than two dots clearly tell from this
+// one.
 pub fn close_unknowns(lab: Register, mark: Mark, now: Moment) -> List<Mark> {
   claim every other: Mark {
-    result.has(other) == (marks.gap(lab.paints, mark, other) < 2 and any visit in lab.visits { visit.held_mark(lab.waiting_days, now) == other })
+    result.has(other)
+      == (marks.gap(lab.paints, mark, other) < 2
+        and any visit in lab.visits { visit.held_mark(lab.waiting_days, now) == other })
   }
 
   held = Set.of(lab.visits.filter_map(visit => visit.held_mark(lab.waiting_days, now)))

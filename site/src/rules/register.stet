@@ -201,6 +201,9 @@ pub fn Register.may_be_alive(self, id: BeeId, now: Moment) -> Bool {
 
 // The bee who may still be wearing this mark.
 pub fn Register.wearer(self, mark: Mark, now: Moment) -> BeeId? {
+  claim (result is none)
+    == every id, bee in @bees { bee.mark != mark or not @may_be_alive(id, now) }
+
   @bees.find_where(bee => bee.mark == mark and bee.may_be_alive(@waiting_days, now))
 }
 
