@@ -90,6 +90,9 @@ over a day ahead of it. It's proved that an older register's visit exposes every
 marked over a day before it and still has her mark, unless it fit nobody. That it leaves out the rest
 is only tested.
 
+It's proved that the unknown bees' marks which are found to be close to a new one are just those that
+are held, and that fewer than two dots tell from it.
+
 It's also proved that merging one field of a form loses neither its change nor another tab's, and is
 refused just when they change it differently. That each form merges all its fields is only tested.
 
@@ -106,6 +109,7 @@ register fail these checks. It's refused if it has:
   pattern that she was trained on earlier;
 - a visit that doesn't show its experiment's patterns, that's later than a candidate's last sign, or
   that was in good light and has a candidate who doesn't fit;
+- a visit that keeps a bee as dead when she isn't, or a death that was taken back after her last sign;
 - a trial that's ambiguous, has no choice of a pattern on show, or is by a bee who hasn't joined;
 - a figure or a paint that's listed twice, or a mark, an enrollment, a visit or a design that names
   something which isn't there.
@@ -113,9 +117,11 @@ register fail these checks. It's refused if it has:
 **Only tested:** all that the screens show and pass to the rules, including the time and the die's
 roll; saving, sharing between tabs, and asking before unsaved work is dropped; the scores, curves and
 CSV; which reason is given for keeping a bee out, and the dates given for a held mark; the warning about
-a trainee who strays; how many living bees may have seen a pattern; refusing duplicate names; and that
-a valid paint, pattern or experiment is accepted. Random seasons are also played against a plain model
-of the rules.
+a trainee who strays; how many living bees may have seen a pattern; a bee's standing and her stage in a
+study; the warnings that a dead bee's mark has been seen; asking before a death is taken back, and the
+number of trials that the question gives; the layout on a phone; refusing duplicate names; and that a
+valid paint, pattern or experiment is accepted. Random seasons are also played against a plain model of
+the rules.
 
 ## Limits
 
@@ -125,7 +131,9 @@ of the rules.
 - **A clock that's ahead is trusted,** and frees marks early. One that's behind only gets the warning,
   so marks that are issued meanwhile are freed early once it's put right.
 - **A mark that fits nobody exposes nobody,** though it may be a misread bee. If it was only half seen,
-  it holds nothing either.
+  it holds nothing either. One that fit a dead bee does expose her, if her death is taken back.
+- **A page from before deaths were recorded drops them if it saves.** So reload every open tab after a
+  release.
 - **An old register may be refused while the clock is wrong.** It's left intact, and opens once the
   clock is right.
 - **Older pages didn't save which presumed-gone bees fit a visit.** That's worked out from the saved
@@ -154,7 +162,13 @@ of the rules.
 - Whoever excludes a bee, or records her death, chooses which results she's dropped from. That frees her
   place in the group. To change an exclusion, reinstate her and exclude her again.
 - A dead bee's standing is "Dead", ahead of any other. An unfinished study that she isn't dropped from
-  is "Stopped early".
+  is "Stopped early". Settings warns if a shorter wait frees her mark, and counts her apart from the
+  living.
+- If her whole mark is seen and fits nobody, it's held as an unknown bee's, so marks near it get that
+  warning. That stays so if her death is taken back.
+- A yes to **She's alive** does nothing if another tab has since changed her death, or the number of
+  trials that would be struck out. A bee who loses trials that way can only make them up if she hasn't
+  joined another experiment.
 - Visits are logged as they happen, and can't be backdated. A mark that fits nobody is logged as an
   unknown bee.
 - An unknown bee's hold follows the waiting period when that's changed. Her mark isn't counted as
