@@ -24,7 +24,8 @@ A first visit opens a made-up season to play with. **Start your own register** c
 5. If she's found dead or collected, **Record her death** on her pane, with the code on the body. If
    her whole mark is seen again, the bench and her pane say so, and **She's alive** takes it back.
 
-**Visits** has the log, and downloads it as CSV. **Paints** says which colors look alike. **Settings**
+**Visits** has the log, and downloads it as CSV. There you can **Strike out** a trial that was logged
+wrongly, and **Restore** it if that was a slip. **Paints** says which colors look alike. **Settings**
 has the waiting period, which starts at 60 days, and backups. The register lives only in this
 browser, which has room for about 20,000 visits.
 
@@ -142,6 +143,8 @@ the rules.
   such a visit stays in, and is flagged if it was at another experiment.
 - **Two tabs that save together may lose a change.** In Chromium that took under 20 ms with 300 visits,
   and up to 0.2 s with 18,000.
+- **A phone may need scrolling at the bench:** for Undo, for the pattern that she's rewarded at, or for
+  the choices if there are more than nine paints.
 - **Only erasing makes room in a full browser,** which forgets the marks that are flying.
 - **The page can't see the lab's real paints and cards.** It takes each piece of the lab's own artwork
   to be different, and a paint whose color is edited to be the same paint.
@@ -167,8 +170,14 @@ the rules.
 - If her whole mark is seen and fits nobody, it's held as an unknown bee's, so marks near it get that
   warning. That stays so if her death is taken back.
 - A yes to **She's alive** does nothing if another tab has since changed her death, or the number of
-  trials that would be struck out. A bee who loses trials that way can only make them up if she hasn't
-  joined another experiment.
+  trials that would be struck out.
+- A trial that's struck out can be restored, unless she already has the planned number. That changes no
+  other visit, nothing that any bee may have seen, and no mark's hold.
+- Restore is refused for a trial that fit a bee while she was recorded as dead, once that death is taken
+  back, even if it was struck out by hand first. It may have been hers, and an ambiguous sighting is
+  nobody's trial.
+- A bee who's short of trials and has joined another experiment can't make them up. She stays "Stopped
+  early", unless they're restored.
 - Visits are logged as they happen, and can't be backdated. A mark that fits nobody is logged as an
   unknown bee.
 - An unknown bee's hold follows the waiting period when that's changed. Her mark isn't counted as
