@@ -95,7 +95,13 @@ spec fn keeps_visits(was: Register, now: Register) -> Bool {
 }
 
 spec fn keeps_visit(was: Visit, now: Visit) -> Bool {
-  now == Visit { ..was, also_fit: now.also_fit, dead_fit: now.dead_fit, is_struck: now.is_struck }
+  now == Visit {
+    ..was,
+    also_fit: now.also_fit,
+    dead_fit: now.dead_fit,
+    is_struck: now.is_struck,
+    struck_by: now.struck_by,
+  }
     and (now.is_struck or not was.is_struck)
     and every bee: BeeId {
       if was.dead_fit.has(bee) and not now.dead_fit.has(bee) {

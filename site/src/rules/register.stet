@@ -608,12 +608,16 @@ pub fn Register.take_back(edit self, visit: Visit) {
 }
 
 pub fn Register.strike(edit self, id: VisitId) {
+  spec was = (old @visits)[id]
   claim @visits.size == old @visits.size and @visits[id].is_struck
-  claim @visits[id] == Visit { ..(old @visits)[id], is_struck: true }
+  claim @visits[id]
+    == if was.is_struck { was } else { Visit { ..was, is_struck: true, struck_by: :hand } }
   claim every other, visit in old @visits { other == id or @visits[other] == visit }
-  claim every bee: BeeId { @visits[id].exposes(bee) == (old @visits)[id].exposes(bee) }
+  claim every bee: BeeId { @visits[id].exposes(bee) == was.exposes(bee) }
 
+  if @visits[id].is_struck { return }
   @visits[id].is_struck = true
+  @visits[id].struck_by = :hand
 }
 
 // A longer wait is refused while it would bring back a bee whose mark has gone to another.

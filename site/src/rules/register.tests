@@ -284,3 +284,25 @@ test "neither Undo, another death nor a clock that's behind shortens a wait that
   expect lab.mark_bee(mark("RWB"), "", day(110)) fails :mark_taken(0)
   expect lab.mark_bee(mark("RWB"), "", day(110) + 1ms) == 1
 }
+
+// RWB is recorded as dead, and so R?B has earned RGB a trial in E1.
+fn trial_that_fits_the_dead() -> Register {
+  var lab = e1_to_e3()
+  for code in ["RWB", "RGB"] { _ = lab.mark_bee(mark(code), "", day(0)) }
+  _ = lab.enroll(1, 0, day(0), 0)
+  find_dead(edit lab, 0, day(1))
+  _ = lab.log_visit(seen("R?B", at: 0, chose: 0), day(2))
+  lab
+}
+
+test "a death that's taken back outranks a strike by hand, before it or after" {
+  var lab = trial_that_fits_the_dead()
+  if each(true, false) {
+    lab.strike(0)
+    expect lab.visits[0].struck_by == :hand
+  }
+
+  lab.take_back_death(0, day(3))
+  lab.strike(0)
+  expect lab.visits[0].struck_by == :death_taken_back
+}

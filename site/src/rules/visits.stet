@@ -15,6 +15,9 @@ pub type VisitId = Size
 // she didn't land.
 pub data Sighting { glimpse: Glimpse, experiment: ExperimentId? = none, choice: PatternId? = none }
 
+// Why a trial is struck out. If it's for both reasons, it's the death that's kept.
+pub type StrikeCause = hand | death_taken_back
+
 pub data Visit {
   at: Moment,
   sighting: Sighting,
@@ -29,6 +32,7 @@ pub data Visit {
   is_trial: Bool = false,
   // A trial that's struck out isn't counted, but the bee has still seen the patterns.
   is_struck: Bool = false,
+  struck_by: StrikeCause? = none,
 } where not is_trial or candidates.size == 1
 
 // Visits fill the browser's storage, and leaving out their defaults makes room for `also_fit`.
@@ -60,6 +64,7 @@ pub fn Visit.with_bee_alive(self, bee: BeeId) -> Visit {
     also_fit: (@also_fit else []) + [bee],
     dead_fit: @dead_fit.filter(other => other != bee),
     is_struck: @is_struck or @is_trial,
+    struck_by: if @is_trial { :death_taken_back } else { @struck_by },
   }
 }
 
