@@ -32,6 +32,7 @@ pub data Visit {
   is_trial: Bool = false,
   // A trial that's struck out isn't counted, but the bee has still seen the patterns.
   is_struck: Bool = false,
+  // Older pages didn't save this either, so `Register.completed` works it out too.
   struck_by: StrikeCause? = none,
 } where not is_trial or candidates.size == 1
 
