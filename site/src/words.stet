@@ -113,6 +113,12 @@ pub fn refusal(reason: Refusal) -> Text {
     :design_in_use => "This experiment has begun, so its design can't change."
     :paint_in_use => "A bee's mark or a logged visit uses this paint, so its name and letter can't change. Add a different paint as a new one."
     :not_the_last_visit => "Another visit has been logged since, so this one can't be undone."
+    :not_struck => "This isn't a trial that's struck out."
+    :ambiguous_trial => "This trial can't be restored. It also fit a bee whose death has been taken back, so it may have been hers."
+    :all_trials_done(her, id) => {
+      planned = notebook.lab.design(id).trials.with_noun("planned trial", "planned trials")
+      "{bee(her)} already has her {planned} in {experiment(id)}, so this one can't be restored."
+    }
   }
 }
 

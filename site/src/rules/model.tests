@@ -26,6 +26,8 @@ type Step =
   | exclude(OneOf3)
   | record_death(OneOf3)
   | take_back_death(OneOf3)
+  | strike(trial: OneOf4)
+  | restore(trial: OneOf4)
 
 data PlainBee {
   code: Text,
@@ -65,8 +67,15 @@ fn PlainBee.can_join(self, experiment: Int, today: Int) -> Bool {
   is_naive and is_free and @is_alive(today)
 }
 
-// A trial that still counts, and the bees who fit it while they were recorded as dead.
-data PlainTrial { bee: Int, experiment: Int, dead: List<Int> }
+data PlainTrial {
+  visit: Int,
+  bee: Int,
+  experiment: Int,
+  // The bees who fit it while they were recorded as dead, and whether one of them was alive.
+  dead: List<Int>,
+  is_ambiguous: Bool = false,
+  counts: Bool = true,
+}
 
 data Both {
   lab: Register,
@@ -124,7 +133,7 @@ fn Both.visit(edit self, sighting: Str, experiment: OneOf3, did_land: Bool) {
     if living > 0 and not bee.is_alive(@today) { continue }
     if count == 1 and did_land and bee.study() == experiment {
       bee.trials[experiment] += 1
-      @trials.push(PlainTrial { bee: id, experiment, dead })
+      @trials.push(PlainTrial { visit: @lab.visits.size - 1, bee: id, experiment, dead })
     }
 
     bee.last_day = @today
@@ -168,15 +177,41 @@ fn Both.take_back_death(edit self, id: OneOf3) {
     return
   }
 
-  struck = @trials.filter(trial => trial.dead.has(id))
+  struck = @trials.filter(trial => trial.counts and trial.dead.has(id))
   expect @lab.trials_at_stake(id) == struck.size
   @lab.take_back_death(id, day(@today))
   for trial in struck { @plain[trial.bee].trials[trial.experiment] -= 1 }
-  @trials.retain(trial => not trial.dead.has(id))
+  for edit trial in @trials {
+    if trial.dead.has(id) { (trial.counts, trial.is_ambiguous) = (false, true) }
+  }
 
   edit bee = @plain[id]
   bee.patterns_seen.add(replace(edit bee.shown_while_dead, ""))
   (bee.is_dead, bee.last_day) = (false, @today)
+}
+
+fn Both.strike(edit self, pick: OneOf4) {
+  if @trials.is_empty() { return }
+  edit trial = @trials[pick % @trials.size]
+  @lab.strike(trial.visit)
+  if trial.counts { @plain[trial.bee].trials[trial.experiment] -= 1 }
+  trial.counts = false
+}
+
+fn Both.restore(edit self, pick: OneOf4) {
+  if @trials.is_empty() { return }
+  edit trial = @trials[pick % @trials.size]
+  if trial.counts {
+    expect @lab.restore(trial.visit) fails :not_struck
+  } else if trial.is_ambiguous {
+    expect @lab.restore(trial.visit) fails :ambiguous_trial
+  } else if @plain[trial.bee].trials[trial.experiment] == 2 {
+    expect @lab.restore(trial.visit) fails :all_trials_done(_, _)
+  } else {
+    @lab.restore(trial.visit)
+    @plain[trial.bee].trials[trial.experiment] += 1
+    trial.counts = true
+  }
 }
 
 fn Both.compare(self) {
@@ -206,6 +241,8 @@ fn play(steps: [Step]) {
       :exclude(bee) => both.exclude(bee)
       :record_death(bee) => both.record_death(bee)
       :take_back_death(bee) => both.take_back_death(bee)
+      :strike(trial) => both.strike(trial)
+      :restore(trial) => both.restore(trial)
     }
 
     both.compare()
@@ -219,5 +256,11 @@ test "the register agrees with a plain model" (steps: List<Step>) { play(steps) 
 // Random steps seldom strike out a trial, so here the trainee earns one that fits two dead bees.
 test "it agrees when deaths are taken back mid-season" (first: List<Step>, second: List<Step>) {
   start: List<Step> = [:record_death(1), :record_death(2), :visit(5, 0, true)]
-  play(start + first + [:take_back_death(1)] + second + [:take_back_death(2)])
+  play(start + first + [:take_back_death(1)] + second + [:take_back_death(2), :restore(0)])
+}
+
+test "it agrees when a trial is struck out and made up" (first: List<Step>, second: List<Step>) {
+  trial = Step.visit(0, 0, true)
+  start: List<Step> = [trial, trial, :strike(0)]
+  play(start + first + [trial, :restore(0), :strike(1)] + second + [:restore(0), :restore(1)])
 }

@@ -8,7 +8,8 @@ import ./register { Register }
 import ./visits { Visit }
 
 // Every bee keeps her place, her mark and her wait, and every enrollment and visit stays as it was
-// written, though a visit may be struck out, or come to expose a bee who was recorded as dead.
+// written, though a visit may be struck out or restored, or come to expose a bee who was recorded
+// as dead.
 pub spec fn are_kept(was: Register, now: Register) -> Bool {
   keeps_bees(was, now) and keeps_enrollments(was, now) and keeps_visits(was, now)
 }
@@ -102,7 +103,6 @@ spec fn keeps_visit(was: Visit, now: Visit) -> Bool {
     is_struck: now.is_struck,
     struck_by: now.struck_by,
   }
-    and (now.is_struck or not was.is_struck)
     and every bee: BeeId {
       if was.dead_fit.has(bee) and not now.dead_fit.has(bee) {
         now.exposes(bee)
@@ -110,6 +110,24 @@ spec fn keeps_visit(was: Visit, now: Visit) -> Bool {
         now.exposes(bee) == was.exposes(bee) and now.dead_fit.has(bee) == was.dead_fit.has(bee)
       }
     }
+}
+
+// A visit that's struck out stays so, for as long as it's in the log.
+pub spec fn keeps_strikes(was: Register, now: Register) -> Bool {
+  every id, visit in was.visits {
+    if visit.is_struck and id < now.visits.size { now.visits[id].is_struck }
+  }
+}
+
+// A trial that was struck out by taking back a death never counts again.
+pub spec fn keeps_strikes_by_deaths(was: Register, now: Register) -> Bool {
+  every id, visit in was.visits {
+    if is_struck_for_good(visit) and id < now.visits.size { is_struck_for_good(now.visits[id]) }
+  }
+}
+
+pub spec fn is_struck_for_good(visit: Visit) -> Bool {
+  visit.is_struck and visit.struck_by == :death_taken_back
 }
 
 // Once a bee has joined or visited an experiment, its design stays as it is, and so does the figure

@@ -28,6 +28,9 @@ pub type Refusal =
   | design_in_use
   | paint_in_use
   | not_the_last_visit
+  | not_struck
+  | ambiguous_trial
+  | all_trials_done(bee: BeeId, experiment: ExperimentId)
 
 pub type Register {
   pub readonly waiting_days: WaitingDays,
@@ -99,6 +102,8 @@ pub type Register {
   }
   // Nothing that's on record is lost or rewritten, whatever else changes.
   claim every method except [take_back] { records.are_kept(old self, self) }
+  claim every method except [restore] { records.keeps_strikes(old self, self) }
+  claim every method { records.keeps_strikes_by_deaths(old self, self) }
   claim every method { records.keeps_designs(old self, self) }
   claim every method { records.keeps_used_paints(old self, self) }
   claim every method except [describe_bee] { records.keeps_names_and_notes(old self, self) }
@@ -112,7 +117,7 @@ pub type Register {
   // These are the only ways in, so their claims cover every mark, enrollment and visit.
   claim every method except [mark_bee] { @bees.size == old @bees.size }
   claim every method except [enroll] { @enrollments == old @enrollments }
-  claim every method except [log_visit, take_back, strike, take_back_death] {
+  claim every method except [log_visit, take_back, strike, restore, take_back_death] {
     @visits == old @visits
   }
   claim every method except [set_waiting_days] {
@@ -454,6 +459,13 @@ pub fn Register.take_back_death(edit self, id: BeeId, now: Moment) {
     }
   }
 
+  // Nor can a trial among them ever be restored.
+  claim every at, visit in old @visits {
+    if succeeds and visit.dead_fit.has(id) and visit.is_trial {
+      records.is_struck_for_good(@visits[at])
+    }
+  }
+
   death = copy @bees[id].death else fail Refusal.not_dead
   if @heir(id) is not none { fail Refusal.mark_reissued }
   @visits = @visits.map(visit => visit.with_bee_alive(id))
@@ -641,6 +653,63 @@ pub fn Register.strike(edit self, id: VisitId) {
   if @visits[id].is_struck { return }
   @visits[id].is_struck = true
   @visits[id].struck_by = :hand
+}
+
+// Makes a trial that was struck out by hand count again.
+pub fn Register.restore(edit self, id: VisitId) {
+  require id < @visits.size
+  spec was = (old @visits)[id]
+  claim succeeds
+    == (was.is_trial
+      and was.is_struck
+      and was.struck_by == :hand
+      and was.sighting.experiment is some(hers)
+      and training.trials_done(old self, was.candidates[0], hers) < @design(hers).trials)
+  claim if fails {
+    identical(self, old self)
+  } else {
+    @visits[id] == Visit { ..was, is_struck: false, struck_by: none }
+  }
+
+  // Nothing else in the register changes.
+  claim @visits.size == old @visits.size and @bees == old @bees
+  claim every other, visit in old @visits { other == id or @visits[other] == visit }
+
+  // It adds one to that bee's count in that experiment, and no other count changes.
+  claim every bee in 0..@bees.size {
+    every experiment in 0..@catalog.experiments.size {
+      is_hers = succeeds and was.candidates == [bee] and was.sighting.experiment == experiment
+      training.trials_done(self, bee, experiment)
+        == training.trials_done(old self, bee, experiment) + if is_hers { 1 } else { 0 }
+    }
+  }
+
+  // No bee is taken past the planned number of trials.
+  claim every bee in 0..@bees.size {
+    every experiment in 0..@catalog.experiments.size {
+      training.trials_done(self, bee, experiment)
+        <= max(@design(experiment).trials, training.trials_done(old self, bee, experiment))
+    }
+  }
+
+  // What each bee may have seen stays as it was, and so does whether each mark is held.
+  claim every at, visit in old @visits {
+    @visits[at].shown == visit.shown
+      and every bee: BeeId { @visits[at].exposes(bee) == visit.exposes(bee) }
+  }
+
+  claim records.keeps_holds(old self, self) and records.keeps_holds(self, old self)
+
+  if @visits[id].effect() != :struck { fail Refusal.not_struck }
+  if @visits[id].struck_by != :hand { fail Refusal.ambiguous_trial }
+  bee = @visits[id].candidates[0]
+  experiment = @visits[id].sighting.experiment else panic("every trial is at an experiment")
+  if training.trials_done(self, bee, experiment) >= @design(experiment).trials {
+    fail Refusal.all_trials_done(bee, experiment)
+  }
+
+  @visits[id].is_struck = false
+  @visits[id].struck_by = none
 }
 
 // A longer wait is refused while it would bring back a bee whose mark has gone to another.

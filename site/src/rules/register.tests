@@ -343,3 +343,40 @@ test "an older strike is put down to a hand if she was only presumed gone, betwe
   lab.set_waiting_days(each(30, 60, 200), day(104))
   expect lab.visits[1].struck_by == :hand and without_strike_causes(lab).completed() == lab
 }
+
+test "a trial that fit a dead bee can be restored only until her death is taken back" {
+  var lab = trial_that_fits_the_dead()
+  lab.strike(0)
+  lab.restore(0)
+  expect lab == trial_that_fits_the_dead()
+  if each(true, false) { lab.strike(0) }
+  lab.take_back_death(0, day(3))
+  expect lab.restore(0) fails :ambiguous_trial
+  find_dead(edit lab, 0, day(4))
+  expect lab.restore(0) fails :ambiguous_trial
+}
+
+test "no clock is wrong enough to let such a trial be restored" {
+  var lab = old_bee_and_trainee(200)
+  find_dead(edit lab, 0, day(200))
+  _ = lab.log_visit(seen("R?B", at: 0, chose: 0), day(each(-9000, 150, 259)))
+  lab.take_back_death(0, day(each(0, 201, 9000)))
+  lab = json.decode<Register>(json.encode(lab)).completed()
+  expect lab.restore(1) fails :ambiguous_trial
+}
+
+test "only a trial that's struck out can be restored" {
+  var lab = trial_that_fits_the_dead()
+  _ = lab.log_visit(seen("GGG"), day(2))
+  lab.strike(1)
+  expect lab.restore(each(0, 1)) fails :not_struck
+}
+
+test "her trial can be restored after she has died and her mark has gone to another" {
+  var lab = trial_that_fits_the_dead()
+  lab.strike(0)
+  find_dead(edit lab, 1, day(3))
+  _ = lab.enroll(lab.mark_bee(mark("RGB"), "", day(70)), 0, day(70), 0)
+  lab.restore(0)
+  expect [1, 2].map(bee => training.trials_done(lab, bee, 0)) == [1, 0]
+}
