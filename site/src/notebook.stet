@@ -145,6 +145,8 @@ pub fn take_back(visit: Visit) { change((edit lab, _) => lab.take_back(visit)) }
 
 pub fn strike(id: VisitId) { change((edit lab, _) => lab.strike(id)) }
 
+pub fn restore(id: VisitId) { change((edit lab, _) => lab.restore(id)) }
+
 pub fn set_waiting_days(days: WaitingDays) {
   change((edit lab, at) => lab.set_waiting_days(days, at))
 }

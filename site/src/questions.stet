@@ -1,4 +1,4 @@
-// Asks before a step that can't be undone. Another tab may save while a question is up.
+// Asks before a step where a slip is costly. Another tab may save while a question is up.
 import widgets/dialog
 import widgets/toasts
 import ./notebook

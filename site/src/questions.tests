@@ -16,15 +16,19 @@ table Question | address: Str | button: Str          | yes: Str {
   reinstate    | "/bees/3"    | "Reinstate"          | "Reinstate her"
   revive       | "/bees/4"    | "She's alive"        | "Take it back"
   strike       | "/visits"    | "Strike out visit 1" | "Strike it out"
+  unstrike     | "/visits"    | "Restore visit 2"    | "Restore it"
   log_unread   | "/"          | "Didn't land"        | "Log it anyway"
 }
 
-// The first bee has done a trial, the second is free, the third is excluded and the fourth is dead.
+// The first bee has done a trial and had one struck out. The second is free, the third is excluded
+// and the fourth is dead.
 fn season(codes: [Str]) -> Register {
   var lab = three_experiments()
   for code in codes { _ = lab.mark_bee(mark(code), "", days_ago(2)) }
   _ = lab.enroll(0, 0, days_ago(1), 0)
   _ = lab.log_visit(seen(codes[0], at: 0, chose: 0), days_ago(1))
+  _ = lab.log_visit(seen(codes[0], at: 0, chose: 1), days_ago(1))
+  lab.strike(1)
   lab.exclude(2, Exclusion { at: days_ago(1), reason: "Torn wing" })
   find_dead(edit lab, lab.mark_bee(mark("VVV"), "", days_ago(2)), days_ago(1))
   lab

@@ -4,6 +4,7 @@ import fields
 import icons { Icon }
 import locale
 import extra/data_table { DataTable }
+import widgets/toasts
 import ../app { Layout }
 import ../notebook
 import ../parts/mark_art { GlimpseTag }
@@ -50,7 +51,7 @@ view VisitLog(bee: Int? = none) at "/visits" in Layout {
     data_table.column("place", "Where", filter: true),
     data_table.column("choice", "Chose"),
     data_table.column("effect", "Counts as", filter: true),
-    data_table.actions_column("Strike out"),
+    data_table.actions_column("Strike out or restore"),
   ]
   live table = data_table.table(@rows, row => "{row.id}", @columns, default_sort: "-number")
 
@@ -68,7 +69,9 @@ view VisitLog(bee: Int? = none) at "/visits" in Layout {
           "Those that may have been {words.bee(id)}'s. " <a href="/visits">"Show everyone's"</a>
         </p>
       } else {
-        <p>"A trial that was logged wrongly can be struck out. No visit is ever deleted here."</p>
+        <p>
+          "A trial that was logged wrongly can be struck out, and restored. No visit is ever deleted here."
+        </p>
       }
     </hgroup>
     <button disabled={@table.total == 0} on.click={download()}>
@@ -95,6 +98,15 @@ view VisitLog(bee: Int? = none) at "/visits" in Layout {
           >
             <Icon name={icons.strikethrough}/>
           </button>
+        } else if visit.effect() == :struck {
+          <button
+            class="ghost small icon"
+            data-tip="Restore"
+            aria-label="Restore visit {row.number}"
+            on.click={restore(row.id)}
+          >
+            <Icon name={icons.undo_2}/>
+          </button>
         }
       }
     }
@@ -111,9 +123,22 @@ action strike(id: VisitId) {
 
   visit = copy notebook.lab.visits[id]
   question = "Strike out this trial by {words.visitor(visit)}?"
-  detail = "It stays in the log and she has still seen the patterns, but it won't count as a trial. This can't be undone."
+  detail = "It stays in the log and she has still seen the patterns, but it won't count as a trial."
   if not await questions.confirm(question, detail, "Strike it out", is_destructive: true) { return }
 
   // Meanwhile, another tab may have undone it and logged a different visit in its place.
   if notebook.lab.visits.get(id) == visit { notebook.strike(id) } else { questions.say_too_late() }
+}
+
+action restore(id: VisitId) {
+  skip if running
+
+  visit = copy notebook.lab.visits[id]
+  question = "Restore this trial by {words.visitor(visit)}?"
+  detail = "It will count as a trial again, in its old place among hers."
+  if not await questions.confirm(question, detail, "Restore it") { return }
+
+  // Meanwhile, another tab may have restored it, and then undone it.
+  if notebook.lab.visits.get(id) != visit { return questions.say_too_late() }
+  notebook.restore(id) catch refusal { toasts.show(words.refusal(refusal), kind: :error) }
 }

@@ -1,10 +1,12 @@
 import csv
-import test_tabs { BrowserTab, css }
+import test_tabs { BrowserTab, css, open_tab }
 import time
-import ../app { days_ago, open_with, three_bees }
+import ../app { days_ago, days_later, just_marked, log_at_bench, open_with, three_bees }
+import ../notebook
 import ../rules/bees { Exclusion }
 import ../rules/marks { mark }
-import ../rules/register { Register, e1_to_e3, seen }
+import ../rules/register { Register, e1_to_e3, find_dead, seen, without_strike_causes }
+import ./marking { assess }
 
 with test_tabs
 
@@ -105,4 +107,203 @@ test "an empty log says so" {
   tab = open_with(Register(), "/visits")
   expect tab.is_visible("No visit has been logged yet.")
     and tab.is_disabled("Download these as CSV")
+}
+
+// RWB has just been marked, joined group A of E1 and made these choices. Rings, or 0, is right.
+fn after_choices(choices: [Size]) -> Register {
+  var lab = just_marked(["RWB"])
+  _ = lab.enroll(0, 0, days_ago(0), 0)
+  for choice in choices {
+    _ = lab.log_visit(seen("RWB", at: 0, chose: choice), days_ago(0))
+  }
+
+  lab
+}
+
+fn strike_visit(tab: BrowserTab, number: Int) {
+  tab.visit("/visits")
+  tab.click("Strike out visit {number}")
+  tab.click("Strike it out")
+}
+
+fn restore_visit(tab: BrowserTab, number: Int) {
+  tab.visit("/visits")
+  tab.click("Restore visit {number}")
+  tab.click("Restore it")
+}
+
+fn saved(tab: BrowserTab) -> Text? { tab.stored(:unsent, notebook.storage_key) }
+
+fn expect_refusal(tab: BrowserTab, number: Int, reason: Str) {
+  before = saved(tab)
+  restore_visit(tab, number)
+  expect tab.is_visible(reason) and saved(tab) == before
+}
+
+const has_all_four = "Bee 1 already has her 4 planned trials in E1, so this one can't be restored."
+
+// Bee 1's standing, and then her stage and score in each study.
+fn her_record(tab: BrowserTab) -> List<Text> {
+  tab.visit("/bees/1")
+  tab.texts(css(".pane header .badge, .study .badge, .study > .muted"))
+    .map(text => "{text.cut_text(" · ").1 else text}")
+}
+
+test "a restored trial is back in its place, in her score, the results, the curve and the CSV" {
+  set_time_limit(120s)
+  tab = open_with(after_choices([0, 1, 0]), "/visits")
+  rows = downloaded_rows(tab)
+  tab.click("Strike out visit 2")
+  expect not tab.has_text(css("dialog"), "undone")
+  tab.click("Strike it out")
+  struck = saved(tab)
+  tab.click("Restore visit 2")
+  expect tab.is_visible("Restore this trial by Bee 1?")
+  tab.click("Cancel")
+  expect saved(tab) == struck and her_record(tab)[2] == "2 of 2 (100%)"
+
+  restore_visit(tab, 2)
+  tab.reload()
+  expect downloaded_rows(tab) == rows and her_record(tab)[2] == "2 of 3 (67%)"
+  expect tab.count(css(".strip .wrong:nth-child(2)")) == 1
+  tab.visit("/experiments/1")
+  expect tab.texts(css(".group header small"))[0] == "1 bee, rewarded at Rings · 2 of 3 (67%)"
+  expect tab.count(css(".curve circle[aria-label$='2: 0 of 1 (0%)']")) == 1
+  tab.visit("/")
+  tab.type("Code", "RWB")
+  expect tab.is_visible("A choice is her trial 4 of 4.")
+
+  strike_visit(tab, 2)
+  expect her_record(tab)[2] == "2 of 2 (100%)"
+}
+
+test "restoring her last trial finishes her study again" {
+  set_time_limit(120s)
+  tab = open_with(after_choices([0, 0, 0, 0]), "/")
+  strike_visit(tab, 4)
+  expect her_record(tab) == ["In training", "Training", "3 of 3 (100%)"]
+  restore_visit(tab, 4)
+  expect her_record(tab) == ["Available", "Finished", "4 of 4 (100%)"]
+  expect tab.texts(css(".openings li > div"))
+    == ["E2 She can join.", "E1 She has already joined.", "E3 She has seen Rings."]
+  log_at_bench(tab, "RWB", "E1", "1")
+  expect tab.texts(css(".visits .badge"))[0] == "Exposure"
+}
+
+test "a trial that has been made up can't be restored, until another is struck out" {
+  set_time_limit(120s)
+  tab = open_with(after_choices([0, 0, 0, 0]), "/")
+  strike_visit(tab, 1)
+  log_at_bench(tab, "RWB", "E1", "2")
+  expect_refusal(tab, 1, has_all_four)
+  strike_visit(tab, 5)
+  restore_visit(tab, 1)
+  expect_refusal(tab, 5, has_all_four)
+  expect her_record(tab) == ["Available", "Finished", "4 of 4 (100%)"]
+}
+
+test "a trial can be restored after she has moved on and its experiment has closed" {
+  set_time_limit(120s)
+  var lab = after_choices([0, 0, 0, 0])
+  _ = lab.enroll(0, 1, days_ago(0), 0)
+  _ = lab.log_visit(seen("RWB", at: 1, chose: 2), days_ago(0))
+  tab = open_with(lab, "/")
+  strike_visit(tab, 2)
+  tab.visit("/experiments/1")
+  expect tab.texts(css(".member .badge")) == ["Stopped early"]
+  tab.click("Close experiment")
+  expect tab.is_visible("Reopen experiment")
+  restore_visit(tab, 2)
+  expect her_record(tab)
+    == ["In training", "Finished", "4 of 4 (100%)", "Training", "1 of 1 (100%)"]
+}
+
+test "a bee who's dropped stays dropped when her trial is restored" {
+  set_time_limit(120s)
+  var lab = after_choices([0, 0])
+  lab.strike(0)
+  lab.exclude(0, Exclusion { at: days_ago(0), reason: "Side bias", dropped_from: [0] })
+  tab = open_with(lab, "/")
+  restore_visit(tab, 1)
+  expect downloaded_rows(tab)[0] == "RWB,1,E1,Rings,Trial,Group A,1,1,0"
+  expect her_record(tab) == ["Excluded", "Dropped", "2 of 2 (100%)"]
+  tab.visit("/experiments/1")
+  expect tab.texts(css(".group header small"))[0] == "0 bees, rewarded at Rings · no trials yet"
+}
+
+test "restoring a trial is no sign of her, and doesn't hold her mark for longer" {
+  set_time_limit(120s)
+  var lab = after_choices([0])
+  lab.strike(0)
+  var tab = days_later(open_with(lab, "/"), 59, "/")
+  restore_visit(tab, 1)
+  expect her_record(tab) == ["In training", "Training", "1 of 1 (100%)"]
+  expect tab.texts(css(".facts div"))[1..]
+    == ["Last sign Mar 1, 2027", "Mark held until Apr 30, 2027"]
+
+  tab = days_later(tab, 2, "/")
+  expect her_record(tab)[0] == "Presumed gone"
+  _ = assess(tab, "Red", "White", "Blue")
+  tab.click("Issue this mark")
+  expect tab.address() == "/bees/2"
+}
+
+test "a restored trial is flagged just if it came after she strayed" {
+  set_time_limit(120s)
+  var lab = just_marked(["RWB"])
+  _ = lab.enroll(0, 2, days_ago(0), 0)
+  trial = seen("RWB", at: 2, chose: 4)
+  for sighting in [trial, seen("RWB", at: 0, chose: 0), trial] {
+    _ = lab.log_visit(sighting, days_ago(0))
+  }
+
+  tab = open_with(lab, "/")
+  for number in [1, 3] { strike_visit(tab, number) }
+  for number in [3, 1] { restore_visit(tab, number) }
+  expect downloaded_rows(tab) == [
+    "RWB,1,E3,Rising,Trial,Group A,1,0,0",
+    "RWB,1,E1,Rings,Exposure,,,,",
+    "RWB,1,E3,Rising,Trial,Group A,1,0,1",
+  ]
+  expect [1, 2, 3].map(row => tab.count(css("tbody tr:nth-child({row}) button"))) == [1, 0, 1]
+}
+
+test "a yes restores nothing if another tab has since made the trial up" {
+  set_time_limit(120s)
+  first = open_with(after_choices([0, 0, 0, 0]), "/")
+  strike_visit(first, 1)
+  first.click("Restore visit 1")
+  log_at_bench(open_tab("/"), "RWB", "E1", "2")
+  first.click("Restore it")
+  expect first.is_visible(has_all_four)
+  expect first.texts(css("tbody .badge")) == ["Trial", "Trial", "Trial", "Trial", "Struck out"]
+  expect her_record(first) == ["Available", "Finished", "3 of 4 (75%)"]
+}
+
+test "a trial that's restored shows in another tab, where a yes is then too late" {
+  set_time_limit(120s)
+  first = open_with(after_choices([0]), "/")
+  strike_visit(first, 1)
+  first.click("Restore visit 1")
+  restore_visit(open_tab("/"), 1)
+  first.click("Restore it")
+  expect first.is_visible("The register has changed in another tab, so nothing was done.")
+  expect first.texts(css("tbody .badge")) == ["Trial"]
+}
+
+test "a trial that was struck out by taking back a death stays so, in an older register too" {
+  set_time_limit(120s)
+  var lab = after_choices([])
+  find_dead(edit lab, lab.mark_bee(mark("RGB"), "", days_ago(0)), days_ago(0))
+  for code in ["R?B", "RWB"] { _ = lab.log_visit(seen(code, at: 0, chose: 0), days_ago(0)) }
+  lab.strike(1)
+  lab.take_back_death(1, days_ago(0))
+  tab = open_with(if each(true, false) { without_strike_causes(lab) } else { lab }, "/")
+  expect_refusal(
+    tab,
+    1,
+    "This trial can't be restored. It also fit a bee whose death has been taken back, so it may have been hers.",
+  )
+  restore_visit(tab, 2)
+  expect tab.texts(css("tbody .badge")) == ["Trial", "Struck out"]
 }
