@@ -84,12 +84,22 @@ These are proved of the code in site/src/rules, for the times and ids that the p
   candidates don't change, and nor does any other visit. Her wait starts again, and Undo never takes
   that away. An exclusion stands. The death joins her past deaths, with that date, and those never
   change. Neither step shortens any mark's hold.
+- **A trial that was struck out by hand can be restored,** just when she has fewer than the planned
+  number in that experiment, whatever her standing and even if it's closed. It's then as it was before
+  the strike, and adds one to her count there. No other visit or count changes, and nor does any bee's
+  record, what she may have seen, or whether any mark is held.
+- **A trial that fit a bee while she was recorded as dead can't be restored once that's taken back,**
+  even if it was struck out by hand first. It may have been hers, so it's nobody's trial.
 
 It's proved that saving a paint, a pattern or an experiment leaves the others alone, apart from which
 paints look like that one, and that the clock is found to be behind just when some mark or visit is
 over a day ahead of it. It's proved that an older register's visit exposes every bee who fits it, was
 marked over a day before it and still has her mark, unless it fit nobody. That it leaves out the rest
 is only tested.
+
+It's proved that an older register's struck-out trial can't be restored if it also fit a bee, and is
+dated between her death and its taking back. It's taken to be struck out by hand if no other bee who fit
+has had a death taken back. What's decided in the remaining cases is only tested.
 
 It's proved that the unknown bees' marks which are found to be close to a new one are just those that
 are held, and that fewer than two dots tell from it.
@@ -120,9 +130,9 @@ roll; saving, sharing between tabs, and asking before unsaved work is dropped; t
 CSV; which reason is given for keeping a bee out, and the dates given for a held mark; the warning about
 a trainee who strays; how many living bees may have seen a pattern; a bee's standing and her stage in a
 study; the warnings that a dead bee's mark has been seen; asking before a death is taken back, and the
-number of trials that the question gives; the layout on a phone; refusing duplicate names; and that a
-valid paint, pattern or experiment is accepted. Random seasons are also played against a plain model of
-the rules.
+number of trials that the question gives; asking before a trial is restored, and which reason is given
+for refusing; the layout on a phone; refusing duplicate names; and that a valid paint, pattern or
+experiment is accepted. Random seasons are also played against a plain model of the rules.
 
 ## Limits
 
@@ -141,6 +151,9 @@ the rules.
   dates and look-alikes when such a register is opened, and kept from the next save. It can be wrong
   about a visit in poor light, if the look-alikes were changed in between. A bee who was let in despite
   such a visit stays in, and is flagged if it was at another experiment.
+- **Older pages didn't save why a trial was struck out.** That's worked out from the dates too. It's put
+  down to a death if the trial also fit a bee whose death was taken back, unless the dates allow that she
+  was only presumed gone then. So it can be wrong if the clock was.
 - **Two tabs that save together may lose a change.** In Chromium that took under 20 ms with 300 visits,
   and up to 0.2 s with 18,000.
 - **A phone may need scrolling at the bench:** for Undo, for the pattern that she's rewarded at, or for
@@ -171,11 +184,7 @@ the rules.
   warning. That stays so if her death is taken back.
 - A yes to **She's alive** does nothing if another tab has since changed her death, or the number of
   trials that would be struck out.
-- A trial that's struck out can be restored, unless she already has the planned number. That changes no
-  other visit, nothing that any bee may have seen, and no mark's hold.
-- Restore is refused for a trial that fit a bee while she was recorded as dead, once that death is taken
-  back, even if it was struck out by hand first. It may have been hers, and an ambiguous sighting is
-  nobody's trial.
+- A yes to **Restore** does nothing if another tab has since changed that visit.
 - A bee who's short of trials and has joined another experiment can't make them up. She stays "Stopped
   early", unless they're restored.
 - Visits are logged as they happen, and can't be backdated. A mark that fits nobody is logged as an
