@@ -36,103 +36,125 @@ mark or visit, every screen warns of that, and the page goes on working.
 
 ## The rules that it keeps
 
-These are proved of the code in site/src/rules, for the times and ids that the page passes to it.
+These are proved of the code in site/src/rules. They go by what was logged and by this device's clock,
+so a misread mark or a wrong clock can defeat them. They hold within one register, and not across
+erasing it, opening a backup, or tabs that can't save. **Limits** says more about those.
 
-- **A mark is never reissued while its bee may be alive.** It's refused until the waiting period has
-  passed since she was marked, since every visit that lists her as a candidate, and since any death of
-  hers was taken back. The period can be changed at any time, except that it can't be lengthened while
-  that would bring back a bee whose mark has gone to another, which it never does for a dead bee. So
-  two living bees in the register never wear one mark, unless the clock goes back.
-- **A whole mark that was seen and fit nobody is held too,** as it was read, for the waiting period.
-  Undo takes that back. A mark that's held in either way isn't suggested, issued or counted as free.
-  Any other is granted, if its paints are in stock.
-- **The suggested mark is free, and no free mark is further from those being worn,** apart from any
-  that you've passed over. Look-alike paints and swapped sides don't count as differences. If two
-  marks are two dots apart, any two dots that are read correctly tell them apart.
-- **The candidates for a sighting are just the living bees who fit,** or if there's none, those who
-  fit and were presumed gone. A bee who's recorded as dead, or whose mark has been reissued, is never
-  one. A dot that wasn't seen fits any paint. Poor light lets any dot be a look-alike, a doubt about
-  the sides lets the two on the thorax change places, and both doubts together allow both.
-- **An ambiguous sighting credits no bee with a trial.** At an experiment, it's recorded as showing
-  both patterns to every candidate. A trial adds one to one bee's count, in the experiment that she's
-  in the middle of.
-- **A visit exposes just the bees who fit it when it's logged,** apart from the dead and those whose
-  marks have been reissued. If one is presumed gone and a living bee fits too, she isn't a candidate,
-  her wait doesn't start again, and the living bee can still earn the trial.
-- **A bee can't join an experiment if she may have seen one of its patterns,** or one that it rules
-  out. Nor can she if she's dead, excluded, presumed gone, in the middle of another or has joined it
-  before, if her mark has been reissued, or if it's closed. Otherwise she can. The lists of who can
-  join hold just those bees, and the list of what she may have seen counts every visit that exposes her.
-- **An experiment's design can't change once a bee has joined or visited it,** and nor can the figures
-  on the cards that it shows or rules out. No figure is listed under two names, and no two paints have
-  one letter or color.
-- **A paint keeps its name and letter once a bee's mark or a logged visit uses it.** That doesn't stop
-  a change to its color, look-alikes or stock.
-- **A newcomer goes in a smallest group,** so enrolling keeps even groups within one bee of each other.
-  A group counts every bee who joined it, unless her exclusion or her death drops her from that very
-  experiment. Groups that tie are each picked by an equal share of a die's faces.
-- **Excluded bees keep their records,** and earn no more trials. No change removes a bee, an
-  enrollment or a visit, except that Undo takes back the latest visit. A trial that's struck out
-  still counts as exposure. A bee's name and notes change only when they're edited, and her exclusion
-  stays as it was written until she's reinstated. It then joins her past exclusions, with that date,
-  and those never change.
-- **A death is recorded just when the body has her whole mark,** she isn't already dead, and her mark
-  hasn't been reissued. She then joins nothing, earns no trials and doesn't count as alive. Her mark is
-  no longer worn, but it's held until her wait ends. No visit changes.
-- **A death can be taken back until her mark is reissued.** Every visit that fit her when it was logged,
-  while she was recorded as dead, then exposes her, and any trial among them is struck out. Their
-  candidates don't change, and nor does any other visit. Her wait starts again, and Undo never takes
+A bee's **wait** starts when she's marked. It starts again whenever she's a candidate for a visit, or
+her death is taken back. Unless she's recorded as dead, she counts as **living** until the waiting
+period has passed, and is then **presumed gone**.
+
+### Marks
+
+- **A mark is never reissued until its bee's wait is over,** even if she's recorded as dead. So two
+  living bees never wear one mark, unless the clock goes back.
+- **The waiting period can be changed at any time,** and a shorter one can free marks at once. A longer
+  one is refused only if a bee whose mark has been reissued would count as living again.
+- **A whole mark that was seen and had no candidate is held too,** as it was read, for the waiting
+  period. Undo takes that back.
+- **A held mark isn't suggested, issued or counted as free.** Any other is granted if its paints are in
+  stock, however close it is to another.
+- **No free mark is further from the living bees' marks than the one that's suggested,** apart from any
+  that you've passed over. Look-alike paints and swapped sides don't count as differences. If two marks
+  differ in two dots, any two dots that are read correctly tell them apart.
+- **A paint keeps its name and letter once a bee's mark or a logged visit uses it.** Its color,
+  look-alikes and stock aren't locked. No two paints have the same letter or color.
+
+### Sightings
+
+- **The candidates for a sighting are the living bees who fit.** If there's none, they're those who fit
+  and are presumed gone. A bee who's recorded as dead, or whose mark has been reissued, is never one.
+- **A dot that wasn't seen fits any paint.** Poor light lets any dot be a look-alike. A doubt about the
+  sides lets the two on the thorax change places. Both doubts together allow both.
+- **A sighting with several candidates credits no bee with a trial.** A trial adds one to one bee's
+  count, in the experiment that she's in the middle of.
+- **A visit to an experiment exposes every bee who fits it when it's logged:** she may have seen both
+  patterns. That leaves out bees who are recorded as dead, or whose marks have been reissued.
+- **If a living bee fits, one who's presumed gone is only exposed.** Her wait doesn't start again, even
+  if her whole mark was read, and the living bee can still earn the trial.
+
+### Experiments
+
+- **A bee can't join an experiment if she's been exposed to one of its patterns,** or to one that it
+  rules out. Nor can she if it's closed, or if she's dead, excluded or presumed gone, is in the middle of
+  another, has joined it before or has had her mark reissued. Otherwise she can.
+- **The lists of who can join hold just the bees who can.** The list of what a bee may have seen counts
+  every visit that exposed her.
+- **An experiment's design can't change once a bee has joined or visited it.** Nor can the figures on the
+  cards that it shows or rules out, and no figure is listed under two names. That doesn't protect the
+  lab's own artwork, which the page knows only by a name that can be changed.
+- **A newcomer goes in a smallest group,** and a fair die settles a tie. So groups that were within one
+  bee of each other stay so when she joins. A group counts every bee who joined it, unless her exclusion
+  or her death drops her from that experiment.
+
+### Records
+
+- **No change removes a bee, an enrollment or a visit,** except that Undo takes back the latest visit. A
+  bee's name and notes change only when they're edited.
+- **Excluded bees keep their records,** and earn no new trials. An exclusion stays as it was written
+  until she's reinstated. It then joins her past exclusions, with that date, and those never change.
+- **A death is recorded only if the body has her whole mark,** she isn't already dead, and her mark
+  hasn't been reissued. Nothing else stops it. She then joins nothing, earns no trials and doesn't count
+  as living. No visit changes.
+- **A death can be taken back until her mark is reissued.** Her wait starts again, and Undo never takes
   that away. An exclusion stands. The death joins her past deaths, with that date, and those never
-  change. Neither step shortens any mark's hold.
-- **A trial that was struck out by hand can be restored,** just when she has fewer than the planned
-  number in that experiment, whatever her standing and even if it's closed. It's then as it was before
-  the strike, and adds one to her count there. No other visit or count changes, and nor does any bee's
-  record, what she may have seen, or whether any mark is held.
-- **A trial that fit a bee while she was recorded as dead can't be restored once that's taken back,**
-  even if it was struck out by hand first. It may have been hers, so it's nobody's trial.
+  change. Neither recording a death nor taking it back shortens any mark's hold.
+- **Taking back a death exposes her to every visit that fit her while she was recorded as dead.** Their
+  candidates don't change, and nor does any other visit. A trial among them may have been hers, so it's
+  struck out for good, even if it was struck out by hand first.
+- **Any other struck-out trial can be restored, if its bee has fewer than the planned number** in that
+  experiment, and not otherwise. Her standing doesn't matter, and nor does the experiment being closed.
+  The trial is then as it was, and adds one to her count. No other visit or count changes, and nor does
+  any bee's record or any mark's hold.
+- **A struck-out trial still counts as exposure,** so neither striking nor restoring changes what any bee
+  may have seen.
 
-It's proved that saving a paint, a pattern or an experiment leaves the others alone, apart from which
-paints look like that one, and that the clock is found to be behind just when some mark or visit is
-over a day ahead of it. It's proved that an older register's visit exposes every bee who fits it, was
-marked over a day before it and still has her mark, unless it fit nobody. That it leaves out the rest
-is only tested.
+### Also proved
 
-It's proved that an older register's struck-out trial can't be restored if it also fit a bee, and is
-dated between her death and its taking back. It's taken to be struck out by hand if no other bee who fit
-has had a death taken back. What's decided in the remaining cases is only tested.
+- Saving a paint, a pattern or an experiment leaves the others alone, apart from which paints look like
+  that one.
+- The clock is found to be behind when some mark or visit is over a day ahead of it, and only then.
+- The check for unknown bees near a new mark finds just the held marks that differ from it in fewer than
+  two dots.
+- Merging a form's field with what another tab has saved loses neither change, and is refused only if
+  both changed it, in different ways. That each form merges all its fields is only tested.
+- The page asks before it erases the register or opens a backup. Any other save goes through the rules.
+- When an older page's register is opened, each visit that had a candidate exposes every bee who fits
+  it, was marked over a day before it and still has her mark. That it exposes nobody else is only tested.
+- In such a register, a struck-out trial can't be restored if it also fit another bee, and is dated
+  between her death and its taking back. It counts as struck out by hand if no other bee who fit has had
+  a death taken back. The remaining cases are only tested.
 
-It's proved that the unknown bees' marks which are found to be close to a new one are just those that
-are held, and that fewer than two dots tell from it.
+### Checked each time that a saved register or a backup is read
 
-It's also proved that merging one field of a form loses neither its change nor another tab's, and is
-refused just when they change it differently. That each form merges all its fields is only tested.
+It's proved that no change can make a register fail these checks. It's refused if it has:
 
-Erasing the register or opening a backup replaces all of it, so those rules don't span that. It's
-proved that the page asks first, and the compiler checks that it saves in only one other place, which
-is where it calls the rules. That a yes counts only for the register that it was asked about is
-tested.
-
-**Checked each time that a saved register or a backup is read.** It's proved that no change can make a
-register fail these checks. It's refused if it has:
-
-- one mark on two bees who may both be alive, or a mark that was reissued within a day;
+- one mark on two living bees, or a mark that was reissued within a day;
 - a bee who's in an experiment twice, in a group that it doesn't have, or in one that rules out a
   pattern that she was trained on earlier;
 - a visit that doesn't show its experiment's patterns, that's later than a candidate's last sign, or
   that was in good light and has a candidate who doesn't fit;
 - a visit that keeps a bee as dead when she isn't, or a death that was taken back after her last sign;
 - a trial that's ambiguous, has no choice of a pattern on show, or is by a bee who hasn't joined;
-- a figure or a paint that's listed twice, or a mark, an enrollment, a visit or a design that names
-  something which isn't there.
+- a figure or a paint that's listed twice;
+- a mark, an enrollment, a visit or a design that names something which isn't there. The bees whom a
+  visit only exposes aren't checked.
 
-**Only tested:** all that the screens show and pass to the rules, including the time and the die's
-roll; saving, sharing between tabs, and asking before unsaved work is dropped; the scores, curves and
-CSV; which reason is given for keeping a bee out, and the dates given for a held mark; the warning about
-a trainee who strays; how many living bees may have seen a pattern; a bee's standing and her stage in a
-study; the warnings that a dead bee's mark has been seen; asking before a death is taken back, and the
-number of trials that the question gives; asking before a trial is restored, and which reason is given
-for refusing; the layout on a phone; refusing duplicate names; and that a valid paint, pattern or
-experiment is accepted. Random seasons are also played against a plain model of the rules.
+### Only tested
+
+- All that the screens show and pass to the rules, including a typed code, the time and the die's roll,
+  and the layout on a phone.
+- Saving, and sharing between tabs.
+- The scores, curves and CSV, a bee's standing and her stage in a study, the dates given for a held mark,
+  and how many living bees may have seen a pattern.
+- The warnings that a new mark is close to a living bee's, that a trainee has strayed, and that a dead
+  bee's mark has been seen.
+- Asking before unsaved work is dropped, a trial is restored or a death is taken back, and the number of
+  trials that the last question gives. That a yes counts only for the register that it was asked about.
+- Which reason is given for keeping a bee out, or for refusing to restore a trial.
+- Refusing duplicate names, and accepting a valid paint, pattern or experiment.
+
+Random seasons are also played against a plain model of the rules.
 
 ## Limits
 
