@@ -73,3 +73,64 @@ Each of these was seen, and could hurt a user. Most are deliberate, or are among
 10. **One dot can bring back every bee who's long gone.** Three bees were last seen 400 days ago. Log R??,
     and all three count as alive for another wait.
 11. **A yes to Reinstate lifts whichever exclusion she has by then,** even a new one from another tab.
+
+## 9 January 2027, a second look, of 9fc2571
+
+One minor bug, in the tables' search. The code is as it was for the review above, whose bugs and gaps
+weren't tried again.
+
+### What was tried
+
+All of it was on the release build, in Chromium, and kept to what that review didn't cover.
+
+- A tab that was frozen, or reached by Back, while another tab logged visits. Its backup had them.
+  Blocked storage got the warning, and every screen opened after the network was lost.
+- A season saved by the first finished page (065ec47). Its CSV kept every cell, and its struck-out trial
+  could be restored.
+- Opening a backup by keyboard, with a byte order mark, with the chooser left open for over a minute or
+  while another tab saved, and over a register that can't be read.
+- Forms left open as the minute turned, Escape pressed many times, and names with invisible or broken
+  characters. With 1 to 27 bees and five window sizes, a second click on a choice never lands on Undo or
+  on a station.
+- Searching and sorting the tables, Sydney's time zone, three other locales, and a screen 320 pixels wide.
+- Issuing the last of the 729 marks, a visit with 729 candidates, and 30 bees in a study of 999 trials.
+
+### Bugs
+
+**1. Minor: searching for a bee by the name in her row gives the wrong rows.**
+
+- Input: in the made-up season, log VVV at the bench. On Visits, search for `unknown`, and then for
+  `Bee 2` and `Bee 7`.
+- Right answer: the visit whose row says "An unknown bee", then no visits, and then Bee 7's 30, as her
+  pane's link gives. A bee who has no name is known in the log by her number.
+- What it did: `unknown` got "No results". `Bee 2` got all 293 of the season's visits, though she made
+  none. `Bee 7` got 196, and **Download these as CSV** had all 196. On Bees, `Bee 2` lists all 17 bees.
+
+### For the owner to decide
+
+Each of these was seen, and could hurt a user. E1, E2 and E3 are as in TICKET.md.
+
+1. **The bench changes its station when you come back to it,** to that of the latest visit from any tab.
+   Log a trial at E1, choose Feeder, mark a newcomer, and go back to the bench. Her code and `0` now log
+   "Didn't land at E1", which bars her from E1 and E3. With a second tab logging at E2, **Open her pane**
+   and Back moved the first tab from E1 to E2, and her next trial was logged as exposure there. On a
+   phone, the chosen station can be off the edge of the screen, as the fourth of four was.
+2. **A suggested mark isn't kept while she's being painted.** Press **Suggest another** for GGO, and then
+   Escape. The dialog closes without asking, and opens again on GGR. Two tabs also both suggest GGR, and
+   the second is told that it's taken only once the first has issued it.
+3. **A dead bee's held mark gets no room around it.** Record the death of RRR, the only bee. The next
+   suggestion is its look-alike RRO, which "can't be confused". Take the death back, and in poor light
+   the two can't be told apart. The mark is held in case of just that mistake.
+4. **Visits and the CSV don't show the observer's doubts.** With both switches on, YOV is logged as RWB's
+   trial. Nothing says why, and a trial in poor light looks like any other, so it can't be left out of
+   an analysis.
+5. **Correcting a death can cost another bee her trials.** Its kind, note and dropped results can't be
+   edited. RWB is dead, and R?B is then RGB's trial. Take the death back and record it again, to keep
+   RWB in E1's results. RGB's trial is struck out for good, after a question that gives the count.
+6. **The bench can hide the warning that a trainee has strayed.** It's under her strip of trials, in a
+   box that scrolls. In a window 1,280 pixels wide, it's cut in half with the usual 30 planned trials,
+   and out of sight with 60, while the bench says in green that a choice is her next trial.
+7. **The bench doesn't warn that a trainee will lose later studies.** At E1, a free bee gets "That leaves
+   fewer experiments for Bee 2". One who's training in E2 doesn't, though she too has then seen Rings.
+8. **Opening a pane can empty the list beside it.** Search Bees for `Flower shapes` to see who can join
+   it, and open one of them. The list says "No results" until her pane is closed.
