@@ -1,7 +1,10 @@
+import json
 import test_tabs { BrowserTab, css, open_blank_tab, open_tab, wait }
 import ../app { days_ago, just_marked, open_with, three_bees }
+import ../notebook { Notebook }
 import ../rules/marks { mark }
-import ../rules/register { three_experiments }
+import ../rules/register { Register, e1_to_e3, seen, three_experiments }
+import ./settings { open_backup }
 
 with test_tabs
 
@@ -127,6 +130,138 @@ test "poor light lasts from one visit to the next, but a doubt about the sides d
   expect latest(tab) == ["YOV Bee 1 Ada Chose Rings at Study 0 · now Undo Trial"]
   expect tab.is_checked("Poor light: allow look-alike paints")
   expect not tab.is_checked("Left and right may be swapped")
+}
+
+const poor_light = "Poor light: allow look-alike paints"
+
+fn station_of(tab: BrowserTab) -> Text { tab.texts(css(".stations [aria-pressed=true]")).join("") }
+
+// The tab's station, and whether Poor light is on.
+fn setup_of(tab: BrowserTab) -> (Text, Bool) { (station_of(tab), tab.is_checked(poor_light)) }
+
+// Logs a visit wherever the bench is.
+fn log_here(tab: BrowserTab, code: Str, key: Str) {
+  tab.type("Code", code)
+  tab.press_in("Code", key)
+}
+
+fn mark_ggc_and_return(tab: BrowserTab) {
+  for target in [
+    "Mark a newcomer",
+    "Left thorax: Green",
+    "Right thorax: Green",
+    "Abdomen: Cyan",
+    "Issue this mark",
+  ] {
+    tab.click(if target.has(':') { css("dialog [aria-label='{target}']") } else { target })
+  }
+
+  tab.click("Bench")
+}
+
+fn go_to_bees_and_return(tab: BrowserTab) {
+  tab.click("Bees")
+  tab.click("Bench")
+}
+
+fn close_or_reopen_e1(tab: BrowserTab) {
+  tab.click("Experiments")
+  tab.click(css("a[href='/experiments/1']"))
+  tab.click(
+    if tab.is_visible("Close experiment") { "Close experiment" } else { "Reopen experiment" }
+  )
+}
+
+// The first bee is in E1.
+fn with_trainee(codes: [Str]) -> Register {
+  var lab = just_marked(codes)
+  _ = lab.enroll(0, 0, days_ago(0), 0)
+  lab
+}
+
+fn backup_last_at_e3() -> Text {
+  var lab = e1_to_e3()
+  _ = lab.log_visit(seen("VVV", at: 2), days_ago(0))
+  json.encode(Notebook { lab })
+}
+
+test "a newcomer who's marked at the feeder is logged at the feeder" {
+  set_time_limit(120s)
+  tab = open_with(with_trainee(["RWB"]), "/")
+  tab.click("E1")
+  log_here(tab, "RWB", "1")
+  tab.click("Feeder")
+  mark_ggc_and_return(tab)
+  expect station_of(tab) == "Feeder"
+  log_here(tab, "GGC", "0")
+  expect latest(tab)[0] == "GGC Bee 2 At the feeder · now Undo Sign of life"
+  tab.click("E2")
+  tab.reload()
+  expect station_of(tab) == "E2"
+  tab.visit("/bees/2")
+  expect tab.texts(css(".openings small")) == ["She can join.", "She can join.", "She can join."]
+}
+
+test "each tab keeps its station, and a new one starts at the latest visit's" {
+  set_time_limit(120s)
+  var lab = with_trainee(["RWB", "GGC"])
+  _ = lab.enroll(1, 1, days_ago(0), 0)
+  first = open_with(lab, "/")
+  first.click("E1")
+  log_here(first, "RWB", "1")
+  (second, third) = (open_tab("/"), open_tab("/"))
+  expect [second, third].map(station_of) == ["E1", "E1"]
+  second.click("E2")
+  log_here(second, "GGC", "1")
+
+  first.type("Code", "RWB")
+  first.click("Open her pane")
+  first.back()
+  first.type("Code", "RWB")
+  expect station_of(first) == "E1" and forecast(first) == "A choice is her trial 2 of 4."
+  go_to_bees_and_return(third)
+  expect station_of(third) == "E1"
+
+  for tab in [first, second, third] { tab.reload() }
+  expect [first, second, third, open_tab("/")].map(station_of) == ["E1", "E2", "E1", "E2"]
+}
+
+test "a closed experiment gives Feeder for good, and a backup starts the bench afresh" {
+  set_time_limit(120s)
+  tab = open_with(e1_to_e3(), "/")
+  tab.click("E1")
+  tab.click(poor_light)
+  for _ in 0..2 {
+    close_or_reopen_e1(tab)
+    tab.click("Bench")
+    expect setup_of(tab) == ("Feeder", true)
+  }
+
+  tab.click("E2")
+  tab.click("Settings")
+  open_backup(tab, backup_last_at_e3())
+  tab.click("Replace the register")
+  tab.click("Bench")
+  expect setup_of(tab) == ("E3", false)
+}
+
+test "Poor light stays as its own tab left it" {
+  set_time_limit(120s)
+  tab = open_with(with_trainee(["RWB", "OWB"]), "/")
+  tab.click("E1")
+  tab.click(poor_light)
+  log_here(tab, "RWB", "1")
+  mark_ggc_and_return(tab)
+  log_here(tab, "RWB", "1")
+  tab.reload()
+  log_here(tab, "RWB", "1")
+  expect tab.texts(css(".visits .badge")) == List.filled(3, "Possible exposure")
+  expect not open_tab("/").is_checked(poor_light)
+
+  tab.click(poor_light)
+  go_to_bees_and_return(tab)
+  tab.type("Code", "RWB")
+  expect not tab.is_checked(poor_light) and forecast(tab) == "A choice is her trial 1 of 4."
 }
 
 // The dots, the line that says who fits and the choices are all between the top bar and the bottom
