@@ -179,10 +179,12 @@ fn with_trainee(codes: [Str]) -> Register {
   lab
 }
 
-fn backup_last_at_e3() -> Text {
+fn open_backup_last_at_e3(tab: BrowserTab) {
   var lab = e1_to_e3()
   _ = lab.log_visit(seen("VVV", at: 2), days_ago(0))
-  json.encode(Notebook { lab })
+  tab.click("Settings")
+  open_backup(tab, json.encode(Notebook { lab }))
+  tab.click("Replace the register")
 }
 
 test "a newcomer who's marked at the feeder is logged at the feeder" {
@@ -238,11 +240,22 @@ test "a closed experiment gives Feeder for good, and a backup starts the bench a
   }
 
   tab.click("E2")
-  tab.click("Settings")
-  open_backup(tab, backup_last_at_e3())
-  tab.click("Replace the register")
+  open_backup_last_at_e3(tab)
   tab.click("Bench")
   expect setup_of(tab) == ("E3", false)
+}
+
+test "the bench starts afresh even if the register that was replaced couldn't be read" {
+  set_time_limit(120s)
+  tab = open_tab("/")
+  for _ in 0..2 {
+    tab.store(:unsent, notebook.storage_key, "damaged")
+    open_backup_last_at_e3(tab)
+    tab.click("Bench")
+    expect setup_of(tab) == ("E3", false)
+    tab.click("E1")
+    tab.click(poor_light)
+  }
 }
 
 test "Poor light stays as its own tab left it" {
@@ -262,6 +275,115 @@ test "Poor light stays as its own tab left it" {
   go_to_bees_and_return(tab)
   tab.type("Code", "RWB")
   expect not tab.is_checked(poor_light) and forecast(tab) == "A choice is her trial 1 of 4."
+}
+
+type Observer = ann | bo
+type Station = Int where 0 <= it < 3
+
+const station_names = ["Feeder", "E1", "E2", "E3"]
+
+type Step =
+  | choose(Observer, Station)
+  | switch_light(Observer)
+  | log(Observer)
+  | leave(Observer)
+  | come_back(Observer, by_back: Bool)
+  | reload(Observer)
+  | new_tab(Observer)
+  | close_or_reopen_e1
+  | open_backup
+
+type Steps = List<Step> where it.size <= 8
+
+// A tab, and what its bench should show. It has no station until it has shown one.
+data Desk {
+  tab: BrowserTab,
+  is_at_bench: Bool = true,
+  station: Int? = none,
+  is_light_poor: Bool = false,
+}
+
+data Session { desks: List<Desk>, office: BrowserTab, latest: Int = 0, is_e1_open: Bool = true }
+
+fn Session.is_open(self, station: Int) -> Bool { station != 1 or @is_e1_open }
+
+fn Session.arrive(edit self, at: Int) {
+  if not @desks[at].is_at_bench { return }
+  wanted = @desks[at].station else @latest
+  @desks[at].station = if @is_open(wanted) { wanted } else { 0 }
+}
+
+fn Session.come_back(edit self, who: Observer, by_back: Bool = false) {
+  edit desk = @desks[Int(who)]
+  if desk.is_at_bench { return }
+  if by_back { desk.tab.back() } else { desk.tab.click("Bench") }
+  desk.is_at_bench = true
+  @arrive(Int(who))
+}
+
+fn Session.play(edit self, step: Step) {
+  match step {
+    :choose(who, station) => if @is_open(station) {
+      @come_back(who)
+      @desks[Int(who)].tab.click(station_names[station])
+      @desks[Int(who)].station = station
+    }
+    :switch_light(who) => {
+      @come_back(who)
+      edit desk = @desks[Int(who)]
+      desk.tab.click(poor_light)
+      desk.is_light_poor = not desk.is_light_poor
+    }
+    :log(who) => {
+      @come_back(who)
+      log_here(@desks[Int(who)].tab, "GGG", "0")
+      @latest = @desks[Int(who)].station else panic("the bench is showing")
+    }
+    :leave(who) => if replace(edit @desks[Int(who)].is_at_bench, false) {
+      @desks[Int(who)].tab.click("Bees")
+    }
+    :come_back(who, by_back) => @come_back(who, by_back: by_back)
+    :reload(who) => {
+      @desks[Int(who)].tab.reload()
+      @arrive(Int(who))
+    }
+    :new_tab(who) => {
+      @desks[Int(who)].tab.close()
+      @desks[Int(who)] = Desk { tab: open_tab("/") }
+      @arrive(Int(who))
+    }
+    :close_or_reopen_e1 => {
+      close_or_reopen_e1(@office)
+      @is_e1_open = not @is_e1_open
+    }
+    :open_backup => {
+      open_backup_last_at_e3(@office)
+      (@latest, @is_e1_open) = (3, true)
+      for at in 0..@desks.size {
+        (@desks[at].station, @desks[at].is_light_poor) = (none, false)
+        @arrive(at)
+      }
+    }
+  }
+
+  for desk in @desks {
+    if desk.is_at_bench and desk.station is some(station) {
+      expect setup_of(desk.tab) == (station_names[station], desk.is_light_poor)
+    }
+  }
+}
+
+test "only its observer, a closed experiment or a new register changes a bench" (steps: Steps) {
+  set_time_limit(5m)
+  office = open_with(e1_to_e3(), "/settings")
+  desks = Observer.all.map(_ => Desk { tab: open_tab("/"), station: 0 })
+  var session = Session { desks, office }
+
+  // Random steps seldom get far from how a bench starts, or leave it after changing it.
+  start: List<Step> = [:choose(:ann, 1), :switch_light(:ann), :choose(:bo, 2), :log(:bo)]
+  for step in start + steps + [:leave(:ann), :come_back(:ann, true), :reload(:bo)] {
+    session.play(step)
+  }
 }
 
 // The dots, the line that says who fits and the choices are all between the top bar and the bottom
