@@ -24,6 +24,11 @@ A first visit opens a made-up season to play with. **Start your own register** c
 5. If she's found dead or collected, **Record her death** on her pane, with the code on the body. If
    her whole mark is seen again, the bench and her pane say so, and **She's alive** takes it back.
 
+Each tab keeps its own station and **Poor light** switch, across other screens, Back and a reload,
+whatever other tabs log. Coming back to a closed experiment gives Feeder, and reopening it doesn't move
+the bench again. A new tab starts at the latest visit's station with Poor light off, and so does every
+tab once the register is erased or replaced. The doubt about the sides clears after each visit.
+
 **Visits** has the log, and downloads it as CSV. There you can **Strike out** a trial that was logged
 wrongly, and **Restore** it if that was a slip. **Paints** says which colors look alike. **Settings**
 has the waiting period, which starts at 60 days, and backups. The register lives only in this
@@ -145,6 +150,8 @@ It's proved that no change can make a register fail these checks. It's refused i
 - All that the screens show and pass to the rules, including a typed code, the time and the die's roll,
   and the layout on a phone.
 - Saving, and sharing between tabs.
+- That a tab's station and Poor light switch change only when its observer changes them, apart from a
+  closed experiment or a replaced register. Random sessions in two tabs are played against a model.
 - The scores, curves and CSV, a bee's standing and her stage in a study, the dates given for a held mark,
   and how many living bees may have seen a pattern.
 - The warnings that a new mark is close to a living bee's, that a trainee has strayed, and that a dead
@@ -221,7 +228,8 @@ Random seasons are also played against a plain model of the rules.
 site/src/rules has the rules, with no vars or views, and register.stet is the place to start.
 records.stet says what a change has to keep, and soundness.stet what a saved register has to meet.
 notebook.stet keeps the register in the browser, and edits.stet and questions.stet allow for what other
-tabs save meanwhile. screens/ has the screens, and parts/ has the drawings.
+tabs save meanwhile. bench_setup.stet keeps what's each tab's own. screens/ has the screens, and parts/
+has the drawings.
 Check a change with `stet prove --thorough`, and then `stet test --thorough --scripts`.
 
 The page uses Stet's look, data tables, dialogs, toasts, tooltips, relative times, icons and file

@@ -7,6 +7,7 @@ import widgets/dialog
 import widgets/toasts
 import widgets/tooltips
 import ./backups
+import ./bench_setup
 import ./notebook
 import ./questions
 import ./rules/register { Register }
@@ -29,8 +30,8 @@ claim before notebook.replace_with(_, _) { dialog.confirm returned true }
 // Every question checks that it's still about the same register.
 claim never uses dialog.confirm except [questions.confirm]
 
-// There's no other way to save a register, or to make an empty one.
-claim never uses Storage.set except [notebook.replace_with, notebook.change]
+// There's no other way to save a register, or to make an empty one. The bench saves only its setup.
+claim never uses Storage.set except [notebook.replace_with, notebook.change, bench_setup.keep]
 claim never uses Register.new except [backups.start_afresh, sample.season]
 
 // A lot is fair only if it's drawn with the whole die.

@@ -84,9 +84,12 @@ pub fn replace_with(other: Notebook, agreed: Text?) -> Bool {
   if saved_text() != agreed { return false }
 
   // The slot would keep a copy of what it can't read, and refuse to save if that didn't fit.
-  if @is_unreadable { _ = Storage.set(storage_area, storage_key, none) }
+  was_unreadable = @is_unreadable
+  if was_unreadable { _ = Storage.set(storage_area, storage_key, none) }
   @now = Clock.now()
-  @slot.set(Notebook { ..other, edition: @edition + 1 })
+
+  // The edition of what can't be read isn't known, so the time stands in for a later one.
+  @slot.set(Notebook { ..other, edition: if was_unreadable { @now.ms() } else { @edition + 1 } })
   true
 }
 

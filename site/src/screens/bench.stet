@@ -1,12 +1,12 @@
 // The screen that's open during a session: say what you saw, find out who she is, and log it.
 import widgets/toasts
 import ../app { Layout }
+import ../bench_setup
 import ../notebook
 import ../parts/mark_art { BeePortrait }
 import ../parts/paint_picker { PaintPicker }
 import ../parts/visit_list { VisitList }
 import ../questions
-import ../rules/experiments { ExperimentId }
 import ../rules/glimpses { Glimpse }
 import ../rules/patterns { PatternId }
 import ../rules/visits { Sighting, Visit }
@@ -17,24 +17,17 @@ import ./marking { MarkButton }
 
 view Bench() at "/" in Layout {
   var code = ""
-  var is_color_unsure = false
   var is_side_unsure = false
-  var picked_station = last_station()
   var just_logged: Visit? = none
-
-  // Another tab may have opened a register that has no such experiment.
-  live station = if @picked_station is some(id) and id < notebook.lab.catalog.experiments.size {
-    some(id)
-  } else {
-    none
-  }
 
   // It's none while the code has a mistake in it.
   live glimpse = glimpses.from_code(notebook.lab.paints, @code).map(dots => Glimpse {
     ..dots,
-    is_color_unsure: @is_color_unsure,
+    is_color_unsure: bench_setup.is_light_poor,
     is_side_unsure: @is_side_unsure,
   })
+
+  task arrive { bench_setup.arrive() }
 
   fn show(dots: Glimpse) { @code = dots.code(notebook.lab.paints) }
 
@@ -44,7 +37,7 @@ view Bench() at "/" in Layout {
   action log(choice: PatternId?) {
     skip if running
 
-    sighting = Sighting { glimpse: @glimpse else return, experiment: @station, choice }
+    sighting = Sighting { glimpse: @glimpse else return, experiment: bench_setup.station, choice }
     if sighting.glimpse.dots_seen() == 0 and not await confirm_unread() { return }
     @just_logged = notebook.log_visit(sighting)
     clear()
@@ -54,7 +47,12 @@ view Bench() at "/" in Layout {
     // With one of these held, a number switches the browser's tabs.
     if event.ctrl or event.alt or event.meta { return }
 
-    shown: List<PatternId> = if @station is some(id) { notebook.lab.design(id).shown() } else { [] }
+    shown: List<PatternId> = if bench_setup.station is some(id) {
+      notebook.lab.design(id).shown()
+    } else {
+      []
+    }
+
     number = event.key.to_int() else return
     event.prevent_default()
     if number == 0 { log(none) } else if shown.get(number - 1) is some(choice) { log(choice) }
@@ -93,7 +91,12 @@ view Bench() at "/" in Layout {
       </div>
       <div class="doubts">
         <label>
-          <input type="checkbox" role="switch" checked={edit @is_color_unsure}/>
+          <input
+            type="checkbox"
+            role="switch"
+            checked={bench_setup.is_light_poor}
+            on.change={bench_setup.set_light(checked)}
+          />
           "Poor light: allow look-alike paints"
         </label>
         <label>
@@ -107,8 +110,8 @@ view Bench() at "/" in Layout {
         <Candidates glimpse={glimpse} on.read={show(value)}/>
         <LogCard
           glimpse={glimpse}
-          station={@station}
-          on.move={@picked_station = value}
+          station={bench_setup.station}
+          on.move={bench_setup.move_to(value)}
           on.log={log(value)}
         />
       } else {
@@ -119,12 +122,6 @@ view Bench() at "/" in Layout {
       <LatestVisits undoable={@just_logged} on.undo={@just_logged = none}/>
     </div>
   </div>
-}
-
-// A session usually goes on where the last visit was.
-fn last_station() -> ExperimentId? {
-  id = try notebook.lab.visits.last()?.sighting.experiment
-  if notebook.lab.catalog.experiments[id].is_open { id } else { none }
 }
 
 // This also catches a button that's pressed twice, since the first press clears the dots.

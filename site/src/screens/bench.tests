@@ -1,4 +1,5 @@
 import json
+import random
 import test_tabs { BrowserTab, css, open_blank_tab, open_tab, wait }
 import ../app { days_ago, just_marked, open_with, three_bees }
 import ../notebook { Notebook }
@@ -249,6 +250,7 @@ test "the bench starts afresh even if the register that was replaced couldn't be
   set_time_limit(120s)
   tab = open_tab("/")
   for _ in 0..2 {
+    wait(1s)
     tab.store(:unsent, notebook.storage_key, "damaged")
     open_backup_last_at_e3(tab)
     tab.click("Bench")
@@ -292,8 +294,6 @@ type Step =
   | new_tab(Observer)
   | close_or_reopen_e1
   | open_backup
-
-type Steps = List<Step> where it.size <= 8
 
 // A tab, and what its bench should show. It has no station until it has shown one.
 data Desk {
@@ -373,16 +373,21 @@ fn Session.play(edit self, step: Step) {
   }
 }
 
-test "only its observer, a closed experiment or a new register changes a bench" (steps: Steps) {
+// Opening the tabs is slow, so this draws a few long sessions.
+test "only its observer, a closed experiment or a new register changes a tab's bench" {
   set_time_limit(5m)
   office = open_with(e1_to_e3(), "/settings")
   desks = Observer.all.map(_ => Desk { tab: open_tab("/"), station: 0 })
-  var session = Session { desks, office }
+  var session = Session { desks, office }, dice = random.new(each(0..4))
+  for _ in 0..50 {
+    who = Observer.all[dice.below(2)]
+    steps: List<Step> = [
+      :choose(who, 1), :choose(who, dice.below(3)), :switch_light(who), :log(who), :leave(who),
+      :leave(who), :come_back(who, true), :come_back(who, false), :reload(who), :new_tab(who),
+      :close_or_reopen_e1, :open_backup,
+    ]
 
-  // Random steps seldom get far from how a bench starts, or leave it after changing it.
-  start: List<Step> = [:choose(:ann, 1), :switch_light(:ann), :choose(:bo, 2), :log(:bo)]
-  for step in start + steps + [:leave(:ann), :come_back(:ann, true), :reload(:bo)] {
-    session.play(step)
+    session.play(steps[dice.below(steps.size)])
   }
 }
 
