@@ -3,6 +3,7 @@ import random
 import test_tabs { BrowserTab, css, open_blank_tab, open_tab, wait }
 import ../app { days_ago, just_marked, open_with, three_bees }
 import ../notebook { Notebook }
+import ../rules/experiments { Experiment }
 import ../rules/marks { mark }
 import ../rules/register { Register, e1_to_e3, seen, three_experiments }
 import ./settings { open_backup }
@@ -432,4 +433,35 @@ test "on a touch screen, the choices stay put and in view, whoever fits" {
     expect_all_in_view(tab)
     expect tab.bounding_box(css(".log .choices")) == choices
   }
+}
+
+// A register that has an open experiment with each of these names.
+fn with_stations(names: [Str]) -> Register {
+  var lab = e1_to_e3()
+  for id, name in names {
+    lab.save_experiment(id, Experiment { name, design: copy lab.design(id % 3) })
+  }
+
+  lab
+}
+
+fn expect_station_in_view(tab: BrowserTab, name: Str) {
+  row = tab.bounding_box(css(".stations"))
+  chosen = tab.bounding_box(css(".stations [aria-pressed=true]"))
+  expect station_of(tab) == name
+
+  // A row scrolls by whole pixels.
+  expect row.x - 1.0 < chosen.x and chosen.x + chosen.width < row.x + row.width + 1.0
+  expect_all_in_view(tab)
+}
+
+const long_names = ["Rings and spokes", "Checks and dots", "Rising and falling", "Flower shapes"]
+
+test "on a phone, the station is in view when the observer comes back" {
+  set_time_limit(120s)
+  tab = open_with(with_stations(long_names), "/")
+  tab.resize(390, 800)
+  tab.click("Flower shapes")
+  go_to_bees_and_return(tab)
+  expect_station_in_view(tab, "Flower shapes")
 }
