@@ -465,3 +465,37 @@ test "on a phone, the station is in view when the observer comes back" {
   go_to_bees_and_return(tab)
   expect_station_in_view(tab, "Flower shapes")
 }
+
+test "on a phone, any station is in view, however its row came to be drawn" {
+  set_time_limit(120s)
+  var lab = with_stations(long_names.list() + ["Oblique gratings", "More or fewer"])
+  id = each(1, 3, 5)
+  name = copy lab.catalog.experiments[id].name
+  _ = lab.log_visit(seen("GGG", at: id), days_ago(0))
+  tab = open_with(lab, "/")
+  for width in [390, 1280, 360] { tab.resize(width, 800) }
+  expect_station_in_view(tab, name)
+  tab.reload()
+  expect_station_in_view(tab, name)
+
+  // A code with a mistake takes the row away.
+  for code in ["X", "R"] { tab.type("Code", code) }
+  expect_station_in_view(tab, name)
+
+  // Another tab renames the experiment that comes first.
+  lab.save_experiment(0, Experiment {
+    ..lab.catalog.experiments[0],
+    name: "Rings and spokes, second season",
+  })
+
+  tab.store(:unsent, notebook.storage_key, json.encode(Notebook { lab }))
+  expect_station_in_view(tab, name)
+
+  // The next register's bench is at the feeder.
+  tab.store(:unsent, notebook.storage_key, json.encode(Notebook {
+    lab: with_stations(long_names),
+    edition: 1,
+  }))
+
+  expect_station_in_view(tab, "Feeder")
+}
