@@ -20,7 +20,8 @@ A first visit opens a made-up season to play with. **Start your own register** c
    she visits one, since a visit counts as seeing its patterns.
 4. At the **Bench**, pick the dots that you saw and log what she chose. By keyboard, type her code,
    such as `R?B`, and then `1`, `2`, or `0` for no choice. On a phone, the dots, the line that says
-   who fits and the choice buttons are in view together, and the bees who fit are listed below them.
+   who fits, the station and the choice buttons are in view together, and the bees who fit are listed
+   below them.
 5. If she's found dead or collected, **Record her death** on her pane, with the code on the body. If
    her whole mark is seen again, the bench and her pane say so, and **She's alive** takes it back.
 

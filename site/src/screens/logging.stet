@@ -1,4 +1,5 @@
 // Where a bee was seen and what she chose, with what logging that would do.
+import browser
 import icons { Icon }
 import ../notebook
 import ../parts/pattern_art { PatternCard }
@@ -21,6 +22,15 @@ pub view LogCard(
   live found = identity.candidates(notebook.lab, glimpse, notebook.now)
   live stations = notebook.lab.catalog.experiment_ids()
     .filter(id => notebook.lab.catalog.experiments[id].is_open or station == id)
+
+  task keep_station_in_view {
+    restart on station, @stations.map(words.experiment)
+
+    await next_draw()
+    row = document.element("div.stations")
+    reveal_station(row)
+    ResizeObserver(_ => reveal_station(row)).observe(row)
+  }
 
   <section class="card log" aria-label="Log the visit">
     <div class="stations" role="group" aria-label="Where she is">
@@ -59,6 +69,13 @@ pub view LogCard(
       <Forecast found={@found} station={station}/>
     }
   </section>
+}
+
+// On a phone, the stations' row scrolls sideways. This moves just the row, and never the page.
+fn reveal_station(row: Element) {
+  chosen = row.query_selector("[aria-pressed=true]") else return
+  (frame, button) = (row.get_bounding_client_rect(), chosen.get_bounding_client_rect())
+  row.scroll_by(left: min(button.left - frame.left, max(button.right - frame.right, 0.0)))
 }
 
 view Forecast(found: [BeeId], station: ExperimentId?) {
