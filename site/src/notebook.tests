@@ -1,9 +1,10 @@
 import test_tabs { BrowserTab, css, open_tab, wait }
-import ./app { days_ago, open_with, three_bees }
+import ./app { days_ago, log_at_bench, open_with, three_bees }
 import ./rules/marks { mark }
 import ./rules/register { e1_to_e3 }
 import ./rules/soundness { Saved, bee_with, saved_from }
 import ./rules/training { Enrollment }
+import ./screens/settings { open_backup }
 
 with test_tabs
 
@@ -129,6 +130,72 @@ test "a bee who was let in though she may have seen a pattern keeps her trial, a
 test "an older register takes no more room once it's saved again" {
   older = older_register.utf8_lossy().replace("\n", "")
   expect json.encode(read(older, Clock.now()) else panic("it opens")).size <= older.size
+}
+
+// A register of 300 bees who share these trials in E1, with each visit as older pages wrote it.
+fn older_season(trials: Int) -> Text {
+  var season = e1_to_e3()
+  at = days_ago(1)
+  design = experiments.Design { first: 0, second: 1, trials: 99 }
+  season.save_experiment(0, Experiment { name: "E1", design })
+  for dots in marks.paintable(season.paints)[..300] {
+    _ = season.enroll(season.mark_bee(dots, "", at), 0, at, 0)
+  }
+
+  each_bees = season.bee_ids().map(
+    id => `{"at":"`
+      + "{at}"
+      + `","sighting":{"glimpse":`
+      + json.encode(glimpses.of(season.bees[id].mark))
+      + `,"experiment":0,"choice":0},"candidates":[`
+      + "{id}"
+      + `],"shown":[0,1],"is_trial":true,"is_struck":false}`
+  )
+  log = List.filled_by(trials, id => copy each_bees[id % 300]).join(",")
+  json.encode(Notebook { lab: season }).replace(`"visits":[]`, `"visits":[` + log + "]")
+}
+
+// How much of the browser's room the page is using.
+fn room_taken(tab: BrowserTab) -> Int {
+  tab.stored_keys(:unsent).sum(key => key.size + (tab.stored(:unsent, key)?.size else 0))
+}
+
+fn erase(tab: BrowserTab) {
+  tab.click("Settings")
+  tab.click("Erase the register")
+  tab.click("Erase and start")
+}
+
+fn replace_by(tab: BrowserTab, backup: Str) {
+  tab.click("Settings")
+  open_backup(tab, backup)
+  tab.click("Replace the register")
+}
+
+type History = only_logged | erased | erased_by_the_last_release
+
+test "a browser that held a large older register has room for 19,000 visits" {
+  set_time_limit(5m)
+  history = each(History.only_logged, :erased, :erased_by_the_last_release)
+  tab = open_tab("/nowhere")
+  if history == :erased_by_the_last_release {
+    tab.store(:unsent, "marked-bees.replaced", older_season(10_800))
+    tab.store(:unsent, storage_key, json.encode(Notebook { lab: Register(), edition: 1 }))
+    tab.reload()
+  } else {
+    tab.store(:unsent, storage_key, older_season(10_800))
+    log_at_bench(tab, "RRR", "Feeder", "0")
+    fresh = open_tab("/", browser: "fresh")
+    replace_by(fresh, tab.stored(:unsent, storage_key) else "")
+    expect room_taken(tab) == room_taken(fresh)
+    if history == :erased { erase(tab) }
+  }
+
+  replace_by(tab, older_season(19_000))
+  expect tab.count(css("main [role=alert]")) == 0
+  next = open_tab("/settings")
+  next.click("Erase the register")
+  expect next.has_text(css("dialog"), "the 300 bees and 19,000 visits here")
 }
 
 fn saved_lab(tab: BrowserTab) -> Register {
