@@ -198,6 +198,45 @@ test "a browser that held a large older register has room for 19,000 visits" {
   expect next.has_text(css("dialog"), "the 300 bees and 19,000 visits here")
 }
 
+test "whichever release saved before, the browser holds nothing but the register" {
+  set_time_limit(5m)
+  current = json.encode(Notebook { lab: three_bees() })
+  from_a_later_release = current.replace(`"waiting_days"`, `"hive":"North","waiting_days"`)
+  was = each(older_register.utf8_lossy(), from_a_later_release, current)
+  tab = open_tab("/nowhere")
+  for is_copied in [false, true] {
+    for save in ["none", "visit", "erase", "backup"] {
+      tab.store(:unsent, storage_key, was)
+      if is_copied { tab.store(:unsent, "marked-bees.replaced", was) }
+      tab.visit("/")
+      match save {
+        "visit" => log_at_bench(tab, "RRR", "Feeder", "0")
+        "erase" => erase(tab)
+        "backup" => replace_by(tab, was)
+        else => {}
+      }
+
+      expect (is_copied, save, tab.stored_keys(:unsent)) == (is_copied, save, [storage_key])
+    }
+  }
+}
+
+test "a copy that another tab has just left doesn't cost a save its room" {
+  tab = open_with(three_bees(), "/")
+  tab.store(:unsent, "marked-bees.replaced", "x".repeat(5_200_000))
+  replace_by(tab, older_season(300))
+  expect saved_lab(tab).visits.size == 300
+}
+
+test "what an earlier release couldn't read is kept, until the register is replaced" {
+  tab = open_with(three_bees(), "/")
+  tab.store(:unsent, "marked-bees.unread", "damaged")
+  log_at_bench(tab, "RRR", "Feeder", "0")
+  expect tab.stored(:unsent, "marked-bees.unread") == "damaged"
+  if each(true, false) { erase(tab) } else { replace_by(tab, older_register.utf8_lossy()) }
+  expect tab.stored_keys(:unsent) == [storage_key]
+}
+
 fn saved_lab(tab: BrowserTab) -> Register {
   json.decode<Notebook>(tab.stored(:unsent, storage_key) else "").lab
 }
