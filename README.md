@@ -33,7 +33,8 @@ tab once the register is erased or replaced. The doubt about the sides clears af
 **Visits** has the log, and downloads it as CSV. There you can **Strike out** a trial that was logged
 wrongly, and **Restore** it if that was a slip. **Paints** says which colors look alike. **Settings**
 has the waiting period, which starts at 60 days, and backups. The register lives only in this
-browser, which has room for about 20,000 visits.
+browser, which has room for about 20,000 visits, whichever release saved them. The page keeps no
+second copy, and removes the one that earlier releases left. Erasing gives all the room back.
 
 If a save fails, the page says so, and the browser asks before it's closed. Until a save works, that
 tab and any others don't share changes, so keep to one. If what's saved can't be read, the page only
@@ -150,7 +151,7 @@ It's proved that no change can make a register fail these checks. It's refused i
 
 - All that the screens show and pass to the rules, including a typed code, the time and the die's roll,
   and the layout on a phone.
-- Saving, and sharing between tabs.
+- Saving, the room that it takes, and sharing between tabs.
 - That a tab's station and Poor light switch change only when its observer changes them, apart from a
   closed experiment or a replaced register. Random sessions in two tabs are played against a model.
 - The scores, curves and CSV, a bee's standing and her stage in a study, the dates given for a held mark,
@@ -189,6 +190,8 @@ Random seasons are also played against a plain model of the rules.
 - **A phone may need scrolling at the bench:** for Undo, for the pattern that she's rewarded at, or for
   the choices if there are more than nine paints.
 - **Only erasing makes room in a full browser,** which forgets the marks that are flying.
+- **The first releases kept a copy of a register that they couldn't read.** No screen shows it. It may be
+  all that's left of that register, so it keeps its room until you erase or open a backup.
 - **The page can't see the lab's real paints and cards.** It takes each piece of the lab's own artwork
   to be different, and a paint whose color is edited to be the same paint.
 

@@ -31,7 +31,13 @@ claim before notebook.replace_with(_, _) { dialog.confirm returned true }
 claim never uses dialog.confirm except [questions.confirm]
 
 // There's no other way to save a register, or to make an empty one. The bench saves only its setup.
-claim never uses Storage.set except [notebook.replace_with, notebook.change, bench_setup.keep]
+claim never uses Storage.set except [
+  notebook.replace_with,
+  notebook.change,
+  notebook.drop_copy,
+  bench_setup.keep,
+]
+
 claim never uses Register.new except [backups.start_afresh, sample.season]
 
 // A lot is fair only if it's drawn with the whole die.

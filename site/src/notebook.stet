@@ -17,6 +17,13 @@ import ./sample
 
 pub const storage_key = "marked-bees"
 
+// The slot copies the old text here whenever a save leaves out any of it, as the first save of an
+// older register does. No screen reads that, and it can take half of the browser's room.
+const replaced_key = "marked-bees.replaced"
+
+// Earlier releases saved over a register that they couldn't read, and the slot copied it here.
+const unread_key = "marked-bees.unread"
+
 // This area outlasts a crash, which could otherwise lose a mark that's already on a bee.
 pub const storage_area = page.StorageArea.unsent
 
@@ -72,6 +79,32 @@ task guard_unsaved_changes {
   window.on_beforeunload(event => if @has_save_failed { event.prevent_default() })
 }
 
+// An earlier release may have left a copy.
+task reclaim_room { drop_copy(replaced_key) }
+
+fn drop_copy(key: Str) {
+  proved require key != storage_key
+  claim before Storage.set(_, removed, value) { removed == key and value is none }
+
+  if Storage.keys(storage_area).has(key) { _ = Storage.set(storage_area, key, none) }
+}
+
+// Runs a save of the slot, with all the room that the browser has.
+fn with_all_room<R: Owned, E>(save: fn() -> R fails E) -> R fails E {
+  drop_copy(replaced_key)
+  outcome = save()
+  copied = Storage.get(storage_area, replaced_key) else return outcome
+  drop_copy(replaced_key)
+
+  // The slot makes its copy first, which may have left no room for the save. It would do the same
+  // again, so this saves past it, and then has it catch up.
+  if @has_save_failed and Storage.set_if_unchanged(storage_area, storage_key, copied, as_json()) {
+    @slot.set(@slot.value)
+  }
+
+  outcome
+}
+
 pub fn as_json() -> Text { json.encode(@slot.value) }
 
 pub fn from_json(text: Str) -> Notebook? { read(text, @opened_at) }
@@ -86,10 +119,12 @@ pub fn replace_with(other: Notebook, agreed: Text?) -> Bool {
   // The slot would keep a copy of what it can't read, and refuse to save if that didn't fit.
   was_unreadable = @is_unreadable
   if was_unreadable { _ = Storage.set(storage_area, storage_key, none) }
+  drop_copy(unread_key)
   @now = Clock.now()
 
   // The edition of what can't be read isn't known, so the time stands in for a later one.
-  @slot.set(Notebook { ..other, edition: if was_unreadable { @now.ms() } else { @edition + 1 } })
+  next = if was_unreadable { @now.ms() } else { @edition + 1 }
+  with_all_room(() => @slot.set(Notebook { ..other, edition: next }))
   true
 }
 
@@ -100,7 +135,7 @@ fn change<R: Owned, E>(make_change: pure fn(edit Register, Moment) -> R fails E)
 
   @now = Clock.now()
   at = @now
-  @slot.change(notebook => make_change(edit notebook.lab, at))
+  with_all_room(() => @slot.change(notebook => make_change(edit notebook.lab, at)))
 }
 
 pub fn mark_bee(mark: Mark, name: Str) -> BeeId {

@@ -172,11 +172,11 @@ fn replace_by(tab: BrowserTab, backup: Str) {
   tab.click("Replace the register")
 }
 
-type History = only_logged | erased | erased_by_the_last_release
+type History = only_opened | only_logged | erased | erased_by_the_last_release
 
 test "a browser that held a large older register has room for 19,000 visits" {
   set_time_limit(5m)
-  history = each(History.only_logged, :erased, :erased_by_the_last_release)
+  history = each(History.only_opened, :only_logged, :erased, :erased_by_the_last_release)
   tab = open_tab("/nowhere")
   if history == :erased_by_the_last_release {
     tab.store(:unsent, "marked-bees.replaced", older_season(10_800))
@@ -184,6 +184,9 @@ test "a browser that held a large older register has room for 19,000 visits" {
     tab.reload()
   } else {
     tab.store(:unsent, storage_key, older_season(10_800))
+  }
+
+  if history is :only_logged | :erased {
     log_at_bench(tab, "RRR", "Feeder", "0")
     fresh = open_tab("/", browser: "fresh")
     replace_by(fresh, tab.stored(:unsent, storage_key) else "")
@@ -226,6 +229,30 @@ test "a copy that another tab has just left doesn't cost a save its room" {
   tab.store(:unsent, "marked-bees.replaced", "x".repeat(5_200_000))
   replace_by(tab, older_season(300))
   expect saved_lab(tab).visits.size == 300
+}
+
+// Chromium has room for this many characters, counting those of the keys.
+const browser_room = 5 * 1024 * 1024
+
+test "a visit is saved when there's room for it or for a copy of the register, but not for both" {
+  set_time_limit(120s)
+  older = json.encode(Notebook { lab: three_bees() }).replace(`"Ada"`, `"Ada","notes":""`)
+  tab = open_tab("/nowhere")
+  tab.store(:unsent, storage_key, older)
+  tab.store(:local, "other", "x".repeat(browser_room - 2 * older.size - each(100, 200, 250, 400)))
+  for count in 1..=2 {
+    log_at_bench(tab, "RWB", "Feeder", "0")
+    expect tab.count(css("main [role=alert]")) == 0 and saved_lab(tab).visits.size == count
+  }
+}
+
+test "a backup that doesn't fit leaves an older register as it was" {
+  set_time_limit(120s)
+  tab = open_older("/")
+  replace_by(tab, older_season(24_000))
+  expect tab.has_text(css("main [role=alert]"), "couldn't save")
+  expect tab.stored(:unsent, storage_key) == older_register.utf8()
+  expect tab.stored_keys(:unsent) == [storage_key]
 }
 
 test "what an earlier release couldn't read is kept, until the register is replaced" {
