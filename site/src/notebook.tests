@@ -10,7 +10,7 @@ with test_tabs
 
 pub fn text_of(saved: Saved) -> Text { `{"lab":` + json.encode(saved) + "}" }
 
-fn open_saved(saved: Saved) -> BrowserTab {
+pub fn open_saved(saved: Saved) -> BrowserTab {
   tab = open_tab("/nowhere")
   tab.store(:unsent, storage_key, text_of(saved))
   tab.visit("/bees")

@@ -58,7 +58,7 @@ pub fn seen(code: Str, at: ExperimentId? = none, chose: PatternId? = none) -> Si
   Sighting { glimpse: glimpse(code), experiment: at, choice: chose }
 }
 
-fn seen_in_poor_light(code: Str, at: ExperimentId? = none) -> Sighting {
+pub fn seen_in_poor_light(code: Str, at: ExperimentId? = none) -> Sighting {
   Sighting { glimpse: Glimpse { ..glimpse(code), is_color_unsure: true }, experiment: at }
 }
 

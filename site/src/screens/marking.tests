@@ -1,8 +1,10 @@
 import test_tabs { BrowserTab, css, open_tab, wait }
-import ../app { days_ago, dots_in, log_at_bench, open_with, three_bees }
-import ../notebook { open_older }
+import ../app { days_ago, days_later, dots_in, just_marked, log_at_bench, open_with, three_bees }
+import ../notebook { open_older, open_saved }
+import ../rules/marks { mark }
 import ../rules/paints { Paint }
-import ../rules/register { Register, e1_to_e3, seen }
+import ../rules/register { Register, e1_to_e3, find_dead, seen, seen_in_poor_light }
+import ../rules/soundness { bee_with, saved_from }
 
 with test_tabs
 
@@ -173,4 +175,101 @@ test "that warning allows for look-alikes and sides, lasts as long as the hold, 
   tab = open_with(lab, "/")
   expect assess(tab, "Red", "White", "Green")
     == ["Only one dot clearly tells her from Bee 1 Ada or Bee 2 Bea.", close_to("YOP and RWC")]
+}
+
+const poor_light = "Poor light: allow look-alike paints"
+
+// RWB was marked 61 days ago. OWB is in E1, and gets the trial when RWB is read there in poor
+// light.
+fn rwb_is_read(is_dead: Bool) -> BrowserTab {
+  var lab = e1_to_e3()
+  _ = lab.mark_bee(mark("RWB"), "", days_ago(61))
+  if is_dead { find_dead(edit lab, 0, days_ago(61)) }
+  _ = lab.enroll(lab.mark_bee(mark("OWB"), "", days_ago(0)), 0, days_ago(0), 0)
+  tab = open_with(lab, "/")
+  expect free_marks(tab) == "728"
+  tab.click("Bench")
+  tab.click(poor_light)
+  log_at_bench(tab, "RWB", "E1", "1")
+  expect tab.texts(css(".visits li")) == ["RWB Bee 2 Chose Rings at E1 · now Undo Trial"]
+  tab
+}
+
+test "a mark that was read whole is held, though the visit was another bee's" {
+  set_time_limit(120s)
+  is_dead = each(false, true)
+  var tab = rwb_is_read(is_dead)
+  expect free_marks(tab) == "727"
+  refusal = "This mark was read on Mar 1, 2027. It's held until Apr 30, 2027."
+  expect assess(tab, "Red", "White", "Blue") == [refusal] and tab.is_disabled("Issue this mark")
+  tab.click("Cancel")
+  tab.visit("/bees/1")
+  expect tab.texts(css(".pane header .badge")) == [if is_dead { "Dead" } else { "Presumed gone" }]
+  expect tab.texts(css(".facts div"))[1..]
+    == ["Last sign Dec 30, 2026", "Mark held until Apr 30, 2027"]
+
+  tab = days_later(tab, 59, "/")
+  expect assess(tab, "Red", "White", "Blue") == [refusal] and tab.is_disabled("Issue this mark")
+  tab = days_later(tab, 2, "/")
+  _ = assess(tab, "Red", "White", "Blue")
+  tab.click("Issue this mark")
+  expect tab.address() == "/bees/3"
+}
+
+test "Undo takes back that hold" {
+  set_time_limit(120s)
+  tab = rwb_is_read(each(false, true))
+  tab.click("Undo")
+  _ = assess(tab, "Red", "White", "Blue")
+  tab.click("Issue this mark")
+  expect tab.address() == "/bees/3"
+}
+
+test "a mark is held as it was read, and isn't an unknown bee's if it fit a known one" {
+  set_time_limit(120s)
+  tab = open_with(just_marked(["OWB"]), "/")
+  tab.click(poor_light)
+  for (code, free) in [("R?B", "728"), ("RWB", "727")] {
+    log_at_bench(tab, code, "Feeder", "0")
+    expect free_marks(tab) == free
+  }
+
+  for target in ["Bench", poor_light, "Left and right may be swapped"] { tab.click(target) }
+  tab.type("Code", "WOB")
+  tab.click("Seen at the feeder")
+  expect tab.texts(css(".visits .badge")) == List.filled(3, "Sign of life")
+  expect free_marks(tab) == "726"
+
+  _ = assess(tab, "Red", "White", "Blue")
+  expect tab.is_disabled("Issue this mark")
+  paint(tab, "White", "Orange", "Blue")
+  expect tab.is_disabled("Issue this mark")
+  paint(tab, "Red", "White", "Green")
+  expect tab.texts(css(".assessment p")) == ["Only one dot clearly tells her from Bee 1."]
+  tab.click("Issue this mark")
+  expect tab.address() == "/bees/2"
+}
+
+test "a register in which a mark was issued just after it was read still opens" {
+  var lab = just_marked(["OWB"])
+  var swapped = seen("WOB")
+  swapped.glimpse.is_side_unsure = true
+  for sighting in [seen_in_poor_light("R?B"), seen_in_poor_light("RWB"), swapped] {
+    _ = lab.log_visit(sighting, days_ago(0))
+  }
+
+  var saved = saved_from(lab)
+  saved.bees.push(bee_with("RWB", days_ago(0) + 1m))
+  tab = open_saved(saved)
+  expect tab.is_visible("2 marked, of whom 2 may be alive") and free_marks(tab) == "726"
+}
+
+test "a reading that outlasts her own wait is given in the refusal" {
+  var lab = e1_to_e3()
+  for code in ["RWB", "OWB"] { _ = lab.mark_bee(mark(code), "", days_ago(10)) }
+  find_dead(edit lab, 0, days_ago(10))
+  _ = lab.log_visit(seen_in_poor_light("RWB"), days_ago(1))
+  expect assess(open_with(lab, "/"), "Red", "White", "Blue") == [
+    "Bee 1 has this mark and is recorded as dead, but that could be a mistake. It's held until Apr 29, 2027. It was last read on Feb 28, 2027.",
+  ]
 }
