@@ -6,9 +6,11 @@ import ./marks { mark }
 import ./register { Register, day, seen, three_experiments }
 import ./training
 
-// With so few marks and bees, random steps often meet. Nobody has the last code at first.
-const codes = ["RWB", "RWG", "RGG", "GGG"]
-const sightings = ["RWB", "RWG", "RGG", "RW?", "??G", "???", "GGG", "GG?"]
+// With so few marks and bees, random steps often meet. Nobody has the last two codes at first.
+const codes = ["RWB", "RWG", "RGG", "GGG", "OWB"]
+
+// A sighting in lower case is in poor light, where red and orange look alike.
+const sightings = ["RWB", "RWG", "RGG", "RW?", "??G", "???", "GGG", "GG?", "rwb", "owb", "ow?"]
 
 // What each of `three_experiments` shows, and what it rules out.
 const shown = ["01", "23", "34"]
@@ -16,12 +18,13 @@ const ruled_out = ["01", "23", "034"]
 
 type OneOf3 = Int where 0 <= it < 3
 type OneOf4 = Int where 0 <= it < 4
-type OneOf8 = Int where 0 <= it < 8
+type OneOf5 = Int where 0 <= it < 5
+type OneOf11 = Int where 0 <= it < 11
 
 type Step =
   | wait_a_month
-  | mark_bee(OneOf4)
-  | visit(sighting: OneOf8, experiment: OneOf3, did_land: Bool)
+  | mark_bee(OneOf5)
+  | visit(sighting: OneOf11, experiment: OneOf3, did_land: Bool)
   | enroll(bee: OneOf3, experiment: OneOf3)
   | exclude(OneOf3)
   | record_death(OneOf3)
@@ -46,7 +49,13 @@ fn PlainBee.is_held(self, today: Int) -> Bool { today - @last_day <= 60 }
 fn PlainBee.is_alive(self, today: Int) -> Bool { not @is_dead and @is_held(today) }
 
 fn PlainBee.fits(self, sighting: Str) -> Bool {
-  not @is_replaced and [0, 1, 2].all(at => sighting[at] == '?' or sighting[at] == @code[at])
+  dots = sighting.upper_ascii()
+  not @is_replaced
+    and [0, 1, 2].all(
+      at => dots[at] == '?'
+        or dots[at] == @code[at]
+        or ("ro".has(sighting[at]) and "RO".has(@code[at]))
+    )
 }
 
 fn PlainBee.study(self) -> Int? {
@@ -80,7 +89,8 @@ data PlainTrial {
 data Both {
   lab: Register,
   plain: List<PlainBee> = [],
-  // The last day on which each code was read and fit nobody.
+  // The last day on which each code was read, and the last on which it fit nobody.
+  readings: Map<Text, Int> = Map(),
   strangers: Map<Text, Int> = Map(),
   trials: List<PlainTrial> = [],
   today: Int = 0,
@@ -92,9 +102,10 @@ fn Both.mark_bee(edit self, code: Str) {
     return
   }
 
-  if @strangers.get(code) is some(seen_on) and @today - seen_on <= 60 {
-    expect @lab.mark_bee(mark(code), "", day(@today)) fails :mark_seen(_)
-    expect @lab.hold(mark(code), day(@today)) == :mark_seen(day(seen_on))
+  if @readings.get(code) is some(seen_on) and @today - seen_on <= 60 {
+    expect @lab.mark_bee(mark(code), "", day(@today)) fails _
+    is_unknown = @lab.hold(mark(code), day(@today)) == :mark_seen(day(seen_on))
+    expect is_unknown == (@strangers.get(code) == seen_on)
     return
   }
 
@@ -108,7 +119,10 @@ fn Both.mark_bee(edit self, code: Str) {
 
 fn Both.visit(edit self, sighting: Str, experiment: OneOf3, did_land: Bool) {
   choice: Size? = if did_land { Size(shown[experiment][0] - '0') } else { none }
-  _ = @lab.log_visit(seen(sighting, at: experiment, chose: choice), day(@today))
+  code = sighting.upper_ascii()
+  var report = seen(code, at: experiment, chose: choice)
+  report.glimpse.is_color_unsure = code != sighting
+  _ = @lab.log_visit(report, day(@today))
 
   living = @plain.count(bee => bee.fits(sighting) and bee.is_alive(@today))
   count = if living > 0 {
@@ -117,7 +131,8 @@ fn Both.visit(edit self, sighting: Str, experiment: OneOf3, did_land: Bool) {
     @plain.count(bee => bee.fits(sighting) and not bee.is_dead)
   }
 
-  if count == 0 { @strangers[sighting] = @today }
+  @readings[code] = @today
+  if count == 0 { @strangers[code] = @today }
   dead = List
     .filled_by(@plain.size, id => Int(id))
     .filter(id => @plain[id].is_dead and @plain[id].fits(sighting))

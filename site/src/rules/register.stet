@@ -348,11 +348,11 @@ pub fn Register.mark_bee(edit self, mark: Mark, name: Str, now: Moment) -> BeeId
     }
   }
 
-  // Nor does an unknown bee, if all three of her dots were read.
+  // Nor is a mark issued within the waiting period after all three of its dots were read.
   claim every visit in old @visits {
     dots = visit.sighting.glimpse
-    is_hers = dots.left == mark.left and dots.right == mark.right and dots.abdomen == mark.abdomen
-    if is_hers and visit.candidates.is_empty() and now <= visit.at + 24h * @waiting_days { fails }
+    is_read = dots.left == mark.left and dots.right == mark.right and dots.abdomen == mark.abdomen
+    if is_read and now <= visit.at + 24h * @waiting_days { fails }
   }
 
   if @hold(mark, now) is some(refusal) { fail refusal }
