@@ -57,8 +57,9 @@ period has passed, and is then **presumed gone**.
   living bees never wear one mark, unless the clock goes back.
 - **The waiting period can be changed at any time,** and a shorter one can free marks at once. A longer
   one is refused only if a bee whose mark has been reissued would count as living again.
-- **A whole mark that was seen and had no candidate is held too,** as it was read, for the waiting
-  period. Undo takes that back.
+- **No mark is issued within the waiting period after a visit at which it was read whole,** whoever the
+  candidates were. It's held as it was read, and Undo takes that back. Only a mark that fit nobody is
+  put down to an unknown bee.
 - **A held mark isn't suggested, issued or counted as free.** Any other is granted if its paints are in
   stock, however close it is to another.
 - **No free mark is further from the living bees' marks than the one that's suggested,** apart from any
@@ -121,8 +122,10 @@ period has passed, and is then **presumed gone**.
 - Saving a paint, a pattern or an experiment leaves the others alone, apart from which paints look like
   that one.
 - The clock is found to be behind when some mark or visit is over a day ahead of it, and only then.
-- The check for unknown bees near a new mark finds just the held marks that differ from it in fewer than
-  two dots.
+- The end that's worked out for the hold on a bee's mark is the last moment at which it's held, unless
+  it has been reissued.
+- The check for unknown bees near a new mark finds just the marks that fit nobody within the waiting
+  period, and differ from it in fewer than two dots.
 - Merging a form's field with what another tab has saved loses neither change, and is refused only if
   both changed it, in different ways. That each form merges all its fields is only tested.
 - The page asks before it erases the register or opens a backup. Any other save goes through the rules.
@@ -154,8 +157,8 @@ It's proved that no change can make a register fail these checks. It's refused i
 - Saving, the room that it takes, and sharing between tabs.
 - That a tab's station and Poor light switch change only when its observer changes them, apart from a
   closed experiment or a replaced register. Random sessions in two tabs are played against a model.
-- The scores, curves and CSV, a bee's standing and her stage in a study, the dates given for a held mark,
-  and how many living bees may have seen a pattern.
+- The scores, curves and CSV, a bee's standing and her stage in a study, the dates that a refusal or a
+  pane shows for a held mark, and how many living bees may have seen a pattern.
 - The warnings that a new mark is close to a living bee's, that a trainee has strayed, and that a dead
   bee's mark has been seen.
 - Asking before unsaved work is dropped, a trial is restored or a death is taken back, and the number of
@@ -222,9 +225,12 @@ Random seasons are also played against a plain model of the rules.
   early", unless they're restored.
 - Visits are logged as they happen, and can't be backdated. A mark that fits nobody is logged as an
   unknown bee.
-- An unknown bee's hold follows the waiting period when that's changed. Her mark isn't counted as
-  being worn, so one that's close to it may be suggested, with a warning. Close means that fewer than
-  two dots clearly differ.
+- The hold on a mark that was read follows the waiting period when that's changed, and Settings counts
+  each such mark as a bee who may be alive. It isn't counted as being worn, so one that's close to it
+  may be suggested, with a warning if it fit nobody. Close means that fewer than two dots clearly differ.
+- Visits that were saved by earlier releases hold marks too, but a mark that was issued anyway stays.
+- A refusal gives the mark's latest reading, and names an unknown bee only if that one fit nobody. If a
+  bee's own wait holds the mark too, it names her, and adds any reading since her last sign.
 - Paints, patterns and experiments are edited, put out of stock or closed, and never deleted.
 
 ## The code

@@ -96,12 +96,12 @@ pub fn refusal(reason: Refusal) -> Text {
         "may still be alive"
       }
 
-      "{bee(id)} has this mark and {why}. It's held until {locale.moment_date(until)}."
+      held = "{bee(id)} has this mark and {why}. It's held until {locale.moment_date(until)}."
+      read_at = notebook.lab.read_after_last_sign(id) else return held
+      "{held} It was last read on {locale.moment_date(read_at)}."
     }
-    :mark_seen(at) => {
-      until = at + 24h * notebook.lab.waiting_days
-      "An unknown bee was seen with this mark on {locale.moment_date(at)}. It's held until {locale.moment_date(until)}."
-    }
+    :mark_seen(at) => held_for("An unknown bee was seen with this mark", at)
+    :mark_read(at) => held_for("This mark was read", at)
     :out_of_stock => "One of these paints is out of stock."
     :already_reissued(id) => "{bee(id)} would count as alive again, but her mark has gone to another bee. Choose a shorter period for now."
     :barred(why) => "She can't join. {bar(why)}"
@@ -120,6 +120,11 @@ pub fn refusal(reason: Refusal) -> Text {
       "{bee(her)} already has her {planned} in {experiment(id)}, so this one can't be restored."
     }
   }
+}
+
+fn held_for(reading: Str, at: Moment) -> Text {
+  until = at + 24h * notebook.lab.waiting_days
+  "{reading} on {locale.moment_date(at)}. It's held until {locale.moment_date(until)}."
 }
 
 pub fn catalog_refusal(reason: CatalogRefusal) -> Text {

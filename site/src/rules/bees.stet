@@ -50,7 +50,7 @@ pub data Bee {
 pub Bee is Json { omits_defaults = true }
 
 // The last moment at which her mark is held for her, unless there's another sign of her.
-pub fn Bee.wait_ends_at(self, days: WaitingDays) -> Moment { @last_sign_at + 24h * days }
+fn Bee.wait_ends_at(self, days: WaitingDays) -> Moment { @last_sign_at + 24h * days }
 
 // Her wait runs on even if she's recorded as dead, in case that's a mistake.
 pub fn Bee.is_within_wait(self, days: WaitingDays, now: Moment) -> Bool {

@@ -104,11 +104,12 @@ pub fn nearest(lab: Register, mark: Mark, now: Moment) -> (Int, List<BeeId>) {
 pub fn close_unknowns(lab: Register, mark: Mark, now: Moment) -> List<Mark> {
   claim every other: Mark {
     result.has(other)
-      == (marks.gap(lab.paints, mark, other) < 2
-        and any visit in lab.visits { visit.held_mark(lab.waiting_days, now) == other })
+      == (marks.gap(lab.paints, mark, other) < 2 and any visit in lab.visits {
+        visit.candidates.is_empty() and visit.held_mark(lab.waiting_days, now) == other
+      })
   }
 
-  held = Set.of(lab.visits.filter_map(visit => visit.held_mark(lab.waiting_days, now)))
+  held = Set.of(lab.visits.filter_map(visit => visit.unknown_mark(lab.waiting_days, now)))
   held.keys().filter(other => marks.gap(lab.paints, mark, other) < 2)
 }
 

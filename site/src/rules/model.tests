@@ -103,9 +103,14 @@ fn Both.mark_bee(edit self, code: Str) {
   }
 
   if @readings.get(code) is some(seen_on) and @today - seen_on <= 60 {
-    expect @lab.mark_bee(mark(code), "", day(@today)) fails _
-    is_unknown = @lab.hold(mark(code), day(@today)) == :mark_seen(day(seen_on))
-    expect is_unknown == (@strangers.get(code) == seen_on)
+    expect @lab.mark_bee(mark(code), "", day(@today)) fails :mark_seen(_) | :mark_read(_)
+    expect @lab.hold(mark(code), day(@today))
+      == if @strangers.get(code) == seen_on {
+        :mark_seen(day(seen_on))
+      } else {
+        :mark_read(day(seen_on))
+      }
+
     return
   }
 

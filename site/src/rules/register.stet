@@ -16,7 +16,9 @@ import ./visits { Sighting, Visit, VisitId }
 
 pub type Refusal =
   | mark_taken(BeeId)
+  // The mark was last read whole at this time. It's `mark_seen` if it fit nobody then.
   | mark_seen(at: Moment)
+  | mark_read(at: Moment)
   | out_of_stock
   | already_reissued(BeeId)
   | barred(Bar)
@@ -235,29 +237,47 @@ pub fn Register.wearer(self, mark: Mark, now: Moment) -> BeeId? {
   @bees.find_where(bee => bee.mark == mark and bee.may_be_alive(@waiting_days, now))
 }
 
-// Why this mark is held, if it is: for the bee who was given it, dead or alive, or for an unknown
-// one.
+// Why this mark is held, if it is: for the bee who was given it, dead or alive, or because it was
+// read whole.
 pub fn Register.hold(self, mark: Mark, now: Moment) -> Refusal? {
   claim (result is none)
     == ((every bee in @bees {
       bee.mark != mark or now > bee.last_sign_at + 24h * @waiting_days
     }) and every visit in @visits { visit.held_mark(@waiting_days, now) != mark })
 
+  // Only a mark that fit nobody is put down to an unknown bee.
+  claim if result is some(:mark_seen(at)) {
+    any visit in @visits {
+      visit.at == at and visit.candidates.is_empty() and visit.sighting.glimpse.whole_mark() == mark
+    }
+  }
+
   if @wearer(mark, now) is some(wearer) { return :mark_taken(wearer) }
   dead = @bees.find_last_where(bee => bee.mark == mark and bee.is_within_wait(@waiting_days, now))
   if dead is some(id) { return :mark_taken(id) }
   holding = @visits.filter(visit => visit.held_mark(@waiting_days, now) == mark)
-  :mark_seen(try holding.map(visit => visit.at).max())
+  at = try holding.map(visit => visit.at).max()
+  fit_nobody = holding.any(visit => visit.at == at and visit.candidates.is_empty())
+  if fit_nobody { :mark_seen(at) } else { :mark_read(at) }
 }
 
-// The last moment at which her mark is held. A sighting of it while she's recorded as dead fits
-// nobody, which holds it beyond her own wait.
-pub fn Register.held_until(self, id: BeeId) -> Moment {
+// When all three dots were last read as her mark, if that's after her last sign. She wasn't a
+// candidate then, since she was recorded as dead, or presumed gone while a living bee fit.
+pub fn Register.read_after_last_sign(self, id: BeeId) -> Moment? {
   bee = @bees[id]
-  sightings =
-    @visits.filter(it => it.candidates.is_empty() and it.sighting.glimpse.whole_mark() == bee.mark)
-  latest = sightings.map(it => it.at).max() else return bee.wait_ends_at(@waiting_days)
-  bee.seen_at(latest).wait_ends_at(@waiting_days)
+  @visits
+    .filter(it => it.at > bee.last_sign_at and it.sighting.glimpse.whole_mark() == bee.mark)
+    .map(it => it.at)
+    .max()
+}
+
+// The last moment at which her mark is held, which a reading of it can put beyond her own wait.
+pub fn Register.held_until(self, id: BeeId) -> Moment {
+  claim if @heir(id) is none {
+    every now: Moment { (@hold(@bees[id].mark, now) is not none) == (now <= result) }
+  }
+
+  (@read_after_last_sign(id) else @bees[id].last_sign_at) + 24h * @waiting_days
 }
 
 // The latest date on which all three dots were read as her mark, while she was recorded as dead.
@@ -301,7 +321,8 @@ pub fn Register.worn_marks(self, now: Moment) -> List<Mark> {
   @bees.filter(bee => bee.may_be_alive(@waiting_days, now)).map(bee => bee.mark)
 }
 
-// The marks that a wait of this many days holds, for known bees and unknown ones.
+// The marks that a wait of this many days holds, for the bees who were given them or as they were
+// read.
 pub fn Register.held_marks(self, days: WaitingDays, now: Moment) -> Set<Mark> {
   claim if days == @waiting_days {
     every mark: Mark { result.has(mark) == (@hold(mark, now) is not none) }

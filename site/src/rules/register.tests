@@ -87,6 +87,17 @@ test "an unknown bee's mark is held as it was read, from the latest date that it
   expect lab.mark_bee(mark("RWB"), "", day(70) + 1ms) == 0
 }
 
+test "a hold runs from the latest reading, and only one that fit nobody is an unknown bee's" {
+  var lab = Register()
+  _ = lab.mark_bee(mark("OWB"), "", day(0))
+  _ = lab.log_visit(seen_in_poor_light("RWB"), day(10))
+  _ = lab.log_visit(seen("RWB"), day(5))
+  expect lab.hold(mark("RWB"), day(each(-9000, 70))) == :mark_read(day(10))
+  expect [65, 66].map(today => identity.close_unknowns(lab, mark("RWG"), day(today)).size) == [1, 0]
+  expect lab.mark_bee(mark("RWB"), "", day(70)) fails :mark_read(_)
+  expect lab.mark_bee(mark("RWB"), "", day(70) + 1ms) == 1
+}
+
 test "a clock that's been set back doesn't free a mark" {
   var lab = Register()
   _ = lab.mark_bee(mark("RWB"), "", day(1000))
@@ -219,11 +230,11 @@ test "only her whole mark counts as seen since her death, and the latest date is
   for code in ["RW", "OWB"] { _ = lab.log_visit(seen_in_poor_light(code), day(30)) }
   expect lab.seen_since_death(0) is none
 
-  // In poor light these are OWB's visits, so they don't hold RWB for an unknown bee.
+  // In poor light these are OWB's visits, but they hold RWB all the same.
   for seen_on in [20, 10] { _ = lab.log_visit(seen_in_poor_light("RWB"), day(seen_on)) }
-  expect lab.seen_since_death(0) == day(20) and lab.held_until(0) == day(61)
+  expect lab.seen_since_death(0) == day(20) and lab.held_until(0) == day(80)
   _ = lab.log_visit(seen("RWB"), day(5))
-  expect lab.seen_since_death(0) == day(20) and lab.held_until(0) == day(65)
+  expect lab.seen_since_death(0) == day(20) and lab.held_until(0) == day(80)
 }
 
 test "taking back a death goes by who fit each visit when it was logged, whatever the clock said" {

@@ -69,16 +69,22 @@ pub fn Visit.with_bee_alive(self, bee: BeeId) -> Visit {
   }
 }
 
-// A whole mark that fit nobody is on an unknown bee, so it's held as it was read.
+// A whole mark may be on a bee who's flying, whoever the candidates were, so it's held as it was
+// read.
 pub fn Visit.held_mark(self, days: WaitingDays, now: Moment) -> Mark? {
   claim every mark: Mark {
     dots = @sighting.glimpse
     is_read = dots.left == mark.left and dots.right == mark.right and dots.abdomen == mark.abdomen
-    (result == mark) == (is_read and @candidates.is_empty() and now <= @at + 24h * days)
+    (result == mark) == (is_read and now <= @at + 24h * days)
   }
 
-  if not @candidates.is_empty() or now > @at + 24h * days { return none }
+  if now > @at + 24h * days { return none }
   @sighting.glimpse.whole_mark()
+}
+
+// A held mark that fit nobody is on an unknown bee.
+pub fn Visit.unknown_mark(self, days: WaitingDays, now: Moment) -> Mark? {
+  if @candidates.is_empty() { @held_mark(days, now) } else { none }
 }
 
 pub table Effect    | label: Str {

@@ -3,7 +3,7 @@ import test_tabs { BrowserTab, css, open_tab }
 import ../app { days_ago, open_with, three_bees }
 import ../notebook { Notebook, text_of }
 import ../rules/marks { mark }
-import ../rules/register { Register, find_dead, seen, three_experiments }
+import ../rules/register { Register, find_dead, seen, seen_in_poor_light, three_experiments }
 import ../rules/soundness { bee_with, saved_from }
 
 with test_tabs
@@ -31,6 +31,14 @@ test "a shorter wait also warns of the marks that it frees from unknown bees" {
     _ = lab.log_visit(seen(code), days_ago(days))
   }
 
+  tab = open_with(lab, "/settings")
+  tab.type("Days", "1")
+  expect tab.has_text(css("form .alert"), "free the marks of 4 bees")
+}
+
+test "a shorter wait also warns of a mark that was read at another bee's visit" {
+  var lab = three_bees()
+  _ = lab.log_visit(seen_in_poor_light("OWB"), days_ago(2))
   tab = open_with(lab, "/settings")
   tab.type("Days", "1")
   expect tab.has_text(css("form .alert"), "free the marks of 4 bees")
