@@ -1,7 +1,8 @@
-import test_tabs { css }
+import test_tabs { css, open_tab }
 import ../app { days_ago, open_with, three_bees }
 import ../rules/marks { mark }
 import ../rules/register { seen }
+import ./visit_log { search }
 
 with test_tabs
 
@@ -22,4 +23,10 @@ test "each bee is listed with her standing and what she can join, latest first" 
 
 test "an empty register says so" {
   expect open_with(Register(), "/bees").is_visible("No bee has been marked yet.")
+}
+
+test "in the made-up season, a search for Bee 1 doesn't list bees 10 to 17" {
+  tab = open_tab("/bees")
+  search(tab, "Bee 1")
+  expect tab.texts(css("tbody .row-link")) == ["Bee 1 Acacia"]
 }

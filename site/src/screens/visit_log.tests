@@ -307,3 +307,31 @@ test "a trial that was struck out by taking back a death stays so, in an older r
   restore_visit(tab, 2)
   expect tab.texts(css("tbody .badge")) == ["Trial", "Struck out"]
 }
+
+pub fn search(tab: BrowserTab, words: Str) {
+  tab.type("Search", words)
+  test_tabs.wait(1s)
+}
+
+test "in the made-up season, a search finds one bee's visits, or the unknown bees'" {
+  set_time_limit(120s)
+  tab = open_tab("/")
+  log_at_bench(tab, "VVV", "Feeder", "0")
+  tab.visit("/bees/7")
+  tab.click("See her 30 visits in the log")
+  hers = downloaded_rows(tab)
+  expect hers.size == 30
+
+  tab.visit("/visits")
+  for words in ["Bee 7", "bee 7", "Bee 7 Hakea", "Hakea"] {
+    search(tab, words)
+    expect (words, downloaded_rows(tab).size) == (words, 30) and downloaded_rows(tab) == hers
+  }
+
+  search(tab, "unknown")
+  expect downloaded_rows(tab) == ["VVV,,,,No match,,,,"]
+  for words in ["Bee 2", "Bee 99"] {
+    search(tab, words)
+    expect tab.has_text(css("main"), "No results") and tab.is_disabled("Download these as CSV")
+  }
+}
