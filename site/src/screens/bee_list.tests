@@ -2,7 +2,7 @@ import test_tabs { css, open_tab }
 import ../app { days_ago, open_with, three_bees }
 import ../rules/marks { mark }
 import ../rules/register { seen }
-import ./visit_log { search }
+import ./visit_log { search, spellings, twelve_bees }
 
 with test_tabs
 
@@ -29,4 +29,22 @@ test "in the made-up season, a search for Bee 1 doesn't list bees 10 to 17" {
   tab = open_tab("/bees")
   search(tab, "Bee 1")
   expect tab.texts(css("tbody .row-link")) == ["Bee 1 Acacia"]
+}
+
+test "any bee's number finds just her, with a pane open or not" {
+  set_time_limit(120s)
+  lab = twelve_bees()
+  tab = open_with(lab, each("/bees", "/bees/5"))
+  for number in 0..=13 {
+    her: List<Text> = if lab.bees.get(number - 1) is some(bee) {
+      [bee.title(number - 1)]
+    } else {
+      []
+    }
+
+    for words in spellings(number) {
+      search(tab, words)
+      expect (words, tab.texts(css("tbody .row-link"))) == (words, her)
+    }
+  }
 }

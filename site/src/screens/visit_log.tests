@@ -335,3 +335,56 @@ test "in the made-up season, a search finds one bee's visits, or the unknown bee
     expect tab.has_text(css("main"), "No results") and tab.is_disabled("Download these as CSV")
   }
 }
+
+// Twelve bees, of whom two have names that could pass for another's number. Visit N is bee N's, at
+// E1 if N is odd. Visit 13 could be bee 1's or bee 10's, and visit 14 fits nobody.
+pub fn twelve_bees() -> Register {
+  codes = ["RRR", "OOO", "YYY", "WWW", "GGG", "BBB", "VVV", "PPP", "CCC", "RGB", "GBC", "BCG"]
+  var lab = just_marked(codes)
+  lab.describe_bee(2, "Bee 2", "")
+  lab.describe_bee(3, "11", "")
+  for id, code in codes.list() + ["R", "PCY"] {
+    _ = lab.log_visit(seen(code, at: id % 2), days_ago(0))
+  }
+
+  lab
+}
+
+pub fn spellings(number: Int) -> List<Text> {
+  ["Bee {number}", " BEE  {number} ", "bee 0{number},"]
+}
+
+fn visits_found(tab: BrowserTab, words: Str) -> List<Text> {
+  search(tab, words)
+  tab.texts(css("tbody td:first-child:not(:only-child)"))
+}
+
+test "any bee's number finds just the visits that have her as a candidate" {
+  set_time_limit(120s)
+  tab = open_with(twelve_bees(), "/visits")
+  for number in 0..=13 {
+    var hers = List<Text>()
+    if number is 1 | 10 { hers.push("13") }
+    if 1 <= number <= 12 { hers.push("{number}") }
+    for words in spellings(number) { expect (words, visits_found(tab, words)) == (words, hers) }
+  }
+}
+
+test "other words narrow a search for a bee, and Reset clears it all" {
+  set_time_limit(120s)
+  tab = open_with(twelve_bees(), "/visits")
+  cases: List<(Text, List<Text>)> = [
+    ("Bee 10 E2", ["10"]), ("e1 bee 10", ["13"]), ("Bee 1, Bee 10", ["13"]), ("Bee 1 Bee 2", []),
+    ("Bee 1 unknown", []), ("An unknown bee", ["14"]), ("Bee 99999999999999999999", []),
+    ("GBC bee", ["11"]),
+  ]
+
+  for (words, found) in cases { expect (words, visits_found(tab, words)) == (words, found) }
+  tab.click("Reset")
+  expect tab.count(css("tbody tr")) == 14
+
+  tab.click("Columns")
+  tab.click(css("label", text: "Bee"))
+  tab.press("escape")
+  expect visits_found(tab, "Bee 5") == ["5"]
+}
