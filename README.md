@@ -30,6 +30,10 @@ whatever other tabs log. Coming back to a closed experiment gives Feeder, and re
 the bench again. A new tab starts at the latest visit's station with Poor light off, and so does every
 tab once the register is erased or replaced. The doubt about the sides clears after each visit.
 
+On **Visits** and **Bees**, a search for `Bee 7` or `bee 7` finds just that bee's rows. On Visits, those
+have her as a candidate, and naming two bees finds the visits that have both. Any other word narrows the
+search, and `unknown` finds the unknown bees' visits.
+
 **Visits** has the log, and downloads it as CSV. There you can **Strike out** a trial that was logged
 wrongly, and **Restore** it if that was a slip. **Paints** says which colors look alike. **Settings**
 has the waiting period, which starts at 60 days, and backups. The register lives only in this
@@ -152,7 +156,7 @@ It's proved that no change can make a register fail these checks. It's refused i
 
 ### Only tested
 
-- All that the screens show and pass to the rules, including a typed code, the time and the die's roll,
+- All that the screens show and pass to the rules, including a typed code, a search, the time and the die's roll,
   and the layout on a phone.
 - Saving, the room that it takes, and sharing between tabs.
 - That a tab's station and Poor light switch change only when its observer changes them, apart from a

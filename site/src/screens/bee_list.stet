@@ -1,9 +1,10 @@
 // Every bee that the lab has marked.
 import fields
 import router
-import extra/data_table { DataTable }
+import extra/data_table { DataTable, Query }
 import widgets/relative_time { RelativeTime }
 import ../app { Layout }
+import ../bee_search
 import ../notebook
 import ../parts/badges { StandingBadge }
 import ../parts/mark_art { MarkTag }
@@ -20,9 +21,11 @@ data Row is fields.Fields {
   standing: Text,
   can_join: Text,
   last_sign_at: Moment,
+  // More words that the search should find her by.
+  also_known_as: Text,
 }
 
-fn row_for(lab: Register, id: BeeId, now: Moment) -> Row {
+fn row_for(lab: Register, id: BeeId, now: Moment, named_as: Str) -> Row {
   Row {
     id,
     title: lab.bees[id].title(id),
@@ -32,6 +35,7 @@ fn row_for(lab: Register, id: BeeId, now: Moment) -> Row {
       .map(it => lab.catalog.experiments[it].name)
       .join(", "),
     last_sign_at: lab.bees[id].last_sign_at,
+    also_known_as: named_as,
   }
 }
 
@@ -39,11 +43,23 @@ view NoBeeOpen() at "/bees" in BeeList { <title>"Bees · Marked Bee Register"</t
 
 // The list stays in place beside whichever bee's pane is open.
 pub view BeeList(children: view()) in Layout {
+  var query = Query {}
+
+  live named = bee_search.named_in(@query.search)
   live open_number = router.segments().get(1)?.to_int()
-  live rows = notebook.lab.bee_ids().map(id => row_for(notebook.lab, id, notebook.now))
+  live rows = notebook.lab.bee_ids()
+    .filter(id => @named.are_among([id]))
+    .map(id => row_for(notebook.lab, id, notebook.now, @named.words))
   live has_pane = router.segments().size > 1
   live columns = columns_for(@has_pane)
-  live table = data_table.table(@rows, row => "{row.id}", @columns, default_sort: "-last_sign_at")
+  live table = data_table.table(
+    @rows,
+    row => "{row.id}",
+    @columns,
+    @query,
+    default_sort: "-last_sign_at",
+    on.query: @query = value,
+  )
 
   <header class.beside-pane={@has_pane}>
     <hgroup>
@@ -81,7 +97,7 @@ pub view BeeList(children: view()) in Layout {
 
 fn columns_for(has_pane: Bool) -> List<data_table.Column> {
   var columns: List<data_table.Column> = [
-    data_table.column("title", "Bee"),
+    data_table.column("title", "Bee", also_shows: ["also_known_as"]),
     data_table.column("code", "Mark", cell_class: "card-top"),
     data_table.column("standing", "Standing", filter: true),
   ]

@@ -3,9 +3,10 @@ import browser
 import fields
 import icons { Icon }
 import locale
-import extra/data_table { DataTable }
+import extra/data_table { DataTable, Query }
 import widgets/toasts
 import ../app { Layout }
+import ../bee_search
 import ../notebook
 import ../parts/mark_art { GlimpseTag }
 import ../parts/visit_list { EffectBadge }
@@ -24,9 +25,11 @@ data Row is fields.Fields {
   place: Text,
   choice: Text,
   effect: Text,
+  // More words that the search should find it by.
+  also_known_as: Text,
 }
 
-fn row_for(id: VisitId) -> Row {
+fn row_for(id: VisitId, named_as: Str) -> Row {
   visit = notebook.lab.visits[id]
   Row {
     id,
@@ -37,23 +40,36 @@ fn row_for(id: VisitId) -> Row {
     place: visit.sighting.experiment.map(words.experiment) else "Feeder",
     choice: visit.sighting.choice.map(words.pattern) else "",
     effect: visit.effect().label,
+    also_known_as: if visit.candidates.is_empty() { words.visitor(visit) } else { named_as },
   }
 }
 
 view VisitLog(bee: Int? = none) at "/visits" in Layout {
+  var query = Query {}
+
+  live named = bee_search.named_in(@query.search)
   live only = notebook.lab.bee_ids().first_where(id => bee == bees.number(id))
-  live rows = visits_by(@only).map(row_for)
+  live rows = visits_by(@only)
+    .filter(id => @named.are_among(notebook.lab.visits[id].candidates))
+    .map(id => row_for(id, @named.words))
   live columns = [
     data_table.column("number", "No.", cell_class: "wide-only", searchable: false),
     data_table.column("at", "When"),
     data_table.column("code", "Seen"),
-    data_table.column("who", "Bee", cell_class: "wrap"),
+    data_table.column("who", "Bee", cell_class: "wrap", also_shows: ["also_known_as"]),
     data_table.column("place", "Where", filter: true),
     data_table.column("choice", "Chose"),
     data_table.column("effect", "Counts as", filter: true),
     data_table.actions_column("Strike out or restore"),
   ]
-  live table = data_table.table(@rows, row => "{row.id}", @columns, default_sort: "-number")
+  live table = data_table.table(
+    @rows,
+    row => "{row.id}",
+    @columns,
+    @query,
+    default_sort: "-number",
+    on.query: @query = value,
+  )
 
   fn download() {
     ids = @table.matching_rows().map(row => row.id).sorted()

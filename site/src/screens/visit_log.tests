@@ -388,3 +388,12 @@ test "other words narrow a search for a bee, and Reset clears it all" {
   tab.press("escape")
   expect visits_found(tab, "Bee 5") == ["5"]
 }
+
+test "a filter outlasts a search for a bee who has no such visit" {
+  set_time_limit(120s)
+  tab = open_with(twelve_bees(), "/visits")
+  tab.click("Filter by Where")
+  tab.click(css("label", showing: "E1"))
+  tab.press("escape")
+  expect ["Bee 2", "Bee 99", "Bee 10"].map(words => visits_found(tab, words)) == [[], [], ["13"]]
+}
