@@ -27,7 +27,16 @@ view Bench() at "/" in Layout {
     is_side_unsure: @is_side_unsure,
   })
 
-  task arrive { bench_setup.arrive() }
+  task arrive {
+    loop {
+      bench_setup.arrive()
+
+      // Back from another page may show this one as the browser kept it. By the next frame, it has
+      // read what was saved meanwhile.
+      await Window.wait_for(["pageshow"])
+      _ = await Window.next_frame()
+    }
+  }
 
   fn show(dots: Glimpse) { @code = dots.code(notebook.lab.paints) }
 

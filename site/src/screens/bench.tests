@@ -247,6 +247,21 @@ test "a closed experiment gives Feeder for good, and a backup starts the bench a
   expect setup_of(tab) == ("E3", false)
 }
 
+test "Back from another page gives the tab's latest station, or Feeder if that has closed" {
+  set_time_limit(120s)
+  tab = open_with(e1_to_e3(), "/")
+  tab.click("E2")
+  tab.visit("/bees")
+  tab.click("Bench")
+  tab.click("E1")
+  for _ in 0..2 { tab.back() }
+  expect station_of(tab) == "E1"
+  tab.visit("/experiments/1")
+  tab.click("Close experiment")
+  tab.back()
+  expect station_of(tab) == "Feeder"
+}
+
 test "the bench starts afresh even if the register that was replaced couldn't be read" {
   set_time_limit(120s)
   tab = open_tab("/")
