@@ -262,6 +262,15 @@ test "Back from another page gives the tab's latest station, or Feeder if that h
   expect station_of(tab) == "Feeder"
 }
 
+test "a tab keeps its station and its switch from screen to screen, even in a full browser" {
+  set_time_limit(120s)
+  tab = open_with(e1_to_e3(), "/")
+  tab.set_storage_full(true)
+  for target in ["E2", poor_light] { tab.click(target) }
+  go_to_bees_and_return(tab)
+  expect setup_of(tab) == ("E2", true)
+}
+
 test "the bench starts afresh even if the register that was replaced couldn't be read" {
   set_time_limit(120s)
   tab = open_tab("/")
