@@ -132,7 +132,8 @@ period has passed, and is then **presumed gone**.
   period, and differ from it in fewer than two dots.
 - Merging a form's field with what another tab has saved loses neither change, and is refused only if
   both changed it, in different ways. That each form merges all its fields is only tested.
-- The page asks before it erases the register or opens a backup. Any other save goes through the rules.
+- The page asks before it erases the register or opens a backup. Any other save goes through the rules,
+  apart from a tab's own station and switch, and the removal of an old copy, which is never the register.
 - When an older page's register is opened, each visit that had a candidate exposes every bee who fits
   it, was marked over a day before it and still has her mark. That it exposes nobody else is only tested.
 - In such a register, a struck-out trial can't be restored if it also fit another bee, and is dated
@@ -156,8 +157,8 @@ It's proved that no change can make a register fail these checks. It's refused i
 
 ### Only tested
 
-- All that the screens show and pass to the rules, including a typed code, a search, the time and the die's roll,
-  and the layout on a phone.
+- All that the screens show and pass to the rules, including a typed code, a search, the time and the
+  die's roll, and the layout on a phone.
 - Saving, the room that it takes, and sharing between tabs.
 - That a tab's station and Poor light switch change only when its observer changes them, apart from a
   closed experiment or a replaced register. Random sessions in two tabs are played against a model.
@@ -176,11 +177,26 @@ Random seasons are also played against a plain model of the rules.
 
 - **A hand-edited backup is trusted.** The checks above don't replay the season. So such a file can
   leave out a visit or a candidate, or have uneven groups, more trials than were planned, or a bee who
-  joined after she had merely seen a pattern. Its dates are believed too.
+  joined after she had merely seen a pattern. It can expose a bee who isn't there, and its dates are
+  believed too.
 - **A clock that's ahead is trusted,** and frees marks early. One that's behind only gets the warning,
-  so marks that are issued meanwhile are freed early once it's put right.
-- **A mark that fits nobody exposes nobody,** though it may be a misread bee. If it was only half seen,
-  it holds nothing either. One that fit a dead bee does expose her, if her death is taken back.
+  so marks that are issued meanwhile are freed early once it's put right. A wait that's too short frees
+  them too, after a warning. A mark that's been reissued can't be given back.
+- **Opening an older backup frees the marks that were issued since,** and its question doesn't say so.
+- **A misread bee stays naive.** A mark that fits nobody exposes nobody, and if it was only half seen, it
+  holds nothing either. One that fit a dead bee does expose her, if her death is taken back.
+- **An unknown bee is never a candidate.** So a half-seen mark can earn a trial though it fits hers too.
+- **One dot can bring back every bee who's long gone,** if it fits them and no living bee.
+- **Undo is gone once you leave the bench.** A visit that was logged at the wrong station then stands.
+- **Visits and the CSV don't show the observer's doubts** about the light or the sides.
+- **A suggested mark isn't kept while she's being painted.** Escape drops it without asking, and two tabs
+  suggest the same one.
+- **A dead bee's held mark gets no room around it,** so its look-alike may be suggested with no warning.
+- **A death can't be edited.** Taking it back to record it again can cost another bee her trials.
+- **A yes to Reinstate lifts whichever exclusion she has by then,** even a new one from another tab.
+- **The bench can miss a warning about a trainee.** It doesn't say that a visit elsewhere costs her later
+  studies, and a long strip of trials can push the warning that she has strayed out of sight.
+- **Opening a pane can empty the list beside it,** if the search was for an experiment that she can join.
 - **A page from before deaths were recorded drops them if it saves.** So reload every open tab after a
   release.
 - **An old register may be refused while the clock is wrong.** It's left intact, and opens once the
@@ -193,14 +209,18 @@ Random seasons are also played against a plain model of the rules.
   down to a death if the trial also fit a bee whose death was taken back, unless the dates allow that she
   was only presumed gone then. So it can be wrong if the clock was.
 - **Two tabs that save together may lose a change.** In Chromium that took under 20 ms with 300 visits,
-  and up to 0.2 s with 18,000.
+  and up to 0.2 s with 18,000. Tabs that can't save may both issue one mark.
+- **A duplicated tab isn't a new one.** It starts with the other's station and Poor light switch.
+- **A very large lab is slow.** Bees and Experiments took about 5 s with 700 bees and 40 experiments, and
+  so did suggesting a mark from 26 paints.
 - **A phone may need scrolling at the bench:** for Undo, for the pattern that she's rewarded at, or for
   the choices if there are more than nine paints.
 - **Only erasing makes room in a full browser,** which forgets the marks that are flying.
 - **The first releases kept a copy of a register that they couldn't read.** No screen shows it. It may be
   all that's left of that register, so it keeps its room until you erase or open a backup.
 - **The page can't see the lab's real paints and cards.** It takes each piece of the lab's own artwork
-  to be different, and a paint whose color is edited to be the same paint.
+  to be different, and a paint whose color is edited to be the same paint. So renaming artwork can let a
+  trained bee pass for naive, and adding a paint in another's old color can repeat a living bee's dots.
 
 ## Where the brief was silent
 
@@ -224,7 +244,8 @@ Random seasons are also played against a plain model of the rules.
   warning. That stays so if her death is taken back.
 - A yes to **She's alive** does nothing if another tab has since changed her death, or the number of
   trials that would be struck out.
-- A yes to **Restore** does nothing if another tab has since changed that visit.
+- A yes to **Restore** does nothing if another tab has since changed that visit. If the trial can't be
+  restored, the refusal comes after the yes.
 - A bee who's short of trials and has joined another experiment can't make them up. She stays "Stopped
   early", unless they're restored.
 - Visits are logged as they happen, and can't be backdated. A mark that fits nobody is logged as an
