@@ -5,6 +5,7 @@ import locale
 import router
 import uploads
 import widgets/toasts
+import ./downloads
 import ./notebook { Notebook }
 import ./questions
 import ./rules/register { Register }
@@ -18,7 +19,7 @@ pub fn download_unreadable() {
 
 fn offer(text: Str) {
   today = locale.local_date(Clock.now()).map(day => "-{day}") else ""
-  Files.download(File([text], "marked-bees{today}.json"))
+  downloads.offer(text, "marked-bees{today}.json")
 }
 
 pub view OpenButton() {

@@ -1,5 +1,4 @@
 // Every visit, or those that one bee may have made.
-import browser
 import fields
 import icons { Icon }
 import locale
@@ -7,6 +6,7 @@ import extra/data_table { DataTable, Query }
 import widgets/toasts
 import ../app { Layout }
 import ../bee_search
+import ../downloads
 import ../notebook
 import ../parts/mark_art { GlimpseTag }
 import ../parts/visit_list { EffectBadge }
@@ -73,7 +73,7 @@ view VisitLog(bee: Int? = none) at "/visits" in Layout {
 
   fn download() {
     ids = @table.matching_rows().map(row => row.id).sorted()
-    Files.download(File([spreadsheet.of_visits(notebook.lab, ids)], "visits.csv"))
+    downloads.offer(spreadsheet.of_visits(notebook.lab, ids), "visits.csv")
   }
 
   <title>"Visits · Marked Bee Register"</title>
