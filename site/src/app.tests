@@ -1,8 +1,9 @@
 import json
 import test_tabs { BrowserTab, css, open_blank_tab, open_tab }
 import ./notebook { Notebook }
-import ./rules/marks { mark }
-import ./rules/register { Register, e1_to_e3, seen, three_experiments }
+import ./rules/register { Register }
+import ./testing/labs { three_bees, two_trial_studies }
+import ./testing/shorthand { days_ago, mark, seen }
 
 with test_tabs
 
@@ -20,32 +21,11 @@ pub fn open_with(lab: Register, address: Str) -> BrowserTab {
   tab
 }
 
-pub fn days_ago(days: Int) -> Moment { Clock.now() - 24h * days }
-
 // Closes the page, and opens it again after this many days.
 pub fn days_later(tab: BrowserTab, days: Int, address: Str) -> BrowserTab {
   tab.close()
   test_tabs.wait(24h * days)
   open_tab(address)
-}
-
-// E1 to E3, and a bee for each of these codes, who has just been marked.
-pub fn just_marked(codes: [Str]) -> Register {
-  var lab = e1_to_e3()
-  for code in codes { _ = lab.mark_bee(mark(code), "", days_ago(0)) }
-  lab
-}
-
-// Ada (RWB), Bea (RGG) and Cleo (PCY) were marked two days ago, and have seen nothing. Study 0
-// shows Rings and Spokes. Study 1 shows Checks and Dots, and has a control group. Study 2 shows
-// Dots and Rising bars, and also rules out Rings. Each takes two trials.
-pub fn three_bees() -> Register {
-  var lab = three_experiments()
-  for (code, name) in [("RWB", "Ada"), ("RGG", "Bea"), ("PCY", "Cleo")] {
-    _ = lab.mark_bee(mark(code), name, days_ago(2))
-  }
-
-  lab
 }
 
 // Logs a visit from the bench, by keyboard. Key 1 or 2 is a choice, and 0 is none.
@@ -118,7 +98,7 @@ test "the browser asks before leaving, just while there are changes that it coul
 }
 
 test "a bee is presumed gone when her wait ends, even on a page that's left open" {
-  var lab = three_experiments()
+  var lab = two_trial_studies()
   _ = lab.mark_bee(mark("RWB"), "", days_ago(60) + 5m)
   tab = open_with(lab, "/bees")
   expect tab.is_visible("Available")

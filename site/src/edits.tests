@@ -1,7 +1,8 @@
 import test_tabs { BrowserTab, css }
-import ./app { open_with, three_bees }
+import ./app { open_with }
 import ./notebook
-import ./rules/catalog { pattern }
+import ./testing/labs { three_bees }
+import ./testing/shorthand { pattern }
 
 with test_tabs
 

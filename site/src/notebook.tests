@@ -1,10 +1,10 @@
 import test_tabs { BrowserTab, css, open_tab, wait }
-import ./app { days_ago, log_at_bench, open_with, three_bees }
-import ./rules/marks { mark }
-import ./rules/register { e1_to_e3 }
+import ./app { log_at_bench, open_with }
 import ./rules/soundness { Saved, bee_with, saved_from }
 import ./rules/training { Enrollment }
 import ./screens/settings { open_backup }
+import ./testing/labs { e1_to_e3, three_bees }
+import ./testing/shorthand { days_ago, mark }
 
 with test_tabs
 

@@ -1,11 +1,12 @@
 import json
 import test_tabs { BrowserTab }
-import ./app { days_ago, open_with, three_bees }
+import ./app { open_with }
 import ./notebook { Notebook }
 import ./rules/bees { Exclusion }
-import ./rules/marks { mark }
-import ./rules/register { Register, find_dead, seen, three_experiments }
+import ./rules/register { Register }
 import ./screens/settings { open_backup }
+import ./testing/labs { three_bees, two_trial_studies }
+import ./testing/shorthand { days_ago, find_dead, mark, seen }
 
 with test_tabs
 
@@ -23,7 +24,7 @@ table Question | address: Str | button: Str          | yes: Str {
 // The first bee has done a trial and had one struck out. The second is free, the third is excluded
 // and the fourth is dead.
 fn season(codes: [Str]) -> Register {
-  var lab = three_experiments()
+  var lab = two_trial_studies()
   for code in codes { _ = lab.mark_bee(mark(code), "", days_ago(2)) }
   _ = lab.enroll(0, 0, days_ago(1), 0)
   _ = lab.log_visit(seen(codes[0], at: 0, chose: 0), days_ago(1))

@@ -1,5 +1,5 @@
 import ./rules/marks
-import ./rules/register { day }
+import ./testing/shorthand { day }
 
 test "the sample's marks are hard to confuse, and none of it lies in the future" {
   lab = season(day(0))

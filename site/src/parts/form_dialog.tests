@@ -1,5 +1,6 @@
 import test_tabs { BrowserTab, css, wait }
-import ../app { open_with, three_bees }
+import ../app { open_with }
+import ../testing/labs { three_bees }
 
 with test_tabs
 

@@ -1,9 +1,5 @@
+import ../testing/shorthand { pattern }
 import ./experiments { Design }
-import ./patterns { Figure, Shape }
-
-pub fn pattern(name: Name, shape: Shape) -> Pattern {
-  Pattern { name, figure: Figure { shape, repeats: 4 } }
-}
 
 fn two_patterns() -> Catalog {
   var catalog = Catalog()

@@ -1,14 +1,14 @@
-import ./marks { mark }
-import ./register { day, seen, three_experiments }
+import ../testing/labs { two_trial_studies }
+import ../testing/shorthand { day, mark, seen }
 
-fn three_bees() -> Register {
-  var lab = three_experiments()
+fn two_reds_and_a_pink() -> Register {
+  var lab = two_trial_studies()
   for code in ["RWB", "RGG", "PPP"] { _ = lab.mark_bee(mark(code), "", day(0)) }
   lab
 }
 
 test "a pattern that she has seen bars her wherever it's used or ruled out" {
-  var lab = three_bees()
+  var lab = two_reds_and_a_pink()
   _ = lab.log_visit(seen("RWB", at: 0), day(1))
   expect bar(lab, 0, 0, day(1)) == :saw(0) and bar(lab, 0, 2, day(1)) == :saw(0)
   expect open_to(lab, 0, day(1)) == [1]
@@ -16,7 +16,7 @@ test "a pattern that she has seen bars her wherever it's used or ruled out" {
 }
 
 test "an ambiguous sighting bars every candidate, and the feeder bars nobody" {
-  var lab = three_bees()
+  var lab = two_reds_and_a_pink()
   _ = lab.log_visit(seen("PPP"), day(1))
   _ = lab.log_visit(seen("R", at: 1), day(1))
   expect bar(lab, each(0, 1), 2, day(1)) == :may_have_seen(3)
@@ -25,7 +25,7 @@ test "an ambiguous sighting bars every candidate, and the feeder bars nobody" {
 }
 
 test "she trains in one experiment at a time, and never in the same one twice" {
-  var lab = three_bees()
+  var lab = two_reds_and_a_pink()
   _ = lab.enroll(0, 0, day(0), 0)
   _ = lab.log_visit(seen("RWB", at: 0, chose: 0), day(1))
   expect bar(lab, 0, 1, day(1)) == :busy_in(0)
@@ -34,7 +34,7 @@ test "she trains in one experiment at a time, and never in the same one twice" {
 }
 
 test "nobody joins a closed experiment, and an excluded or vanished bee joins nothing" {
-  var lab = three_bees()
+  var lab = two_reds_and_a_pink()
   lab.save_experiment(0, experiments.Experiment { ..lab.catalog.experiments[0], is_open: false })
   lab.exclude(1, bees.Exclusion { at: day(1), reason: "Torn wing" })
   expect bar(lab, 0, 0, day(1)) == :closed
@@ -43,14 +43,14 @@ test "nobody joins a closed experiment, and an excluded or vanished bee joins no
 }
 
 test "a bee whose mark was reissued joins nothing, even if the clock goes back into her wait" {
-  var lab = three_bees()
+  var lab = two_reds_and_a_pink()
   _ = lab.mark_bee(mark("RWB"), "", day(61))
   _ = lab.log_visit(seen("RWB", at: 0), day(61))
   expect lab.enroll(0, 0, day(59), 0) fails :barred(_)
 }
 
 test "a visit exposes those who fit it when it was logged, whatever looks alike later" {
-  var lab = three_experiments()
+  var lab = two_trial_studies()
   for code in ["OWB", "PWB"] { _ = lab.mark_bee(mark(code), "", day(0)) }
   _ = lab.mark_bee(mark("RGB"), "", day(61))
   var sighting = seen("R?B", at: 0)

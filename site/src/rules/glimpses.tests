@@ -1,8 +1,4 @@
-import ./marks { mark }
-
-pub fn glimpse(code: Str) -> Glimpse {
-  from_code(paints.starter_box(), code) else panic("that isn't a code")
-}
+import ../testing/shorthand { glimpse, mark }
 
 // Which of four similar marks a glimpse could have been.
 fn fitting(seen: Glimpse) -> List<Str> {

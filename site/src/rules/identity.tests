@@ -1,6 +1,4 @@
-import ./glimpses { glimpse }
-import ./marks { mark }
-import ./register { day, find_dead }
+import ../testing/shorthand { day, find_dead, glimpse, mark }
 
 test "a bee who's presumed gone is a candidate only if no living bee fits" {
   var lab = Register()

@@ -1,8 +1,4 @@
-// Reads a code such as RWB, in the starter's paints.
-pub fn mark(code: Str) -> Mark {
-  ids = code.bytes.map(letter => "ROYWGBVPC".find(letter) else panic("no such paint"))
-  Mark { left: ids[0], right: ids[1], abdomen: ids[2] }
-}
+import ../testing/shorthand { mark }
 
 fn gap_of(a: Str, b: Str) -> Int { gap(paints.starter_box(), mark(a), mark(b)) }
 

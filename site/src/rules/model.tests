@@ -1,9 +1,9 @@
 import json
+import ../testing/labs { two_trial_studies }
+import ../testing/shorthand { day, glimpse, mark, seen }
 import ./bees { Death, Exclusion }
 import ./eligibility
-import ./glimpses { glimpse }
-import ./marks { mark }
-import ./register { Register, day, seen, three_experiments }
+import ./register { Register }
 import ./training
 
 // With so few marks and bees, random steps often meet. Nobody has the last two codes at first.
@@ -12,7 +12,7 @@ const codes = ["RWB", "RWG", "RGG", "GGG", "OWB"]
 // A sighting in lower case is in poor light, where red and orange look alike.
 const sightings = ["RWB", "RWG", "RGG", "RW?", "??G", "???", "GGG", "GG?", "rwb", "owb", "ow?"]
 
-// What each of `three_experiments` shows, and what it rules out.
+// What each of `two_trial_studies` shows, and what it rules out.
 const shown = ["01", "23", "34"]
 const ruled_out = ["01", "23", "034"]
 
@@ -248,7 +248,7 @@ fn Both.compare(self) {
 }
 
 fn play(steps: [Step]) {
-  var both = Both { lab: three_experiments() }
+  var both = Both { lab: two_trial_studies() }
   for code in codes[..3] { both.mark_bee(code) }
   both.enroll(0, 0)
   for step in steps {

@@ -1,72 +1,6 @@
-import ./catalog { pattern }
-import ./glimpses { glimpse }
-import ./marks { mark }
-import ./names
+import ../testing/labs { e1_to_e3, two_trial_studies }
+import ../testing/shorthand { day, find_dead, glimpse, mark, pattern, seen, seen_in_poor_light }
 import ./patterns { Figure }
-
-// The moment at which this many days have passed since the tests' first morning.
-pub fn day(number: Int) -> Moment {
-  (Moment.checked_from_ms(1_800_000_000_000) else panic("that's in 2027")) + 24h * number
-}
-
-// Experiment 0 shows patterns 0 and 1, and experiment 1 shows 2 and 3. Experiment 2 shows 3 and 4,
-// and also rules out 0. Each takes two trials.
-pub fn three_experiments() -> Register {
-  var lab = Register()
-  for id, shape in [patterns.Shape.rings, :spokes, :checks, :dots, :rising] {
-    lab.save_pattern(id, pattern(shape.label, shape))
-  }
-
-  designs = [
-    Design { first: 0, second: 1, trials: 2 },
-    Design { first: 2, second: 3, trials: 2, has_control: true },
-    Design { first: 3, second: 4, trials: 2, also_unseen: [0] },
-  ]
-
-  for id, design in designs {
-    lab.save_experiment(id, Experiment { name: "Study {id}", design })
-  }
-
-  lab
-}
-
-// E1 shows Rings and Spokes, which are patterns 0 and 1, and E2 shows Checks and Dots. E3 shows
-// Rising and Falling, and also rules out Rings. Each takes four trials.
-pub fn e1_to_e3() -> Register {
-  var lab = Register()
-  cards: List<(names.Name, patterns.Shape)> = [
-    ("Rings", :rings), ("Spokes", :spokes), ("Checks", :checks), ("Dots", :dots),
-    ("Rising", :rising), ("Falling", :falling),
-  ]
-
-  for id, (name, shape) in cards { lab.save_pattern(id, pattern(name, shape)) }
-
-  designs = [
-    Design { first: 0, second: 1, trials: 4 },
-    Design { first: 2, second: 3, trials: 4 },
-    Design { first: 4, second: 5, trials: 4, also_unseen: [0] },
-  ]
-
-  for id, design in designs {
-    lab.save_experiment(id, Experiment { name: "E{id + 1}", design })
-  }
-
-  lab
-}
-
-pub fn seen(code: Str, at: ExperimentId? = none, chose: PatternId? = none) -> Sighting {
-  Sighting { glimpse: glimpse(code), experiment: at, choice: chose }
-}
-
-pub fn seen_in_poor_light(code: Str, at: ExperimentId? = none) -> Sighting {
-  Sighting { glimpse: Glimpse { ..glimpse(code), is_color_unsure: true }, experiment: at }
-}
-
-// Records that she was found dead, with her own mark on the body.
-pub fn find_dead(edit lab: Register, id: BeeId, at: Moment, dropped_from: List<ExperimentId> = []) {
-  body = glimpses.of(lab.bees[id].mark)
-  lab.record_death(id, body, Death { at, kind: :found_dead, dropped_from })
-}
 
 test "a mark is held to the last moment of the waiting period" {
   var lab = Register()
@@ -147,7 +81,7 @@ test "a bee who turns up after her wait has her mark held again" {
 }
 
 test "only the last visit can be taken back, which leaves no trace of it" {
-  var lab = three_experiments()
+  var lab = two_trial_studies()
   _ = lab.mark_bee(mark("RWB"), "", day(0))
   first = lab.log_visit(seen("RWB"), day(1))
   before = copy lab
@@ -158,7 +92,7 @@ test "only the last visit can be taken back, which leaves no trace of it" {
 }
 
 test "a card that an experiment shows or rules out can't be redrawn under its bees" {
-  var lab = three_experiments()
+  var lab = two_trial_studies()
   lab.save_pattern(5, pattern("Pinwheel", :pinwheel))
   design = Design { first: 0, second: 1, trials: 2, also_unseen: [5] }
   lab.save_experiment(0, Experiment { name: "Study 0", design })
@@ -171,7 +105,7 @@ test "a card that an experiment shows or rules out can't be redrawn under its be
 }
 
 test "an experiment's design is fixed once a bee has visited it" {
-  var lab = three_experiments()
+  var lab = two_trial_studies()
   longer = Experiment { name: "Longer", design: Design { first: 0, second: 1, trials: 9 } }
   _ = lab.log_visit(seen("RWB", at: 0), day(0))
   expect lab.save_experiment(0, longer) fails :design_in_use

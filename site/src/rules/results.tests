@@ -1,10 +1,10 @@
+import ../testing/labs { two_trial_studies }
+import ../testing/shorthand { day, mark, seen }
 import ./bees { Exclusion }
-import ./marks { mark }
-import ./register { day, seen, three_experiments }
 
 // RWB is in group A of experiment 2, which rewards pattern 3, and PPP is in group B.
 fn two_trainees() -> Register {
-  var lab = three_experiments()
+  var lab = two_trial_studies()
   for code in ["RWB", "PPP"] {
     _ = lab.enroll(lab.mark_bee(mark(code), "", day(0)), 2, day(0), 0)
   }
@@ -29,7 +29,7 @@ test "the same choice is right for one group and wrong for the other" {
 }
 
 test "a control is scored on the first pattern" {
-  var lab = three_experiments()
+  var lab = two_trial_studies()
   expect lab.enroll(lab.mark_bee(mark("RWB"), "", day(0)), 1, day(0), 2) == :control
   for choice in [2, 3] {
     _ = lab.log_visit(seen("RWB", at: 1, chose: Size(choice)), day(1))

@@ -1,10 +1,11 @@
 import json { Json }
+import ../testing/labs { two_trial_studies }
+import ../testing/shorthand { day, mark, seen }
 import ./bees { Bee }
 import ./experiments { Experiment }
-import ./marks { mark }
 import ./paints { Paint }
 import ./patterns { Pattern }
-import ./register { Register, day, seen, three_experiments }
+import ./register { Register }
 
 // A register as it's saved, with none of its rules, so that a test can damage it.
 pub data Saved is Json {
@@ -25,7 +26,7 @@ pub fn saved_from(lab: Register) -> Saved {
 
 // RWB has done one trial in experiment 0. RGG has joined nothing, and has been to experiment 1.
 fn sound() -> Saved {
-  var lab = three_experiments()
+  var lab = two_trial_studies()
   for code in ["RWB", "RGG"] { _ = lab.mark_bee(mark(code), "", day(0)) }
   _ = lab.enroll(0, 0, day(0), 0)
   _ = lab.log_visit(seen("RWB", at: 0, chose: 0), day(0))

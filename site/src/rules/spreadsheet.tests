@@ -1,5 +1,5 @@
-import ./marks { mark }
-import ./register { day, e1_to_e3, seen }
+import ../testing/labs { e1_to_e3 }
+import ../testing/shorthand { day, mark, seen }
 
 // What can happen to RWB while she trains in E3, which rules out Rings. Those are on show at E1.
 table Event         | code: Str | experiment: Size | choice: Size | is_stray: Bool {

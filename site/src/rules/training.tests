@@ -1,10 +1,11 @@
+import ../testing/labs { two_trial_studies }
+import ../testing/shorthand { day, mark, seen }
 import ./bees { Exclusion }
-import ./marks { mark }
-import ./register { day, seen, three_experiments }
 import ./eligibility
+import ./marks
 
 fn one_trainee() -> Register {
-  var lab = three_experiments()
+  var lab = two_trial_studies()
   for code in ["RWB", "RGG"] { _ = lab.mark_bee(mark(code), "", day(0)) }
   _ = lab.enroll(0, 0, day(0), 0)
   lab
@@ -48,7 +49,7 @@ test "the next newcomer takes a dropped bee's place, whatever the die says" {
 }
 
 test "three groups fill evenly, however the die falls" (rolls: [u8; 9]) {
-  var lab = three_experiments()
+  var lab = two_trial_studies()
   for paint, roll in rolls {
     bee = lab.mark_bee(marks.Mark { left: paint, right: 0, abdomen: 0 }, "", day(0))
     _ = lab.enroll(bee, 1, day(0), roll)
@@ -58,7 +59,7 @@ test "three groups fill evenly, however the die falls" (rolls: [u8; 9]) {
 }
 
 test "a tie is drawn evenly by the die's faces, between three groups or two" {
-  var lab = three_experiments()
+  var lab = two_trial_studies()
   for code in ["RWB", "RGG"] { _ = lab.mark_bee(mark(code), "", day(0)) }
   expect draws(lab, 0) == [2, 2, 2]
   expect lab.enroll(0, 1, day(0), 1) == :b

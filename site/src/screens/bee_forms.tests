@@ -1,9 +1,9 @@
 import test_tabs { BrowserTab, css, open_tab }
-import ../app { days_ago, days_later, just_marked, log_at_bench, open_with, three_bees }
+import ../app { days_later, log_at_bench, open_with }
 import ../notebook { open_older }
 import ../rules/bees { Exclusion }
-import ../rules/marks { mark }
-import ../rules/register { e1_to_e3, find_dead, seen }
+import ../testing/labs { e1_to_e3, just_marked, three_bees }
+import ../testing/shorthand { days_ago, find_dead, mark, seen }
 import ./marking { assess }
 import ./visit_log { downloaded_rows }
 

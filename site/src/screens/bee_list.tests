@@ -1,8 +1,8 @@
 import test_tabs { css, open_tab }
-import ../app { days_ago, open_with, three_bees }
-import ../rules/marks { mark }
-import ../rules/register { seen }
-import ./visit_log { search, spellings, twelve_bees }
+import ../app { open_with }
+import ../testing/labs { three_bees, twelve_bees }
+import ../testing/shorthand { days_ago, mark, seen, spellings }
+import ./visit_log { search }
 
 with test_tabs
 

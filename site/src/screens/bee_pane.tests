@@ -1,8 +1,7 @@
 import test_tabs { css }
-import ../app { days_ago, dots_in, log_at_bench, open_with, three_bees }
-import ../rules/marks { mark }
-import ../rules/register { e1_to_e3, seen }
-import ./experiment_page { three_candidates }
+import ../app { dots_in, log_at_bench, open_with }
+import ../testing/labs { e1_to_e3, three_bees, three_candidates }
+import ../testing/shorthand { days_ago, mark, seen }
 
 with test_tabs
 

@@ -1,11 +1,12 @@
 import json
 import random
 import test_tabs { BrowserTab, css, open_blank_tab, open_tab, wait }
-import ../app { days_ago, just_marked, open_with, three_bees }
+import ../app { open_with }
 import ../notebook { Notebook }
 import ../rules/experiments { Experiment }
-import ../rules/marks { mark }
-import ../rules/register { Register, e1_to_e3, seen, three_experiments }
+import ../rules/register { Register }
+import ../testing/labs { e1_to_e3, just_marked, three_bees, two_trial_studies }
+import ../testing/shorthand { days_ago, mark, seen }
 import ./settings { open_backup }
 
 with test_tabs
@@ -70,7 +71,7 @@ test "a double press logs one visit, and a bee with no dots is logged only on pu
 }
 
 test "the question about a bee with no dots warns that a lone bee is taken to be her" {
-  var lab = three_experiments()
+  var lab = two_trial_studies()
   _ = lab.enroll(lab.mark_bee(mark("RWB"), "Ada", days_ago(1)), 0, days_ago(1), 0)
   tab = open_with(lab, "/")
   tab.click("Study 0")

@@ -1,7 +1,8 @@
 import test_tabs { BrowserTab, css }
-import ../app { days_ago, dots_in, open_with, three_bees }
-import ../rules/marks { mark }
-import ../rules/register { Register, find_dead }
+import ../app { dots_in, open_with }
+import ../rules/register { Register }
+import ../testing/labs { three_bees }
+import ../testing/shorthand { days_ago, find_dead, mark }
 
 with test_tabs
 

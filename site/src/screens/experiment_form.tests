@@ -1,6 +1,7 @@
 import test_tabs { css, open_tab }
-import ../app { days_ago, open_with, three_bees }
-import ../rules/register { seen }
+import ../app { open_with }
+import ../testing/labs { three_bees }
+import ../testing/shorthand { days_ago, seen }
 
 with test_tabs
 

@@ -1,10 +1,11 @@
 import json
 import test_tabs { becomes_true, css, role }
-import ../app { days_ago, open_with, three_bees }
+import ../app { open_with }
 import ../rules/bees { Exclusion }
 import ../rules/experiments { Design, Experiment }
-import ../rules/marks { mark }
-import ../rules/register { Register, e1_to_e3, seen }
+import ../rules/register { Register }
+import ../testing/labs { three_bees, three_candidates }
+import ../testing/shorthand { days_ago, mark, seen }
 
 with test_tabs
 
@@ -136,17 +137,6 @@ test "a missing trainee is flagged if a visit elsewhere fit her, though it's tak
   expect lab.log_visit(seen("R?B", at: 0), days_ago(1)).candidates == [0]
   expect open_with(lab, "/experiments/3").texts(css(".stray"))
     == ["She may have seen Rings at another experiment since she joined."]
-}
-
-// RWB, RGB and RYB may each have been at E1. RWB joined E2, where her one trial was struck out.
-pub fn three_candidates(at: Moment) -> Register {
-  var lab = e1_to_e3()
-  for code in ["RWB", "RGB", "RYB"] { _ = lab.mark_bee(mark(code), "", at) }
-  _ = lab.log_visit(seen("R?B", at: 0), at)
-  _ = lab.enroll(0, 1, at, 0)
-  expect lab.log_visit(seen("RWB", at: 1, chose: 2), at).is_trial
-  lab.strike(1)
-  lab
 }
 
 test "a naive bee leaves every list of who can join once she's presumed gone" {

@@ -1,10 +1,11 @@
 import test_tabs { BrowserTab, css, open_tab, wait }
-import ../app { days_ago, days_later, dots_in, just_marked, log_at_bench, open_with, three_bees }
+import ../app { days_later, dots_in, log_at_bench, open_with }
 import ../notebook { open_older, open_saved }
-import ../rules/marks { mark }
 import ../rules/paints { Paint }
-import ../rules/register { Register, e1_to_e3, find_dead, seen, seen_in_poor_light }
+import ../rules/register { Register }
 import ../rules/soundness { bee_with, saved_from }
+import ../testing/labs { e1_to_e3, just_marked, three_bees }
+import ../testing/shorthand { days_ago, find_dead, mark, seen, seen_in_poor_light }
 
 with test_tabs
 

@@ -1,7 +1,8 @@
 import test_tabs { BrowserTab, css }
-import ../app { days_ago, log_at_bench, open_with, three_bees }
-import ../rules/marks { mark }
+import ../app { log_at_bench, open_with }
 import ../rules/register { Register }
+import ../testing/labs { three_bees }
+import ../testing/shorthand { days_ago, mark }
 
 with test_tabs
 

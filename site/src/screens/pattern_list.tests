@@ -1,7 +1,8 @@
 import test_tabs { css }
-import ../app { days_ago, open_with, three_bees }
-import ../rules/marks { mark }
-import ../rules/register { Register, seen }
+import ../app { open_with }
+import ../rules/register { Register }
+import ../testing/labs { three_bees }
+import ../testing/shorthand { days_ago, mark, seen }
 
 with test_tabs
 

@@ -1,10 +1,11 @@
 import json
 import test_tabs { BrowserTab, css, open_tab }
-import ../app { days_ago, open_with, three_bees }
+import ../app { open_with }
 import ../notebook { Notebook, text_of }
-import ../rules/marks { mark }
-import ../rules/register { Register, find_dead, seen, seen_in_poor_light, three_experiments }
+import ../rules/register { Register }
 import ../rules/soundness { bee_with, saved_from }
+import ../testing/labs { three_bees, two_trial_studies }
+import ../testing/shorthand { days_ago, find_dead, mark, seen, seen_in_poor_light }
 
 with test_tabs
 
@@ -109,7 +110,7 @@ test "a bee isn't enrolled in a register that was opened while the question was 
   set_time_limit(120s)
   pane = open_with(three_bees(), "/bees/1")
   pane.click("Enroll in Study 0")
-  var other = three_experiments()
+  var other = two_trial_studies()
   _ = other.mark_bee(mark("GGG"), "Eve", days_ago(1))
   settings = open_tab("/settings")
   open_backup(settings, json.encode(Notebook { lab: other }))
@@ -156,7 +157,7 @@ test "a question about a register that can't be read doesn't describe the sample
 test "whatever was saved, replacing it leaves just the new register in the browser" {
   set_time_limit(120s)
   tab = open_tab("/nowhere")
-  was = each(none, some("damaged"), some(json.encode(Notebook { lab: three_experiments() })))
+  was = each(none, some("damaged"), some(json.encode(Notebook { lab: two_trial_studies() })))
   tab.store(:unsent, notebook.storage_key, was)
   tab.visit("/settings")
   lab = each(Register(), three_bees())

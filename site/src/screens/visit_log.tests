@@ -1,11 +1,12 @@
 import csv
 import test_tabs { BrowserTab, css, open_tab }
 import time
-import ../app { days_ago, days_later, just_marked, log_at_bench, open_with, three_bees }
+import ../app { days_later, log_at_bench, open_with }
 import ../notebook
 import ../rules/bees { Exclusion }
-import ../rules/marks { mark }
-import ../rules/register { Register, e1_to_e3, find_dead, seen, without_strike_causes }
+import ../rules/register { Register, without_strike_causes }
+import ../testing/labs { e1_to_e3, just_marked, three_bees, twelve_bees }
+import ../testing/shorthand { days_ago, find_dead, mark, seen, spellings }
 import ./marking { assess }
 
 with test_tabs
@@ -334,24 +335,6 @@ test "in the made-up season, a search finds one bee's visits, or the unknown bee
     search(tab, words)
     expect tab.has_text(css("main"), "No results") and tab.is_disabled("Download these as CSV")
   }
-}
-
-// Twelve bees, of whom two have names that could pass for another's number. Visit N is bee N's, at
-// E1 if N is odd. Visit 13 could be bee 1's or bee 10's, and visit 14 fits nobody.
-pub fn twelve_bees() -> Register {
-  codes = ["RRR", "OOO", "YYY", "WWW", "GGG", "BBB", "VVV", "PPP", "CCC", "RGB", "GBC", "BCG"]
-  var lab = just_marked(codes)
-  lab.describe_bee(2, "Bee 2", "")
-  lab.describe_bee(3, "11", "")
-  for id, code in codes.list() + ["R", "PCY"] {
-    _ = lab.log_visit(seen(code, at: id % 2), days_ago(0))
-  }
-
-  lab
-}
-
-pub fn spellings(number: Int) -> List<Text> {
-  ["Bee {number}", " BEE  {number} ", "bee 0{number},"]
 }
 
 fn visits_found(tab: BrowserTab, words: Str) -> List<Text> {
