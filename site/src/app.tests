@@ -4,6 +4,7 @@ import ./notebook { Notebook }
 import ./rules/register { Register }
 import ./testing/labs { three_bees, two_trial_studies }
 import ./testing/shorthand { days_ago, mark, seen }
+import ./testing/steps { log_at_bench, open_with, store, stored_text }
 
 with test_tabs
 
@@ -12,37 +13,6 @@ const screens = [
   "/", "/bees", "/bees/3", "/experiments", "/experiments/4", "/visits", "/patterns", "/paints",
   "/settings",
 ]
-
-// Opens the page on a register that the test has made.
-pub fn open_with(lab: Register, address: Str) -> BrowserTab {
-  tab = open_tab("/nowhere")
-  tab.store(:unsent, notebook.storage_key, json.encode(Notebook { lab }))
-  tab.visit(address)
-  tab
-}
-
-// Closes the page, and opens it again after this many days.
-pub fn days_later(tab: BrowserTab, days: Int, address: Str) -> BrowserTab {
-  tab.close()
-  test_tabs.wait(24h * days)
-  open_tab(address)
-}
-
-// Logs a visit from the bench, by keyboard. Key 1 or 2 is a choice, and 0 is none.
-pub fn log_at_bench(tab: BrowserTab, code: Str, station: Str, key: Str) {
-  tab.visit("/")
-  tab.click(station)
-  tab.type("Code", code)
-  tab.press_in("Code", key)
-}
-
-// The colors of the dots in a drawing: left, right and abdomen.
-pub fn dots_in(tab: BrowserTab, drawing: Str) -> List<Text> {
-  [3, 2, 1].map(
-    from_end => tab.attribute(css("{drawing} .dot:nth-last-child({from_end})"), "fill")
-      else "unseen"
-  )
-}
 
 test "a first visit has the sample, until the lab starts its own register" {
   tab = open_tab("/")
@@ -59,22 +29,21 @@ test "a first visit has the sample, until the lab starts its own register" {
 
 test "a saved register that can't be read is offered as a file" {
   tab = open_tab("/")
-  tab.store(:unsent, notebook.storage_key, "damaged")
+  store(tab, "damaged")
   tab.reload()
   tab.click("Download what's saved")
   expect tab.downloads()[0].text() == "damaged"
 }
 
 test "no screen offers the sample in place of a saved register that can't be read" {
-  tab = open_tab("/nowhere")
-  tab.store(:unsent, notebook.storage_key, "damaged")
+  tab = open_with("damaged", "/nowhere")
   for address in screens {
     tab.visit(address)
     expect tab.texts(css("main button"))
       == ["Download what's saved", "Open a backup", "Erase the register"]
   }
 
-  expect tab.stored(:unsent, notebook.storage_key) == "damaged"
+  expect stored_text(tab) == "damaged"
 }
 
 test "when the browser is full, the page says so, and a backup has the unsaved visit" {
@@ -124,7 +93,7 @@ test "every screen warns of a clock that's behind the latest visit, and refuses 
     expect (address, clock_warnings(tab)) == (address, [clock_warning("Mar 4, 2027")])
   }
 
-  log_at_bench(tab, "PCY", "Feeder", "0")
+  log_at_bench(tab, "PCY", "0", at: "Feeder")
   expect tab.count(css(".visits li")) == 2 and clock_warnings(tab).size == 1
   tab.click("Mark a newcomer")
   tab.click("Issue this mark")
@@ -146,7 +115,7 @@ test "there's a warning just when some mark or visit is over a day ahead, in any
         }
       }
 
-      tab.store(:unsent, notebook.storage_key, json.encode(Notebook { lab }))
+      store(tab, lab)
       latest = hours.max() else panic("there are three")
       expect clock_warnings(tab)
         == if latest > 24 { [clock_warning("Mar {1 + latest / 24}, 2027")] } else { [] }

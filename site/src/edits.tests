@@ -1,8 +1,7 @@
 import test_tabs { BrowserTab, css }
-import ./app { open_with }
-import ./notebook
 import ./testing/labs { three_bees }
 import ./testing/shorthand { pattern }
+import ./testing/steps { open_with, store, stored_notebook }
 
 with test_tabs
 
@@ -49,13 +48,13 @@ fn Field.save_in(self, tab: BrowserTab, typed: Str) -> Text {
 // Two real tabs are slow, so the first save is made, put aside, and heard as another tab's.
 fn edit_both(tab: BrowserTab, one: Field, other: Field) {
   opener = css(one.form.opener)
-  before = tab.stored(:unsent, notebook.storage_key)
+  before = stored_notebook(tab)
   tab.click(opener)
   saved_first = one.save_in(tab, one.first)
-  after = tab.stored(:unsent, notebook.storage_key)
-  tab.store(:unsent, notebook.storage_key, before)
+  after = stored_notebook(tab)
+  store(tab, before)
   tab.click(opener)
-  tab.store(:unsent, notebook.storage_key, after)
+  store(tab, after)
   saved_second = other.save_in(tab, other.second)
 
   if one.part == other.part and (one != other or saved_first != saved_second) {
@@ -70,7 +69,7 @@ fn edit_both(tab: BrowserTab, one: Field, other: Field) {
 
   expect one.shown_in(tab) == saved_first
   tab.click("Cancel")
-  tab.store(:unsent, notebook.storage_key, before)
+  store(tab, before)
 }
 
 test "a form never undoes what another tab saved, and is refused only if they clash" {

@@ -1,36 +1,13 @@
 import test_tabs { BrowserTab, css, open_tab, wait }
-import ./app { log_at_bench, open_with }
-import ./rules/soundness { Saved, bee_with, saved_from }
 import ./rules/training { Enrollment }
-import ./screens/settings { open_backup }
 import ./testing/labs { e1_to_e3, three_bees }
+import ./testing/saves { bee_with, older_register, saved_from, text_of }
 import ./testing/shorthand { days_ago, mark }
+import ./testing/steps {
+  erase, log_at_bench, open_with, replace_by, set_wait, store, stored_notebook, stored_text,
+}
 
 with test_tabs
-
-pub fn text_of(saved: Saved) -> Text { `{"lab":` + json.encode(saved) + "}" }
-
-pub fn open_saved(saved: Saved) -> BrowserTab {
-  tab = open_tab("/nowhere")
-  tab.store(:unsent, storage_key, text_of(saved))
-  tab.visit("/bees")
-  tab
-}
-
-// The page saved this before a visit kept the bees who fit it and were presumed gone.
-//
-// Bees 1 to 4 are RWB, OWP, PPP and CCC, and were presumed gone when 5 to 8 were marked RGB, RGP,
-// PPP and CGC. Then came R?B at E1, R?P in poor light at E2, and PPP and C?C at E1. Bee 4 came
-// back, joined E3 and did a trial. GGG and VVV were seen and fit nobody. Last, bees 9 and 10 were
-// marked RYB and GGG, and bee 7 was excluded.
-const older_register: [u8] = embed "older_register.json"
-
-pub fn open_older(address: Str) -> BrowserTab {
-  tab = open_tab("/nowhere")
-  tab.store(:unsent, storage_key, older_register.utf8())
-  tab.visit(address)
-  tab
-}
 
 fn patterns_seen(tab: BrowserTab, bee: Int) -> List<Text> {
   tab.visit("/bees/{bee}")
@@ -42,7 +19,7 @@ fn is_refused(tab: BrowserTab) -> Bool { tab.is_visible("Download what's saved")
 test "a saved register in which two living bees wear one mark isn't opened" {
   var saved = saved_from(three_bees())
   saved.bees.push(bee_with("RWB", saved.bees[0].marked_at + each(1m, 47h)))
-  tab = open_saved(saved)
+  tab = open_with(saved, "/bees")
   expect is_refused(tab)
   tab.click("Download what's saved")
   expect tab.downloads()[0].text() == text_of(saved)
@@ -52,10 +29,10 @@ test "a saved register with an impossible enrollment isn't opened" {
   var saved = saved_from(three_bees())
   joined = Enrollment { bee: 0, experiment: 0, group: :a, at: days_ago(1) }
   saved.enrollments = [joined]
-  expect not is_refused(open_saved(saved))
+  expect not is_refused(open_with(saved, "/bees"))
   control = Enrollment { ..joined, group: :control }
   saved.enrollments = if each(true, false) { [joined, joined] } else { [control] }
-  expect is_refused(open_saved(saved))
+  expect is_refused(open_with(saved, "/bees"))
 }
 
 // A `Saved` has no `lengthened_at`, like the registers that were saved before that was kept.
@@ -63,7 +40,7 @@ test "an older register whose wait was lengthened after a reissue still opens" {
   var season = three_bees()
   for days in [100, 30] { _ = season.mark_bee(mark("GGG"), "", days_ago(days)) }
   season.set_waiting_days(90, days_ago(5))
-  expect open_saved(saved_from(season)).is_visible("5 marked, of whom 4 may be alive")
+  expect open_with(saved_from(season), "/bees").is_visible("5 marked, of whom 4 may be alive")
 }
 
 test "a tab that's been left open still reads the register after another lengthens the wait" {
@@ -74,8 +51,7 @@ test "a tab that's been left open still reads the register after another lengthe
   left_open = open_with(season, "/bees")
   wait(3m)
   settings = open_tab("/settings")
-  settings.type("Days", "90")
-  settings.click("Save")
+  set_wait(settings, 90)
   expect settings.is_visible("The waiting period is now 90 days.")
   expect left_open.is_visible("5 marked, of whom 4 may be alive")
 }
@@ -86,14 +62,14 @@ test "a change is timed by the clock, and not by when the screen was last drawn"
   wait(40s)
   before = Clock.now()
   tab.click("Seen at the feeder")
-  saved = json.decode<Notebook>(tab.stored(:unsent, storage_key) else "")
+  saved = stored_notebook(tab)
   expect before - 1ms <= saved.lab.visits[0].at <= Clock.now()
 }
 
 test "an experiment can be closed, even if a backup gave another one its name" {
   var saved = saved_from(three_bees())
   saved.catalog.experiments[1].name = "Study 0"
-  tab = open_saved(saved)
+  tab = open_with(saved, "/bees")
   tab.visit("/experiments/1")
   tab.click("Close experiment")
   expect tab.is_visible("This experiment is closed.")
@@ -101,7 +77,7 @@ test "an experiment can be closed, even if a backup gave another one its name" {
 
 test "an older register's visits expose the bees who fit them and were presumed gone" {
   set_time_limit(120s)
-  tab = open_older("/bees")
+  tab = open_with(older_register(), "/bees")
   expect patterns_seen(tab, 1) == ["Rings possibly, on 1 visit", "Spokes possibly, on 1 visit"]
   expect patterns_seen(tab, 2) == ["Checks possibly, on 1 visit", "Dots possibly, on 1 visit"]
   expect patterns_seen(tab, 5) == ["Rings 1 visit", "Spokes 1 visit"]
@@ -112,7 +88,7 @@ test "an older register's visits expose the bees who fit them and were presumed 
 }
 
 test "an older visit in poor light still exposes her after the look-alikes change" {
-  tab = open_older("/paints")
+  tab = open_with(older_register(), "/paints")
   tab.click("Edit Red")
   tab.click(css("[aria-label=Orange]"))
   tab.click("Save")
@@ -121,14 +97,14 @@ test "an older visit in poor light still exposes her after the look-alikes chang
 }
 
 test "a bee who was let in though she may have seen a pattern keeps her trial, and is flagged" {
-  tab = open_older("/experiments/3")
+  tab = open_with(older_register(), "/experiments/3")
   expect tab.texts(css(".member .row")) == ["CCC Bee 4 Training", "1 of 1 (100%)"]
   expect tab.texts(css(".stray"))
     == ["She may have seen Rings at another experiment before she joined."]
 }
 
 test "an older register takes no more room once it's saved again" {
-  older = older_register.utf8_lossy().replace("\n", "")
+  older = older_register().replace("\n", "")
   expect json.encode(read(older, Clock.now()) else panic("it opens")).size <= older.size
 }
 
@@ -152,24 +128,12 @@ fn older_season(trials: Int) -> Text {
       + `],"shown":[0,1],"is_trial":true,"is_struck":false}`
   )
   log = List.filled_by(trials, id => copy each_bees[id % 300]).join(",")
-  json.encode(Notebook { lab: season }).replace(`"visits":[]`, `"visits":[` + log + "]")
+  text_of(season).replace(`"visits":[]`, `"visits":[` + log + "]")
 }
 
 // How much of the browser's room the page is using.
 fn room_taken(tab: BrowserTab) -> Int {
   tab.stored_keys(:unsent).sum(key => key.size + (tab.stored(:unsent, key)?.size else 0))
-}
-
-fn erase(tab: BrowserTab) {
-  tab.click("Settings")
-  tab.click("Erase the register")
-  tab.click("Erase and start")
-}
-
-fn replace_by(tab: BrowserTab, backup: Str) {
-  tab.click("Settings")
-  open_backup(tab, backup)
-  tab.click("Replace the register")
 }
 
 type History = only_opened | only_logged | erased | erased_by_the_last_release
@@ -180,16 +144,16 @@ test "a browser that held a large older register has room for 19,000 visits" {
   tab = open_tab("/nowhere")
   if history == :erased_by_the_last_release {
     tab.store(:unsent, "marked-bees.replaced", older_season(10_800))
-    tab.store(:unsent, storage_key, json.encode(Notebook { lab: Register(), edition: 1 }))
+    store(tab, Notebook { lab: Register(), edition: 1 })
     tab.reload()
   } else {
-    tab.store(:unsent, storage_key, older_season(10_800))
+    store(tab, older_season(10_800))
   }
 
   if history is :only_logged | :erased {
-    log_at_bench(tab, "RRR", "Feeder", "0")
+    log_at_bench(tab, "RRR", "0", at: "Feeder")
     fresh = open_tab("/", browser: "fresh")
-    replace_by(fresh, tab.stored(:unsent, storage_key) else "")
+    replace_by(fresh, stored_text(tab) else "")
     expect room_taken(tab) == room_taken(fresh)
     if history == :erased { erase(tab) }
   }
@@ -203,17 +167,17 @@ test "a browser that held a large older register has room for 19,000 visits" {
 
 test "whichever release saved before, the browser holds nothing but the register" {
   set_time_limit(5m)
-  current = json.encode(Notebook { lab: three_bees() })
+  current = text_of(three_bees())
   from_a_later_release = current.replace(`"waiting_days"`, `"hive":"North","waiting_days"`)
-  was = each(older_register.utf8_lossy(), from_a_later_release, current)
+  was = each(older_register(), from_a_later_release, current)
   tab = open_tab("/nowhere")
   for is_copied in [false, true] {
     for save in ["none", "visit", "erase", "backup"] {
-      tab.store(:unsent, storage_key, was)
+      store(tab, was)
       if is_copied { tab.store(:unsent, "marked-bees.replaced", was) }
       tab.visit("/")
       match save {
-        "visit" => log_at_bench(tab, "RRR", "Feeder", "0")
+        "visit" => log_at_bench(tab, "RRR", "0", at: "Feeder")
         "erase" => erase(tab)
         "backup" => replace_by(tab, was)
         else => {}
@@ -228,7 +192,7 @@ test "a copy that another tab has just left doesn't cost a save its room" {
   tab = open_with(three_bees(), "/")
   tab.store(:unsent, "marked-bees.replaced", "x".repeat(5_200_000))
   replace_by(tab, older_season(300))
-  expect saved_lab(tab).visits.size == 300
+  expect stored_notebook(tab).lab.visits.size == 300
 }
 
 // Chromium has room for this many characters, counting those of the keys.
@@ -236,36 +200,33 @@ const browser_room = 5 * 1024 * 1024
 
 test "a visit is saved when there's room for it or for a copy of the register, but not for both" {
   set_time_limit(120s)
-  older = json.encode(Notebook { lab: three_bees() }).replace(`"Ada"`, `"Ada","notes":""`)
+  older = text_of(three_bees()).replace(`"Ada"`, `"Ada","notes":""`)
   tab = open_tab("/nowhere")
-  tab.store(:unsent, storage_key, older)
+  store(tab, older)
   tab.store(:local, "other", "x".repeat(browser_room - 2 * older.size - each(100, 200, 250, 400)))
   for count in 1..=2 {
-    log_at_bench(tab, "RWB", "Feeder", "0")
-    expect tab.count(css("main [role=alert]")) == 0 and saved_lab(tab).visits.size == count
+    log_at_bench(tab, "RWB", "0", at: "Feeder")
+    expect tab.count(css("main [role=alert]")) == 0
+      and stored_notebook(tab).lab.visits.size == count
   }
 }
 
 test "a backup that doesn't fit leaves an older register as it was" {
   set_time_limit(120s)
-  tab = open_older("/")
+  tab = open_with(older_register(), "/")
   replace_by(tab, older_season(24_000))
   expect tab.has_text(css("main [role=alert]"), "couldn't save")
-  expect tab.stored(:unsent, storage_key) == older_register.utf8()
+  expect stored_text(tab) == older_register()
   expect tab.stored_keys(:unsent) == [storage_key]
 }
 
 test "what an earlier release couldn't read is kept, until the register is replaced" {
   tab = open_with(three_bees(), "/")
   tab.store(:unsent, "marked-bees.unread", "damaged")
-  log_at_bench(tab, "RRR", "Feeder", "0")
+  log_at_bench(tab, "RRR", "0", at: "Feeder")
   expect tab.stored(:unsent, "marked-bees.unread") == "damaged"
-  if each(true, false) { erase(tab) } else { replace_by(tab, older_register.utf8_lossy()) }
+  if each(true, false) { erase(tab) } else { replace_by(tab, older_register()) }
   expect tab.stored_keys(:unsent) == [storage_key]
-}
-
-fn saved_lab(tab: BrowserTab) -> Register {
-  json.decode<Notebook>(tab.stored(:unsent, storage_key) else "").lab
 }
 
 test "saving a paint, an experiment or a pattern leaves the others alone" {
@@ -294,7 +255,7 @@ test "saving a paint, an experiment or a pattern leaves the others alone" {
   var paints = copy was.paints.all, patterns = copy was.catalog.patterns
   paints[4].is_in_stock = false
   patterns[3].name = "Spots"
-  saved = saved_lab(tab)
+  saved = stored_notebook(tab).lab
   expect saved.paints.all == paints and saved.paints.lookalikes == was.paints.lookalikes
   expect saved.catalog.patterns == patterns
   expect saved.catalog.experiments.size == 6

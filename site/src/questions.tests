@@ -1,12 +1,10 @@
-import json
 import test_tabs { BrowserTab }
-import ./app { open_with }
 import ./notebook { Notebook }
 import ./rules/bees { Exclusion }
 import ./rules/register { Register }
-import ./screens/settings { open_backup }
 import ./testing/labs { three_bees, two_trial_studies }
 import ./testing/shorthand { days_ago, find_dead, mark, seen }
+import ./testing/steps { open_backup, open_with, store, stored_notebook }
 
 with test_tabs
 
@@ -37,27 +35,19 @@ fn season(codes: [Str]) -> Register {
 
 fn ask(question: Question, lab: Register) -> BrowserTab {
   tab = open_with(lab, question.address)
-  if question == :restore {
-    open_backup(tab, json.encode(Notebook { lab: three_bees() }))
-  } else {
-    tab.click(question.button)
-  }
+  if question == :restore { open_backup(tab, three_bees()) } else { tab.click(question.button) }
 
   expect tab.is_visible(question.yes)
   tab
-}
-
-fn saved(tab: BrowserTab) -> Notebook {
-  json.decode<Notebook>(tab.stored(:unsent, notebook.storage_key) else "")
 }
 
 test "no yes changes a register that has taken the place of the one it was asked about" {
   question = Question.all[each(0..Question.all.size)]
   tab = ask(question, season(["RWB", "RGG", "PCY"]))
   other = Notebook { lab: season(["GGG", "BBB", "WWW"]), edition: 1 }
-  tab.store(:unsent, notebook.storage_key, json.encode(other))
+  store(tab, other)
   tab.click(question.yes)
-  expect saved(tab) == other
+  expect stored_notebook(tab) == other
 }
 
 test "no yes loses a bee who was marked while the question was up" {
@@ -65,7 +55,7 @@ test "no yes loses a bee who was marked while the question was up" {
   var lab = season(["RWB", "RGG", "PCY"])
   tab = ask(question, lab)
   _ = lab.mark_bee(mark("GGG"), "Eve", days_ago(0))
-  tab.store(:unsent, notebook.storage_key, json.encode(Notebook { lab }))
+  store(tab, lab)
   tab.click(question.yes)
-  expect saved(tab).lab.bees.get(4)?.name == "Eve"
+  expect stored_notebook(tab).lab.bees.get(4)?.name == "Eve"
 }

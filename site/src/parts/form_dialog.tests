@@ -1,6 +1,6 @@
 import test_tabs { BrowserTab, css, wait }
-import ../app { open_with }
 import ../testing/labs { three_bees }
+import ../testing/steps { open_with }
 
 with test_tabs
 

@@ -1,4 +1,5 @@
 import ../testing/labs { e1_to_e3, two_trial_studies }
+import ../testing/saves { without_strike_causes }
 import ../testing/shorthand { day, find_dead, glimpse, mark, pattern, seen, seen_in_poor_light }
 import ./patterns { Figure }
 
@@ -250,11 +251,6 @@ test "a death that's taken back outranks a strike by hand, before it or after" {
   lab.take_back_death(0, day(3))
   lab.strike(0)
   expect lab.visits[0].struck_by == :death_taken_back
-}
-
-// The register as a page would have saved it before `struck_by` was kept.
-pub fn without_strike_causes(lab: Register) -> Register {
-  Register { ..lab, visits: lab.visits.map(visit => Visit { ..visit, struck_by: none }) }
 }
 
 // RWB is marked on day 0 and seen on day 20, so she's presumed gone after day 80.

@@ -1,28 +1,10 @@
 import json { Json }
 import ../testing/labs { two_trial_studies }
+import ../testing/saves { Saved, bee_with, saved_from }
 import ../testing/shorthand { day, mark, seen }
 import ./bees { Bee }
 import ./experiments { Experiment }
-import ./paints { Paint }
-import ./patterns { Pattern }
 import ./register { Register }
-
-// A register as it's saved, with none of its rules, so that a test can damage it.
-pub data Saved is Json {
-  waiting_days: Int,
-  paints: SavedPaints,
-  catalog: SavedCatalog,
-  bees: List<Bee>,
-  enrollments: List<Enrollment>,
-  visits: List<Visit>,
-}
-
-pub data SavedPaints is Json { all: List<Paint>, lookalikes: List<(Int, Int)> }
-pub data SavedCatalog is Json { patterns: List<Pattern>, experiments: List<Experiment> }
-
-pub fn saved_from(lab: Register) -> Saved {
-  json.try_decode<Saved>(json.encode(lab)) else panic("they have the same fields")
-}
 
 // RWB has done one trial in experiment 0. RGG has joined nothing, and has been to experiment 1.
 fn sound() -> Saved {
@@ -38,10 +20,6 @@ fn is_read_after(change: fn(edit Saved)) -> Bool {
   var saved = sound()
   change(edit saved)
   json.try_decode<Register>(json.encode(saved)) is not none
-}
-
-pub fn bee_with(code: Str, marked_at: Moment) -> Bee {
-  Bee { mark: mark(code), marked_at, last_sign_at: marked_at }
 }
 
 fn joining(bee: Size, experiment: Size, group: experiments.Group) -> Enrollment {

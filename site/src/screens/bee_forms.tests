@@ -1,11 +1,11 @@
 import test_tabs { BrowserTab, css, open_tab }
-import ../app { days_later, log_at_bench, open_with }
-import ../notebook { open_older }
 import ../rules/bees { Exclusion }
 import ../testing/labs { e1_to_e3, just_marked, three_bees }
+import ../testing/saves { older_register }
 import ../testing/shorthand { days_ago, find_dead, mark, seen }
-import ./marking { assess }
-import ./visit_log { downloaded_rows }
+import ../testing/steps {
+  assess, days_later, downloaded_rows, log_at_bench, open_with, set_wait, stored_text,
+}
 
 with test_tabs
 
@@ -137,7 +137,7 @@ test "reinstating her from two tabs records her exclusion once" {
 }
 
 test "an exclusion from an older register is kept when she's reinstated" {
-  tab = open_older("/bees/7")
+  tab = open_with(older_register(), "/bees/7")
   tab.click("Reinstate")
   tab.click("Reinstate her")
   expect tab.texts(css(".past-exclusions li"))
@@ -173,7 +173,7 @@ test "a bee who's found dead no longer costs a living one her trials" {
   var lab = just_marked(["RWB", "RGB"])
   _ = lab.enroll(1, 0, days_ago(0), 0)
   tab = open_with(lab, "/")
-  log_at_bench(tab, "R?B", "E1", "1")
+  log_at_bench(tab, "R?B", "1", at: "E1")
   start_death(tab, 1, "")
   expect tab.is_disabled("Record it")
   for code in ["R?B", "RGB", "RW", "RWBB", "RXB"] {
@@ -186,7 +186,7 @@ test "a bee who's found dead no longer costs a living one her trials" {
   tab.type("Code on the body", "rwb")
   tab.type("Note, if any", " Under the feeder ")
   tab.click("Record it")
-  log_at_bench(tab, "R?B", "E1", "1")
+  log_at_bench(tab, "R?B", "1", at: "E1")
   expect tab.texts(css(".visits li")) == [
     "R?B Bee 2 Chose Rings at E1 · now Undo Trial",
     "R?B Bee 1 or Bee 2 Chose Rings at E1 · now Possible exposure",
@@ -271,9 +271,7 @@ test "a dead bee's mark is held for her wait, and a longer wait doesn't bring he
   _ = assess(tab, "Red", "White", "Blue")
   tab.click("Issue this mark")
   expect tab.address() == "/bees/2"
-  tab.visit("/settings")
-  tab.type("Days", "90")
-  tab.click("Save")
+  set_wait(tab, 90)
   expect tab.is_visible("The waiting period is now 90 days.")
   tab.reload()
   expect badges(tab, 1) == ["Dead"]
@@ -313,7 +311,7 @@ fn seen_after_her_death() -> BrowserTab {
   first = open_with(just_marked(["RWB"]), "/")
   record_death(first, 1, "RWB")
   tab = days_later(first, 10, "/")
-  log_at_bench(tab, "RWB", "E1", "1")
+  log_at_bench(tab, "RWB", "1", at: "E1")
   tab
 }
 
@@ -364,15 +362,15 @@ test "taking back her death strikes out the trials that fit her, and exposes her
   start_death(tab, 1, "RWB")
   tab.type("Note, if any", "By the hive")
   tab.click("Record it")
-  for code in ["R?B", "RGB", "R?B", "RGB"] { log_at_bench(tab, code, "E1", "1") }
+  for code in ["R?B", "RGB", "R?B", "RGB"] { log_at_bench(tab, code, "1", at: "E1") }
   expect badges(tab, 2) == ["Available", "Finished"] and badges(tab, 1) == ["Dead", "Dropped"]
 
   tab = days_later(tab, 2, "/bees/1")
-  saved = tab.stored(:unsent, notebook.storage_key)
+  saved = stored_text(tab)
   tab.click("She's alive")
   expect tab.has_text(css("dialog"), "so 2 trials will be struck out")
   tab.click("Cancel")
-  expect tab.stored(:unsent, notebook.storage_key) == saved
+  expect stored_text(tab) == saved
 
   take_back(tab, 1)
   expect badges(tab, 1) == ["In training", "Training"]
@@ -387,7 +385,7 @@ test "taking back her death strikes out the trials that fit her, and exposes her
   tab.visit("/patterns")
   expect tab.texts(css(".tile:first-child small"))[1] == "2 living bees may have seen it"
 
-  log_at_bench(tab, "RWB", "E3", "1")
+  log_at_bench(tab, "RWB", "1", at: "E3")
   tab.visit("/visits")
   expect downloaded_rows(tab) == [
     "R?B,2,E1,Rings,Struck out,,,,",
@@ -404,7 +402,7 @@ test "her wait starts again when her death is taken back, and Undo leaves that" 
   record_death(tab, 1, "RWB")
   tab = days_later(tab, 50, "/")
   take_back(tab, 1)
-  log_at_bench(tab, "RWB", "Feeder", "0")
+  log_at_bench(tab, "RWB", "0", at: "Feeder")
   tab.click("Undo")
 
   tab = days_later(tab, 59, "/")
@@ -467,7 +465,7 @@ test "a yes does nothing if another tab has since changed what it would take bac
   expect first.has_text(css("dialog"), "so 0 trials will be struck out")
   second = open_tab("/")
   match each(Meanwhile.trial, :reissue, :another_death) {
-    :trial => log_at_bench(second, "R?B", "E1", "1")
+    :trial => log_at_bench(second, "R?B", "1", at: "E1")
     :reissue => {
       _ = assess(second, "Red", "White", "Blue")
       second.click("Issue this mark")
@@ -478,9 +476,9 @@ test "a yes does nothing if another tab has since changed what it would take bac
     }
   }
 
-  saved = second.stored(:unsent, notebook.storage_key)
+  saved = stored_text(second)
   first.click("Take it back")
-  expect second.stored(:unsent, notebook.storage_key) == saved
+  expect stored_text(second) == saved
   expect first.has_text(css("body"), "another") and badges(first, 1) == ["Dead"]
 }
 
@@ -488,7 +486,7 @@ test "a visit can still be undone after another tab takes back her death, and he
   set_time_limit(120s)
   pane = dead_beside_a_trainee()
   bench = open_tab("/")
-  log_at_bench(bench, "RWB", "E1", "1")
+  log_at_bench(bench, "RWB", "1", at: "E1")
   take_back(pane, 1)
   expect pane.count(css(".seen li")) == 2
   bench.click("Undo")

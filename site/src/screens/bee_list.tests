@@ -1,8 +1,7 @@
 import test_tabs { css, open_tab }
-import ../app { open_with }
 import ../testing/labs { three_bees, twelve_bees }
 import ../testing/shorthand { days_ago, mark, seen, spellings }
-import ./visit_log { search }
+import ../testing/steps { open_with, search }
 
 with test_tabs
 

@@ -1,7 +1,7 @@
 import test_tabs { css }
-import ../app { dots_in, log_at_bench, open_with }
 import ../testing/labs { e1_to_e3, three_bees, three_candidates }
 import ../testing/shorthand { days_ago, mark, seen }
+import ../testing/steps { dots_in, log_at_bench, open_with, set_wait }
 
 with test_tabs
 
@@ -65,19 +65,13 @@ test "a bee who comes back may have seen what a visit that fit her showed meanwh
   _ = lab.mark_bee(mark("RWB"), "", days_ago(61))
   _ = lab.enroll(lab.mark_bee(mark("RGB"), "", days_ago(0)), 0, days_ago(0), 0)
   tab = open_with(lab, "/")
-  log_at_bench(tab, "R?B", "E1", "1")
+  log_at_bench(tab, "R?B", "1", at: "E1")
   expect tab.texts(css(".visits li")) == ["R?B Bee 2 Chose Rings at E1 · now Undo Trial"]
   tab.visit("/bees/1")
   expect tab.texts(css(".pane header .badge, .facts dd"))
     == ["Presumed gone", "Dec 30, 2026", "Dec 30, 2026", "Feb 28, 2027"]
 
-  if each(true, false) {
-    log_at_bench(tab, "RWB", "Feeder", "0")
-  } else {
-    tab.visit("/settings")
-    tab.type("Days", "90")
-    tab.click("Save")
-  }
+  if each(true, false) { log_at_bench(tab, "RWB", "0", at: "Feeder") } else { set_wait(tab, 90) }
 
   tab.visit("/bees/1")
   expect tab.texts(css(".seen li")) == ["Rings possibly, on 1 visit", "Spokes possibly, on 1 visit"]

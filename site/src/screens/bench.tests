@@ -1,13 +1,11 @@
-import json
 import random
 import test_tabs { BrowserTab, css, open_blank_tab, open_tab, wait }
-import ../app { open_with }
 import ../notebook { Notebook }
 import ../rules/experiments { Experiment }
 import ../rules/register { Register }
 import ../testing/labs { e1_to_e3, just_marked, three_bees, two_trial_studies }
 import ../testing/shorthand { days_ago, mark, seen }
-import ./settings { open_backup }
+import ../testing/steps { log_at_bench, open_with, poor_light, replace_by, store }
 
 with test_tabs
 
@@ -126,27 +124,19 @@ test "after a reload, the bench is still at the last visit's experiment" {
 
 test "poor light lasts from one visit to the next, but a doubt about the sides doesn't" {
   tab = at_study_0()
-  tab.click("Poor light: allow look-alike paints")
+  tab.click(poor_light)
   tab.click("Left and right may be swapped")
   tab.type("Code", "YOV")
   tab.click("Chose Rings")
   expect latest(tab) == ["YOV Bee 1 Ada Chose Rings at Study 0 · now Undo Trial"]
-  expect tab.is_checked("Poor light: allow look-alike paints")
+  expect tab.is_checked(poor_light)
   expect not tab.is_checked("Left and right may be swapped")
 }
-
-const poor_light = "Poor light: allow look-alike paints"
 
 fn station_of(tab: BrowserTab) -> Text { tab.texts(css(".stations [aria-pressed=true]")).join("") }
 
 // The tab's station, and whether Poor light is on.
 fn setup_of(tab: BrowserTab) -> (Text, Bool) { (station_of(tab), tab.is_checked(poor_light)) }
-
-// Logs a visit wherever the bench is.
-fn log_here(tab: BrowserTab, code: Str, key: Str) {
-  tab.type("Code", code)
-  tab.press_in("Code", key)
-}
 
 fn mark_ggc_and_return(tab: BrowserTab) {
   for target in [
@@ -185,20 +175,18 @@ fn with_trainee(codes: [Str]) -> Register {
 fn open_backup_last_at_e3(tab: BrowserTab) {
   var lab = e1_to_e3()
   _ = lab.log_visit(seen("VVV", at: 2), days_ago(0))
-  tab.click("Settings")
-  open_backup(tab, json.encode(Notebook { lab }))
-  tab.click("Replace the register")
+  replace_by(tab, lab)
 }
 
 test "a newcomer who's marked at the feeder is logged at the feeder" {
   set_time_limit(120s)
   tab = open_with(with_trainee(["RWB"]), "/")
   tab.click("E1")
-  log_here(tab, "RWB", "1")
+  log_at_bench(tab, "RWB", "1")
   tab.click("Feeder")
   mark_ggc_and_return(tab)
   expect station_of(tab) == "Feeder"
-  log_here(tab, "GGC", "0")
+  log_at_bench(tab, "GGC", "0")
   expect latest(tab)[0] == "GGC Bee 2 At the feeder · now Undo Sign of life"
   tab.click("E2")
   tab.reload()
@@ -213,11 +201,11 @@ test "each tab keeps its station, and a new one starts at the latest visit's" {
   _ = lab.enroll(1, 1, days_ago(0), 0)
   first = open_with(lab, "/")
   first.click("E1")
-  log_here(first, "RWB", "1")
+  log_at_bench(first, "RWB", "1")
   (second, third) = (open_tab("/"), open_tab("/"))
   expect [second, third].map(station_of) == ["E1", "E1"]
   second.click("E2")
-  log_here(second, "GGC", "1")
+  log_at_bench(second, "GGC", "1")
 
   first.type("Code", "RWB")
   first.click("Open her pane")
@@ -277,7 +265,7 @@ test "the bench starts afresh even if the register that was replaced couldn't be
   tab = open_tab("/")
   for _ in 0..2 {
     wait(1s)
-    tab.store(:unsent, notebook.storage_key, "damaged")
+    store(tab, "damaged")
     open_backup_last_at_e3(tab)
     tab.click("Bench")
     expect setup_of(tab) == ("E3", false)
@@ -291,11 +279,11 @@ test "Poor light stays as its own tab left it" {
   tab = open_with(with_trainee(["RWB", "OWB"]), "/")
   tab.click("E1")
   tab.click(poor_light)
-  log_here(tab, "RWB", "1")
+  log_at_bench(tab, "RWB", "1")
   mark_ggc_and_return(tab)
-  log_here(tab, "RWB", "1")
+  log_at_bench(tab, "RWB", "1")
   tab.reload()
-  log_here(tab, "RWB", "1")
+  log_at_bench(tab, "RWB", "1")
   expect tab.texts(css(".visits .badge")) == List.filled(3, "Possible exposure")
   expect not open_tab("/").is_checked(poor_light)
 
@@ -362,7 +350,7 @@ fn Session.play(edit self, step: Step) {
     }
     :log(who) => {
       @come_back(who)
-      log_here(@desks[Int(who)].tab, "GGG", "0")
+      log_at_bench(@desks[Int(who)].tab, "GGG", "0")
       @latest = @desks[Int(who)].station else panic("the bench is showing")
     }
     :leave(who) => if replace(edit @desks[Int(who)].is_at_bench, false) {
@@ -513,14 +501,10 @@ test "on a phone, any station is in view, however its row came to be drawn" {
     name: "Rings and spokes, second season",
   })
 
-  tab.store(:unsent, notebook.storage_key, json.encode(Notebook { lab }))
+  store(tab, lab)
   expect_station_in_view(tab, name)
 
   // The next register's bench is at the feeder.
-  tab.store(:unsent, notebook.storage_key, json.encode(Notebook {
-    lab: with_stations(long_names),
-    edition: 1,
-  }))
-
+  store(tab, Notebook { lab: with_stations(long_names), edition: 1 })
   expect_station_in_view(tab, "Feeder")
 }

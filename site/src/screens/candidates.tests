@@ -1,8 +1,8 @@
 import test_tabs { BrowserTab, css }
-import ../app { dots_in, open_with }
 import ../rules/register { Register }
 import ../testing/labs { three_bees }
 import ../testing/shorthand { days_ago, find_dead, mark }
+import ../testing/steps { dots_in, open_with, poor_light }
 
 with test_tabs
 
@@ -29,7 +29,7 @@ test "a misread mark finds its bee once the doubts are allowed for" {
   tab = open_with(three_bees(), "/")
   tab.type("Code", "yrb")
   expect tab.is_checked("Left thorax: Yellow") and verdict(tab)[0] == "No bee has such a mark"
-  tab.click("Poor light: allow look-alike paints")
+  tab.click(poor_light)
   expect verdict(tab)[0] == "No bee has such a mark"
   tab.click("Left and right may be swapped")
   expect verdict(tab)[0] == "It's Bee 1 Ada"
@@ -72,7 +72,7 @@ test "a dead bee is named just when all three dots are read as her mark, whoever
     == ["No living bee fits", "Check the dots, or allow for poor light or swapped sides."]
   tab.type("Code", "RWB")
   expect verdict(tab) == ["No living bee fits", notice]
-  tab.click("Poor light: allow look-alike paints")
+  tab.click(poor_light)
   expect verdict(tab) == ["It's Bee 4 Dot", notice]
   tab.type("Code", "OWB")
   expect verdict(tab) == ["It's Bee 4 Dot", "No other living bee fits."]

@@ -1,7 +1,7 @@
 import test_tabs { css, open_tab }
-import ../app { open_with }
 import ../testing/labs { three_bees }
 import ../testing/shorthand { days_ago, seen }
+import ../testing/steps { open_with }
 
 with test_tabs
 

@@ -1,11 +1,10 @@
-import json
 import test_tabs { becomes_true, css, role }
-import ../app { open_with }
 import ../rules/bees { Exclusion }
 import ../rules/experiments { Design, Experiment }
 import ../rules/register { Register }
 import ../testing/labs { three_bees, three_candidates }
 import ../testing/shorthand { days_ago, mark, seen }
+import ../testing/steps { open_with, store }
 
 with test_tabs
 
@@ -120,7 +119,7 @@ test "a tie is drawn by lot, so the first bee may go in any of the three groups"
   var firsts = Set<Text>()
   tab = open_with(lab, "/")
   for _ in 0..24 {
-    tab.store(:unsent, notebook.storage_key, json.encode(notebook.Notebook { lab }))
+    store(tab, lab)
     tab.visit("/experiments/2")
     tab.click("Enroll Bee 1 Ada")
     tab.click("Enroll her")

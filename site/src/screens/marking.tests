@@ -1,27 +1,12 @@
 import test_tabs { BrowserTab, css, open_tab, wait }
-import ../app { days_later, dots_in, log_at_bench, open_with }
-import ../notebook { open_older, open_saved }
 import ../rules/paints { Paint }
 import ../rules/register { Register }
-import ../rules/soundness { bee_with, saved_from }
 import ../testing/labs { e1_to_e3, just_marked, three_bees }
+import ../testing/saves { bee_with, older_register, saved_from }
 import ../testing/shorthand { days_ago, find_dead, mark, seen, seen_in_poor_light }
+import ../testing/steps { assess, days_later, dots_in, log_at_bench, open_with, paint, poor_light }
 
 with test_tabs
-
-fn paint(tab: BrowserTab, left: Str, right: Str, abdomen: Str) {
-  tab.click("Left thorax: {left}")
-  tab.click("Right thorax: {right}")
-  tab.click("Abdomen: {abdomen}")
-}
-
-// Opens the dialog, chooses a mark and returns what's said about it.
-pub fn assess(tab: BrowserTab, left: Str, right: Str, abdomen: Str) -> List<Text> {
-  tab.visit("/bees")
-  tab.click("Mark a newcomer")
-  paint(tab, left, right, abdomen)
-  tab.texts(css(".assessment p"))
-}
 
 fn open_dialog(lab: Register) -> BrowserTab {
   tab = open_with(lab, "/bees")
@@ -124,7 +109,7 @@ test "once its hold is over the mark is issued, to a bee who has seen nothing" {
 test "a visit that's undone or half seen holds no mark" {
   tab = open_with(e1_to_e3(), "/")
   code = each("RRR", "RR?")
-  log_at_bench(tab, code, "E1", "0")
+  log_at_bench(tab, code, "0", at: "E1")
   if code == "RRR" { tab.click("Undo") }
   expect free_marks(tab) == "729" and suggestion(tab) == "RRR"
   tab.click("Issue this mark")
@@ -135,12 +120,12 @@ test "a mark that's seen flying in another tab can't be issued from a dialog tha
   set_time_limit(120s)
   tab = open_dialog(e1_to_e3())
   expect not tab.is_disabled("Issue this mark")
-  log_at_bench(open_tab("/"), "RRR", "Feeder", "0")
+  log_at_bench(open_tab("/"), "RRR", "0", at: "Feeder")
   expect tab.is_disabled("Issue this mark")
 }
 
 test "an older register's visits hold marks too, and a mark that was issued anyway stays" {
-  tab = open_older("/bees/10")
+  tab = open_with(older_register(), "/bees/10")
   expect tab.is_visible("Green left, Green right, Green abdomen")
 
   // Seven marks are worn, GGG among them, and VVV is held.
@@ -153,7 +138,7 @@ fn close_to(codes: Str) -> Text {
 
 test "a mark that's close to an unknown bee's comes with a warning, and can be issued" {
   tab = open_with(e1_to_e3(), "/")
-  log_at_bench(tab, "RRR", "Feeder", "0")
+  log_at_bench(tab, "RRR", "0", at: "Feeder")
   is_close = each(true, false)
   expect assess(tab, "Red", if is_close { "Red" } else { "Green" }, "Green") == [
     if is_close {
@@ -178,8 +163,6 @@ test "that warning allows for look-alikes and sides, lasts as long as the hold, 
     == ["Only one dot clearly tells her from Bee 1 Ada or Bee 2 Bea.", close_to("YOP and RWC")]
 }
 
-const poor_light = "Poor light: allow look-alike paints"
-
 // RWB was marked 61 days ago. OWB is in E1, and gets the trial when RWB is read there in poor
 // light.
 fn rwb_is_read(is_dead: Bool) -> BrowserTab {
@@ -191,7 +174,7 @@ fn rwb_is_read(is_dead: Bool) -> BrowserTab {
   expect free_marks(tab) == "728"
   tab.click("Bench")
   tab.click(poor_light)
-  log_at_bench(tab, "RWB", "E1", "1")
+  log_at_bench(tab, "RWB", "1", at: "E1")
   expect tab.texts(css(".visits li")) == ["RWB Bee 2 Chose Rings at E1 · now Undo Trial"]
   tab
 }
@@ -231,7 +214,7 @@ test "a mark is held as it was read, and isn't an unknown bee's if it fit a know
   tab = open_with(just_marked(["OWB"]), "/")
   tab.click(poor_light)
   for (code, free) in [("R?B", "728"), ("RWB", "727")] {
-    log_at_bench(tab, code, "Feeder", "0")
+    log_at_bench(tab, code, "0", at: "Feeder")
     expect free_marks(tab) == free
   }
 
@@ -261,7 +244,7 @@ test "a register in which a mark was issued just after it was read still opens" 
 
   var saved = saved_from(lab)
   saved.bees.push(bee_with("RWB", days_ago(0) + 1m))
-  tab = open_saved(saved)
+  tab = open_with(saved, "/bees")
   expect tab.is_visible("2 marked, of whom 2 may be alive") and free_marks(tab) == "726"
 }
 

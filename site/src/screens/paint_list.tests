@@ -1,8 +1,8 @@
 import test_tabs { BrowserTab, css }
-import ../app { log_at_bench, open_with }
 import ../rules/register { Register }
 import ../testing/labs { three_bees }
 import ../testing/shorthand { days_ago, mark }
+import ../testing/steps { log_at_bench, open_with }
 
 with test_tabs
 
@@ -75,6 +75,6 @@ test "a paint keeps its name and letter once a mark or a visit uses it" {
   expect tab.is_visible("Out of stock")
 
   expect retype(tab, "Cyan", "Name", "Aqua").is_empty()
-  log_at_bench(tab, "C??", "Feeder", "0")
+  log_at_bench(tab, "C??", "0", at: "Feeder")
   expect retype(tab, "Aqua", "Name", "Cyan") == [why]
 }

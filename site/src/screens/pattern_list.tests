@@ -1,8 +1,8 @@
 import test_tabs { css }
-import ../app { open_with }
 import ../rules/register { Register }
 import ../testing/labs { three_bees }
 import ../testing/shorthand { days_ago, mark, seen }
+import ../testing/steps { open_with }
 
 with test_tabs
 

@@ -1,19 +1,12 @@
-import json
 import test_tabs { BrowserTab, css, open_tab }
-import ../app { open_with }
-import ../notebook { Notebook, text_of }
+import ../notebook { Notebook }
 import ../rules/register { Register }
-import ../rules/soundness { bee_with, saved_from }
 import ../testing/labs { three_bees, two_trial_studies }
+import ../testing/saves { bee_with, saved_from, text_of }
 import ../testing/shorthand { days_ago, find_dead, mark, seen, seen_in_poor_light }
+import ../testing/steps { erase, open_backup, open_with, replace_by, set_wait, stored_notebook }
 
 with test_tabs
-
-pub fn open_backup(tab: BrowserTab, text: Str) {
-  tab.add_file("backup.json", "application/json", text.bytes)
-  tab.click("Open a backup")
-  tab.type(css("input[type=file]"), "backup.json")
-}
 
 test "a shorter wait warns of the marks that it frees, and then frees them" {
   tab = open_with(three_bees(), "/settings")
@@ -59,8 +52,7 @@ test "a longer wait is refused if it would put one mark on two living bees" {
   var lab = three_bees()
   for days in [70, 1] { _ = lab.mark_bee(mark("GGG"), "", days_ago(days)) }
   tab = open_with(lab, "/settings")
-  tab.type("Days", "90")
-  tab.click("Save")
+  set_wait(tab, 90)
   expect tab.has_text(css("form .alert"), "Bee 4 would count as alive again")
   tab.type("Days", "69")
   tab.click("Save")
@@ -72,13 +64,11 @@ test "a backup brings back what was erased" {
   tab.click("Download a backup")
   backup = copy tab.downloads()[0]
   expect backup.name == "marked-bees-2027-03-01.json"
-  tab.click("Erase the register")
-  tab.click("Erase and start")
+  erase(tab)
   expect tab.is_visible("No bee has been marked yet")
 
   tab.click("Settings")
-  tab.add_file("backup.json", "application/json", backup.body)
-  tab.type(css("input[type=file]"), "backup.json")
+  open_backup(tab, backup.text())
   expect tab.is_visible(
     "The backup has 3 bees and 0 visits. It takes the place of the 0 bees and 0 visits here."
   )
@@ -88,8 +78,7 @@ test "a backup brings back what was erased" {
 
 test "a file that isn't a backup changes nothing" {
   tab = open_with(three_bees(), "/settings")
-  tab.add_file("other.json", "application/json", "\{}".bytes)
-  tab.type(css("input[type=file]"), "other.json")
+  open_backup(tab, "\{}")
   expect tab.has_text(css(".toast"), "That file isn't a backup")
   tab.visit("/bees")
   expect tab.count(css("tbody tr")) == 3
@@ -101,8 +90,7 @@ test "another tab starts over when the register is replaced" {
   bench.click("Study 2")
   bench.type("Code", "RWB")
   settings = open_tab("/settings")
-  settings.click("Erase the register")
-  settings.click("Erase and start")
+  erase(settings)
   expect bench.value("Code") == "" and bench.is_visible("Seen at the feeder")
 }
 
@@ -113,8 +101,7 @@ test "a bee isn't enrolled in a register that was opened while the question was 
   var other = two_trial_studies()
   _ = other.mark_bee(mark("GGG"), "Eve", days_ago(1))
   settings = open_tab("/settings")
-  open_backup(settings, json.encode(Notebook { lab: other }))
-  settings.click("Replace the register")
+  replace_by(settings, other)
   pane.click("Enroll her")
   expect pane.is_visible("The register has changed in another tab, so nothing was done.")
   expect pane.texts(css(".pane h2")) == ["Bee 1 Eve"]
@@ -125,31 +112,22 @@ test "a backup in which two living bees wear one mark changes nothing" {
   var lab = saved_from(three_bees())
   lab.bees.push(bee_with("RWB", lab.bees[0].marked_at + each(1m, 47h)))
   tab = open_with(three_bees(), "/settings")
-  open_backup(tab, text_of(lab))
+  open_backup(tab, lab)
   expect tab.has_text(css(".toast"), "it breaks the register's rules")
   tab.visit("/bees")
   expect tab.count(css("tbody tr")) == 3
 }
 
 test "a large register that can't be read can still be erased" {
-  tab = open_tab("/nowhere")
-  tab.store(:unsent, notebook.storage_key, "x".repeat(3_000_000))
-  tab.visit("/")
-  tab.click("Erase the register")
-  tab.click("Erase and start")
+  tab = open_with("x".repeat(3_000_000), "/")
+  erase(tab)
   tab.reload()
   expect tab.is_visible("No bee has been marked yet")
 }
 
 test "a question about a register that can't be read doesn't describe the sample" {
-  tab = open_tab("/nowhere")
-  tab.store(:unsent, notebook.storage_key, "damaged")
-  tab.visit("/")
-  if each(true, false) {
-    tab.click("Erase the register")
-  } else {
-    open_backup(tab, json.encode(Notebook { lab: three_bees() }))
-  }
+  tab = open_with("damaged", "/")
+  if each(true, false) { tab.click("Erase the register") } else { open_backup(tab, three_bees()) }
 
   expect tab.has_text(css("dialog"), "the register that can't be read")
 }
@@ -157,20 +135,13 @@ test "a question about a register that can't be read doesn't describe the sample
 test "whatever was saved, replacing it leaves just the new register in the browser" {
   set_time_limit(120s)
   tab = open_tab("/nowhere")
-  was = each(none, some("damaged"), some(json.encode(Notebook { lab: two_trial_studies() })))
+  was = each(none, some("damaged"), some(text_of(two_trial_studies())))
   tab.store(:unsent, notebook.storage_key, was)
   tab.visit("/settings")
   lab = each(Register(), three_bees())
-  if lab == Register() {
-    tab.click("Erase the register")
-    tab.click("Erase and start")
-  } else {
-    open_backup(tab, json.encode(Notebook { lab }))
-    tab.click("Replace the register")
-  }
-
+  if lab == Register() { erase(tab) } else { replace_by(tab, lab) }
   expect tab.stored_keys(:unsent) == [notebook.storage_key]
-  expect json.decode<Notebook>(tab.stored(:unsent, notebook.storage_key) else "").lab == lab
+  expect stored_notebook(tab).lab == lab
 }
 
 test "agreeing to erase the sample doesn't erase a register that was begun meanwhile" {

@@ -1,13 +1,14 @@
 import csv
 import test_tabs { BrowserTab, css, open_tab }
 import time
-import ../app { days_later, log_at_bench, open_with }
-import ../notebook
 import ../rules/bees { Exclusion }
-import ../rules/register { Register, without_strike_causes }
+import ../rules/register { Register }
 import ../testing/labs { e1_to_e3, just_marked, three_bees, twelve_bees }
+import ../testing/saves { without_strike_causes }
 import ../testing/shorthand { days_ago, find_dead, mark, seen, spellings }
-import ./marking { assess }
+import ../testing/steps {
+  assess, days_later, downloaded_rows, log_at_bench, open_with, search, stored_text,
+}
 
 with test_tabs
 
@@ -74,13 +75,6 @@ test "the spreadsheet scores each trial, and has only the rows that match" {
   expect tab.downloads()[1].text().lines().size == 2
 }
 
-// The rows of a new download, without the header or the times.
-pub fn downloaded_rows(tab: BrowserTab) -> List<Text> {
-  tab.click("Download these as CSV")
-  file = tab.downloads().last() else panic("one was just downloaded")
-  csv.rows(file.text(), ',')[1..].map(cells => cells[2..].join(","))
-}
-
 test "the spreadsheet flags the trials that came after she strayed, even if it omits that visit" {
   var lab = e1_to_e3()
   _ = lab.enroll(lab.mark_bee(mark("RWB"), "", days_ago(1)), 2, days_ago(1), 0)
@@ -133,12 +127,10 @@ fn restore_visit(tab: BrowserTab, number: Int) {
   tab.click("Restore it")
 }
 
-fn saved(tab: BrowserTab) -> Text? { tab.stored(:unsent, notebook.storage_key) }
-
 fn expect_refusal(tab: BrowserTab, number: Int, reason: Str) {
-  before = saved(tab)
+  before = stored_text(tab)
   restore_visit(tab, number)
-  expect tab.is_visible(reason) and saved(tab) == before
+  expect tab.is_visible(reason) and stored_text(tab) == before
 }
 
 const has_all_four = "Bee 1 already has her 4 planned trials in E1, so this one can't be restored."
@@ -157,11 +149,11 @@ test "a restored trial is back in its place, in her score, the results, the curv
   tab.click("Strike out visit 2")
   expect not tab.has_text(css("dialog"), "undone")
   tab.click("Strike it out")
-  struck = saved(tab)
+  struck = stored_text(tab)
   tab.click("Restore visit 2")
   expect tab.is_visible("Restore this trial by Bee 1?")
   tab.click("Cancel")
-  expect saved(tab) == struck and her_record(tab)[2] == "2 of 2 (100%)"
+  expect stored_text(tab) == struck and her_record(tab)[2] == "2 of 2 (100%)"
 
   restore_visit(tab, 2)
   tab.reload()
@@ -187,7 +179,7 @@ test "restoring her last trial finishes her study again" {
   expect her_record(tab) == ["Available", "Finished", "4 of 4 (100%)"]
   expect tab.texts(css(".openings li > div"))
     == ["E2 She can join.", "E1 She has already joined.", "E3 She has seen Rings."]
-  log_at_bench(tab, "RWB", "E1", "1")
+  log_at_bench(tab, "RWB", "1", at: "E1")
   expect tab.texts(css(".visits .badge"))[0] == "Exposure"
 }
 
@@ -195,7 +187,7 @@ test "a trial that has been made up can't be restored, until another is struck o
   set_time_limit(120s)
   tab = open_with(after_choices([0, 0, 0, 0]), "/")
   strike_visit(tab, 1)
-  log_at_bench(tab, "RWB", "E1", "2")
+  log_at_bench(tab, "RWB", "2", at: "E1")
   expect_refusal(tab, 1, has_all_four)
   strike_visit(tab, 5)
   restore_visit(tab, 1)
@@ -274,7 +266,7 @@ test "a yes restores nothing if another tab has since made the trial up" {
   first = open_with(after_choices([0, 0, 0, 0]), "/")
   strike_visit(first, 1)
   first.click("Restore visit 1")
-  log_at_bench(open_tab("/"), "RWB", "E1", "2")
+  log_at_bench(open_tab("/"), "RWB", "2", at: "E1")
   first.click("Restore it")
   expect first.is_visible(has_all_four)
   expect first.texts(css("tbody .badge")) == ["Trial", "Trial", "Trial", "Trial", "Struck out"]
@@ -309,15 +301,10 @@ test "a trial that was struck out by taking back a death stays so, in an older r
   expect tab.texts(css("tbody .badge")) == ["Trial", "Struck out"]
 }
 
-pub fn search(tab: BrowserTab, words: Str) {
-  tab.type("Search", words)
-  test_tabs.wait(1s)
-}
-
 test "in the made-up season, a search finds one bee's visits, or the unknown bees'" {
   set_time_limit(120s)
   tab = open_tab("/")
-  log_at_bench(tab, "VVV", "Feeder", "0")
+  log_at_bench(tab, "VVV", "0", at: "Feeder")
   tab.visit("/bees/7")
   tab.click("See her 30 visits in the log")
   hers = downloaded_rows(tab)
