@@ -2,7 +2,7 @@ import json
 import test_tabs { BrowserTab, css, open_blank_tab, open_tab }
 import ./notebook { Notebook }
 import ./rules/register { Register }
-import ./testing/labs { three_bees, two_trial_studies }
+import ./testing/labs { e1_to_e3, three_bees, two_trial_studies }
 import ./testing/shorthand { days_ago, mark, seen }
 import ./testing/steps { log_at_bench, open_with, store, stored_text }
 
@@ -165,4 +165,11 @@ test "random clicks and typing never break a screen" {
   set_time_limit(5m)
   tab = open_with(three_bees(), each("/", "/bees/1", "/experiments/1", "/paints"))
   tab.run_random_steps(60)
+}
+
+test "an address with no experiment, or with no screen, says so" {
+  tab = open_with(e1_to_e3(), "/experiments/4")
+  expect tab.is_visible("The register has no experiment 4.")
+  tab.visit("/nowhere")
+  expect tab.is_visible("There's nothing at this address.")
 }

@@ -4,7 +4,8 @@ import ./testing/labs { e1_to_e3, three_bees }
 import ./testing/saves { bee_with, older_register, saved_from, text_of }
 import ./testing/shorthand { days_ago, mark }
 import ./testing/steps {
-  erase, log_at_bench, open_with, replace_by, set_wait, store, stored_notebook, stored_text,
+  erase, free_marks, log_at_bench, open_backup, open_with, replace_by, set_wait, store,
+  stored_notebook, stored_text,
 }
 
 with test_tabs
@@ -260,4 +261,19 @@ test "saving a paint, an experiment or a pattern leaves the others alone" {
   expect saved.catalog.patterns == patterns
   expect saved.catalog.experiments.size == 6
     and saved.catalog.experiments[..3] == was.catalog.experiments
+}
+
+test "an older register that's opened as a backup is brought up to date, and stays so" {
+  set_time_limit(120s)
+  tab = open_with(e1_to_e3(), "/settings")
+  open_backup(tab, older_register())
+  expect tab.has_text(css("dialog"), "The backup has 10 bees and 8 visits.")
+  tab.click("Replace the register")
+  tab.reload()
+  expect patterns_seen(tab, 1) == ["Rings possibly, on 1 visit", "Spokes possibly, on 1 visit"]
+  expect patterns_seen(tab, 2) == ["Checks possibly, on 1 visit", "Dots possibly, on 1 visit"]
+  expect patterns_seen(tab, 3).is_empty() and patterns_seen(tab, 9).is_empty()
+  tab.visit("/bees/4")
+  expect tab.is_visible("She may have seen Rings at another experiment before she joined.")
+  expect free_marks(tab) == "721"
 }

@@ -492,3 +492,30 @@ test "a visit can still be undone after another tab takes back her death, and he
   bench.click("Undo")
   expect pane.count(css(".seen li")) == 0 and badges(pane, 1) == ["Available"]
 }
+
+test "the question about reinstating her allows for a death since she was excluded" {
+  set_time_limit(120s)
+  tab = open_with(just_marked(["RWB"]), "/bees/1")
+  tab.click("Exclude")
+  tab.type("Reason", "Torn wing")
+  tab.click("Exclude her")
+  tab.click("Bench")
+  tab.type("Code", "RWB")
+  expect tab.is_visible("Excluded: Torn wing")
+  tab.click("Open her pane")
+  expect tab.texts(css(".openings small")) == List.filled(3, "She's excluded.")
+  tab.click("Reinstate")
+  expect tab.is_visible("She'll count in all her groups again, which may leave them uneven.")
+  tab.click("Cancel")
+
+  start_death(tab, 1, "RWB")
+  tab.press("escape")
+  expect tab.is_visible("Discard what you've entered?")
+  tab.click("Keep editing")
+  tab.click("Record it")
+  expect badges(tab, 1) == ["Dead"]
+  tab.click("Reinstate")
+  expect tab.is_visible(
+    "She'll count again in any group that her death doesn't drop her from, which may leave them uneven."
+  )
+}

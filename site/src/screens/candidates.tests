@@ -1,8 +1,8 @@
 import test_tabs { BrowserTab, css }
 import ../rules/register { Register }
-import ../testing/labs { three_bees }
+import ../testing/labs { just_marked, three_bees }
 import ../testing/shorthand { days_ago, find_dead, mark }
-import ../testing/steps { dots_in, open_with, poor_light }
+import ../testing/steps { days_later, dots_in, open_with, poor_light }
 
 with test_tabs
 
@@ -76,4 +76,25 @@ test "a dead bee is named just when all three dots are read as her mark, whoever
   expect verdict(tab) == ["It's Bee 4 Dot", notice]
   tab.type("Code", "OWB")
   expect verdict(tab) == ["It's Bee 4 Dot", "No other living bee fits."]
+}
+
+test "four look-alikes can't be told apart in poor light, and one comes back in good light" {
+  set_time_limit(120s)
+  var tab = open_with(just_marked(["RWB", "OWB", "RYB", "OYB"]), "/")
+  for target in ["E1", poor_light] { tab.click(target) }
+  tab.type("Code", "RWB")
+  expect verdict(tab) == ["4 bees could fit", "Only a better look can tell them apart."]
+  expect tab.has_text(css(".forecast"), "That leaves fewer experiments for 4 bees.")
+  tab.click("Chose Rings")
+  expect tab.texts(css(".visits li"))
+    == ["RWB One of 4 bees Chose Rings at E1 · now Undo Possible exposure"]
+  tab.click("Visits")
+  expect tab.texts(css("tbody td:nth-child(4)")) == ["Bee 1, Bee 2, Bee 3, Bee 4"]
+
+  tab = days_later(tab, 61, "/")
+  tab.type("Code", "RWB")
+  expect verdict(tab) == [
+    "It's Bee 1",
+    "Only the presumed gone fit. A visit that's logged starts the waiting period again.",
+  ]
 }

@@ -4,7 +4,9 @@ import ../rules/register { Register }
 import ../testing/labs { e1_to_e3, just_marked, three_bees }
 import ../testing/saves { bee_with, older_register, saved_from }
 import ../testing/shorthand { days_ago, find_dead, mark, seen, seen_in_poor_light }
-import ../testing/steps { assess, days_later, dots_in, log_at_bench, open_with, paint, poor_light }
+import ../testing/steps {
+  assess, days_later, dots_in, free_marks, log_at_bench, open_with, paint, poor_light, set_wait,
+}
 
 with test_tabs
 
@@ -70,11 +72,6 @@ test "with no paint in stock, the dialog says what to do" {
 
   tab = open_dialog(lab)
   expect tab.has_text(css("dialog"), "No mark is free") and tab.is_disabled("Issue this mark")
-}
-
-fn free_marks(tab: BrowserTab) -> Text {
-  tab.visit("/paints")
-  tab.texts(css(".stats dt + dd"))[1]
 }
 
 // Opens the dialog, and returns the mark that it suggests.
@@ -256,4 +253,46 @@ test "a reading that outlasts her own wait is given in the refusal" {
   expect assess(open_with(lab, "/"), "Red", "White", "Blue") == [
     "Bee 1 has this mark and is recorded as dead, but that could be a mistake. It's held until Apr 29, 2027. It was last read on Feb 28, 2027.",
   ]
+}
+
+test "the holds on marks that were read follow the waiting period" {
+  set_time_limit(120s)
+  var tab = open_with(just_marked(["OWB"]), "/")
+  tab.click(poor_light)
+  for code in ["RWB", "GGG"] { log_at_bench(tab, code, "0") }
+  for (days, until) in [(90, "May 30, 2027"), (10, "Mar 11, 2027")] {
+    set_wait(tab, days)
+    expect assess(tab, "Red", "White", "Blue")
+      == ["This mark was read on Mar 1, 2027. It's held until {until}."]
+    expect tab.is_disabled("Issue this mark")
+    paint(tab, "Green", "Green", "Green")
+    expect tab.texts(css(".assessment p"))
+      == ["An unknown bee was seen with this mark on Mar 1, 2027. It's held until {until}."]
+    expect tab.is_disabled("Issue this mark")
+    tab.click("Cancel")
+  }
+
+  expect free_marks(tab) == "726"
+  tab = days_later(tab, 11, "/")
+  expect free_marks(tab) == "729"
+  for at, (left, right, abdomen) in [("Red", "White", "Blue"), ("Green", "Green", "Green")] {
+    _ = assess(tab, left, right, abdomen)
+    tab.click("Issue this mark")
+    expect tab.address() == "/bees/{at + 2}"
+  }
+}
+
+test "the suggestions start over once every free mark has been passed over" {
+  var lab = just_marked(["RRR"])
+  for id in lab.paints.ids() {
+    was = copy lab.paints.all[id]
+    is_in_stock = was.name == "Red" or was.name == "Green"
+    lab.save_paint(id, Paint { ..was, is_in_stock }, lab.paints.lookalikes_of(id))
+  }
+
+  tab = open_dialog(lab)
+  for code in ["GGG", "RGG", "GRG", "GGR", "RRG", "RGR", "GRR", "GGG", "RGG"] {
+    expect tab.texts(css("dialog .code")) == [code]
+    tab.click("Suggest another")
+  }
 }

@@ -1,6 +1,6 @@
 import test_tabs { BrowserTab, css }
 import ../rules/register { Register }
-import ../testing/labs { three_bees }
+import ../testing/labs { e1_to_e3, three_bees }
 import ../testing/shorthand { days_ago, mark }
 import ../testing/steps { log_at_bench, open_with }
 
@@ -77,4 +77,17 @@ test "a paint keeps its name and letter once a mark or a visit uses it" {
   expect retype(tab, "Cyan", "Name", "Aqua").is_empty()
   log_at_bench(tab, "C??", "0", at: "Feeder")
   expect retype(tab, "Aqua", "Name", "Cyan") == [why]
+}
+
+test "a new paint can't have another's name or color" {
+  tab = open_with(e1_to_e3(), "/paints")
+  tab.click("Add a paint")
+  tab.type("Name", "green")
+  tab.type("Letter", "T")
+  tab.click("Save")
+  expect tab.is_visible("There's already a paint called Green.")
+  tab.type("Name", "Teal")
+  tab.type("Color", "#ffffff")
+  tab.click("Save")
+  expect tab.is_visible("White already has this color.")
 }

@@ -1,6 +1,6 @@
 import test_tabs { css }
 import ../rules/register { Register }
-import ../testing/labs { three_bees }
+import ../testing/labs { e1_to_e3, three_bees }
 import ../testing/shorthand { days_ago, mark, seen }
 import ../testing/steps { open_with }
 
@@ -53,4 +53,12 @@ test "each grating is drawn at its own angle" {
     shape => tab.attribute(css("[data-shape={shape}] g"), "transform") else ""
   )
   expect angles == ["rotate(0)", "rotate(45)", "rotate(90)", "rotate(135)"]
+}
+
+test "a new pattern can't have another's name" {
+  tab = open_with(e1_to_e3(), "/patterns")
+  tab.click("Add a pattern")
+  tab.type("Name", "rings")
+  tab.click("Save")
+  expect tab.is_visible("The name Rings is taken.")
 }

@@ -367,3 +367,29 @@ test "a filter outlasts a search for a bee who has no such visit" {
   tab.press("escape")
   expect ["Bee 2", "Bee 99", "Bee 10"].map(words => visits_found(tab, words)) == [[], [], ["13"]]
 }
+
+test "a search narrows the visits that her pane leads to" {
+  set_time_limit(120s)
+  tab = open_with(just_marked(["RWB", "RGB"]), "/")
+  for code in ["RWB", "R?B", "RGB", "VVV"] { log_at_bench(tab, code, "0") }
+  tab.visit("/bees/1")
+  tab.click("See her 2 visits in the log")
+  expect visits_found(tab, "") == ["2", "1"]
+  expect visits_found(tab, "Bee 2") == ["2"]
+  expect downloaded_rows(tab) == ["R?B,1 2,,,Sign of life,,,,"]
+  expect visits_found(tab, "unknown").is_empty()
+}
+
+test "an address that names no bee lists everyone's visits" {
+  tab = open_with(five_visits(), "/visits?bee={each(0, 4)}")
+  expect visits_found(tab, "") == ["5", "4", "3", "2", "1"]
+}
+
+test "an unknown bee's visit comes last, whichever way the bees are sorted" {
+  tab = open_with(five_visits(), "/visits")
+  for first in ["Bee 1 Ada", "Bee 3 Cleo"] {
+    tab.click(css("th button", showing: "Bee"))
+    names = tab.texts(css("tbody td:nth-child(4)"))
+    expect names.first() == first and names.last() == "An unknown bee"
+  }
+}

@@ -104,3 +104,9 @@ pub fn erase(tab: BrowserTab) {
   tab.click("Erase the register")
   tab.click("Erase and start")
 }
+
+// How many marks Paints says are free.
+pub fn free_marks(tab: BrowserTab) -> Text {
+  tab.visit("/paints")
+  tab.texts(css(".stats dt + dd"))[1]
+}
