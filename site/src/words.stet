@@ -5,6 +5,7 @@ import ./rules/bees { BeeId, Death }
 import ./rules/catalog { CatalogRefusal }
 import ./rules/eligibility { Bar, Exposure }
 import ./rules/experiments { ExperimentId, Group }
+import ./rules/holds { Hold }
 import ./rules/marks { Mark }
 import ./rules/paints { PaintClash, PaintId }
 import ./rules/patterns { PatternId }
@@ -86,22 +87,29 @@ pub fn bar(reason: Bar) -> Text {
   }
 }
 
-pub fn refusal(reason: Refusal) -> Text {
-  match reason {
-    :mark_taken(id) => {
-      until = notebook.lab.held_until(id)
+pub fn hold(held: Hold) -> Text {
+  until = "It's held until {locale.moment_date(held.until)}."
+  match held.reason {
+    :given_to(id, read_at) => {
       why = if notebook.lab.bees[id].is_dead() {
         "is recorded as dead, but that could be a mistake"
       } else {
         "may still be alive"
       }
 
-      held = "{bee(id)} has this mark and {why}. It's held until {locale.moment_date(until)}."
-      read_at = notebook.lab.read_after_last_sign(id) else return held
-      "{held} It was last read on {locale.moment_date(read_at)}."
+      hers = "{bee(id)} has this mark and {why}. {until}"
+      at = read_at else return hers
+      "{hers} It was last read on {locale.moment_date(at)}."
     }
-    :mark_seen(at) => held_for("An unknown bee was seen with this mark", at)
-    :mark_read(at) => held_for("This mark was read", at)
+    :seen_on_unknown_bee(at) =>
+      "An unknown bee was seen with this mark on {locale.moment_date(at)}. {until}"
+    :read_on_known_bee(at) => "This mark was read on {locale.moment_date(at)}. {until}"
+  }
+}
+
+pub fn refusal(reason: Refusal) -> Text {
+  match reason {
+    :mark_held(held) => hold(held)
     :out_of_stock => "One of these paints is out of stock."
     :already_reissued(id) => "{bee(id)} would count as alive again, but her mark has gone to another bee. Choose a shorter period for now."
     :barred(why) => "She can't join. {bar(why)}"
@@ -120,11 +128,6 @@ pub fn refusal(reason: Refusal) -> Text {
       "{bee(her)} already has her {planned} in {experiment(id)}, so this one can't be restored."
     }
   }
-}
-
-fn held_for(reading: Str, at: Moment) -> Text {
-  until = at + 24h * notebook.lab.waiting_days
-  "{reading} on {locale.moment_date(at)}. It's held until {locale.moment_date(until)}."
 }
 
 pub fn catalog_refusal(reason: CatalogRefusal) -> Text {

@@ -10,6 +10,9 @@ pub const max_waiting_days = 999
 
 pub type WaitingDays = Int where 1 <= it <= max_waiting_days, "must be from 1 to 999 days"
 
+// The last moment of a wait that starts with a sign of a bee, or with a reading of a mark.
+pub fn end_of_wait(start: Moment, days: WaitingDays) -> Moment { start + 24h * days }
+
 // An excluded bee takes no further part. She stays in the results of any experiment that she isn't
 // dropped from, since a bee who's hurt today may have finished a sound study last week.
 pub data Exclusion { at: Moment, reason: Text, dropped_from: List<ExperimentId> = [] }
@@ -49,14 +52,11 @@ pub data Bee {
 
 pub Bee is Json { omits_defaults = true }
 
-// The last moment at which her mark is held for her, unless there's another sign of her.
-fn Bee.wait_ends_at(self, days: WaitingDays) -> Moment { @last_sign_at + 24h * days }
-
 // Her wait runs on even if she's recorded as dead, in case that's a mistake.
 pub fn Bee.is_within_wait(self, days: WaitingDays, now: Moment) -> Bool {
   claim result == (now <= @last_sign_at + 24h * days)
 
-  now <= @wait_ends_at(days)
+  now <= end_of_wait(@last_sign_at, days)
 }
 
 pub fn Bee.is_dead(self) -> Bool { @death is not none }

@@ -4,6 +4,7 @@ import ./glimpses { Glimpse }
 import ./marks { Mark, Spot }
 import ./register { Register }
 import ./visits { StrikeCause, Visit, VisitId }
+import ./holds
 
 // Every bee who may be alive and whose mark fits. If there's none, a bee has outlived the waiting
 // period, so it's those who were presumed gone. A bee who's dead, or whose mark was reissued, is
@@ -105,11 +106,11 @@ pub fn close_unknowns(lab: Register, mark: Mark, now: Moment) -> List<Mark> {
   claim every other: Mark {
     result.has(other)
       == (marks.gap(lab.paints, mark, other) < 2 and any visit in lab.visits {
-        visit.candidates.is_empty() and visit.held_mark(lab.waiting_days, now) == other
+        visit.candidates.is_empty() and holds.held_by(visit, lab.waiting_days, now) == other
       })
   }
 
-  held = Set.of(lab.visits.filter_map(visit => visit.unknown_mark(lab.waiting_days, now)))
+  held = Set.of(lab.visits.filter_map(visit => holds.unknown_mark(visit, lab.waiting_days, now)))
   held.keys().filter(other => marks.gap(lab.paints, mark, other) < 2)
 }
 
@@ -129,11 +130,14 @@ fn variety(lab: Register, found: [BeeId], spot: Spot) -> Size {
 pub data Supply { worn: Size, free: Size, clear: Size }
 
 pub fn supply(lab: Register, now: Moment) -> Supply {
-  claim result.free == marks.paintable(lab.paints).count(mark => lab.hold(mark, now) is none)
+  claim result.free
+    == marks.paintable(lab.paints).count(mark => holds.on_mark(lab, mark, now) is none)
 
   worn = lab.worn_marks(now)
-  held = lab.held_marks(lab.waiting_days, now)
+  held = holds.held_marks(lab, lab.waiting_days, now)
+  prove every mark: Mark { held.has(mark) == (holds.on_mark(lab, mark, now) is not none) }
   free = marks.paintable(lab.paints).filter(mark => not held.has(mark))
+  prove free == marks.paintable(lab.paints).filter(mark => holds.on_mark(lab, mark, now) is none)
   clear = free.count(mark => marks.clearance(lab.paints, mark, worn) >= 2)
   Supply { worn: worn.size, free: free.size, clear }
 }

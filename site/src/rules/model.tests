@@ -1,10 +1,11 @@
 import json
 import ../testing/labs { two_trial_studies }
-import ../testing/shorthand { day, glimpse, mark, seen }
+import ../testing/shorthand { day, glimpse, mark, refused_for, seen }
 import ./bees { Death, Exclusion }
 import ./eligibility
 import ./register { Register }
 import ./training
+import ./holds
 
 // With so few marks and bees, random steps often meet. Nobody has the last two codes at first.
 const codes = ["RWB", "RWG", "RGG", "GGG", "OWB"]
@@ -98,17 +99,17 @@ data Both {
 
 fn Both.mark_bee(edit self, code: Str) {
   if @plain.any(bee => bee.code == code and bee.is_held(@today)) {
-    expect @lab.mark_bee(mark(code), "", day(@today)) fails :mark_taken(_)
+    expect refused_for(@lab, mark(code), day(@today)) is some(:given_to(_, _))
     return
   }
 
   if @readings.get(code) is some(seen_on) and @today - seen_on <= 60 {
-    expect @lab.mark_bee(mark(code), "", day(@today)) fails :mark_seen(_) | :mark_read(_)
-    expect @lab.hold(mark(code), day(@today))
+    expect holds.on_mark(@lab, mark(code), day(@today))?.until == day(seen_on + 60)
+    expect refused_for(@lab, mark(code), day(@today))
       == if @strangers.get(code) == seen_on {
-        :mark_seen(day(seen_on))
+        :seen_on_unknown_bee(day(seen_on))
       } else {
-        :mark_read(day(seen_on))
+        :read_on_known_bee(day(seen_on))
       }
 
     return

@@ -6,6 +6,7 @@ import ./paints { PaintId }
 import ./patterns { PatternId }
 import ./register { Register }
 import ./visits { Visit }
+import ./holds
 
 // Every bee keeps her place, her mark and her wait, and every enrollment and visit stays as it was
 // written, though a visit may be struck out or restored, or come to expose a bee who was recorded
@@ -70,7 +71,9 @@ pub spec fn loses_no_death(was: Register, now: Register) -> Bool {
 // Whenever a mark would have been held, it still is.
 pub spec fn keeps_holds(was: Register, now: Register) -> Bool {
   every mark: Mark {
-    every at: Moment { was.hold(mark, at) is none or now.hold(mark, at) is not none }
+    every at: Moment {
+      holds.on_mark(was, mark, at) is none or holds.on_mark(now, mark, at) is not none
+    }
   }
 }
 

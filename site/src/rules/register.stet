@@ -5,6 +5,7 @@ import ./catalog { Catalog }
 import ./eligibility { Bar }
 import ./experiments { Design, Experiment, ExperimentId, Group }
 import ./glimpses { Glimpse }
+import ./holds { Hold }
 import ./identity
 import ./marks { Mark }
 import ./paints { Paint, PaintId, Paintbox }
@@ -15,10 +16,7 @@ import ./training { Enrollment }
 import ./visits { Sighting, Visit, VisitId }
 
 pub type Refusal =
-  | mark_taken(BeeId)
-  // The mark was last read whole at this time. It's `mark_seen` if it fit nobody then.
-  | mark_seen(at: Moment)
-  | mark_read(at: Moment)
+  | mark_held(Hold)
   | out_of_stock
   | already_reissued(BeeId)
   | barred(Bar)
@@ -237,57 +235,6 @@ pub fn Register.wearer(self, mark: Mark, now: Moment) -> BeeId? {
   @bees.find_where(bee => bee.mark == mark and bee.may_be_alive(@waiting_days, now))
 }
 
-// Why this mark is held, if it is: for the bee who was given it, dead or alive, or because it was
-// read whole.
-pub fn Register.hold(self, mark: Mark, now: Moment) -> Refusal? {
-  claim (result is none)
-    == ((every bee in @bees {
-      bee.mark != mark or now > bee.last_sign_at + 24h * @waiting_days
-    }) and every visit in @visits { visit.held_mark(@waiting_days, now) != mark })
-
-  // Only a mark that fit nobody is put down to an unknown bee.
-  claim if result is some(:mark_seen(at)) {
-    any visit in @visits {
-      visit.at == at and visit.candidates.is_empty() and visit.sighting.glimpse.whole_mark() == mark
-    }
-  }
-
-  if @wearer(mark, now) is some(wearer) { return :mark_taken(wearer) }
-  dead = @bees.find_last_where(bee => bee.mark == mark and bee.is_within_wait(@waiting_days, now))
-  if dead is some(id) { return :mark_taken(id) }
-  holding = @visits.filter(visit => visit.held_mark(@waiting_days, now) == mark)
-  at = try holding.map(visit => visit.at).max()
-  fit_nobody = holding.any(visit => visit.at == at and visit.candidates.is_empty())
-  if fit_nobody { :mark_seen(at) } else { :mark_read(at) }
-}
-
-// When all three dots were last read as her mark, if that's after her last sign. She wasn't a
-// candidate then, since she was recorded as dead, or presumed gone while a living bee fit.
-pub fn Register.read_after_last_sign(self, id: BeeId) -> Moment? {
-  bee = @bees[id]
-  @visits
-    .filter(it => it.at > bee.last_sign_at and it.sighting.glimpse.whole_mark() == bee.mark)
-    .map(it => it.at)
-    .max()
-}
-
-// The last moment at which her mark is held, which a reading of it can put beyond her own wait.
-pub fn Register.held_until(self, id: BeeId) -> Moment {
-  claim if @heir(id) is none {
-    every now: Moment { (@hold(@bees[id].mark, now) is not none) == (now <= result) }
-  }
-
-  (@read_after_last_sign(id) else @bees[id].last_sign_at) + 24h * @waiting_days
-}
-
-// The latest date on which all three dots were read as her mark, while she was recorded as dead.
-pub fn Register.seen_since_death(self, id: BeeId) -> Moment? {
-  @visits
-    .filter(it => it.dead_fit.has(id) and it.sighting.glimpse.whole_mark() == @bees[id].mark)
-    .map(it => it.at)
-    .max()
-}
-
 // The next bee who was given this one's mark.
 pub fn Register.heir(self, id: BeeId) -> BeeId? {
   claim (result is none)
@@ -321,21 +268,15 @@ pub fn Register.worn_marks(self, now: Moment) -> List<Mark> {
   @bees.filter(bee => bee.may_be_alive(@waiting_days, now)).map(bee => bee.mark)
 }
 
-// The marks that a wait of this many days holds, for the bees who were given them or as they were
-// read.
-pub fn Register.held_marks(self, days: WaitingDays, now: Moment) -> Set<Mark> {
-  claim if days == @waiting_days {
-    every mark: Mark { result.has(mark) == (@hold(mark, now) is not none) }
+pub fn Register.suggest_mark(self, now: Moment, declined: [Mark]) -> Mark? {
+  claim if result is some(mark) {
+    holds.on_mark(self, mark, now) is none and mark.is_in_stock(@paints)
   }
 
-  issued = @bees.filter(bee => bee.is_within_wait(days, now)).map(bee => bee.mark)
-  Set.of(issued + @visits.filter_map(visit => visit.held_mark(days, now)))
-}
-
-pub fn Register.suggest_mark(self, now: Moment, declined: [Mark]) -> Mark? {
-  claim if result is some(mark) { @hold(mark, now) is none and mark.is_in_stock(@paints) }
   claim every other: Mark {
-    if @hold(other, now) is none and other.is_in_stock(@paints) and not declined.has(other) {
+    if holds.on_mark(self, other, now) is none
+        and other.is_in_stock(@paints)
+        and not declined.has(other) {
       result is some(best)
         and not declined.has(best)
         and marks.clearance(@paints, best, @worn_marks(now))
@@ -343,7 +284,7 @@ pub fn Register.suggest_mark(self, now: Moment, declined: [Mark]) -> Mark? {
     }
   }
 
-  passed_over = @held_marks(@waiting_days, now).keys() + declined
+  passed_over = holds.held_marks(self, @waiting_days, now).keys() + declined
   marks.suggest(@paints, @worn_marks(now), @bees.map(bee => bee.mark), passed_over)
 }
 
@@ -352,7 +293,9 @@ pub fn Register.mark_bee(edit self, mark: Mark, name: Str, now: Moment) -> BeeId
     bee.mark != mark or now > bee.last_sign_at + 24h * (old @waiting_days)
   }
 
-  spec is_unseen = every visit in old @visits { visit.held_mark(old @waiting_days, now) != mark }
+  spec is_unseen = every visit in old @visits {
+    holds.held_by(visit, old @waiting_days, now) != mark
+  }
 
   claim succeeds == (has_waited and is_unseen and mark.is_in_stock(old @paints))
   claim if fails {
@@ -376,7 +319,7 @@ pub fn Register.mark_bee(edit self, mark: Mark, name: Str, now: Moment) -> BeeId
     if is_read and now <= visit.at + 24h * @waiting_days { fails }
   }
 
-  if @hold(mark, now) is some(refusal) { fail refusal }
+  if holds.on_mark(self, mark, now) is some(hold) { fail Refusal.mark_held(hold) }
   if not mark.is_in_stock(@paints) { fail Refusal.out_of_stock }
   @bees.push(Bee { mark, marked_at: now, last_sign_at: now, name })
   @bees.size - 1

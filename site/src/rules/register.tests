@@ -1,43 +1,9 @@
 import ../testing/labs { e1_to_e3, two_trial_studies }
 import ../testing/saves { without_strike_causes }
-import ../testing/shorthand { day, find_dead, glimpse, mark, pattern, seen, seen_in_poor_light }
+import ../testing/shorthand {
+  day, find_dead, glimpse, mark, pattern, refused_for, seen, seen_in_poor_light,
+}
 import ./patterns { Figure }
-
-test "a mark is held to the last moment of the waiting period" {
-  var lab = Register()
-  expect lab.mark_bee(mark("RWB"), "", day(0)) == 0
-  expect lab.mark_bee(mark("RWB"), "", day(60)) fails :mark_taken(0)
-  expect lab.mark_bee(mark("RWB"), "", day(60) + 1ms) == 1
-  expect lab.heir(0) == 1 and lab.heir(1) is none
-}
-
-test "an unknown bee's mark is held as it was read, from the latest date that it was seen on" {
-  var lab = Register()
-  var sighting = seen("RWB")
-  (sighting.glimpse.is_color_unsure, sighting.glimpse.is_side_unsure) = (true, true)
-  for seen_on in [0, 10, 5] { _ = lab.log_visit(sighting, day(seen_on)) }
-  expect lab.held_marks(60, day(10)).keys() == [mark("RWB")]
-  expect lab.hold(mark("RWB"), day(each(-9000, 70))) == :mark_seen(day(10))
-  expect lab.mark_bee(mark("RWB"), "", day(70)) fails :mark_seen(_)
-  expect lab.mark_bee(mark("RWB"), "", day(70) + 1ms) == 0
-}
-
-test "a hold runs from the latest reading, and only one that fit nobody is an unknown bee's" {
-  var lab = Register()
-  _ = lab.mark_bee(mark("OWB"), "", day(0))
-  _ = lab.log_visit(seen_in_poor_light("RWB"), day(10))
-  _ = lab.log_visit(seen("RWB"), day(5))
-  expect lab.hold(mark("RWB"), day(each(-9000, 70))) == :mark_read(day(10))
-  expect [65, 66].map(today => identity.close_unknowns(lab, mark("RWG"), day(today)).size) == [1, 0]
-  expect lab.mark_bee(mark("RWB"), "", day(70)) fails :mark_read(_)
-  expect lab.mark_bee(mark("RWB"), "", day(70) + 1ms) == 1
-}
-
-test "a clock that's been set back doesn't free a mark" {
-  var lab = Register()
-  _ = lab.mark_bee(mark("RWB"), "", day(1000))
-  expect lab.mark_bee(mark("RWB"), "", day(0)) fails :mark_taken(0)
-}
 
 test "a paint that's out of stock isn't issued or suggested" {
   var lab = Register()
@@ -69,16 +35,9 @@ test "an ambiguous sighting starts the wait again for every candidate, and for n
   var lab = Register()
   for code in ["RWB", "RGG", "PPP"] { _ = lab.mark_bee(mark(code), "", day(0)) }
   expect lab.log_visit(seen("R"), day(50)).candidates == [0, 1]
-  expect lab.mark_bee(mark("RWB"), "", day(110)) fails :mark_taken(0)
-  expect lab.mark_bee(mark("RGG"), "", day(110)) fails :mark_taken(1)
+  expect refused_for(lab, mark("RWB"), day(110)) is some(:given_to(0, _))
+  expect refused_for(lab, mark("RGG"), day(110)) is some(:given_to(1, _))
   expect lab.mark_bee(mark("PPP"), "", day(61)) == 3
-}
-
-test "a bee who turns up after her wait has her mark held again" {
-  var lab = Register()
-  _ = lab.mark_bee(mark("RWB"), "", day(0))
-  _ = lab.log_visit(seen("RWB"), day(100))
-  expect lab.mark_bee(mark("RWB"), "", day(101)) fails :mark_taken(0)
 }
 
 test "only the last visit can be taken back, which leaves no trace of it" {
@@ -135,41 +94,16 @@ test "a body with a reissued mark can only be its new wearer's" {
   expect lab.log_visit(seen("RWB"), day(63)).candidates.is_empty()
 }
 
-test "a dead bee's mark isn't worn, but is held until the wait from her last sign ends" {
-  var lab = Register()
-  _ = lab.mark_bee(mark("RRR"), "", day(0))
-  _ = lab.log_visit(seen("RRR"), day(5))
-  find_dead(edit lab, 0, day(10))
-  expect lab.worn_marks(day(10)).is_empty() and lab.held_marks(60, day(10)).keys() == [mark("RRR")]
-  expect lab.suggest_mark(day(10), []) == mark("RRO")
-  expect lab.mark_bee(mark("RRR"), "", day(65)) fails :mark_taken(0)
-  expect lab.mark_bee(mark("RRR"), "", day(65) + 1ms) == 1
-}
-
 test "a longer wait isn't refused for a dead bee, and her mark stays its new wearer's" {
   var lab = Register()
   _ = lab.mark_bee(mark("RWB"), "", day(0))
   find_dead(edit lab, 0, day(10))
   _ = lab.mark_bee(mark("RWB"), "", day(61))
   lab.set_waiting_days(90, day(61))
-  expect not lab.has_shared_mark(day(61)) and lab.hold(mark("RWB"), day(61)) == :mark_taken(1)
+  expect not lab.has_shared_mark(day(61))
+    and holds.on_mark(lab, mark("RWB"), day(61))?.reason == :given_to(1, none)
   find_dead(edit lab, 1, day(62))
-  expect lab.hold(mark("RWB"), day(62)) == :mark_taken(1)
-}
-
-test "only her whole mark counts as seen since her death, and the latest date is given" {
-  var lab = Register()
-  for code in ["RWB", "OWB"] { _ = lab.mark_bee(mark(code), "", day(0)) }
-  _ = lab.log_visit(seen("RWB"), day(1))
-  find_dead(edit lab, 0, day(1))
-  for code in ["RW", "OWB"] { _ = lab.log_visit(seen_in_poor_light(code), day(30)) }
-  expect lab.seen_since_death(0) is none
-
-  // In poor light these are OWB's visits, but they hold RWB all the same.
-  for seen_on in [20, 10] { _ = lab.log_visit(seen_in_poor_light("RWB"), day(seen_on)) }
-  expect lab.seen_since_death(0) == day(20) and lab.held_until(0) == day(80)
-  _ = lab.log_visit(seen("RWB"), day(5))
-  expect lab.seen_since_death(0) == day(20) and lab.held_until(0) == day(80)
+  expect holds.on_mark(lab, mark("RWB"), day(62))?.reason == :given_to(1, none)
 }
 
 test "taking back a death goes by who fit each visit when it was logged, whatever the clock said" {
@@ -227,7 +161,7 @@ test "neither Undo, another death nor a clock that's behind shortens a wait that
   visit = lab.log_visit(seen(each("RWB", "GGG")), day(55))
   if each(true, false) { find_dead(edit lab, 0, day(56)) }
   lab.take_back(visit)
-  expect lab.mark_bee(mark("RWB"), "", day(110)) fails :mark_taken(0)
+  expect refused_for(lab, mark("RWB"), day(110)) is some(:given_to(0, _))
   expect lab.mark_bee(mark("RWB"), "", day(110) + 1ms) == 1
 }
 

@@ -1,10 +1,9 @@
 // One sighting of a marked bee, at the feeder or at an experiment.
 import json { Json }
-import ./bees { BeeId, WaitingDays }
+import ./bees { BeeId }
 import ./catalog { Catalog }
 import ./experiments { ExperimentId }
 import ./glimpses { Glimpse }
-import ./marks { Mark }
 import ./paints { Paintbox }
 import ./patterns { PatternId }
 
@@ -67,24 +66,6 @@ pub fn Visit.with_bee_alive(self, bee: BeeId) -> Visit {
     is_struck: @is_struck or @is_trial,
     struck_by: if @is_trial { :death_taken_back } else { @struck_by },
   }
-}
-
-// A whole mark may be on a bee who's flying, whoever the candidates were, so it's held as it was
-// read.
-pub fn Visit.held_mark(self, days: WaitingDays, now: Moment) -> Mark? {
-  claim every mark: Mark {
-    dots = @sighting.glimpse
-    is_read = dots.left == mark.left and dots.right == mark.right and dots.abdomen == mark.abdomen
-    (result == mark) == (is_read and now <= @at + 24h * days)
-  }
-
-  if now > @at + 24h * days { return none }
-  @sighting.glimpse.whole_mark()
-}
-
-// A held mark that fit nobody is on an unknown bee.
-pub fn Visit.unknown_mark(self, days: WaitingDays, now: Moment) -> Mark? {
-  if @candidates.is_empty() { @held_mark(days, now) } else { none }
 }
 
 pub table Effect    | label: Str {

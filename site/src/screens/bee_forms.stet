@@ -11,6 +11,7 @@ import ../rules/experiments { ExperimentId }
 import ../rules/glimpses
 import ../rules/results
 import ../words
+import ../rules/holds
 
 type Form = notes | exclusion | death
 
@@ -34,7 +35,7 @@ pub view BeeActions(id: BeeId) {
   bee = notebook.lab.bees[id]
 
   if bee.death is some(death) { <p class="alert">{words.death(death)}</p> }
-  if notebook.lab.seen_since_death(id) is some(at) {
+  if holds.seen_since_death(notebook.lab, id) is some(at) {
     <p class="alert warning">
       "Her mark has been seen since her death, most recently on {locale.moment_date(at)}."
     </p>

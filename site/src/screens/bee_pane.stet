@@ -17,6 +17,7 @@ import ../words
 import ./bee_forms { BeeActions }
 import ./bee_list { BeeList }
 import ./enrolling
+import ../rules/holds
 
 view BeePane(number: Int) at "/bees/{number}" in BeeList {
   <article class="card pane" aria-label="Bee {number}">
@@ -63,7 +64,7 @@ view Facts(id: BeeId) {
         <dt>"Mark reissued to"</dt>
         <dd><a href="/bees/{bees.number(heir)}">{words.bee(heir)}</a></dd>
       } else {
-        until = notebook.lab.held_until(id)
+        until = holds.for_bee(notebook.lab, id).until
         <dt>
           if notebook.now <= until { "Mark held until" } else { "Mark free since" }
         </dt>

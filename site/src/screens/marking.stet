@@ -11,6 +11,7 @@ import ../rules/glimpses { Glimpse }
 import ../rules/identity
 import ../rules/marks { Mark }
 import ../words
+import ../rules/holds
 
 pub view MarkButton() {
   var is_open = false
@@ -27,7 +28,7 @@ view MarkDialog(on.close) {
   var name = ""
   var problem: Text? = none
 
-  live is_free = @mark is some(chosen) and notebook.lab.hold(chosen, notebook.now) is none
+  live is_free = @mark is some(chosen) and holds.on_mark(notebook.lab, chosen, notebook.now) is none
 
   fn choose(choice: Mark?) { (@mark, @problem) = (choice, none) }
 
@@ -89,8 +90,8 @@ view Assessment(mark: Mark) {
   live unknowns = identity.close_unknowns(notebook.lab, mark, notebook.now)
 
   <div class="assessment" role="status">
-    if notebook.lab.hold(mark, notebook.now) is some(refusal) {
-      <p class="alert danger">{words.refusal(refusal)}</p>
+    if holds.on_mark(notebook.lab, mark, notebook.now) is some(hold) {
+      <p class="alert danger">{words.hold(hold)}</p>
     } else {
       (gap, rivals) = @nearest
       if gap < 2 or @unknowns.is_empty() {

@@ -7,6 +7,7 @@ import ../notebook
 import ../rules/bees { WaitingDays }
 import ../rules/identity
 import ../words
+import ../rules/holds
 
 view Settings() at "/settings" in Layout {
   <title>"Settings · Marked Bee Register"</title>
@@ -82,8 +83,8 @@ view WaitingPeriod() {
 
 // The bees whose marks this wait would free, if there are any.
 fn freed_by(days: WaitingDays) -> Text? {
-  held = notebook.lab.held_marks(notebook.lab.waiting_days, notebook.now)
-  still_held = notebook.lab.held_marks(days, notebook.now)
+  held = holds.held_marks(notebook.lab, notebook.lab.waiting_days, notebook.now)
+  still_held = holds.held_marks(notebook.lab, days, notebook.now)
   freed = held.keys().filter(mark => not still_held.has(mark))
   dead = freed.count(mark => identity.dead_owner(notebook.lab, mark) is not none)
   living = freed.size - dead

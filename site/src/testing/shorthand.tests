@@ -2,6 +2,7 @@
 import ../rules/bees { BeeId, Death }
 import ../rules/experiments { ExperimentId }
 import ../rules/glimpses { Glimpse }
+import ../rules/holds
 import ../rules/marks { Mark }
 import ../rules/names { Name }
 import ../rules/paints
@@ -48,4 +49,11 @@ pub fn days_ago(days: Int) -> Moment { Clock.now() - 24h * days }
 // Ways to write a bee's number in a search.
 pub fn spellings(number: Int) -> List<Text> {
   ["Bee {number}", " BEE  {number} ", "bee 0{number},"]
+}
+
+// Tries to issue a mark in a copy of the register, and returns the reason if it's refused as held.
+pub fn refused_for(lab: Register, wanted: Mark, now: Moment) -> holds.Reason? {
+  var tried = lab
+  _ = tried.mark_bee(wanted, "", now) catch :mark_held(hold) { return hold.reason }
+  none
 }
