@@ -1,5 +1,5 @@
 import ../testing/shorthand { day, find_dead, mark, refused_for, seen, seen_in_poor_light }
-import ./identity
+import ./issuing
 
 test "a mark is held to the last moment of the waiting period" {
   var lab = Register()
@@ -28,7 +28,7 @@ test "a hold runs from the latest reading, and only one that fit nobody is an un
   _ = lab.log_visit(seen("RWB"), day(5))
   expect on_mark(lab, mark("RWB"), day(each(-9000, 70)))
     == Hold { reason: :read_on_known_bee(day(10)), until: day(70) }
-  expect [65, 66].map(today => identity.close_unknowns(lab, mark("RWG"), day(today)).size) == [1, 0]
+  expect [65, 66].map(today => issuing.close_unknowns(lab, mark("RWG"), day(today)).size) == [1, 0]
   expect refused_for(lab, mark("RWB"), day(70)) == :read_on_known_bee(day(10))
   expect lab.mark_bee(mark("RWB"), "", day(70) + 1ms) == 1
 }
@@ -51,8 +51,9 @@ test "a dead bee's mark isn't worn, but is held until the wait from her last sig
   _ = lab.mark_bee(mark("RRR"), "", day(0))
   _ = lab.log_visit(seen("RRR"), day(5))
   find_dead(edit lab, 0, day(10))
-  expect lab.worn_marks(day(10)).is_empty() and held_marks(lab, 60, day(10)).keys() == [mark("RRR")]
-  expect lab.suggest_mark(day(10), []) == mark("RRO")
+  expect issuing.worn_marks(lab, day(10)).is_empty()
+    and held_marks(lab, 60, day(10)).keys() == [mark("RRR")]
+  expect issuing.suggest(lab, day(10), []) == mark("RRO")
   expect refused_for(lab, mark("RRR"), day(65)) is some(:given_to(0, _))
   expect lab.mark_bee(mark("RRR"), "", day(65) + 1ms) == 1
 }

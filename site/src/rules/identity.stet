@@ -4,7 +4,6 @@ import ./glimpses { Glimpse }
 import ./marks { Mark, Spot }
 import ./register { Register }
 import ./visits { StrikeCause, Visit, VisitId }
-import ./holds
 
 // Every bee who may be alive and whose mark fits. If there's none, a bee has outlived the waiting
 // period, so it's those who were presumed gone. A bee who's dead, or whose mark was reissued, is
@@ -93,27 +92,6 @@ pub spec fn could_be(lab: Register, glimpse: Glimpse, id: BeeId) -> Bool {
   glimpse.fits(lab.paints, lab.bees[id].mark) and lab.heir(id) is none
 }
 
-// The living bees whose marks are closest to this one, and the gap to them.
-pub fn nearest(lab: Register, mark: Mark, now: Moment) -> (Int, List<BeeId>) {
-  living = lab.bee_ids().filter(id => lab.may_be_alive(id, now))
-  gap = marks.clearance(lab.paints, mark, living.map(id => lab.bees[id].mark))
-  (gap, living.filter(id => marks.gap(lab.paints, mark, lab.bees[id].mark) == gap))
-}
-
-// The marks that are held for unknown bees, and that fewer than two dots clearly tell from this
-// one.
-pub fn close_unknowns(lab: Register, mark: Mark, now: Moment) -> List<Mark> {
-  claim every other: Mark {
-    result.has(other)
-      == (marks.gap(lab.paints, mark, other) < 2 and any visit in lab.visits {
-        visit.candidates.is_empty() and holds.held_by(visit, lab.waiting_days, now) == other
-      })
-  }
-
-  held = Set.of(lab.visits.filter_map(visit => holds.unknown_mark(visit, lab.waiting_days, now)))
-  held.keys().filter(other => marks.gap(lab.paints, mark, other) < 2)
-}
-
 // The unseen dot that varies most among the candidates, if any would help to tell them apart.
 pub fn most_telling(lab: Register, glimpse: Glimpse, found: [BeeId]) -> Spot? {
   unseen = Spot.all.filter(spot => glimpse.dots()[Int(spot)] is none)
@@ -123,21 +101,4 @@ pub fn most_telling(lab: Register, glimpse: Glimpse, found: [BeeId]) -> Spot? {
 
 fn variety(lab: Register, found: [BeeId], spot: Spot) -> Size {
   Set.of(found.map(id => lab.bees[id].mark.dots()[Int(spot)])).size
-}
-
-// How many marks are being worn, how many are free, and how many of those have a gap of two or
-// more.
-pub data Supply { worn: Size, free: Size, clear: Size }
-
-pub fn supply(lab: Register, now: Moment) -> Supply {
-  claim result.free
-    == marks.paintable(lab.paints).count(mark => holds.on_mark(lab, mark, now) is none)
-
-  worn = lab.worn_marks(now)
-  held = holds.held_marks(lab, lab.waiting_days, now)
-  prove every mark: Mark { held.has(mark) == (holds.on_mark(lab, mark, now) is not none) }
-  free = marks.paintable(lab.paints).filter(mark => not held.has(mark))
-  prove free == marks.paintable(lab.paints).filter(mark => holds.on_mark(lab, mark, now) is none)
-  clear = free.count(mark => marks.clearance(lab.paints, mark, worn) >= 2)
-  Supply { worn: worn.size, free: free.size, clear }
 }

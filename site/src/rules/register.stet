@@ -262,32 +262,6 @@ pub fn Register.has_shared_mark(self, now: Moment) -> Bool {
   false
 }
 
-pub fn Register.worn_marks(self, now: Moment) -> List<Mark> {
-  claim every mark: Mark { result.has(mark) == (@wearer(mark, now) is not none) }
-
-  @bees.filter(bee => bee.may_be_alive(@waiting_days, now)).map(bee => bee.mark)
-}
-
-pub fn Register.suggest_mark(self, now: Moment, declined: [Mark]) -> Mark? {
-  claim if result is some(mark) {
-    holds.on_mark(self, mark, now) is none and mark.is_in_stock(@paints)
-  }
-
-  claim every other: Mark {
-    if holds.on_mark(self, other, now) is none
-        and other.is_in_stock(@paints)
-        and not declined.has(other) {
-      result is some(best)
-        and not declined.has(best)
-        and marks.clearance(@paints, best, @worn_marks(now))
-          >= marks.clearance(@paints, other, @worn_marks(now))
-    }
-  }
-
-  passed_over = holds.held_marks(self, @waiting_days, now).keys() + declined
-  marks.suggest(@paints, @worn_marks(now), @bees.map(bee => bee.mark), passed_over)
-}
-
 pub fn Register.mark_bee(edit self, mark: Mark, name: Str, now: Moment) -> BeeId {
   spec has_waited = every bee in old @bees {
     bee.mark != mark or now > bee.last_sign_at + 24h * (old @waiting_days)

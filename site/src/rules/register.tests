@@ -4,12 +4,13 @@ import ../testing/shorthand {
   day, find_dead, glimpse, mark, pattern, refused_for, seen, seen_in_poor_light,
 }
 import ./patterns { Figure }
+import ./issuing
 
 test "a paint that's out of stock isn't issued or suggested" {
   var lab = Register()
   lab.save_paint(0, Paint { ..lab.paints.all[0], is_in_stock: false }, [])
   expect lab.mark_bee(mark("WWR"), "", day(0)) fails :out_of_stock
-  expect lab.suggest_mark(day(0), []) == mark("OOO")
+  expect issuing.suggest(lab, day(0), []) == mark("OOO")
 }
 
 test "the wait can't be lengthened while that would put one mark on two living bees" {

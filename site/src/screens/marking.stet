@@ -8,10 +8,10 @@ import ../parts/mark_art { BeePortrait }
 import ../parts/paint_picker { PaintPicker }
 import ../rules/bees { BeeId }
 import ../rules/glimpses { Glimpse }
-import ../rules/identity
 import ../rules/marks { Mark }
 import ../words
 import ../rules/holds
+import ../rules/issuing
 
 pub view MarkButton() {
   var is_open = false
@@ -23,7 +23,7 @@ pub view MarkButton() {
 }
 
 view MarkDialog(on.close) {
-  var mark = notebook.lab.suggest_mark(notebook.now, [])
+  var mark = issuing.suggest(notebook.lab, notebook.now, [])
   var declined = List<Mark>()
   var name = ""
   var problem: Text? = none
@@ -35,9 +35,9 @@ view MarkDialog(on.close) {
   // Once every free mark has been declined, the suggestions start over.
   fn suggest_another() {
     if @mark is some(shown) { @declined.push(shown) }
-    if notebook.lab.suggest_mark(notebook.now, @declined) is some(next) { return choose(next) }
+    if issuing.suggest(notebook.lab, notebook.now, @declined) is some(next) { return choose(next) }
     @declined = []
-    choose(notebook.lab.suggest_mark(notebook.now, []))
+    choose(issuing.suggest(notebook.lab, notebook.now, []))
   }
 
   fn issue() {
@@ -86,8 +86,8 @@ view MarkDialog(on.close) {
 }
 
 view Assessment(mark: Mark) {
-  live nearest = identity.nearest(notebook.lab, mark, notebook.now)
-  live unknowns = identity.close_unknowns(notebook.lab, mark, notebook.now)
+  live nearest = issuing.nearest(notebook.lab, mark, notebook.now)
+  live unknowns = issuing.close_unknowns(notebook.lab, mark, notebook.now)
 
   <div class="assessment" role="status">
     if holds.on_mark(notebook.lab, mark, notebook.now) is some(hold) {

@@ -8,16 +8,16 @@ import ../notebook
 import ../parts/form_dialog { FormDialog }
 import ../parts/paint_picker { Swatch }
 import ../parts/ticks
-import ../rules/identity
 import ../rules/names { Name }
 import ../rules/paints { Letter, Paint, PaintClash, PaintId }
 import ../rules/register { Refusal }
 import ../words
+import ../rules/issuing
 
 view PaintList() at "/paints" in Layout {
   var is_adding = false
 
-  live supply = identity.supply(notebook.lab, notebook.now)
+  live supply = issuing.supply(notebook.lab, notebook.now)
 
   <title>"Paints · Marked Bee Register"</title>
   <header>
@@ -50,7 +50,7 @@ view Pot(id: PaintId) {
   var is_editing = false
 
   live lookalikes = notebook.lab.paints.lookalikes_of(id).map(words.paint)
-  live wearers = notebook.lab.worn_marks(notebook.now).count(mark => mark.dots().has(id))
+  live wearers = issuing.worn_marks(notebook.lab, notebook.now).count(mark => mark.dots().has(id))
 
   paint = notebook.lab.paints.all[id]
 
