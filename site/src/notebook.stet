@@ -45,7 +45,7 @@ fn read(text: Str, at: Moment) -> Notebook? {
 
   notebook = try json.try_decode<Notebook>(text)
   if notebook.lab.has_shared_mark(at) { return none }
-  Notebook { ..notebook, lab: notebook.lab.completed() }
+  Notebook { ..notebook, lab: notebook.lab.upgraded() }
 }
 
 // The screens are drawn for this time. A change reads the clock afresh.

@@ -61,5 +61,5 @@ test "a visit exposes those who fit it when it was logged, whatever looks alike 
   lab.save_paint(0, copy lab.paints.all[0], [7])
   _ = lab.mark_bee(mark("RYB"), "", day(50))
   lab.set_waiting_days(90, day(62))
-  expect eligible_bees(lab.completed(), 0, day(62)) == [1, 3]
+  expect eligible_bees(lab.upgraded(), 0, day(62)) == [1, 3]
 }

@@ -3,7 +3,6 @@ import ./bees { BeeId }
 import ./glimpses { Glimpse }
 import ./marks { Mark, Spot }
 import ./register { Register }
-import ./visits { StrikeCause, Visit, VisitId }
 
 // Every bee who may be alive and whose mark fits. If there's none, a bee has outlived the waiting
 // period, so it's those who were presumed gone. A bee who's dead, or whose mark was reissued, is
@@ -50,42 +49,6 @@ pub fn fitting(lab: Register, glimpse: Glimpse) -> List<BeeId> {
 pub fn dead_owner(lab: Register, mark: Mark) -> BeeId? {
   id = try lab.bees.find_last_where(bee => bee.mark == mark)
   if lab.bees[id].is_dead() { id } else { none }
-}
-
-// Works out `also_fit` for a visit that was saved without it. The wait and the look-alikes of that
-// day weren't kept, so this allows for the shortest wait, and goes by the look-alikes as they are.
-pub fn also_fit_then(lab: Register, visit: Visit) -> List<BeeId> {
-  if visit.candidates.is_empty() { return [] }
-  lab.bee_ids().filter(
-    id => visit.sighting.glimpse.fits(lab.paints, lab.bees[id].mark)
-      and not visit.candidates.has(id)
-      and lab.bees[id].marked_at + 24h < visit.at
-      and not (lab.heir(id) is some(heir) and lab.bees[heir].marked_at <= visit.at)
-  )
-}
-
-// Works out `struck_by` for a visit that was saved without it. Each bee in its `also_fit` was
-// either presumed gone or recorded as dead, and only the dates can tell which.
-pub fn strike_cause_then(lab: Register, id: VisitId) -> StrikeCause? {
-  visit = lab.visits[id]
-  if not visit.is_struck { return none }
-  others = visit.also_fit else return :hand
-  fit_the_dead = lab.bee_ids().any(bee => others.has(bee) and may_have_been_dead(lab, bee, id))
-  if fit_the_dead { :death_taken_back } else { :hand }
-}
-
-fn may_have_been_dead(lab: Register, hers: BeeId, id: VisitId) -> Bool {
-  bee = lab.bees[hers]
-  at = lab.visits[id].at
-  if bee.past_deaths.is_empty() { return false }
-
-  // The shortest that the wait can have been on that day.
-  wait = if lab.lengthened_at is some(later) and later >= at { 24h } else { 24h * lab.waiting_days }
-
-  // A wrong clock can date the visit outside her death, so any time counts at which she can't have
-  // been presumed gone.
-  bee.past_deaths.any(past => past.death.at <= at <= past.taken_back_at + wait)
-    or at <= visits.last_sign(lab.visits[..id], hers, bee.marked_at) + wait
 }
 
 pub spec fn could_be(lab: Register, glimpse: Glimpse, id: BeeId) -> Bool {

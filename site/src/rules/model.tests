@@ -3,9 +3,9 @@ import ../testing/labs { two_trial_studies }
 import ../testing/shorthand { day, glimpse, mark, refused_for, seen }
 import ./bees { Death, Exclusion }
 import ./eligibility
+import ./holds
 import ./register { Register }
 import ./training
-import ./holds
 
 // With so few marks and bees, random steps often meet. Nobody has the last two codes at first.
 const codes = ["RWB", "RWG", "RGG", "GGG", "OWB"]

@@ -13,7 +13,9 @@ import ./patterns { Pattern, PatternId }
 import ./records
 import ./soundness
 import ./training { Enrollment }
-import ./visits { Sighting, Visit, VisitId }
+import ./visits { Sighting, StrikeCause, Visit, VisitId }
+
+part register/upgrade
 
 pub type Refusal =
   | mark_held(Hold)
@@ -130,63 +132,6 @@ pub type Register {
 pub Register is Json
 
 pub fn Register.new() -> Register { Register { waiting_days: 60, paints: paints.starter_box() } }
-
-// A saved register, with `also_fit` and `struck_by` filled in wherever an older page left them out.
-pub fn Register.completed(self) -> Register {
-  claim result == Register { ..self, visits: result.visits } and result.visits.size == @visits.size
-
-  // Nothing else about a visit changes, and what it already says of either stands.
-  claim every id, visit in @visits {
-    now = result.visits[id]
-    now.also_fit is not none
-      and now == Visit { ..visit, also_fit: now.also_fit, struck_by: now.struck_by }
-      and (visit.also_fit is none or now.also_fit == visit.also_fit)
-      and if visit.is_struck and visit.struck_by is none {
-        now.struck_by is not none
-      } else {
-        now.struck_by == visit.struck_by
-      }
-  }
-
-  // It exposes any bee who fits, unless it fit nobody, or she was too new to be presumed gone, or
-  // her mark has been reissued.
-  claim every id, visit in @visits {
-    every hers, bee in @bees {
-      if visit.also_fit is none
-          and not visit.candidates.is_empty()
-          and identity.could_be(self, visit.sighting.glimpse, hers)
-          and bee.marked_at + 24h < visit.at {
-        result.visits[id].exposes(hers)
-      }
-    }
-  }
-
-  // A strike is put down to a death if the trial fit a bee between her death and its taking back.
-  // It's put down to a hand if no other bee who fit has had a death taken back.
-  claim every id, visit in @visits {
-    if visit.is_struck and visit.struck_by is none {
-      others = visit.also_fit else []
-      if result.visits[id].struck_by == :hand {
-        every hers, bee in @bees {
-          every past in bee.past_deaths {
-            not (others.has(hers) and past.death.at <= visit.at <= past.taken_back_at)
-          }
-        }
-      } else {
-        any hers, bee in @bees { others.has(hers) and not bee.past_deaths.is_empty() }
-      }
-    }
-  }
-
-  Register {
-    ..self,
-    visits: List.filled_by(@visits.size, id => Visit {
-      ..@visits[id],
-      also_fit: @visits[id].also_fit else identity.also_fit_then(self, @visits[id]),
-      struck_by: @visits[id].struck_by else identity.strike_cause_then(self, id),
-    }),
-  }
-}
 
 pub fn Register.bee_ids(self) -> List<BeeId> { List.filled_by(@bees.size, id => id) }
 

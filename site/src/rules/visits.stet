@@ -24,14 +24,14 @@ pub data Visit {
   candidates: List<BeeId>,
   shown: List<PatternId> = [],
   // The bees who fit too, but were presumed gone and lost their place to a living one. It's none in
-  // a visit that was saved before this was kept, until `Register.completed` has worked it out.
+  // a visit that was saved before this was kept, until `Register.upgraded` has worked it out.
   also_fit: List<BeeId>? = none,
   // The bees who fit and were recorded as dead. One whose death is taken back moves to `also_fit`.
   dead_fit: List<BeeId> = [],
   is_trial: Bool = false,
   // A trial that's struck out isn't counted, but the bee has still seen the patterns.
   is_struck: Bool = false,
-  // Older pages didn't save this either, so `Register.completed` works it out too.
+  // Older pages didn't save this either, so `Register.upgraded` works it out too.
   struck_by: StrikeCause? = none,
 } where not is_trial or candidates.size == 1
 
