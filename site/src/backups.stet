@@ -26,13 +26,13 @@ pub view OpenButton() {
   <uploads.FileButton
     accept=".json,application/json"
     multiple={false}
-    on.files={for file in value { restore(file) }}
+    on.files={for file in value { open_backup(file) }}
   >
     <Icon name={icons.upload}/>"Open a backup"
   </uploads.FileButton>
 }
 
-action restore(file: File) {
+action open_backup(file: File) {
   skip if running
 
   text = await Files.read_text(file) else ""

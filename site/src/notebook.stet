@@ -71,11 +71,11 @@ pub fn log_visit(sighting: Sighting) -> Visit {
   change((edit lab, at) => lab.log_visit(sighting, at))
 }
 
-pub fn take_back(visit: Visit) { change((edit lab, _) => lab.take_back(visit)) }
+pub fn undo_visit(visit: Visit) { change((edit lab, _) => lab.undo_visit(visit)) }
 
 pub fn strike(id: VisitId) { change((edit lab, _) => lab.strike(id)) }
 
-pub fn restore(id: VisitId) { change((edit lab, _) => lab.restore(id)) }
+pub fn restore_trial(id: VisitId) { change((edit lab, _) => lab.restore_trial(id)) }
 
 pub fn set_waiting_days(days: WaitingDays) {
   change((edit lab, at) => lab.set_waiting_days(days, at))

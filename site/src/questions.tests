@@ -8,15 +8,15 @@ import ./testing/steps { open_backup, open_with, store, stored_notebook }
 
 with test_tabs
 
-table Question | address: Str | button: Str          | yes: Str {
-  erase        | "/settings"  | "Erase the register" | "Erase and start"
-  restore      | "/settings"  | "Open a backup"      | "Replace the register"
-  enroll       | "/bees/2"    | "Enroll in Study 0"  | "Enroll her"
-  reinstate    | "/bees/3"    | "Reinstate"          | "Reinstate her"
-  revive       | "/bees/4"    | "She's alive"        | "Take it back"
-  strike       | "/visits"    | "Strike out visit 1" | "Strike it out"
-  unstrike     | "/visits"    | "Restore visit 2"    | "Restore it"
-  log_unread   | "/"          | "Didn't land"        | "Log it anyway"
+table Question    | address: Str | button: Str          | yes: Str {
+  erase           | "/settings"  | "Erase the register" | "Erase and start"
+  open_backup     | "/settings"  | "Open a backup"      | "Replace the register"
+  enroll          | "/bees/2"    | "Enroll in Study 0"  | "Enroll her"
+  reinstate       | "/bees/3"    | "Reinstate"          | "Reinstate her"
+  take_back_death | "/bees/4"    | "She's alive"        | "Take it back"
+  strike          | "/visits"    | "Strike out visit 1" | "Strike it out"
+  restore_trial   | "/visits"    | "Restore visit 2"    | "Restore it"
+  log_unread      | "/"          | "Didn't land"        | "Log it anyway"
 }
 
 // The first bee has done a trial and had one struck out. The second is free, the third is excluded
@@ -35,7 +35,7 @@ fn season(codes: [Str]) -> Register {
 
 fn ask(question: Question, lab: Register) -> BrowserTab {
   tab = open_with(lab, question.address)
-  if question == :restore { open_backup(tab, three_bees()) } else { tab.click(question.button) }
+  if question == :open_backup { open_backup(tab, three_bees()) } else { tab.click(question.button) }
 
   expect tab.is_visible(question.yes)
   tab

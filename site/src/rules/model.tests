@@ -31,7 +31,7 @@ type Step =
   | record_death(OneOf3)
   | take_back_death(OneOf3)
   | strike(trial: OneOf4)
-  | restore(trial: OneOf4)
+  | restore_trial(trial: OneOf4)
 
 data PlainBee {
   code: Text,
@@ -219,17 +219,17 @@ fn Both.strike(edit self, pick: OneOf4) {
   trial.counts = false
 }
 
-fn Both.restore(edit self, pick: OneOf4) {
+fn Both.restore_trial(edit self, pick: OneOf4) {
   if @trials.is_empty() { return }
   edit trial = @trials[pick % @trials.size]
   if trial.counts {
-    expect @lab.restore(trial.visit) fails :not_struck
+    expect @lab.restore_trial(trial.visit) fails :not_struck
   } else if trial.is_ambiguous {
-    expect @lab.restore(trial.visit) fails :ambiguous_trial
+    expect @lab.restore_trial(trial.visit) fails :ambiguous_trial
   } else if @plain[trial.bee].trials[trial.experiment] == 2 {
-    expect @lab.restore(trial.visit) fails :all_trials_done(_, _)
+    expect @lab.restore_trial(trial.visit) fails :all_trials_done(_, _)
   } else {
-    @lab.restore(trial.visit)
+    @lab.restore_trial(trial.visit)
     @plain[trial.bee].trials[trial.experiment] += 1
     trial.counts = true
   }
@@ -263,7 +263,7 @@ fn play(steps: [Step]) {
       :record_death(bee) => both.record_death(bee)
       :take_back_death(bee) => both.take_back_death(bee)
       :strike(trial) => both.strike(trial)
-      :restore(trial) => both.restore(trial)
+      :restore_trial(trial) => both.restore_trial(trial)
     }
 
     both.compare()
@@ -277,11 +277,17 @@ test "the register agrees with a plain model" (steps: List<Step>) { play(steps) 
 // Random steps seldom strike out a trial, so here the trainee earns one that fits two dead bees.
 test "it agrees when deaths are taken back mid-season" (first: List<Step>, second: List<Step>) {
   start: List<Step> = [:record_death(1), :record_death(2), :visit(5, 0, true)]
-  play(start + first + [:take_back_death(1)] + second + [:take_back_death(2), :restore(0)])
+  play(start + first + [:take_back_death(1)] + second + [:take_back_death(2), :restore_trial(0)])
 }
 
 test "it agrees when a trial is struck out and made up" (first: List<Step>, second: List<Step>) {
   trial = Step.visit(0, 0, true)
   start: List<Step> = [trial, trial, :strike(0)]
-  play(start + first + [trial, :restore(0), :strike(1)] + second + [:restore(0), :restore(1)])
+  play(
+    start
+      + first
+      + [trial, :restore_trial(0), :strike(1)]
+      + second
+      + [:restore_trial(0), :restore_trial(1)]
+  )
 }

@@ -104,8 +104,8 @@ pub type Register {
     }
   }
   // Nothing that's on record is lost or rewritten, whatever else changes.
-  claim every method except [take_back] { records.are_kept(old self, self) }
-  claim every method except [restore] { records.keeps_strikes(old self, self) }
+  claim every method except [undo_visit] { records.are_kept(old self, self) }
+  claim every method except [restore_trial] { records.keeps_strikes(old self, self) }
   claim every method { records.keeps_strikes_by_deaths(old self, self) }
   claim every method { records.keeps_designs(old self, self) }
   claim every method { records.keeps_used_paints(old self, self) }
@@ -114,13 +114,13 @@ pub type Register {
   claim every method except [exclude, reinstate] { records.keeps_exclusions(old self, self) }
   claim every method { records.loses_no_death(old self, self) }
   claim every method except [record_death, take_back_death] { records.keeps_deaths(old self, self) }
-  claim every method except [log_visit, take_back, take_back_death] {
+  claim every method except [log_visit, undo_visit, take_back_death] {
     records.keeps_last_signs(old self, self)
   }
   // These are the only ways in, so their claims cover every mark, enrollment and visit.
   claim every method except [mark_bee] { @bees.size == old @bees.size }
   claim every method except [enroll] { @enrollments == old @enrollments }
-  claim every method except [log_visit, take_back, strike, restore, take_back_death] {
+  claim every method except [log_visit, undo_visit, strike, restore_trial, take_back_death] {
     @visits == old @visits
   }
   claim every method except [set_waiting_days] {

@@ -156,7 +156,7 @@ fn record_death(tab: BrowserTab, bee: Int, code: Str) {
   tab.click("Record it")
 }
 
-fn take_back(tab: BrowserTab, bee: Int) {
+fn say_she_is_alive(tab: BrowserTab, bee: Int) {
   tab.visit("/bees/{bee}")
   tab.click("She's alive")
   tab.click("Take it back")
@@ -336,7 +336,7 @@ test "a dead bee's mark that's seen again fits nobody, is held, and is warned of
   expect tab.is_disabled("Issue this mark")
 
   tab.click("Cancel")
-  take_back(tab, 1)
+  say_she_is_alive(tab, 1)
   expect tab.count(css(".pane > .alert")) == 0
   expect tab.texts(css(".openings li > div"))
     == ["E2 She can join.", "E1 She may have seen Rings.", "E3 She may have seen Rings."]
@@ -372,7 +372,7 @@ test "taking back her death strikes out the trials that fit her, and exposes her
   tab.click("Cancel")
   expect stored_text(tab) == saved
 
-  take_back(tab, 1)
+  say_she_is_alive(tab, 1)
   expect badges(tab, 1) == ["In training", "Training"]
   expect tab.texts(css(".stray"))
     == ["She may have seen Rings at another experiment since she joined."]
@@ -401,7 +401,7 @@ test "her wait starts again when her death is taken back, and Undo leaves that" 
   var tab = open_with(just_marked(["RWB"]), "/")
   record_death(tab, 1, "RWB")
   tab = days_later(tab, 50, "/")
-  take_back(tab, 1)
+  say_she_is_alive(tab, 1)
   log_at_bench(tab, "RWB", "0", at: "Feeder")
   tab.click("Undo")
 
@@ -426,7 +426,7 @@ test "her exclusion and her death come and go apart, and her pane keeps both" {
   tab = open_with(lab, "/")
   record_death(tab, 1, "RWB")
   expect badges(tab, 1) == ["Dead", "Dropped"]
-  take_back(tab, 1)
+  say_she_is_alive(tab, 1)
   expect badges(tab, 1) == ["Excluded", "Dropped"]
 
   start_death(tab, 1, "RWB")
@@ -440,7 +440,7 @@ test "her exclusion and her death come and go apart, and her pane keeps both" {
   tab.click("Exclude")
   tab.type("Reason", "Torn wing")
   tab.click("Exclude her")
-  take_back(tab, 1)
+  say_she_is_alive(tab, 1)
   expect badges(tab, 1) == ["Excluded", "Stopped early"]
   expect tab.texts(css(".past-deaths li")) == [
     "Found dead on Mar 1, 2027 Taken back on Mar 1, 2027",
@@ -471,7 +471,7 @@ test "a yes does nothing if another tab has since changed what it would take bac
       second.click("Issue this mark")
     }
     :another_death => {
-      take_back(second, 1)
+      say_she_is_alive(second, 1)
       record_death(second, 1, "RWB")
     }
   }
@@ -487,7 +487,7 @@ test "a visit can still be undone after another tab takes back her death, and he
   pane = dead_beside_a_trainee()
   bench = open_tab("/")
   log_at_bench(bench, "RWB", "1", at: "E1")
-  take_back(pane, 1)
+  say_she_is_alive(pane, 1)
   expect pane.count(css(".seen li")) == 2
   bench.click("Undo")
   expect pane.count(css(".seen li")) == 0 and badges(pane, 1) == ["Available"]

@@ -152,7 +152,7 @@ view LatestVisits(undoable: Visit?, on.undo) {
 
   fn undo(visit: Visit) {
     on.undo()
-    notebook.take_back(visit) catch refusal { toasts.show(words.refusal(refusal), kind: :error) }
+    notebook.undo_visit(visit) catch refusal { toasts.show(words.refusal(refusal), kind: :error) }
   }
 
   <section class="card latest" aria-label="Latest visits" tabindex="-1">

@@ -119,7 +119,7 @@ view VisitLog(bee: Int? = none) at "/visits" in Layout {
             class="ghost small icon"
             data-tip="Restore"
             aria-label="Restore visit {row.number}"
-            on.click={restore(row.id)}
+            on.click={restore_trial(row.id)}
           >
             <Icon name={icons.undo_2}/>
           </button>
@@ -146,7 +146,7 @@ action strike(id: VisitId) {
   if notebook.lab.visits.get(id) == visit { notebook.strike(id) } else { questions.say_too_late() }
 }
 
-action restore(id: VisitId) {
+action restore_trial(id: VisitId) {
   skip if running
 
   visit = copy notebook.lab.visits[id]
@@ -156,5 +156,5 @@ action restore(id: VisitId) {
 
   // Meanwhile, another tab may have restored it, and then undone it.
   if notebook.lab.visits.get(id) != visit { return questions.say_too_late() }
-  notebook.restore(id) catch refusal { toasts.show(words.refusal(refusal), kind: :error) }
+  notebook.restore_trial(id) catch refusal { toasts.show(words.refusal(refusal), kind: :error) }
 }

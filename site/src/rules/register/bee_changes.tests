@@ -79,7 +79,7 @@ test "neither Undo, another death nor a clock that's behind shortens a wait that
 
   visit = lab.log_visit(seen(each("RWB", "GGG")), day(55))
   if each(true, false) { find_dead(edit lab, 0, day(56)) }
-  lab.take_back(visit)
+  lab.undo_visit(visit)
   expect refused_for(lab, mark("RWB"), day(110)) is some(:given_to(0, _))
   expect lab.mark_bee(mark("RWB"), "", day(110) + 1ms) == 1
 }

@@ -2,7 +2,7 @@
 part of register
 
 // Undoes a slip of the hand, so long as nothing has been logged since.
-pub fn Register.take_back(edit self, visit: Visit) {
+pub fn Register.undo_visit(edit self, visit: Visit) {
   claim succeeds == ((old @visits).last() == visit)
   claim if fails { identical(self, old self) } else { @visits + [visit] == old @visits }
   claim every id, bee in old @bees { Bee { ..@bees[id], last_sign_at: bee.last_sign_at } == bee }
@@ -37,7 +37,7 @@ pub fn Register.strike(edit self, id: VisitId) {
 }
 
 // Makes a trial that was struck out by hand count again.
-pub fn Register.restore(edit self, id: VisitId) {
+pub fn Register.restore_trial(edit self, id: VisitId) {
   require id < @visits.size
   spec was = (old @visits)[id]
   claim succeeds

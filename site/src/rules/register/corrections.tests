@@ -11,14 +11,14 @@ fn trial_that_fits_the_dead() -> Register {
   lab
 }
 
-test "only the last visit can be taken back, which leaves no trace of it" {
+test "only the last visit can be undone, which leaves no trace of it" {
   var lab = two_trial_studies()
   _ = lab.mark_bee(mark("RWB"), "", day(0))
   first = lab.log_visit(seen("RWB"), day(1))
   before = copy lab
   second = lab.log_visit(seen("RWB", at: 0), day(2))
-  expect lab.take_back(first) fails :not_the_last_visit
-  lab.take_back(second)
+  expect lab.undo_visit(first) fails :not_the_last_visit
+  lab.undo_visit(second)
   expect lab == before
 }
 
@@ -37,20 +37,20 @@ test "a death that's taken back outranks a strike by hand, before it or after" {
 test "a trial that fit a dead bee can be restored only until her death is taken back" {
   var lab = trial_that_fits_the_dead()
   lab.strike(0)
-  lab.restore(0)
+  lab.restore_trial(0)
   expect lab == trial_that_fits_the_dead()
   if each(true, false) { lab.strike(0) }
   lab.take_back_death(0, day(3))
-  expect lab.restore(0) fails :ambiguous_trial
+  expect lab.restore_trial(0) fails :ambiguous_trial
   find_dead(edit lab, 0, day(4))
-  expect lab.restore(0) fails :ambiguous_trial
+  expect lab.restore_trial(0) fails :ambiguous_trial
 }
 
 test "only a trial that's struck out can be restored" {
   var lab = trial_that_fits_the_dead()
   _ = lab.log_visit(seen("GGG"), day(2))
   lab.strike(1)
-  expect lab.restore(each(0, 1)) fails :not_struck
+  expect lab.restore_trial(each(0, 1)) fails :not_struck
 }
 
 test "her trial can be restored after she has died and her mark has gone to another" {
@@ -58,6 +58,6 @@ test "her trial can be restored after she has died and her mark has gone to anot
   lab.strike(0)
   find_dead(edit lab, 1, day(3))
   _ = lab.enroll(lab.mark_bee(mark("RGB"), "", day(70)), 0, day(70), 0)
-  lab.restore(0)
+  lab.restore_trial(0)
   expect [1, 2].map(bee => training.trials_done(lab, bee, 0)) == [1, 0]
 }

@@ -40,5 +40,5 @@ test "no clock is wrong enough to restore a trial that may have been hers" {
   _ = lab.log_visit(seen("R?B", at: 0, chose: 0), day(each(-9000, 150, 259)))
   lab.take_back_death(0, day(each(0, 201, 9000)))
   lab = json.decode<Register>(json.encode(lab)).upgraded()
-  expect lab.restore(1) fails :ambiguous_trial
+  expect lab.restore_trial(1) fails :ambiguous_trial
 }
