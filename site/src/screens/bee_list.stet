@@ -15,19 +15,15 @@ import ../rules/standing { Standing }
 import ./marking { MarkButton }
 
 data Row is fields.Fields {
-  id: BeeId,
   title: Text,
   code: Text,
   standing: Text,
   can_join: Text,
   last_sign_at: Moment,
-  // More words that the search should find her by.
-  also_known_as: Text,
 }
 
-fn row_for(lab: Register, id: BeeId, now: Moment, named_as: Str) -> Row {
+fn row_for(lab: Register, id: BeeId, now: Moment) -> Row {
   Row {
-    id,
     title: lab.bees[id].title(id),
     code: lab.bees[id].mark.code(lab.paints),
     standing: standing.of(lab, id, now).label,
@@ -35,7 +31,6 @@ fn row_for(lab: Register, id: BeeId, now: Moment, named_as: Str) -> Row {
       .map(it => lab.catalog.experiments[it].name)
       .join(", "),
     last_sign_at: lab.bees[id].last_sign_at,
-    also_known_as: named_as,
   }
 }
 
@@ -45,16 +40,18 @@ view NoBeeOpen() at "/bees" in BeeList { <title>"Bees · Marked Bee Register"</t
 pub view BeeList(children: view()) in Layout {
   var query = Query {}
 
-  live named = bee_search.named_in(@query.search)
   live open_number = router.segments().get(1)?.to_int()
-  live rows = notebook.lab.bee_ids()
-    .filter(id => @named.are_among([id]))
-    .map(id => row_for(notebook.lab, id, notebook.now, @named.words))
+  live wanted = bee_search.wanted(@query.search)
+  live rows = @wanted.rows(
+    notebook.lab.bee_ids(),
+    (id, bee) => id == bee,
+    id => row_for(notebook.lab, id, notebook.now),
+  )
   live has_pane = router.segments().size > 1
   live columns = columns_for(@has_pane)
   live table = data_table.table(
     @rows,
-    row => "{row.id}",
+    found => "{found.id}",
     @columns,
     @query,
     default_sort: "-last_sign_at",
@@ -71,8 +68,9 @@ pub view BeeList(children: view()) in Layout {
   <div class="bees" class.has-pane={@has_pane}>
     <div class.beside-pane={@has_pane}>
       <DataTable table={@table} label="Bees" empty="No bee has been marked yet.">
-        view cell(row, field) {
-          number = bees.number(row.id)
+        view cell(found, field) {
+          row = found.row.value
+          number = bees.number(found.id)
           match field {
             "title" => <a
               class="row-link"
@@ -81,12 +79,12 @@ pub view BeeList(children: view()) in Layout {
             >
               {row.title}
             </a>
-            "code" => <MarkTag mark={notebook.lab.bees[row.id].mark}/>
+            "code" => <MarkTag mark={notebook.lab.bees[found.id].mark}/>
             "standing" => <StandingBadge
-              standing={standing.of(notebook.lab, row.id, notebook.now)}
+              standing={standing.of(notebook.lab, found.id, notebook.now)}
             />
             "last_sign_at" => <RelativeTime at={row.last_sign_at} is_past={true}/>
-            else => "{@table.cell_text(row, field)}"
+            else => "{@table.cell_text(found, field)}"
           }
         }
       </DataTable>
@@ -97,7 +95,7 @@ pub view BeeList(children: view()) in Layout {
 
 fn columns_for(has_pane: Bool) -> List<data_table.Column> {
   var columns: List<data_table.Column> = [
-    data_table.column("title", "Bee", also_shows: ["also_known_as"]),
+    bee_search.with_naming_words(data_table.column("title", "Bee")),
     data_table.column("code", "Mark", cell_class: "card-top"),
     data_table.column("standing", "Standing", filter: true),
   ]

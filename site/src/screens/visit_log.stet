@@ -17,46 +17,48 @@ import ../rules/visits { VisitId }
 import ../words
 
 data Row is fields.Fields {
-  id: VisitId,
   number: Int,
   at: Moment,
   code: Text,
   who: Text,
+  // This stands in for `who` if the visit fit nobody. `who` stays blank, and so sorts last.
+  if_unknown: Text,
   place: Text,
   choice: Text,
   effect: Text,
-  // More words that the search should find it by.
-  also_known_as: Text,
 }
 
-fn row_for(id: VisitId, named_as: Str) -> Row {
+fn row_for(id: VisitId) -> Row {
   visit = notebook.lab.visits[id]
   Row {
-    id,
     number: id + 1,
     at: visit.at,
     code: visit.sighting.glimpse.code(notebook.lab.paints),
     who: visit.candidates.map(words.bee).join(", "),
+    if_unknown: if visit.candidates.is_empty() { words.visitor(visit) } else { "" },
     place: visit.sighting.experiment.map(words.experiment) else "Feeder",
     choice: visit.sighting.choice.map(words.pattern) else "",
     effect: visit.effect().label,
-    also_known_as: if visit.candidates.is_empty() { words.visitor(visit) } else { named_as },
   }
 }
 
 view VisitLog(bee: Int? = none) at "/visits" in Layout {
   var query = Query {}
 
-  live named = bee_search.named_in(@query.search)
-  live only = notebook.lab.bee_ids().first_where(id => bee == bees.number(id))
-  live rows = visits_by(@only)
-    .filter(id => @named.are_among(notebook.lab.visits[id].candidates))
-    .map(id => row_for(id, @named.words))
+  live linked = notebook.lab.bee_ids().first_where(id => bee == bees.number(id))
+  live wanted = bee_search.wanted(@query.search, linked: @linked)
+  live rows = @wanted.rows(
+    notebook.lab.visit_ids(),
+    (id, her) => notebook.lab.visits[id].candidates.has(her),
+    row_for,
+  )
   live columns = [
     data_table.column("number", "No.", cell_class: "wide-only", searchable: false),
     data_table.column("at", "When"),
     data_table.column("code", "Seen"),
-    data_table.column("who", "Bee", cell_class: "wrap", also_shows: ["also_known_as"]),
+    bee_search.with_naming_words(data_table.column("who", "Bee", cell_class: "wrap", also_shows: [
+      "if_unknown",
+    ])),
     data_table.column("place", "Where", filter: true),
     data_table.column("choice", "Chose"),
     data_table.column("effect", "Counts as", filter: true),
@@ -64,7 +66,7 @@ view VisitLog(bee: Int? = none) at "/visits" in Layout {
   ]
   live table = data_table.table(
     @rows,
-    row => "{row.id}",
+    found => "{found.id}",
     @columns,
     @query,
     default_sort: "-number",
@@ -72,7 +74,7 @@ view VisitLog(bee: Int? = none) at "/visits" in Layout {
   )
 
   fn download() {
-    ids = @table.matching_rows().map(row => row.id).sorted()
+    ids = @table.matching_rows().map(found => found.id).sorted()
     downloads.offer(spreadsheet.of_visits(notebook.lab, ids), "visits.csv")
   }
 
@@ -80,7 +82,7 @@ view VisitLog(bee: Int? = none) at "/visits" in Layout {
   <header>
     <hgroup>
       <h1>"Visits"</h1>
-      if @only is some(id) {
+      if @linked is some(id) {
         <p>
           "Those that may have been {words.bee(id)}'s. " <a href="/visits">"Show everyone's"</a>
         </p>
@@ -95,13 +97,14 @@ view VisitLog(bee: Int? = none) at "/visits" in Layout {
     </button>
   </header>
   <DataTable table={@table} label="Visits" empty="No visit has been logged yet.">
-    view cell(row, field) {
-      visit = notebook.lab.visits.get(row.id) else return
+    view cell(found, field) {
+      row = found.row.value
+      visit = notebook.lab.visits.get(found.id) else return
       match field {
         "number" => "{row.number}"
         "at" => "{locale.date_time(visit.at)}"
         "code" => <GlimpseTag glimpse={visit.sighting.glimpse}/>
-        "who" => if row.who.is_empty() { "An unknown bee" } else { "{row.who}" }
+        "who" => "{row.who}{row.if_unknown}"
         "place" => "{row.place}"
         "choice" => "{row.choice}"
         "effect" => <EffectBadge effect={visit.effect()}/>
@@ -110,7 +113,7 @@ view VisitLog(bee: Int? = none) at "/visits" in Layout {
             class="ghost small icon"
             data-tip="Strike out"
             aria-label="Strike out visit {row.number}"
-            on.click={strike(row.id)}
+            on.click={strike(found.id)}
           >
             <Icon name={icons.strikethrough}/>
           </button>
@@ -119,7 +122,7 @@ view VisitLog(bee: Int? = none) at "/visits" in Layout {
             class="ghost small icon"
             data-tip="Restore"
             aria-label="Restore visit {row.number}"
-            on.click={restore_trial(row.id)}
+            on.click={restore_trial(found.id)}
           >
             <Icon name={icons.undo_2}/>
           </button>
@@ -127,11 +130,6 @@ view VisitLog(bee: Int? = none) at "/visits" in Layout {
       }
     }
   </DataTable>
-}
-
-fn visits_by(bee: BeeId?) -> List<VisitId> {
-  id = bee else return notebook.lab.visit_ids()
-  notebook.lab.visits_by(id)
 }
 
 action strike(id: VisitId) {
