@@ -1,8 +1,9 @@
 // The last few of some visits, with the latest first.
 import widgets/relative_time { RelativeTime }
 import ../notebook
-import ../rules/visits { Effect, Visit, VisitId }
+import ../rules/visits { VisitId }
 import ../words
+import ./badges { EffectBadge }
 import ./mark_art { GlimpseTag }
 
 // `buttons` is drawn at the end of each row.
@@ -22,15 +23,4 @@ pub view VisitList(ids: [VisitId], most: Size, buttons: view(VisitId)) {
       </li>
     }
   </ul>
-}
-
-pub view EffectBadge(effect: Effect) {
-  <span
-    class="badge"
-    class.success={effect == :trial}
-    class.warning={effect is :exposure | :possible_exposure}
-    class.danger={effect == :struck}
-  >
-    {effect.label}
-  </span>
 }

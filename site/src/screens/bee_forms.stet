@@ -1,5 +1,4 @@
 // Changes to one bee's record: her name and notes, her exclusion and her death.
-import locale
 import widgets/toasts
 import ../edits { Opened }
 import ../notebook
@@ -11,7 +10,6 @@ import ../rules/experiments { ExperimentId }
 import ../rules/glimpses
 import ../rules/results
 import ../words
-import ../rules/holds
 
 type Form = notes | exclusion | death
 
@@ -34,18 +32,6 @@ pub view BeeActions(id: BeeId) {
 
   bee = notebook.lab.bees[id]
 
-  if bee.death is some(death) { <p class="alert">{words.death(death)}</p> }
-  if holds.seen_since_death(notebook.lab, id) is some(at) {
-    <p class="alert warning">
-      "Her mark has been seen since her death, most recently on {locale.moment_date(at)}."
-    </p>
-  }
-  if bee.exclusion is some(exclusion) {
-    <p class="alert danger">"Excluded on {locale.moment_date(exclusion.at)}: {exclusion.reason}"</p>
-  }
-  if not bee.notes.is_empty() {
-    <p class="notes" style.white-space="pre-wrap">{bee.notes}</p>
-  }
   <div class="row">
     <button class="small" on.click={@open_form = :notes}>"Edit name and notes"</button>
     if bee.exclusion is none {

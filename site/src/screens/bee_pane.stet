@@ -2,10 +2,10 @@
 import icons { Icon }
 import locale
 import ../notebook
-import ../parts/badges { StandingBadge }
+import ../parts/badges { StageBadge, StandingBadge }
 import ../parts/mark_art { BeePortrait }
 import ../parts/pattern_art { PatternCard, PatternPair }
-import ../parts/record { StageBadge, StrayWarning, TrialStrip }
+import ../parts/trials { StrayWarning, TrialStrip }
 import ../parts/visit_list { VisitList }
 import ../rules/bees { BeeId }
 import ../rules/eligibility
@@ -26,12 +26,12 @@ view BeePane(number: Int) at "/bees/{number}" in BeeList {
       <title>"{words.bee(id)} · Marked Bee Register"</title>
       <Heading id={id}/>
       <Facts id={id}/>
+      <Notices id={id}/>
       <BeeActions id={id}/>
       <Openings id={id}/>
       <PatternsSeen id={id}/>
       <Training id={id}/>
-      <PastExclusions id={id}/>
-      <PastDeaths id={id}/>
+      <History id={id}/>
       <HerVisits id={id}/>
     } else {
       <p class="empty">"The register has no bee {number}."</p>
@@ -72,6 +72,24 @@ view Facts(id: BeeId) {
       }
     </div>
   </dl>
+}
+
+// Her death, her exclusion and her notes.
+view Notices(id: BeeId) {
+  bee = notebook.lab.bees[id]
+
+  if bee.death is some(death) { <p class="alert">{words.death(death)}</p> }
+  if holds.seen_since_death(notebook.lab, id) is some(at) {
+    <p class="alert warning">
+      "Her mark has been seen since her death, most recently on {locale.moment_date(at)}."
+    </p>
+  }
+  if bee.exclusion is some(exclusion) {
+    <p class="alert danger">"Excluded on {locale.moment_date(exclusion.at)}: {exclusion.reason}"</p>
+  }
+  if not bee.notes.is_empty() {
+    <p class="notes" style.white-space="pre-wrap">{bee.notes}</p>
+  }
 }
 
 // Every experiment, with those that she can join first.
@@ -150,7 +168,7 @@ view Study(progress: Progress) {
   <div class="study">
     <div class="row">
       <a href="/experiments/{experiment + 1}">{words.experiment(experiment)}</a>
-      <StageBadge progress={progress}/>
+      <StageBadge stage={progress.stage}/>
     </div>
     <small class="muted">
       "{progress.enrollment.group.label}, {words.reward(experiment, progress.enrollment.group)} · "
@@ -161,42 +179,31 @@ view Study(progress: Progress) {
   </div>
 }
 
-view PastExclusions(id: BeeId) {
-  history = notebook.lab.bees[id].past_exclusions
+data PastEvent { what: Text, when: Text }
 
-  if not history.is_empty() {
-    <section>
-      <h3 class="eyebrow">"Past exclusions"</h3>
-      <ul class="past-exclusions">
-        for at, past in history key at {
-          <li>
-            <div>
-              {past.exclusion.reason}
-              <small class="muted">
-                "Excluded on {locale.moment_date(past.exclusion.at)}, and reinstated on {locale.moment_date(past.reinstated_at)}"
-              </small>
-            </div>
-          </li>
-        }
-      </ul>
-    </section>
-  }
+view History(id: BeeId) {
+  bee = notebook.lab.bees[id]
+  exclusions = bee.past_exclusions.map(past => PastEvent {
+    what: past.exclusion.reason,
+    when: "Excluded on {locale.moment_date(past.exclusion.at)}, and reinstated on {locale.moment_date(past.reinstated_at)}",
+  })
+
+  deaths = bee.past_deaths.map(past => PastEvent {
+    what: words.death(past.death),
+    when: "Taken back on {locale.moment_date(past.taken_back_at)}",
+  })
+
+  <PastEvents heading="Past exclusions" events={exclusions} class="past-exclusions"/>
+  <PastEvents heading="Deaths that were taken back" events={deaths} class="past-deaths"/>
 }
 
-view PastDeaths(id: BeeId) {
-  history = notebook.lab.bees[id].past_deaths
-
-  if not history.is_empty() {
+view PastEvents(heading: Str, events: [PastEvent], ...ul) {
+  if not events.is_empty() {
     <section>
-      <h3 class="eyebrow">"Deaths that were taken back"</h3>
-      <ul class="past-deaths">
-        for at, past in history key at {
-          <li>
-            <div>
-              {words.death(past.death)}
-              <small class="muted">"Taken back on {locale.moment_date(past.taken_back_at)}"</small>
-            </div>
-          </li>
+      <h3 class="eyebrow">{heading}</h3>
+      <ul ...>
+        for at, past in events key at {
+          <li><div>{past.what} <small class="muted">{past.when}</small></div></li>
         }
       </ul>
     </section>

@@ -4,7 +4,7 @@ import ../notebook
 import ../parts/badges { StandingBadge }
 import ../parts/mark_art { BeePortrait, MarkTag }
 import ../parts/pattern_art { PatternCard }
-import ../parts/record { StrayWarning, TrialStrip }
+import ../parts/trials { StrayWarning, TrialStrip }
 import ../rules/bees { BeeId }
 import ../rules/glimpses { Glimpse }
 import ../rules/identity

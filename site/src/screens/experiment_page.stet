@@ -2,10 +2,11 @@
 import locale
 import ../app { Layout }
 import ../notebook
+import ../parts/badges { StageBadge }
 import ../parts/learning_curve { LearningCurve }
 import ../parts/mark_art { MarkTag }
 import ../parts/pattern_art { PatternCard, PatternPair }
-import ../parts/record { StageBadge, StrayWarning, TrialStrip }
+import ../parts/trials { StrayWarning, TrialStrip }
 import ../rules/bees { BeeId }
 import ../rules/eligibility
 import ../rules/experiments { ExperimentId, Group }
@@ -136,7 +137,7 @@ view GroupCard(id: ExperimentId, group: Group, members: [Progress]) {
         <li class="member" class.dropped={member.stage == :dropped}>
           <div class="row">
             <BeeLink id={member.enrollment.bee}/>
-            <span class="end"><StageBadge progress={member}/></span>
+            <span class="end"><StageBadge stage={member.stage}/></span>
           </div>
           <div class="row">
             <TrialStrip outcomes={member.outcomes} planned={design.trials}/>

@@ -8,8 +8,8 @@ import ../app { Layout }
 import ../bee_search
 import ../downloads
 import ../notebook
+import ../parts/badges { EffectBadge }
 import ../parts/mark_art { GlimpseTag }
-import ../parts/visit_list { EffectBadge }
 import ../questions
 import ../rules/bees { BeeId }
 import ../rules/spreadsheet

@@ -15,18 +15,6 @@ pub view TrialStrip(outcomes: [Bool], planned: Int) {
   </span>
 }
 
-pub view StageBadge(progress: Progress) {
-  <span
-    class="badge"
-    class.primary={progress.stage == :training}
-    class.success={progress.stage == :finished}
-    class.warning={progress.stage == :missing}
-    class.danger={progress.stage == :dropped}
-  >
-    {progress.stage.label}
-  </span>
-}
-
 pub view StrayWarning(progress: Progress) {
   if progress.stray_sight is some(pattern) and progress.stage != :dropped {
     when = if progress.did_stray_before_joining { "before" } else { "since" }
