@@ -62,6 +62,8 @@ pub fn supply(lab: Register, now: Moment) -> Supply {
 
   worn = worn_marks(lab, now)
   held = holds.held_marks(lab, lab.waiting_days, now)
+
+  // These steps tie the set of held marks to the claim, which asks about one mark at a time.
   prove every mark: Mark {
     held.has(mark) == (holds.on_mark(lab, mark, now) is not none)
   }
