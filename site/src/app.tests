@@ -4,7 +4,7 @@ import ./notebook { Notebook }
 import ./rules/register { Register }
 import ./testing/labs { e1_to_e3, three_bees, two_trial_studies }
 import ./testing/shorthand { days_ago, mark, seen }
-import ./testing/steps { log_at_bench, open_with, store, stored_text }
+import ./testing/steps { log_at_bench, open_with, paint, store, stored_text }
 
 with test_tabs
 
@@ -172,4 +172,59 @@ test "an address with no experiment, or with no screen, says so" {
   expect tab.is_visible("The register has no experiment 4.")
   tab.visit("/nowhere")
   expect tab.is_visible("There's nothing at this address.")
+}
+
+test "the example in README.md runs as shown" {
+  set_time_limit(120s)
+  tab = open_tab("/")
+  for target in ["Start your own register", "Erase and start"] { tab.click(target) }
+  expect tab.is_visible("No bee has been marked yet")
+
+  tab.click("Patterns")
+  for name in ["Rings", "Spokes"] {
+    tab.click("Add a pattern")
+    for field in ["Name", "Figure"] { tab.type(field, name) }
+    tab.click("Save")
+  }
+
+  for target in ["Experiments", "Set up an experiment"] { tab.click(target) }
+  tab.type("Name", "Shapes")
+  tab.type("Group A is rewarded at", "Rings")
+  tab.type("Group B is rewarded at", "Spokes")
+  tab.click("Save")
+  expect tab.is_visible("No bee is both naive and free. Mark a newcomer at the feeder.")
+
+  for target in ["Bees", "Mark a newcomer"] { tab.click(target) }
+  expect tab.texts(css("dialog .code, .assessment p"))
+    == ["RRR", "No other mark is being worn, so this one can't be confused."]
+  tab.click("Issue this mark")
+  expect tab.texts(css(".openings li > div")) == ["Shapes She can join."]
+
+  for target in ["Enroll in Shapes", "Enroll her"] { tab.click(target) }
+  expect tab.is_visible("Bee 1 is in Group A, rewarded at Rings.")
+    or tab.is_visible("Bee 1 is in Group B, rewarded at Spokes.")
+
+  for target in ["Bench", "Shapes"] { tab.click(target) }
+  tab.type("Code", "RRR")
+  expect tab.is_visible("It's Bee 1") and tab.is_visible("A choice is her trial 1 of 30.")
+  tab.press_in("Code", "1")
+  expect tab.texts(css(".visits li")) == ["RRR Bee 1 Chose Rings at Shapes · now Undo Trial"]
+
+  for target in ["Bees", "Mark a newcomer"] { tab.click(target) }
+  paint(tab, "Red", "Green", "Blue")
+  expect tab.is_visible("Hard to confuse. Any two of her dots tell her from every living bee.")
+  for target in ["Issue this mark", "Bench"] { tab.click(target) }
+
+  tab.type("Code", "R??")
+  expect tab.texts(css(".candidates hgroup > *, .forecast")) == [
+    "2 bees could fit",
+    "Look at her right thorax next.",
+    "It's ambiguous, so nobody gets a trial, and each of them may have seen both patterns. That leaves fewer experiments for Bee 2.",
+  ]
+
+  tab.press_in("Code", "2")
+  expect tab.texts(css(".visits li"))[0]
+    == "R?? Bee 1 or Bee 2 Chose Spokes at Shapes · now Undo Possible exposure"
+  for target in ["Bees", "Bee 2"] { tab.click(target) }
+  expect tab.texts(css(".openings li > div")) == ["Shapes She may have seen Rings."]
 }
